@@ -1,0 +1,55 @@
+// Turns raw samples into levels, which run from 0 to `full` in every color, and are equal in a
+// gray.
+
+import ./problem { Problem }
+
+// A level is a whole number that's kept as a float, which is what the interpolation works in.
+pub const full: F32 = 65_535.0
+
+// How much each color is multiplied by. If the smallest gain is below 1, all three are divided by
+// it, so that a saturated color always reaches full brightness.
+pub data Gains { red: F32, green: F32, blue: F32 }
+
+// The line from one color's samples to its levels.
+pub type Ramp { black: u16, pub readonly white: u16, slope: F32 }
+
+pub data Balance { red: Ramp, green: Ramp, blue: Ramp }
+
+pub fn Balance.new(black: u16, white: u16, gains: Gains) -> Balance {
+  claim succeeds
+    == (black < white
+      and [gains.red, gains.green, gains.blue].all(gain => gain > 0.0 and gain.is_finite()))
+  claim if succeeds {
+    [result.red, result.green, result.blue].all(ramp => ramp.black == black and ramp.white == white)
+  }
+
+  if white <= black { fail Problem.white_not_above_black }
+  if not (is_usable(gains.red) and is_usable(gains.green) and is_usable(gains.blue)) {
+    fail Problem.bad_gain
+  }
+
+  unit = F64(min(min(gains.red, gains.green), min(gains.blue, 1.0)))
+  Balance {
+    red: ramp(black, white, F64(gains.red) / unit),
+    green: ramp(black, white, F64(gains.green) / unit),
+    blue: ramp(black, white, F64(gains.blue) / unit),
+  }
+}
+
+fn is_usable(gain: F32) -> Bool { gain > 0.0 and gain.is_finite() }
+
+fn ramp(black: u16, white: u16, gain: F64) -> Ramp {
+  slope = gain * F64(full) / (F64(white) - F64(black))
+
+  // At a slope of `full`, one step above black is already full. A steeper one would give the same
+  // levels, but might not fit in an F32.
+  Ramp { black, white, slope: F32(min(slope, F64(full))) }
+}
+
+// Every color is clipped at the same level. Otherwise a blown highlight would have the gains' tint.
+pub inline fn Ramp.level(self, sample: u16) -> F32 {
+  claim if sample >= @white { result == full }
+
+  scaled = ((F32(sample) - F32(@black)) * @slope).clamp(0.0, full).round_half_even()
+  if sample >= @white { full } else { scaled }
+}

@@ -1,0 +1,12 @@
+// Why a call was refused. A call that's refused has written nothing.
+pub type Problem =
+  // The frame is less than 2 pixels wide or high, so it doesn't have every color.
+  | frame_too_small
+  // The mosaic's stride is less than its width.
+  | sample_rows_overlap
+  // The samples end before the mosaic's last row does.
+  | too_few_samples
+  // The white level isn't above the black level.
+  | white_not_above_black
+  // A gain is zero, negative, infinite or not a number.
+  | bad_gain
