@@ -1,0 +1,40 @@
+// Holds one number for each pixel of a tile, laid out so that loops over it are vectorized.
+//
+// A tile is made of cells of two-by-two pixels, with red at each cell's top left. Each of a cell's
+// four sites has its own run of the array. So a loop over one site sees only one color, and finds
+// each neighbor at a constant distance.
+
+// These sizes keep a tile's planes in a core's second-level cache.
+pub const cells_across = 128
+pub const max_cells_down = 36
+
+// A loop runs on from the end of one row into the next, and works out nonsense at the tile's sides,
+// where nothing uses it. The padding gives the first and last cells something to read there too.
+const padding = 16
+const run_size = padding + cells_across * max_cells_down
+
+pub type Plane = [F32; 4 * run_size + padding]
+pub const blank: Plane = [0.0; 4 * run_size + padding]
+
+pub type CellRows = Int where 0 <= it <= max_cells_down
+pub type Bit = Int where 0 <= it <= 1
+
+// A pixel's place in its cell.
+pub data Site { x: Bit, y: Bit }
+
+pub const red_site = Site { x: 0, y: 0 }
+pub const green_beside_red = Site { x: 1, y: 0 }
+pub const green_beside_blue = Site { x: 0, y: 1 }
+pub const blue_site = Site { x: 1, y: 1 }
+
+// A pixel of a tile. Cells are numbered in reading order.
+pub data Spot { site: Site, cell: Int }
+
+// Returns the index in a plane of the pixel that's `dx` to the right of this one and `dy` below it.
+pub inline fn Spot.near(self, dx: Int, dy: Int) -> Int {
+  (x, y) = (@site.x + dx, @site.y + dy)
+  run = (y & 1) * 2 + (x & 1)
+  run * run_size + padding + @cell + (y >> 1) * cells_across + (x >> 1)
+}
+
+pub inline fn Spot.here(self) -> Int { @near(0, 0) }

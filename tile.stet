@@ -1,0 +1,73 @@
+// A piece of the picture that's worked out in one go, and the loading of the levels that it needs.
+
+import ./balance { Balance, Ramp }
+import ./frame { Frame, first_red, reflect }
+import ./plane { Bit, CellRows, Plane, Site, Spot, cells_across, max_cells_down }
+
+// A pixel's color depends on levels up to this many pixels away. A tile loads that much more on
+// every side, so a pixel gets the same color whichever tile it's in.
+pub const margin = 6
+
+const loaded_width = 2 * cells_across
+
+// One cell is kept spare, for a tile that starts in the middle of a cell.
+pub const max_width = loaded_width - 2 * margin - 2
+pub const max_height = 2 * max_cells_down - 2 * margin - 2
+
+pub type Width = Int where 1 <= it <= max_width
+pub type Height = Int where 1 <= it <= max_height
+
+pub data Tile { x: u32, y: u32, width: Width, height: Height }
+
+// Returns where a tile's first pixel is in its cell.
+pub fn Tile.first_site(self, frame: Frame) -> Site {
+  (red_x, red_y) = first_red(frame.pattern)
+  Site { x: if @x % 2 == red_x { 0 } else { 1 }, y: if @y % 2 == red_y { 0 } else { 1 } }
+}
+
+// Returns how many rows of cells cover the tile and its margins.
+pub fn Tile.cell_rows(self, frame: Frame) -> CellRows {
+  (@first_site(frame).y + @height + 2 * margin + 1) / 2
+}
+
+type RawRow = [u16; loaded_width]
+
+// Fills `levels` for the tile and its margins. Beyond the frame's edges, the frame is reflected.
+pub fn Tile.load(self, frame: Frame, balance: Balance, edit levels: Plane) {
+  require @x < frame.width
+
+  first = @first_site(frame)
+  left = Int(@x) - first.x - margin
+  top = Int(@y) - first.y - margin
+
+  var raw: RawRow = [0; loaded_width]
+  for row in 0..@cell_rows(frame) {
+    read_row(frame, left, top + 2 * row, edit raw)
+    level_row(raw, balance.red, balance.green, row, 0, edit levels)
+    read_row(frame, left, top + 2 * row + 1, edit raw)
+    level_row(raw, balance.green, balance.blue, row, 1, edit levels)
+  }
+}
+
+// Reads row `y` from column `left` on, as far as a margin past the frame's right edge.
+fn read_row(frame: Frame, left: Int, y: Int, edit raw: RawRow) {
+  require -margin - 1 <= left < frame.width
+
+  samples = frame.row(reflect(y, frame.height))
+  right = left + loaded_width
+  (from, to) = (max(left, 0), min(right, frame.width))
+  raw[from - left..to - left].copy_from(samples[from..to])
+
+  for x in left..from { raw[x - left] = samples[reflect(x, frame.width)] }
+  for x in to..min(to + margin, right) { raw[x - left] = samples[reflect(x, frame.width)] }
+}
+
+simd fn level_row(raw: RawRow, even: Ramp, odd: Ramp, row: Int, y: Bit, edit levels: Plane) {
+  require 0 <= row < max_cells_down
+
+  for column in 0..cells_across {
+    spot = Spot { site: Site { x: 0, y }, cell: row * cells_across + column }
+    levels[spot.here()] = even.level(raw[2 * column])
+    levels[spot.near(1, 0)] = odd.level(raw[2 * column + 1])
+  }
+}
