@@ -1,0 +1,166 @@
+// Estimates each pixel's two missing colors, along the edges in the picture.
+//
+// Brightness changes much faster than hue does. So what's interpolated isn't a color, but how far
+// it is below green, which is called its gap here. A gap stays smooth along an edge, and jumps
+// about when it's estimated across one, and that's also how an edge's direction is found.
+
+import ./plane {
+  Bit, CellRows, Plane, Site, Spot, blank, blue_site, cells_across, green_beside_blue,
+  green_beside_red, max_cells_down, red_site,
+}
+
+// A tile's levels, and what each stage works out from them.
+pub data Planes {
+  levels: Plane = blank,
+  // The gap of the color that shares a row with each pixel, going by that row alone.
+  row_gap: Plane = blank,
+  // The same for its column.
+  column_gap: Plane = blank,
+  // The rest are only for red and blue pixels. This runs from 0 on a horizontal edge to 1 on a
+  // vertical one.
+  upright: Plane = blank,
+  // The gap of the pixel's own color.
+  own_gap: Plane = blank,
+  // Blue's gap at a red pixel, and red's at a blue one.
+  other_gap: Plane = blank,
+}
+
+// Runs the stages on the levels in the first `rows` rows of cells.
+pub simd fn Planes.interpolate(edit self, rows: CellRows) {
+  @find_line_gaps(red_site, rows)
+  @find_line_gaps(green_beside_red, rows)
+  @find_line_gaps(green_beside_blue, rows)
+  @find_line_gaps(blue_site, rows)
+
+  @find_own_gaps(red_site, rows)
+  @find_own_gaps(blue_site, rows)
+
+  @find_other_gaps(red_site, rows)
+  @find_other_gaps(blue_site, rows)
+}
+
+inline fn Planes.find_line_gaps(edit self, site: Site, rows: CellRows) {
+  for cell in cells_across..(rows - 1) * cells_across {
+    spot = Spot { site, cell }
+    @row_gap[spot.here()] = line_gap(@levels, spot, 1, 0)
+    @column_gap[spot.here()] = line_gap(@levels, spot, 0, 1)
+  }
+}
+
+// A line's pixels alternate between green and another color. This compares the two, each smoothed
+// about the spot.
+inline fn line_gap(levels: Plane, spot: Spot, dx: Int, dy: Int) -> F32 {
+  beside = mean_of_pair(levels, spot, dx, dy)
+  own = (mean_of_pair(levels, spot, 2 * dx, 2 * dy) + levels[spot.here()]) * 0.5
+  if spot.site.x == spot.site.y { beside - own } else { own - beside }
+}
+
+inline fn Planes.find_own_gaps(edit self, site: Site, rows: CellRows) {
+  for cell in 2 * cells_across..(rows - 2) * cells_across {
+    spot = Spot { site, cell }
+    upright = trust_in_second(roughness(@row_gap, spot, 1, 0), roughness(@column_gap, spot, 0, 1))
+    by_row = (mean_of_pair(@row_gap, spot, 1, 0) + @row_gap[spot.here()]) * 0.5
+    by_column = (mean_of_pair(@column_gap, spot, 0, 1) + @column_gap[spot.here()]) * 0.5
+    @upright[spot.here()] = upright
+    @own_gap[spot.here()] = blend(by_row, by_column, upright)
+  }
+}
+
+// Adds up how much the gaps change in one direction, over the three-by-three pixels about a spot.
+inline fn roughness(gaps: Plane, spot: Spot, dx: Int, dy: Int) -> F32 {
+  line_roughness(gaps, spot, -dy, -dx, dx, dy)
+    + line_roughness(gaps, spot, 0, 0, dx, dy)
+    + line_roughness(gaps, spot, dy, dx, dx, dy)
+}
+
+// The same over three pixels in a line, whose middle is `x` and `y` from the spot.
+inline fn line_roughness(gaps: Plane, spot: Spot, x: Int, y: Int, dx: Int, dy: Int) -> F32 {
+  middle = gaps[spot.near(x, y)]
+  (gaps[spot.near(x - 2 * dx, y - 2 * dy)] - middle).abs()
+    + (gaps[spot.near(x - dx, y - dy)] - gaps[spot.near(x + dx, y + dy)]).abs()
+    + (gaps[spot.near(x + 2 * dx, y + 2 * dy)] - middle).abs()
+}
+
+// A red pixel's nearest blue ones are on its diagonals, and so are a blue pixel's nearest red ones.
+inline fn Planes.find_other_gaps(edit self, site: Site, rows: CellRows) {
+  for cell in 2 * cells_across..(rows - 2) * cells_across {
+    spot = Spot { site, cell }
+    rising = trust_in_second(@diagonal_roughness(spot, 1), @diagonal_roughness(spot, -1))
+    @other_gap[spot.here()] =
+      blend(mean_of_pair(@own_gap, spot, 1, 1), mean_of_pair(@own_gap, spot, 1, -1), rising)
+  }
+}
+
+// Adds how much the gap changes along a diagonal to how much green bends along it.
+inline fn Planes.diagonal_roughness(self, spot: Spot, dy: Int) -> F32 {
+  (before, after) = (spot.near(-1, -dy), spot.near(1, dy))
+  bend = @green_at(before) + @green_at(after) - 2.0 * @green_at(spot.here())
+  (@own_gap[before] - @own_gap[after]).abs() + bend.abs()
+}
+
+inline fn Planes.green_at(self, index: Int) -> F32 { @levels[index] + @own_gap[index] }
+
+// The red, green and blue of each pixel in one of a tile's rows.
+pub type RgbRow = [u16; 6 * cells_across]
+
+// Puts together the upper (0) or the lower (1) pixels of a row of cells, after `interpolate`.
+pub simd fn Planes.paint_row(self, row: Int, y: Bit, edit rgb: RgbRow) {
+  require 1 <= row < max_cells_down - 1
+
+  if y == 0 {
+    @paint_sites(row, red_site, green_beside_red, edit rgb)
+  } else {
+    @paint_sites(row, green_beside_blue, blue_site, edit rgb)
+  }
+}
+
+inline fn Planes.paint_sites(self, row: Int, even: Site, odd: Site, edit rgb: RgbRow) {
+  for column in 0..cells_across {
+    cell = row * cells_across + column
+    (rgb[6 * column], rgb[6 * column + 1], rgb[6 * column + 2]) = @color(Spot { site: even, cell })
+    (rgb[6 * column + 3], rgb[6 * column + 4], rgb[6 * column + 5]) =
+      @color(Spot { site: odd, cell })
+  }
+}
+
+inline fn Planes.color(self, spot: Spot) -> (u16, u16, u16) {
+  (in_row, green, out_of_row) = if spot.site.x == spot.site.y {
+    @estimate_at_red_or_blue(spot)
+  } else {
+    @estimate_at_green(spot)
+  }
+
+  (red, blue) = if spot.site.y == 0 { (in_row, out_of_row) } else { (out_of_row, in_row) }
+  (to_output(red), to_output(green), to_output(blue))
+}
+
+// These two return the color that the spot's row records besides green, then green, then the third.
+inline fn Planes.estimate_at_red_or_blue(self, spot: Spot) -> (F32, F32, F32) {
+  green = @green_at(spot.here())
+  (@levels[spot.here()], green, green - @other_gap[spot.here()])
+}
+
+inline fn Planes.estimate_at_green(self, spot: Spot) -> (F32, F32, F32) {
+  green = @levels[spot.here()]
+  upright = (mean_of_pair(@upright, spot, 1, 0) + mean_of_pair(@upright, spot, 0, 1)) * 0.5
+  in_row = blend(mean_of_pair(@own_gap, spot, 1, 0), mean_of_pair(@other_gap, spot, 0, 1), upright)
+  out_of_row =
+    blend(mean_of_pair(@other_gap, spot, 1, 0), mean_of_pair(@own_gap, spot, 0, 1), upright)
+  (green - in_row, green, green - out_of_row)
+}
+
+// An estimate can overshoot at a sharp edge, so it's clipped as well as rounded.
+inline fn to_output(level: F32) -> u16 { u16((level + 0.5).to_int_clamped(0, 65_535)) }
+
+inline fn mean_of_pair(plane: Plane, spot: Spot, dx: Int, dy: Int) -> F32 {
+  (plane[spot.near(-dx, -dy)] + plane[spot.near(dx, dy)]) * 0.5
+}
+
+// Weighs two directions by their roughness. It's near 1 if the second is much the smoother, and a
+// half if they're alike, even if both are perfectly smooth.
+inline fn trust_in_second(first: F32, second: F32) -> F32 {
+  against_first = first * first + 1.0
+  against_first / (against_first + (second * second + 1.0))
+}
+
+inline fn blend(first: F32, second: F32, share: F32) -> F32 { first + (second - first) * share }
