@@ -1,1 +1,36 @@
 // Rebuilds full-color pictures from a camera sensor's raw mosaic, for a caller in C.
+
+import ./balance { Balance, Gains }
+import ./frame { Frame, Pattern, holds_rows }
+import ./picture { Crop }
+import ./problem { Problem }
+
+// One frame from the sensor. The library only reads it, and keeps nothing after the call.
+pub data Mosaic {
+  // One sample for each pixel, from the top row down, and from left to right.
+  samples: [u16],
+  width: u32,
+  height: u32,
+  // How many samples (not bytes) it is from the start of one row to the start of the next.
+  stride: u32,
+  pattern: Pattern,
+  // What a pixel reads in the dark.
+  black_level: u16,
+  // The lowest reading of a saturated pixel, such as 4095 for a 12-bit sensor.
+  white_level: u16,
+  gains: Gains,
+}
+
+// Fills `out` with the whole picture: linear red, green and blue for each pixel, from 0 to 65535.
+// Its rows start `out_stride` values (not bytes) apart, and any padding is left alone.
+export fn develop(mosaic: Mosaic, edit out: [u16], out_stride: u32) fails Problem {
+  frame = Frame(mosaic.samples, mosaic.width, mosaic.height, mosaic.stride, mosaic.pattern)
+  balance = Balance(mosaic.black_level, mosaic.white_level, mosaic.gains)
+  crop = Crop { x: 0, y: 0, width: mosaic.width, height: mosaic.height }
+
+  row_size = 3 * Int(crop.width)
+  if out_stride < row_size { fail :output_rows_overlap }
+  if not holds_rows(out.size, row_size, crop.height, out_stride) { fail :output_too_small }
+
+  picture.paint(frame, balance, crop, edit out, out_stride)
+}

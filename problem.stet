@@ -10,3 +10,7 @@ pub type Problem =
   | white_not_above_black
   // A gain is zero, negative, infinite or not a number.
   | bad_gain
+  // The output's stride is less than the three values for each pixel of a row.
+  | output_rows_overlap
+  // The output ends before the picture's last row does.
+  | output_too_small

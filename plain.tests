@@ -1,0 +1,134 @@
+// A slow and plain version of the library, for tests to compare it with. It works on the whole
+// frame at once, by coordinates, with no tiles, cells or vectors, and calls none of the library's
+// code.
+
+import ./demosaic { Mosaic }
+
+// A number for each pixel of the frame, and of a border around it.
+type Grid { values: List<F32>, width: Int, border: Int }
+
+fn grid(mosaic: Mosaic, border: Int, value: fn(Int, Int) -> F32) -> Grid {
+  var values = List<F32>()
+  for y in -border..mosaic.height + border {
+    for x in -border..mosaic.width + border { values.push(value(x, y)) }
+  }
+
+  Grid { values, width: mosaic.width + 2 * border, border }
+}
+
+fn Grid.at(self, x: Int, y: Int) -> F32 {
+  require -@border <= x < @width - @border
+
+  @values[(y + @border) * @width + x + @border]
+}
+
+fn Grid.pair(self, x: Int, y: Int, dx: Int, dy: Int) -> F32 {
+  (@at(x - dx, y - dy) + @at(x + dx, y + dy)) / 2.0
+}
+
+// Returns 'r', 'g' or 'b'.
+pub fn letter(mosaic: Mosaic, x: Int, y: Int) -> u8 {
+  mosaic.pattern.name[y.floor_mod(2) * 2 + x.floor_mod(2)]
+}
+
+fn bounce(at: Int, side: Int) -> Int {
+  if at < 0 { bounce(-at, side) } else if at >= side { bounce(2 * side - 2 - at, side) } else { at }
+}
+
+fn level(mosaic: Mosaic, x: Int, y: Int) -> F32 {
+  sample = mosaic.samples[y * mosaic.stride + x]
+  if sample >= mosaic.white_level { return 65_535.0 }
+  if sample <= mosaic.black_level { return 0.0 }
+
+  gains = mosaic.gains
+  gain = match letter(mosaic, x, y) {
+    'r' => gains.red
+    'g' => gains.green
+    else => gains.blue
+  }
+
+  smallest = min(gains.red, min(gains.green, gains.blue))
+  boosted = if smallest < 1.0 { F64(gain) / F64(smallest) } else { F64(gain) }
+  slope = F32(boosted * 65_535.0 / F64(mosaic.white_level - mosaic.black_level))
+  min(F32(sample - mosaic.black_level) * slope, 65_535.0).round_half_even()
+}
+
+fn line_gaps(mosaic: Mosaic, levels: Grid, dx: Int, dy: Int) -> Grid {
+  grid(mosaic, 4, (x, y) => {
+    gap = levels.pair(x, y, dx, dy) - (levels.pair(x, y, 2 * dx, 2 * dy) + levels.at(x, y)) / 2.0
+    if letter(mosaic, x, y) == 'g' { -gap } else { gap }
+  })
+}
+
+fn roughness(gaps: Grid, x: Int, y: Int, dx: Int, dy: Int) -> F32 {
+  var total: F32 = 0.0
+  for j in y - 1..=y + 1 {
+    for i in x - 1..=x + 1 {
+      total += (gaps.at(i - dx, j - dy) - gaps.at(i + dx, j + dy)).abs()
+    }
+  }
+
+  total
+}
+
+fn share(a: F32, b: F32) -> F32 { (a * a + 1.0) / ((a * a + 1.0) + (b * b + 1.0)) }
+fn mix(a: F32, b: F32, part: F32) -> F32 { a + (b - a) * part }
+
+// Returns the whole picture, with no padding between its rows.
+pub fn develop(mosaic: Mosaic) -> List<u16> {
+  levels =
+    grid(mosaic, 6, (x, y) => level(mosaic, bounce(x, mosaic.width), bounce(y, mosaic.height)))
+  across = line_gaps(mosaic, levels, 1, 0)
+  down = line_gaps(mosaic, levels, 0, 1)
+  upright =
+    grid(mosaic, 2, (x, y) => share(roughness(across, x, y, 1, 0), roughness(down, x, y, 0, 1)))
+
+  own = grid(mosaic, 2, (x, y) => {
+    by_row = (across.pair(x, y, 1, 0) + across.at(x, y)) / 2.0
+    by_column = (down.pair(x, y, 0, 1) + down.at(x, y)) / 2.0
+    if letter(mosaic, x, y) == 'g' { 0.0 } else { mix(by_row, by_column, upright.at(x, y)) }
+  })
+
+  green = grid(mosaic, 2, (x, y) => levels.at(x, y) + own.at(x, y))
+  other = grid(mosaic, 1, (x, y) => {
+    rough = [1, -1].map(
+      dy => (own.at(x - 1, y - dy) - own.at(x + 1, y + dy)).abs()
+        + (2.0 * green.pair(x, y, 1, dy) - 2.0 * green.at(x, y)).abs()
+    )
+    mix(own.pair(x, y, 1, 1), own.pair(x, y, 1, -1), share(rough[0], rough[1]))
+  })
+
+  var out = List<u16>()
+  for y in 0..Int(mosaic.height) {
+    for x in 0..Int(mosaic.width) {
+      for wanted in "rgb".bytes {
+        value = if wanted == letter(mosaic, x, y) {
+          levels.at(x, y)
+        } else if wanted == 'g' {
+          green.at(x, y)
+        } else if letter(mosaic, x, y) != 'g' {
+          green.at(x, y) - other.at(x, y)
+        } else {
+          beside = if wanted == letter(mosaic, x + 1, y) {
+            own.pair(x, y, 1, 0)
+          } else {
+            other.pair(x, y, 1, 0)
+          }
+
+          above = if wanted == letter(mosaic, x, y + 1) {
+            own.pair(x, y, 0, 1)
+          } else {
+            other.pair(x, y, 0, 1)
+          }
+
+          green.at(x, y)
+            - mix(beside, above, (upright.pair(x, y, 1, 0) + upright.pair(x, y, 0, 1)) / 2.0)
+        }
+
+        out.push(u16((value + 0.5).to_int_clamped(0, 65_535)))
+      }
+    }
+  }
+
+  out
+}
