@@ -24,9 +24,18 @@ pub data Mosaic {
 // Fills `out` with the whole picture: linear red, green and blue for each pixel, from 0 to 65535.
 // Its rows start `out_stride` values (not bytes) apart, and any padding is left alone.
 export fn develop(mosaic: Mosaic, edit out: [u16], out_stride: u32) fails Problem {
+  whole = Crop { x: 0, y: 0, width: mosaic.width, height: mosaic.height }
+  develop_crop(mosaic, whole, edit out, out_stride)
+}
+
+// Fills `out` with one area of the picture, exactly as `develop` would give it. The crop's top left
+// pixel goes at the start of `out`. A crop with no pixels writes nothing.
+export fn develop_crop(mosaic: Mosaic, crop: Crop, edit out: [u16], out_stride: u32) fails Problem {
   frame = Frame(mosaic.samples, mosaic.width, mosaic.height, mosaic.stride, mosaic.pattern)
   balance = Balance(mosaic.black_level, mosaic.white_level, mosaic.gains)
-  crop = Crop { x: 0, y: 0, width: mosaic.width, height: mosaic.height }
+
+  if not crop.is_inside(frame) { fail :crop_outside_frame }
+  if crop.width == 0 or crop.height == 0 { return }
 
   row_size = 3 * Int(crop.width)
   if out_stride < row_size { fail :output_rows_overlap }

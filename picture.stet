@@ -9,6 +9,10 @@ import ./tile { Tile, margin, max_height, max_width }
 // A rectangle of the frame. `x` and `y` are its top left pixel's column and row, counted from 0.
 pub data Crop { x: u32, y: u32, width: u32, height: u32 }
 
+pub fn Crop.is_inside(self, frame: Frame) -> Bool {
+  Int(@x) + @width <= frame.width and Int(@y) + @height <= frame.height
+}
+
 // Each band of tiles has its own rows of the output, so the bands run in parallel.
 pub fn paint(frame: Frame, balance: Balance, crop: Crop, edit out: [u16], stride: u32) {
   used = Int(crop.height - 1) * stride + 3 * Int(crop.width)

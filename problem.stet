@@ -10,6 +10,8 @@ pub type Problem =
   | white_not_above_black
   // A gain is zero, negative, infinite or not a number.
   | bad_gain
+  // Part of the crop is outside the frame.
+  | crop_outside_frame
   // The output's stride is less than the three values for each pixel of a row.
   | output_rows_overlap
   // The output ends before the picture's last row does.
