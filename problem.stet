@@ -16,3 +16,17 @@ pub type Problem =
   | output_rows_overlap
   // The output ends before the picture's last row does.
   | output_too_small
+
+// Says what a problem means, for a log. The text is a constant, with no zero byte after it.
+export fn describe(problem: Problem) -> Str {
+  match problem {
+    :frame_too_small => "the frame is less than 2 pixels wide or high"
+    :sample_rows_overlap => "the mosaic's stride is less than its width"
+    :too_few_samples => "the samples end before the mosaic's last row does"
+    :white_not_above_black => "the white level isn't above the black level"
+    :bad_gain => "a gain isn't a positive, finite number"
+    :crop_outside_frame => "part of the crop is outside the frame"
+    :output_rows_overlap => "the output's stride is less than three values for each pixel"
+    :output_too_small => "the output ends before the picture's last row does"
+  }
+}
