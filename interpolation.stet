@@ -4,14 +4,15 @@
 // it is below green, which is called its gap here. A gap stays smooth along an edge, and jumps
 // about when it's estimated across one, and that's also how an edge's direction is found.
 
+import ./tone { to_level }
 import ./plane {
   Bit, CellRows, Plane, Site, Spot, blank, blue_site, cells_across, green_beside_blue,
   green_beside_red, max_cells_down, red_site,
 }
 
-// A tile's levels, and what each stage works out from them.
+// A tile's tones, and what each stage works out from them.
 pub data Planes {
-  levels: Plane = blank,
+  tones: Plane = blank,
   // The gap of the color that shares a row with each pixel, going by that row alone.
   row_gap: Plane = blank,
   // The same for its column.
@@ -25,7 +26,7 @@ pub data Planes {
   other_gap: Plane = blank,
 }
 
-// Runs the stages on the levels in the first `rows` rows of cells.
+// Runs the stages on the tones in the first `rows` rows of cells.
 pub simd fn Planes.interpolate(edit self, rows: CellRows) {
   @find_line_gaps(red_site, rows)
   @find_line_gaps(green_beside_red, rows)
@@ -42,16 +43,16 @@ pub simd fn Planes.interpolate(edit self, rows: CellRows) {
 inline fn Planes.find_line_gaps(edit self, site: Site, rows: CellRows) {
   for cell in cells_across..(rows - 1) * cells_across {
     spot = Spot { site, cell }
-    @row_gap[spot.here()] = line_gap(@levels, spot, 1, 0)
-    @column_gap[spot.here()] = line_gap(@levels, spot, 0, 1)
+    @row_gap[spot.here()] = line_gap(@tones, spot, 1, 0)
+    @column_gap[spot.here()] = line_gap(@tones, spot, 0, 1)
   }
 }
 
 // A line's pixels alternate between green and another color. This compares the two, each smoothed
 // about the spot.
-inline fn line_gap(levels: Plane, spot: Spot, dx: Int, dy: Int) -> F32 {
-  beside = mean_of_pair(levels, spot, dx, dy)
-  own = (mean_of_pair(levels, spot, 2 * dx, 2 * dy) + levels[spot.here()]) * 0.5
+inline fn line_gap(tones: Plane, spot: Spot, dx: Int, dy: Int) -> F32 {
+  beside = mean_of_pair(tones, spot, dx, dy)
+  own = (mean_of_pair(tones, spot, 2 * dx, 2 * dy) + tones[spot.here()]) * 0.5
   if spot.site.x == spot.site.y { beside - own } else { own - beside }
 }
 
@@ -98,7 +99,7 @@ inline fn Planes.diagonal_roughness(self, spot: Spot, dy: Int) -> F32 {
   (@own_gap[before] - @own_gap[after]).abs() + bend.abs()
 }
 
-inline fn Planes.green_at(self, index: Int) -> F32 { @levels[index] + @own_gap[index] }
+inline fn Planes.green_at(self, index: Int) -> F32 { @tones[index] + @own_gap[index] }
 
 // The red, green and blue of each pixel in one of a tile's rows.
 pub type RgbRow = [u16; 6 * cells_across]
@@ -131,17 +132,17 @@ inline fn Planes.color(self, spot: Spot) -> (u16, u16, u16) {
   }
 
   (red, blue) = if spot.site.y == 0 { (in_row, out_of_row) } else { (out_of_row, in_row) }
-  (to_output(red), to_output(green), to_output(blue))
+  (to_level(red), to_level(green), to_level(blue))
 }
 
 // These two return the color that the spot's row records besides green, then green, then the third.
 inline fn Planes.estimate_at_red_or_blue(self, spot: Spot) -> (F32, F32, F32) {
   green = @green_at(spot.here())
-  (@levels[spot.here()], green, green - @other_gap[spot.here()])
+  (@tones[spot.here()], green, green - @other_gap[spot.here()])
 }
 
 inline fn Planes.estimate_at_green(self, spot: Spot) -> (F32, F32, F32) {
-  green = @levels[spot.here()]
+  green = @tones[spot.here()]
   upright = (mean_of_pair(@upright, spot, 1, 0) + mean_of_pair(@upright, spot, 0, 1)) * 0.5
   in_row = blend(mean_of_pair(@own_gap, spot, 1, 0), mean_of_pair(@other_gap, spot, 0, 1), upright)
   out_of_row =
@@ -149,18 +150,18 @@ inline fn Planes.estimate_at_green(self, spot: Spot) -> (F32, F32, F32) {
   (green - in_row, green, green - out_of_row)
 }
 
-// An estimate can overshoot at a sharp edge, so it's clipped as well as rounded.
-inline fn to_output(level: F32) -> u16 { u16((level + 0.5).to_int_clamped(0, 65_535)) }
-
 inline fn mean_of_pair(plane: Plane, spot: Spot, dx: Int, dy: Int) -> F32 {
   (plane[spot.near(-dx, -dy)] + plane[spot.near(dx, dy)]) * 0.5
 }
 
+// Roughness well below 1/256 of a tone, which is at most two levels, counts as none.
+const least_squared_roughness: F32 = 1.0 / 65_536.0
+
 // Weighs two directions by their roughness. It's near 1 if the second is much the smoother, and a
 // half if they're alike, even if both are perfectly smooth.
 inline fn trust_in_second(first: F32, second: F32) -> F32 {
-  against_first = first * first + 1.0
-  against_first / (against_first + (second * second + 1.0))
+  against_first = first * first + least_squared_roughness
+  against_first / (against_first + (second * second + least_squared_roughness))
 }
 
 inline fn blend(first: F32, second: F32, share: F32) -> F32 { first + (second - first) * share }

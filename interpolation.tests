@@ -1,3 +1,5 @@
+import arrays
+
 type Rgb = [u16; 3]
 
 const side = 24
@@ -9,7 +11,7 @@ fn rebuild(scene: fn(Int, Int) -> Rgb) -> List<(Int, Int, Rgb)> {
   corner = Spot { site: red_site, cell: 0 }
   for y in 0..side {
     for x in 0..side {
-      planes.levels[corner.near(x, y)] = F32(scene(x, y)[x % 2 + y % 2])
+      planes.tones[corner.near(x, y)] = F32(scene(x, y)[x % 2 + y % 2]).sqrt()
     }
   }
 
@@ -37,8 +39,9 @@ fn worst_error(scene: fn(Int, Int) -> Rgb) -> Int {
 
 test "a flat color stays flat" (color: Rgb) { expect worst_error((_, _) => color) == 0 }
 
-test "an even slope of color stays even" {
-  expect worst_error((x, y) => [u16(900 * x), u16(300 * x + 700 * y), u16(30_000 - 500 * y)]) == 0
+test "an even slope of tone stays even" {
+  expect worst_error((x, y) => arrays.map([9 * x, 3 * x + 7 * y, 250 - 5 * y], n => u16(n * n)))
+    == 0
 }
 
 test "a gray edge along a row or a column stays sharp and gray" (before: u16, after: u16) {

@@ -38,7 +38,7 @@ fn paint_tile(
   edit out: [u16],
   stride: u32,
 ) {
-  tile.load(frame, balance, edit planes.levels)
+  tile.load(frame, balance, edit planes.tones)
   planes.interpolate(tile.cell_rows(frame))
 
   first = tile.first_site(frame)

@@ -53,33 +53,44 @@ fn level(mosaic: Mosaic, x: Int, y: Int) -> F32 {
   min(F32(sample - mosaic.black_level) * slope, 65_535.0).round_half_even()
 }
 
-fn line_gaps(mosaic: Mosaic, levels: Grid, dx: Int, dy: Int) -> Grid {
+fn line_gaps(mosaic: Mosaic, tones: Grid, dx: Int, dy: Int) -> Grid {
   grid(mosaic, 4, (x, y) => {
-    gap = levels.pair(x, y, dx, dy) - (levels.pair(x, y, 2 * dx, 2 * dy) + levels.at(x, y)) / 2.0
+    gap = tones.pair(x, y, dx, dy) - (tones.pair(x, y, 2 * dx, 2 * dy) + tones.at(x, y)) / 2.0
     if letter(mosaic, x, y) == 'g' { -gap } else { gap }
   })
 }
 
 fn roughness(gaps: Grid, x: Int, y: Int, dx: Int, dy: Int) -> F32 {
   var total: F32 = 0.0
-  for j in y - 1..=y + 1 {
-    for i in x - 1..=x + 1 {
-      total += (gaps.at(i - dx, j - dy) - gaps.at(i + dx, j + dy)).abs()
+  for across in -1..=1 {
+    var line: F32 = 0.0
+    for along in -1..=1 {
+      (i, j) = (x + along * dx + across * dy, y + along * dy + across * dx)
+      line += (gaps.at(i - dx, j - dy) - gaps.at(i + dx, j + dy)).abs()
     }
+
+    total += line
   }
 
   total
 }
 
-fn share(a: F32, b: F32) -> F32 { (a * a + 1.0) / ((a * a + 1.0) + (b * b + 1.0)) }
+fn share(a: F32, b: F32) -> F32 {
+  tiny: F32 = 1.0 / 65_536.0
+  (a * a + tiny) / ((a * a + tiny) + (b * b + tiny))
+}
+
 fn mix(a: F32, b: F32, part: F32) -> F32 { a + (b - a) * part }
 
 // Returns the whole picture, with no padding between its rows.
 pub fn develop(mosaic: Mosaic) -> List<u16> {
-  levels =
-    grid(mosaic, 6, (x, y) => level(mosaic, bounce(x, mosaic.width), bounce(y, mosaic.height)))
-  across = line_gaps(mosaic, levels, 1, 0)
-  down = line_gaps(mosaic, levels, 0, 1)
+  tones = grid(
+    mosaic,
+    6,
+    (x, y) => level(mosaic, bounce(x, mosaic.width), bounce(y, mosaic.height)).sqrt(),
+  )
+  across = line_gaps(mosaic, tones, 1, 0)
+  down = line_gaps(mosaic, tones, 0, 1)
   upright =
     grid(mosaic, 2, (x, y) => share(roughness(across, x, y, 1, 0), roughness(down, x, y, 0, 1)))
 
@@ -89,7 +100,7 @@ pub fn develop(mosaic: Mosaic) -> List<u16> {
     if letter(mosaic, x, y) == 'g' { 0.0 } else { mix(by_row, by_column, upright.at(x, y)) }
   })
 
-  green = grid(mosaic, 2, (x, y) => levels.at(x, y) + own.at(x, y))
+  green = grid(mosaic, 2, (x, y) => tones.at(x, y) + own.at(x, y))
   other = grid(mosaic, 1, (x, y) => {
     rough = [1, -1].map(
       dy => (own.at(x - 1, y - dy) - own.at(x + 1, y + dy)).abs()
@@ -103,7 +114,7 @@ pub fn develop(mosaic: Mosaic) -> List<u16> {
     for x in 0..Int(mosaic.width) {
       for wanted in "rgb".bytes {
         value = if wanted == letter(mosaic, x, y) {
-          levels.at(x, y)
+          tones.at(x, y)
         } else if wanted == 'g' {
           green.at(x, y)
         } else if letter(mosaic, x, y) != 'g' {
@@ -125,7 +136,7 @@ pub fn develop(mosaic: Mosaic) -> List<u16> {
             - mix(beside, above, (upright.pair(x, y, 1, 0) + upright.pair(x, y, 0, 1)) / 2.0)
         }
 
-        out.push(u16((value + 0.5).to_int_clamped(0, 65_535)))
+        out.push(if value < 0.0 { 0 } else { u16((value * value + 0.5).to_int_clamped(0, 65_535)) })
       }
     }
   }

@@ -1,10 +1,11 @@
-// A piece of the picture that's worked out in one go, and the loading of the levels that it needs.
+// A piece of the picture that's worked out in one go, and the loading of the tones that it needs.
 
 import ./balance { Balance, Ramp }
 import ./frame { Frame, first_red, reflect }
 import ./plane { Bit, CellRows, Plane, Site, Spot, cells_across, max_cells_down }
+import ./tone { to_tone }
 
-// A pixel's color depends on levels up to this many pixels away. A tile loads that much more on
+// A pixel's color depends on samples up to this many pixels away. A tile loads that much more on
 // every side, so a pixel gets the same color whichever tile it's in.
 pub const margin = 6
 
@@ -32,8 +33,8 @@ pub fn Tile.cell_rows(self, frame: Frame) -> CellRows {
 
 type RawRow = [u16; loaded_width]
 
-// Fills `levels` for the tile and its margins. Beyond the frame's edges, the frame is reflected.
-pub fn Tile.load(self, frame: Frame, balance: Balance, edit levels: Plane) {
+// Fills `tones` for the tile and its margins. Beyond the frame's edges, the frame is reflected.
+pub fn Tile.load(self, frame: Frame, balance: Balance, edit tones: Plane) {
   require @x < frame.width
 
   first = @first_site(frame)
@@ -43,9 +44,9 @@ pub fn Tile.load(self, frame: Frame, balance: Balance, edit levels: Plane) {
   var raw: RawRow = [0; loaded_width]
   for row in 0..@cell_rows(frame) {
     read_row(frame, left, top + 2 * row, edit raw)
-    level_row(raw, balance.red, balance.green, row, 0, edit levels)
+    convert_row(raw, balance.red, balance.green, row, 0, edit tones)
     read_row(frame, left, top + 2 * row + 1, edit raw)
-    level_row(raw, balance.green, balance.blue, row, 1, edit levels)
+    convert_row(raw, balance.green, balance.blue, row, 1, edit tones)
   }
 }
 
@@ -62,12 +63,12 @@ fn read_row(frame: Frame, left: Int, y: Int, edit raw: RawRow) {
   for x in to..min(to + margin, right) { raw[x - left] = samples[reflect(x, frame.width)] }
 }
 
-simd fn level_row(raw: RawRow, even: Ramp, odd: Ramp, row: Int, y: Bit, edit levels: Plane) {
+simd fn convert_row(raw: RawRow, even: Ramp, odd: Ramp, row: Int, y: Bit, edit tones: Plane) {
   require 0 <= row < max_cells_down
 
   for column in 0..cells_across {
     spot = Spot { site: Site { x: 0, y }, cell: row * cells_across + column }
-    levels[spot.here()] = even.level(raw[2 * column])
-    levels[spot.near(1, 0)] = odd.level(raw[2 * column + 1])
+    tones[spot.here()] = to_tone(even.level(raw[2 * column]))
+    tones[spot.near(1, 0)] = to_tone(odd.level(raw[2 * column + 1]))
   }
 }

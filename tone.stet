@@ -1,0 +1,10 @@
+// A tone is the square root of a level. Colors are interpolated as tones, which are spaced much as
+// the eye sees them. As levels, a small error on an edge's bright side would show as a colored
+// fringe on its dark side.
+
+pub inline fn to_tone(level: F32) -> F32 { level.sqrt() }
+
+// An estimate can overshoot either way at a sharp edge, so it's clipped as well as rounded.
+pub inline fn to_level(tone: F32) -> u16 {
+  u16((tone * tone.abs() + 0.5).to_int_clamped(0, 65_535))
+}
