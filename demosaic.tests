@@ -162,3 +162,34 @@ test "a crop that leaves the frame is refused, and an empty one writes nothing" 
   develop_crop(mosaic, Crop { x: 1, y: 1, width: 3, height: 0 }, edit out, 9)
   expect out.all(value => value == 7)
 }
+
+fn pixel_at(rgb: [u16], width: Int, x: Int, y: Int) -> [u16] { rgb.chunk(y * width + x, 3) }
+
+test "a saturated area is white up to its edges, whatever the gains and whatever is around it" (
+  seed: u16,
+  pattern: Pattern,
+  red: Gain,
+  green: Gain,
+  blue: Gain,
+) {
+  (left, top) = (Sim.below(11), Sim.below(11))
+  (right, bottom) = (left + 2 + Sim.below(11 - left), top + 2 + Sim.below(11 - top))
+  var samples = noise(seed, 12 * 12)
+  for y in top..bottom {
+    for x in left..right { samples[y * 12 + x] = u16(4000 + Sim.below(3)) }
+  }
+
+  for gains in [daylight, Gains { red: 0.3, green: 0.5, blue: 0.9 }, Gains { red, green, blue }] {
+    rgb = developed(mosaic_of(samples, 12, pattern, gains))
+    for y in top..bottom {
+      for x in left..right { expect pixel_at(rgb, 12, x, y) == [65_535; 3] }
+    }
+  }
+}
+
+test "an area that's saturated in only some colors keeps its hue" {
+  samples = List.filled_by(8 * 8, i => if i % 2 == 1 and i / 8 % 2 == 1 { u16(64) } else { 4095 })
+  expect developed(mosaic_of(samples, 8, :rggb))
+    .chunks(3)
+    .all(pixel => pixel == [65_535, 65_535, 0])
+}

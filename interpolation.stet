@@ -4,7 +4,7 @@
 // it is below green, which is called its gap here. A gap stays smooth along an edge, and jumps
 // about when it's estimated across one, and that's also how an edge's direction is found.
 
-import ./tone { to_level }
+import ./tone { full_tone, to_level }
 import ./plane {
   Bit, CellRows, Plane, Site, Spot, blank, blue_site, cells_across, green_beside_blue,
   green_beside_red, max_cells_down, red_site,
@@ -132,7 +132,28 @@ inline fn Planes.color(self, spot: Spot) -> (u16, u16, u16) {
   }
 
   (red, blue) = if spot.site.y == 0 { (in_row, out_of_row) } else { (out_of_row, in_row) }
-  (to_level(red), to_level(green), to_level(blue))
+  is_white = is_blown(@tones, spot)
+  (output(red, is_white), output(green, is_white), output(blue, is_white))
+}
+
+inline fn output(tone: F32, is_white: Bool) -> u16 {
+  to_level(if is_white { full_tone } else { tone })
+}
+
+// Says whether a pixel is in any two-by-two square, and so a sample of every color, that's all at
+// full brightness. Estimates alone would let the colors around such an area tint its rim.
+inline fn is_blown(tones: Plane, spot: Spot) -> Bool {
+  with_left = min(tones[spot.near(-1, 0)], brighter_pair(tones, spot, -1))
+  with_right = min(tones[spot.near(1, 0)], brighter_pair(tones, spot, 1))
+  min(tones[spot.here()], max(with_left, with_right)) >= full_tone
+}
+
+// Takes the two pixels above that complete a square on one side, and the two below, and returns the
+// dimmer tone of the brighter pair.
+inline fn brighter_pair(tones: Plane, spot: Spot, dx: Int) -> F32 {
+  above = min(tones[spot.near(0, -1)], tones[spot.near(dx, -1)])
+  below = min(tones[spot.near(0, 1)], tones[spot.near(dx, 1)])
+  max(above, below)
 }
 
 // These two return the color that the spot's row records besides green, then green, then the third.

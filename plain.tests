@@ -82,6 +82,14 @@ fn share(a: F32, b: F32) -> F32 {
 
 fn mix(a: F32, b: F32, part: F32) -> F32 { a + (b - a) * part }
 
+fn is_in_full_square(tones: Grid, x: Int, y: Int) -> Bool {
+  [(x - 1, y - 1), (x, y - 1), (x - 1, y), (x, y)].any(
+    ((left, top)) => [0, 1, 2, 3].all(
+      k => tones.at(left + k % 2, top + k / 2) == F32(65_535).sqrt()
+    )
+  )
+}
+
 // Returns the whole picture, with no padding between its rows.
 pub fn develop(mosaic: Mosaic) -> List<u16> {
   tones = grid(
@@ -113,7 +121,9 @@ pub fn develop(mosaic: Mosaic) -> List<u16> {
   for y in 0..Int(mosaic.height) {
     for x in 0..Int(mosaic.width) {
       for wanted in "rgb".bytes {
-        value = if wanted == letter(mosaic, x, y) {
+        value = if is_in_full_square(tones, x, y) {
+          256.0
+        } else if wanted == letter(mosaic, x, y) {
           tones.at(x, y)
         } else if wanted == 'g' {
           green.at(x, y)

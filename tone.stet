@@ -2,6 +2,10 @@
 // the eye sees them. As levels, a small error on an edge's bright side would show as a colored
 // fringe on its dark side.
 
+import ./balance { full }
+
+pub const full_tone = to_tone(full)
+
 pub inline fn to_tone(level: F32) -> F32 { level.sqrt() }
 
 // An estimate can overshoot either way at a sharp edge, so it's clipped as well as rounded.
