@@ -10,6 +10,10 @@ pub type Problem =
   | white_not_above_black
   // A gain is zero, negative, infinite or not a number.
   | bad_gain
+  // A listed dead pixel is outside the frame.
+  | dead_pixel_outside_frame
+  // Every pixel of one color is dead, so there's nothing to mend them from.
+  | whole_color_dead
   // Part of the crop is outside the frame.
   | crop_outside_frame
   // The output's stride is less than the three values for each pixel of a row.
@@ -25,6 +29,8 @@ export fn describe(problem: Problem) -> Str {
     :too_few_samples => "the samples end before the mosaic's last row does"
     :white_not_above_black => "the white level isn't above the black level"
     :bad_gain => "a gain isn't a positive, finite number"
+    :dead_pixel_outside_frame => "a dead pixel is outside the frame"
+    :whole_color_dead => "every pixel of one color is dead"
     :crop_outside_frame => "part of the crop is outside the frame"
     :output_rows_overlap => "the output's stride is less than three values for each pixel"
     :output_too_small => "the output ends before the picture's last row does"

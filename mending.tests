@@ -1,0 +1,68 @@
+import ./frame { Pattern }
+
+const side = 12
+
+// Records a gray scene on a sensor whose dead pixels are stuck at 65535, and mends it.
+fn mend(pattern: Pattern, dead: [Pixel], scene: fn(Int, Int) -> u16) -> List<u16> {
+  var samples = record(scene)
+  for pixel in dead { samples[pixel.y * side + pixel.x] = 65_535 }
+  mended = Mended(Frame(samples, side, side, side, pattern), dead)
+
+  var out = List.filled(side * side, u16(0))
+  for y in 0..side { mended.read(0, y, edit out.chunk(y, side)) }
+  out
+}
+
+fn record(scene: fn(Int, Int) -> u16) -> List<u16> {
+  List.filled_by(side * side, i => scene(i % side, i / side))
+}
+
+fn pixels_where(is_dead: fn(Int, Int) -> Bool) -> List<Pixel> {
+  all_pixels = List.filled_by(side * side, i => Pixel { x: u32(i % side), y: u32(i / side) })
+  all_pixels.filter(pixel => is_dead(pixel.x, pixel.y))
+}
+
+fn two_tones(is_bright: Bool) -> u16 {
+  if is_bright { 3000 } else { 200 }
+}
+
+test "a dead pixel on either side of an edge is mended along it" {
+  pattern = each(Pattern.rggb, :grbg)
+  (dx, dy) = each((1, 0), (0, 1), (1, 1), (1, -1))
+  edge = 6 * (dx + dy) + each(0, 1)
+  expect mend(pattern, [Pixel { x: 6, y: 6 }], (x, y) => two_tones(x * dx + y * dy < edge))
+    == record((x, y) => two_tones(x * dx + y * dy < edge))
+}
+
+test "a dead column is mended from both sides" {
+  dead = pixels_where((x, _) => x == 5)
+  expect mend(each(Pattern.all), dead, (x, y) => u16(100 * x + 7 * y))
+    == record((x, y) => u16(100 * x + 7 * y))
+}
+
+test "one live pixel of each color is enough for a whole frame" {
+  dead = pixels_where((x, y) => x + y > 2 or x == 2 or y == 2 or (x, y) == (0, 1))
+  expect mend(:rggb, dead, (x, y) => u16(1 + x % 2 + y % 2))
+    == record((x, y) => u16(1 + x % 2 + y % 2))
+}
+
+test "a color with no live pixel is refused" {
+  color = each(0..3)
+  expect mend(
+    :rggb,
+    pixels_where((x, y) => x % 2 + y % 2 == color),
+    (_, _) => 9,
+  ) fails :whole_color_dead
+}
+
+test "a dead pixel outside the frame is refused" {
+  samples = record((_, _) => 9)
+  outside = each(Pixel { x: side, y: 0 }, Pixel { x: 0, y: side })
+  expect Mended(Frame(samples, side, side, side, :rggb), [outside]) fails :dead_pixel_outside_frame
+}
+
+test "the list's order and its repeats make no difference" {
+  dead = pixels_where((x, y) => 2 < x < 10 and 1 < y < 9)
+  expect mend(:gbrg, dead.reversed() + dead[..9], (x, y) => u16(x * x * y))
+    == mend(:gbrg, dead, (x, y) => u16(x * x * y))
+}
