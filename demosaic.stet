@@ -2,6 +2,7 @@
 
 import ./balance { Balance, Gains }
 import ./frame { Frame, Pattern, holds_rows }
+import ./mending { Mended, Pixel }
 import ./picture { Crop }
 import ./problem { Problem }
 
@@ -19,6 +20,8 @@ pub data Mosaic {
   // The lowest reading of a saturated pixel, such as 4095 for a 12-bit sensor.
   white_level: u16,
   gains: Gains,
+  // The pixels whose samples are to be ignored, in any order. A pixel may be listed twice.
+  dead_pixels: [Pixel],
 }
 
 // Fills `out` with the whole picture: linear red, green and blue for each pixel, from 0 to 65535.
@@ -33,6 +36,7 @@ export fn develop(mosaic: Mosaic, edit out: [u16], out_stride: u32) fails Proble
 export fn develop_crop(mosaic: Mosaic, crop: Crop, edit out: [u16], out_stride: u32) fails Problem {
   frame = Frame(mosaic.samples, mosaic.width, mosaic.height, mosaic.stride, mosaic.pattern)
   balance = Balance(mosaic.black_level, mosaic.white_level, mosaic.gains)
+  mended = Mended(frame, mosaic.dead_pixels)
 
   if not crop.is_inside(frame) { fail :crop_outside_frame }
   if crop.width == 0 or crop.height == 0 { return }
@@ -41,5 +45,5 @@ export fn develop_crop(mosaic: Mosaic, crop: Crop, edit out: [u16], out_stride: 
   if out_stride < row_size { fail :output_rows_overlap }
   if not holds_rows(out.size, row_size, crop.height, out_stride) { fail :output_too_small }
 
-  picture.paint(frame, balance, crop, edit out, out_stride)
+  picture.paint(mended, balance, crop, edit out, out_stride)
 }

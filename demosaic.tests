@@ -20,6 +20,7 @@ fn mosaic_of(samples: [u16], width: u32, pattern: Pattern, gains: Gains = daylig
     black_level: 64,
     white_level: 4000,
     gains,
+    dead_pixels: [],
   }
 }
 
@@ -31,6 +32,17 @@ fn noise(seed: Int, count: Int) -> List<u16> {
   }
 
   samples
+}
+
+// Random pixels, with repeats. The first two-by-two are spared, so that every color has a live one.
+fn scatter(seed: Int, width: Int, height: Int, count: Int) -> List<Pixel> {
+  var rng = random.new(seed), pixels = List<Pixel>()
+  for _ in 0..count {
+    pixel = Pixel { x: u32(rng.below(width)), y: u32(rng.below(height)) }
+    if pixel.x >= 2 or pixel.y >= 2 { pixels.push(pixel) }
+  }
+
+  pixels
 }
 
 fn developed(mosaic: Mosaic) -> List<u16> {
@@ -63,7 +75,8 @@ test "a frame of several tiles matches the plain version" {
     (tile.max_width + 3, tile.max_height + 3),
   )
   samples = noise(1, width * height)
-  mosaic = mosaic_of(samples, u32(width), each(Pattern.all))
+  dead_pixels = scatter(1, width, height, width * height / 20)
+  mosaic = Mosaic { ..mosaic_of(samples, u32(width), each(Pattern.all)), dead_pixels }
   expect developed(mosaic) == plain.develop(mosaic)
 }
 
@@ -127,7 +140,8 @@ test "a crop is that area of the whole picture" (
   pattern: Pattern,
 ) {
   samples = noise(seed, width * height)
-  mosaic = mosaic_of(samples, width, pattern)
+  dead_pixels = scatter(seed, width, height, Sim.below(width * height))
+  mosaic = Mosaic { ..mosaic_of(samples, width, pattern), dead_pixels }
   (x, y) = (u32(Sim.below(width)), u32(Sim.below(height)))
   crop = Crop { x, y, width: u32(1 + Sim.below(width - x)), height: u32(1 + Sim.below(height - y)) }
   expect cropped(mosaic, crop) == cut_out(developed(mosaic), width, crop)
@@ -137,7 +151,8 @@ test "so is a crop of several tiles that starts on an odd row or column" {
   set_time_limit(120s)
   (width, height) = (u32(tile.max_width + 20), u32(tile.max_height + 20))
   samples = noise(4, width * height)
-  mosaic = mosaic_of(samples, width, each(Pattern.all))
+  dead_pixels = scatter(4, width, height, 1000)
+  mosaic = Mosaic { ..mosaic_of(samples, width, each(Pattern.all)), dead_pixels }
   whole = developed(mosaic)
   for (x, y) in [(u32(1), u32(0)), (0, 1), (7, 9), (8, 8)] {
     crop = Crop { x, y, width: width - 9, height: height - 9 }
@@ -192,4 +207,50 @@ test "an area that's saturated in only some colors keeps its hue" {
   expect developed(mosaic_of(samples, 8, :rggb))
     .chunks(3)
     .all(pixel => pixel == [65_535, 65_535, 0])
+}
+
+test "a frame with any share of dead pixels matches the plain version" (
+  seed: u16,
+  width: Side,
+  height: Side,
+  pattern: Pattern,
+) {
+  samples = noise(seed, width * height)
+  for tenths in [1, 6, 30] {
+    dead_pixels = scatter(seed, width, height, width * height * tenths / 10)
+    mosaic = Mosaic { ..mosaic_of(samples, width, pattern), dead_pixels }
+    expect developed(mosaic) == plain.develop(mosaic)
+  }
+}
+
+test "what dead pixels read makes no difference" (
+  seed: u16,
+  width: Side,
+  height: Side,
+  pattern: Pattern,
+  stuck_at: u16,
+) {
+  samples = noise(seed, width * height)
+  for tenths in [1, 6, 30] {
+    dead_pixels = scatter(seed, width, height, width * height * tenths / 10)
+    var stuck = copy samples
+    for pixel in dead_pixels { stuck[pixel.y * width + pixel.x] = stuck_at }
+
+    mosaic = Mosaic { ..mosaic_of(samples, width, pattern), dead_pixels }
+    expect developed(Mosaic { ..mosaic, samples: stuck }) == developed(mosaic)
+  }
+}
+
+test "a saturated frame is white however many of its pixels are dead" (
+  seed: u16,
+  width: Side,
+  height: Side,
+  pattern: Pattern,
+) {
+  dead_pixels = scatter(seed, width, height, Sim.below(4 * width * height))
+  var samples = List.filled(width * height, u16(4000))
+  for pixel in dead_pixels { samples[pixel.y * width + pixel.x] = 0 }
+
+  mosaic = Mosaic { ..mosaic_of(samples, width, pattern), dead_pixels }
+  expect developed(mosaic).all(value => value == 65_535)
 }

@@ -3,6 +3,7 @@
 import ./balance { Balance }
 import ./frame { Frame }
 import ./interpolation { Planes, RgbRow }
+import ./mending { Mended }
 import ./plane { cells_across }
 import ./tile { Tile, margin, max_height, max_width }
 
@@ -14,7 +15,7 @@ pub fn Crop.is_inside(self, frame: Frame) -> Bool {
 }
 
 // Each band of tiles has its own rows of the output, so the bands run in parallel.
-pub fn paint(frame: Frame, balance: Balance, crop: Crop, edit out: [u16], stride: u32) {
+pub fn paint(mended: Mended, balance: Balance, crop: Crop, edit out: [u16], stride: u32) {
   used = Int(crop.height - 1) * stride + 3 * Int(crop.width)
   out[..used].parallel_chunks(max_height * Int(stride), (start, edit band) => {
     top = start / stride
@@ -24,24 +25,24 @@ pub fn paint(frame: Frame, balance: Balance, crop: Crop, edit out: [u16], stride
     for left in 0..Int(crop.width) by max_width {
       width = min(max_width, crop.width - left)
       tile = Tile { x: u32(crop.x + left), y: u32(crop.y + top), width, height }
-      paint_tile(frame, balance, tile, edit planes, edit band[3 * left..], stride)
+      paint_tile(mended, balance, tile, edit planes, edit band[3 * left..], stride)
     }
   })
 }
 
 // `out` starts at the tile's first pixel.
 fn paint_tile(
-  frame: Frame,
+  mended: Mended,
   balance: Balance,
   tile: Tile,
   edit planes: Planes,
   edit out: [u16],
   stride: u32,
 ) {
-  tile.load(frame, balance, edit planes.tones)
-  planes.interpolate(tile.cell_rows(frame))
+  tile.load(mended, balance, edit planes.tones)
+  planes.interpolate(tile.cell_rows(mended.frame))
 
-  first = tile.first_site(frame)
+  first = tile.first_site(mended.frame)
   skipped = 3 * (margin + first.x)
   size = 3 * tile.width
   var rgb: RgbRow = [0; 6 * cells_across]

@@ -35,8 +35,42 @@ fn bounce(at: Int, side: Int) -> Int {
   if at < 0 { bounce(-at, side) } else if at >= side { bounce(2 * side - 2 - at, side) } else { at }
 }
 
-fn level(mosaic: Mosaic, x: Int, y: Int) -> F32 {
-  sample = mosaic.samples[y * mosaic.stride + x]
+// Sweeps the frame until no dead pixel is left, or none of those left can be mended.
+fn mend(mosaic: Mosaic) -> Map<(Int, Int), Int> {
+  dead = Set.of(mosaic.dead_pixels.map(pixel => (Int(pixel.x), Int(pixel.y))))
+  var known = Map<(Int, Int), Int>()
+  for y in 0..Int(mosaic.height) {
+    for x in 0..Int(mosaic.width) {
+      if not dead.has((x, y)) { known[(x, y)] = mosaic.samples[y * mosaic.stride + x] }
+    }
+  }
+
+  loop {
+    var found = List<(Int, Int, Int)>()
+    for (x, y) in dead {
+      if not known.has((x, y)) and guess(mosaic, known, x, y) is some(sample) {
+        found.push((x, y, sample))
+      }
+    }
+
+    if found.is_empty() { return known }
+    for (x, y, sample) in found { known[(x, y)] = sample }
+  }
+}
+
+fn guess(mosaic: Mosaic, known: Map<(Int, Int), Int>, x: Int, y: Int) -> Int? {
+  lines = [(1, 0), (0, 1), (1, 1), (1, -1)].map(((dx, dy)) => {
+    step = if letter(mosaic, x + dx, y + dy) == letter(mosaic, x, y) { 1 } else { 2 }
+    [-step, step].filter_map(n => known.get((x + n * dx, y + n * dy)).map(sample => sample))
+  })
+
+  pairs = lines.filter(line => line.size == 2).sorted_by(pair => (pair[0] - pair[1]).abs())
+  used = if pairs.is_empty() { lines.flatten() } else { pairs[0] }
+  if used.is_empty() { none } else { (2 * used.sum() + used.size) / (2 * used.size) }
+}
+
+fn level(mosaic: Mosaic, known: Map<(Int, Int), Int>, x: Int, y: Int) -> F32 {
+  sample = known.get((x, y)) else panic("a whole color is dead")
   if sample >= mosaic.white_level { return 65_535.0 }
   if sample <= mosaic.black_level { return 0.0 }
 
@@ -92,10 +126,11 @@ fn is_in_full_square(tones: Grid, x: Int, y: Int) -> Bool {
 
 // Returns the whole picture, with no padding between its rows.
 pub fn develop(mosaic: Mosaic) -> List<u16> {
+  known = mend(mosaic)
   tones = grid(
     mosaic,
     6,
-    (x, y) => level(mosaic, bounce(x, mosaic.width), bounce(y, mosaic.height)).sqrt(),
+    (x, y) => level(mosaic, known, bounce(x, mosaic.width), bounce(y, mosaic.height)).sqrt(),
   )
   across = line_gaps(mosaic, tones, 1, 0)
   down = line_gaps(mosaic, tones, 0, 1)

@@ -2,6 +2,7 @@
 
 import ./balance { Balance, Ramp }
 import ./frame { Frame, first_red, reflect }
+import ./mending { Mended }
 import ./plane { Bit, CellRows, Plane, Site, Spot, cells_across, max_cells_down }
 import ./tone { to_tone }
 
@@ -34,33 +35,39 @@ pub fn Tile.cell_rows(self, frame: Frame) -> CellRows {
 type RawRow = [u16; loaded_width]
 
 // Fills `tones` for the tile and its margins. Beyond the frame's edges, the frame is reflected.
-pub fn Tile.load(self, frame: Frame, balance: Balance, edit tones: Plane) {
-  require @x < frame.width
+pub fn Tile.load(self, mended: Mended, balance: Balance, edit tones: Plane) {
+  require @x < mended.frame.width
 
-  first = @first_site(frame)
+  first = @first_site(mended.frame)
   left = Int(@x) - first.x - margin
   top = Int(@y) - first.y - margin
 
   var raw: RawRow = [0; loaded_width]
-  for row in 0..@cell_rows(frame) {
-    read_row(frame, left, top + 2 * row, edit raw)
+  for row in 0..@cell_rows(mended.frame) {
+    read_row(mended, left, top + 2 * row, edit raw)
     convert_row(raw, balance.red, balance.green, row, 0, edit tones)
-    read_row(frame, left, top + 2 * row + 1, edit raw)
+    read_row(mended, left, top + 2 * row + 1, edit raw)
     convert_row(raw, balance.green, balance.blue, row, 1, edit tones)
   }
 }
 
 // Reads row `y` from column `left` on, as far as a margin past the frame's right edge.
-fn read_row(frame: Frame, left: Int, y: Int, edit raw: RawRow) {
-  require -margin - 1 <= left < frame.width
+fn read_row(mended: Mended, left: Int, y: Int, edit raw: RawRow) {
+  require -margin - 1 <= left < mended.frame.width
 
-  samples = frame.row(reflect(y, frame.height))
+  width = mended.frame.width
+  row = reflect(y, mended.frame.height)
   right = left + loaded_width
-  (from, to) = (max(left, 0), min(right, frame.width))
-  raw[from - left..to - left].copy_from(samples[from..to])
+  (from, to) = (max(left, 0), min(right, width))
+  mended.read(from, row, edit raw[from - left..to - left])
 
-  for x in left..from { raw[x - left] = samples[reflect(x, frame.width)] }
-  for x in to..min(to + margin, right) { raw[x - left] = samples[reflect(x, frame.width)] }
+  for x in left..from {
+    mended.read(reflect(x, width), row, edit raw.chunk(x - left, 1))
+  }
+
+  for x in to..min(to + margin, right) {
+    mended.read(reflect(x, width), row, edit raw.chunk(x - left, 1))
+  }
 }
 
 simd fn convert_row(raw: RawRow, even: Ramp, odd: Ramp, row: Int, y: Bit, edit tones: Plane) {

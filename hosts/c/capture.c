@@ -10,6 +10,10 @@ enum { WIDTH = 640, HEIGHT = 400, BLACK = 256, WHITE = 4095 };
 // The sensor is less sensitive to red and blue than to green, and these make up for it.
 static const float gains[3] = {2.0f, 1.0f, 1.6f};
 
+// These read as saturated whatever the light.
+static const demosaic_Pixel dead[] = {{12, 9}, {101, 60}, {102, 60}, {360, 345}, {333, 201}, {639, 399}};
+enum { DEAD_COUNT = sizeof dead / sizeof dead[0] };
+
 // The chart has a row of colored patches, a star, and a lamp that's far too bright for the sensor.
 static double light(double x, double y, int color) {
   static const double patches[8][3] = {
@@ -30,6 +34,7 @@ static void expose(uint16_t *samples) {
       samples[y * WIDTH + x] = fmin(BLACK + total / 16 / gains[color] * (WHITE - BLACK), WHITE);
     }
   }
+  for (int i = 0; i < DEAD_COUNT; i++) samples[dead[i].y * WIDTH + dead[i].x] = WHITE;
 }
 
 // The library's output is linear, so it needs a gamma curve before it's shown.
@@ -71,6 +76,7 @@ int main(int argc, char **argv) {
     .black_level = BLACK,
     .white_level = WHITE,
     .gains = {.red = gains[0], .green = gains[1], .blue = gains[2]},
+    .dead_pixels = {dead, DEAD_COUNT},
   };
   demosaic_MutableU16Slice out = {rgb, 3 * WIDTH * HEIGHT};
 
