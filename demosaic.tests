@@ -254,3 +254,17 @@ test "a saturated frame is white however many of its pixels are dead" (
   mosaic = Mosaic { ..mosaic_of(samples, width, pattern), dead_pixels }
   expect developed(mosaic).all(value => value == 65_535)
 }
+
+test "a dead pixel inside a small highlight leaves no spot in it" {
+  var samples = List.filled(12 * 12, u16(300))
+  for y in 4..8 {
+    for x in 4..8 { samples[y * 12 + x] = 4000 }
+  }
+
+  dead = Pixel { x: each(5, 6), y: each(5, 6) }
+  samples[dead.y * 12 + dead.x] = 0
+  rgb = developed(Mosaic { ..mosaic_of(samples, 12, :rggb), dead_pixels: [dead] })
+  for y in 4..8 {
+    for x in 4..8 { expect pixel_at(rgb, 12, x, y) == [65_535; 3] }
+  }
+}

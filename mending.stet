@@ -22,8 +22,9 @@ pub type Mended {
   row_starts: List<Size>,
 }
 
-// `dead` may be in any order, and may name a pixel more than once.
-pub fn Mended.new(frame: Frame, dead: [Pixel]) -> Mended {
+// `dead` may be in any order, and may name a pixel more than once. `white` is the lowest saturated
+// sample.
+pub fn Mended.new(frame: Frame, dead: [Pixel], white: u16) -> Mended {
   if dead.any(pixel => pixel.x >= frame.width or pixel.y >= frame.height) {
     fail Problem.dead_pixel_outside_frame
   }
@@ -35,7 +36,7 @@ pub fn Mended.new(frame: Frame, dead: [Pixel]) -> Mended {
     List<Size>.filled_by(frame.height + 1, y => repairs.partition_point(repair => repair.y < y))
 
   var mended = Mended { frame, repairs, row_starts }
-  mended.mend_all()
+  mended.mend_all(white)
 
   // Any two pixels of a color are joined by a chain of neighbors, so one live pixel reaches them
   // all.
@@ -78,10 +79,10 @@ fn Mended.known(self, x: Int, y: Int) -> u16? {
 }
 
 // A round's estimates are all made before any is stored, so their order doesn't matter.
-fn Mended.mend_all(edit self) {
+fn Mended.mend_all(edit self, white: u16) {
   var round = List<Size>.filled_by(@repairs.size, index => index)
   while not round.is_empty() {
-    estimates = round.filter_map(index => (index, try @estimate(@repairs[index])))
+    estimates = round.filter_map(index => (index, try @estimate(@repairs[index], white)))
     for (index, sample) in estimates {
       @repairs[index].sample = sample
       @repairs[index].progress = :mended
@@ -116,8 +117,27 @@ fn Mended.neighbors(self, repair: Repair) -> [(Int, Int); 8] {
   ]
 }
 
-fn Mended.estimate(self, repair: Repair) -> u16? {
-  estimate_from(arrays.map(@neighbors(repair), ((x, y)) => @known(x, y)))
+fn Mended.estimate(self, repair: Repair, white: u16) -> u16? {
+  around = arrays.map(@neighbors(repair), ((x, y)) => @known(x, y))
+
+  // Near a highlight's corner, the pair that agrees best may be two dark pixels outside it.
+  is_color_saturated = around.any(neighbor => neighbor is some(sample) and sample >= white)
+  if is_color_saturated and @touches_only_saturated(repair, white) { return white }
+  estimate_from(around)
+}
+
+// Says whether some of the pixels that touch a dead one are known, and all of those are saturated.
+fn Mended.touches_only_saturated(self, repair: Repair, white: u16) -> Bool {
+  var is_any_known = false
+  for dy in -1..=1 {
+    for dx in -1..=1 {
+      sample = @known(Int(repair.x) + dx, Int(repair.y) + dy) else continue
+      if sample < white { return false }
+      is_any_known = true
+    }
+  }
+
+  is_any_known
 }
 
 // Takes the mean of the two opposite neighbors that agree best, since they lie along any edge. If

@@ -6,7 +6,7 @@ const side = 12
 fn mend(pattern: Pattern, dead: [Pixel], scene: fn(Int, Int) -> u16) -> List<u16> {
   var samples = record(scene)
   for pixel in dead { samples[pixel.y * side + pixel.x] = 65_535 }
-  mended = Mended(Frame(samples, side, side, side, pattern), dead)
+  mended = Mended(Frame(samples, side, side, side, pattern), dead, 4000)
 
   var out = List.filled(side * side, u16(0))
   for y in 0..side { mended.read(0, y, edit out.chunk(y, side)) }
@@ -58,11 +58,23 @@ test "a color with no live pixel is refused" {
 test "a dead pixel outside the frame is refused" {
   samples = record((_, _) => 9)
   outside = each(Pixel { x: side, y: 0 }, Pixel { x: 0, y: side })
-  expect Mended(Frame(samples, side, side, side, :rggb), [outside]) fails :dead_pixel_outside_frame
+  expect Mended(
+    Frame(samples, side, side, side, :rggb),
+    [outside],
+    4000,
+  ) fails :dead_pixel_outside_frame
 }
 
 test "the list's order and its repeats make no difference" {
   dead = pixels_where((x, y) => 2 < x < 10 and 1 < y < 9)
   expect mend(:gbrg, dead.reversed() + dead[..9], (x, y) => u16(x * x * y))
     == mend(:gbrg, dead, (x, y) => u16(x * x * y))
+}
+
+test "a dead pixel isn't taken as saturated just because the other colors are" {
+  expect mend(:rggb, [Pixel { x: 6, y: 6 }], (x, y) => if x % 2 + y % 2 == 0 {
+    500
+  } else {
+    4095
+  })[6 * side + 6] == 500
 }

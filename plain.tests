@@ -64,6 +64,16 @@ fn guess(mosaic: Mosaic, known: Map<(Int, Int), Int>, x: Int, y: Int) -> Int? {
     [-step, step].filter_map(n => known.get((x + n * dx, y + n * dy)).map(sample => sample))
   })
 
+  white = Int(mosaic.white_level)
+  touching = [0, 1, 2, 3, 5, 6, 7, 8].filter_map(
+    k => known.get((x + k % 3 - 1, y + k / 3 - 1)).map(sample => sample)
+  )
+  if touching.min() is some(dimmest)
+      and dimmest >= white
+      and lines.flatten().any(sample => sample >= white) {
+    return white
+  }
+
   pairs = lines.filter(line => line.size == 2).sorted_by(pair => (pair[0] - pair[1]).abs())
   used = if pairs.is_empty() { lines.flatten() } else { pairs[0] }
   if used.is_empty() { none } else { (2 * used.sum() + used.size) / (2 * used.size) }
