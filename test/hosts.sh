@@ -3,10 +3,12 @@
 set -eu
 
 stet build --lib c demosaic.stet -o dist/c
-for program in capture; do
+for program in capture check; do
   cc -O2 -Wall -Wextra -Werror -iquote dist/c hosts/c/$program.c dist/c/demosaic_rt.c \
     dist/c/libdemosaic.a -pthread -lm -o dist/$program
 done
+
+dist/check
 
 # The sample caller's crop has the same bytes as that row of its whole picture.
 dist/capture > dist/chart.ppm
