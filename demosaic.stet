@@ -1,8 +1,9 @@
 // Rebuilds full-color pictures from a camera sensor's raw mosaic, for a caller in C.
 
 import ./balance { Balance, Gains }
+import ./dead_list { Pixel }
 import ./frame { Frame, Pattern, holds_rows }
-import ./mending { Mended, Pixel }
+import ./mending { Mended }
 import ./picture { Crop }
 import ./problem { Problem }
 

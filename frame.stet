@@ -42,6 +42,8 @@ pub fn holds_rows(size: Size, row_size: Size, rows: Size, stride: Size) -> Bool 
   i128(rows - 1) * i128(stride) + i128(row_size) <= i128(size)
 }
 
+pub fn Frame.contains(self, x: Int, y: Int) -> Bool { 0 <= x < @width and 0 <= y < @height }
+
 pub fn Frame.row(self, y: Int) -> [u16] {
   require 0 <= y < @height
   claim result.size == @width

@@ -4,38 +4,32 @@
 // for a crop, so a dead pixel gets the same sample whichever area is asked for.
 
 import arrays
+import ./dead_list { DeadList, Pixel, key_of }
 import ./frame { Frame }
 import ./problem { Problem }
 
-// A pixel's column and row in the whole frame, counted from 0 at its top left.
-pub data Pixel { x: u32, y: u32 }
-
 type Progress = waiting | queued | mended
-type Repair { x: u32, y: u32, sample: u16 = 0, progress: Progress = :waiting }
+type Repair { sample: u16 = 0, progress: Progress = :waiting }
 
-// A frame, with its dead pixels' samples replaced.
-pub type Mended {
-  pub readonly frame: Frame,
-  // One for each dead pixel, in reading order.
-  repairs: List<Repair>,
-  // Where each row's repairs start, and then where the last row's end.
-  row_starts: List<Size>,
-}
+// A frame, with its dead pixels' samples replaced. There's a repair for each dead pixel.
+pub type Mended { pub readonly frame: Frame, dead: DeadList, repairs: List<Repair> }
+  where dead.height == frame.height and repairs.size == dead.keys.size
 
-// `dead` may be in any order, and may name a pixel more than once. `white` is the lowest saturated
-// sample.
-pub fn Mended.new(frame: Frame, dead: [Pixel], white: u16) -> Mended {
-  if dead.any(pixel => pixel.x >= frame.width or pixel.y >= frame.height) {
+// `white` is the lowest saturated sample.
+pub fn Mended.new(frame: Frame, pixels: [Pixel], white: u16) -> Mended {
+  claim if not pixels.all(pixel => frame.contains(pixel.x, pixel.y)) { fails }
+  claim if pixels.is_empty() { succeeds }
+  claim if succeeds { identical(result.frame, frame) }
+  claim if succeeds {
+    every pixel in pixels { result.dead.keys.has(key_of(pixel.x, pixel.y)) }
+  }
+
+  if pixels.any(pixel => not frame.contains(pixel.x, pixel.y)) {
     fail Problem.dead_pixel_outside_frame
   }
 
-  var repairs = dead.map(pixel => Repair { x: pixel.x, y: pixel.y })
-  repairs.sort_by_int(repair => Int(repair.y) * frame.width + repair.x)
-  repairs.dedup()
-  row_starts =
-    List<Size>.filled_by(frame.height + 1, y => repairs.partition_point(repair => repair.y < y))
-
-  var mended = Mended { frame, repairs, row_starts }
+  dead = DeadList(pixels, frame.height)
+  var mended = Mended { frame, repairs: List.filled(dead.keys.size, Repair {}), dead }
   mended.mend_all(white)
 
   // Any two pixels of a color are joined by a chain of neighbors, so one live pixel reaches them
@@ -45,36 +39,42 @@ pub fn Mended.new(frame: Frame, dead: [Pixel], white: u16) -> Mended {
 }
 
 // Fills `into` with the samples of row `y`, from column `from` on.
-pub fn Mended.read(self, from: Size, y: Size, edit into: [u16]) {
+pub fn Mended.read(self, from: u32, y: u32, edit into: [u16]) {
   require from + into.size <= @frame.width, y < @frame.height
 
+  // Each dead pixel has its repair's sample, and each live one has its own.
+  claim every index, key in @dead.keys {
+    if 0 <= Int(key) - key_of(from, y) < into.size {
+      into[key - key_of(from, y)] == @repairs[index].sample
+    }
+  }
+
+  claim every i in 0..into.size {
+    @dead.keys.has(key_of(from, y) + i) or into[i] == @frame.row(y)[from + i]
+  }
+
   into.copy_from(@frame.row(y)[from..from + into.size])
-  for repair in @repairs[@first_repair_from(from, y)..@row_starts[y + 1]] {
-    if repair.x >= from + into.size { break }
-    into[repair.x - from] = repair.sample
+  for index in @dead.count_before(from, y)..@dead.count_before(u32(from + into.size), y) {
+    into[@dead.keys[index] - key_of(from, y)] = @repairs[index].sample
   }
 }
 
-// Returns the index of row `y`'s first repair at or after column `x`, or else where that row's end.
-fn Mended.first_repair_from(self, x: Int, y: Size) -> Size {
-  start = @row_starts[y]
-  start + @repairs[start..@row_starts[y + 1]].partition_point(repair => repair.x < x)
+fn Mended.find_dead(self, x: Int, y: Int) -> Size? {
+  if @frame.contains(x, y) { @dead.find(u32(x), u32(y)) } else { none }
 }
 
-fn Mended.contains(self, x: Int, y: Int) -> Bool {
-  0 <= x < @frame.width and 0 <= y < @frame.height
-}
-
-fn Mended.find_repair(self, x: Int, y: Int) -> Size? {
-  if not @contains(x, y) { return none }
-  index = @first_repair_from(x, y)
-  if index < @row_starts[y + 1] and @repairs[index].x == x { index } else { none }
-}
-
-// Returns a pixel's sample, unless it's outside the frame, or dead and not mended yet.
+// Returns a pixel's sample, unless it's outside the frame, or dead and not mended yet. Estimates
+// get all of their samples from here.
 fn Mended.known(self, x: Int, y: Int) -> u16? {
-  if not @contains(x, y) { return none }
-  index = @find_repair(x, y) else return @frame.row(y)[x]
+  // A dead pixel never gives its own sample.
+  claim every index, key in @dead.keys {
+    if @frame.contains(x, y) and key == key_of(u32(x), u32(y)) and result is some(sample) {
+      @repairs[index].progress is :mended and sample == @repairs[index].sample
+    }
+  }
+
+  if not @frame.contains(x, y) { return none }
+  index = @find_dead(x, y) else return @frame.row(y)[x]
   if @repairs[index].progress is :mended { @repairs[index].sample } else { none }
 }
 
@@ -82,17 +82,14 @@ fn Mended.known(self, x: Int, y: Int) -> u16? {
 fn Mended.mend_all(edit self, white: u16) {
   var round = List<Size>.filled_by(@repairs.size, index => index)
   while not round.is_empty() {
-    estimates = round.filter_map(index => (index, try @estimate(@repairs[index], white)))
-    for (index, sample) in estimates {
-      @repairs[index].sample = sample
-      @repairs[index].progress = :mended
-    }
+    estimates = round.filter_map(index => (index, try @estimate(@dead.pixel(index), white)))
+    for (index, sample) in estimates { @repairs[index] = Repair { sample, progress: :mended } }
+    if estimates.size == @repairs.size { return }
 
     round.clear()
-    if estimates.size == @repairs.size { return }
     for (index, _) in estimates {
-      for (x, y) in @neighbors(@repairs[index]) {
-        if @find_repair(x, y) is some(next) and @repairs[next].progress is :waiting {
+      for (x, y) in @neighbors(@dead.pixel(index)) {
+        if @find_dead(x, y) is some(next) and @repairs[next].progress is :waiting {
           @repairs[next].progress = :queued
           round.push(next)
         }
@@ -102,9 +99,9 @@ fn Mended.mend_all(edit self, white: u16) {
 }
 
 // Returns the nearest places of a pixel's color in eight directions, with opposite ones together.
-fn Mended.neighbors(self, repair: Repair) -> [(Int, Int); 8] {
-  (x, y) = (Int(repair.x), Int(repair.y))
-  step = if @frame.color_at(repair.x, repair.y) is :green { 1 } else { 2 }
+fn Mended.neighbors(self, pixel: Pixel) -> [(Int, Int); 8] {
+  (x, y) = (Int(pixel.x), Int(pixel.y))
+  step = if @frame.color_at(pixel.x, pixel.y) is :green { 1 } else { 2 }
   [
     (x - 2, y),
     (x + 2, y),
@@ -117,21 +114,21 @@ fn Mended.neighbors(self, repair: Repair) -> [(Int, Int); 8] {
   ]
 }
 
-fn Mended.estimate(self, repair: Repair, white: u16) -> u16? {
-  around = arrays.map(@neighbors(repair), ((x, y)) => @known(x, y))
+fn Mended.estimate(self, pixel: Pixel, white: u16) -> u16? {
+  around = arrays.map(@neighbors(pixel), ((x, y)) => @known(x, y))
 
   // Near a highlight's corner, the pair that agrees best may be two dark pixels outside it.
   is_color_saturated = around.any(neighbor => neighbor is some(sample) and sample >= white)
-  if is_color_saturated and @touches_only_saturated(repair, white) { return white }
+  if is_color_saturated and @touches_only_saturated(pixel, white) { return white }
   estimate_from(around)
 }
 
 // Says whether some of the pixels that touch a dead one are known, and all of those are saturated.
-fn Mended.touches_only_saturated(self, repair: Repair, white: u16) -> Bool {
+fn Mended.touches_only_saturated(self, pixel: Pixel, white: u16) -> Bool {
   var is_any_known = false
   for dy in -1..=1 {
     for dx in -1..=1 {
-      sample = @known(Int(repair.x) + dx, Int(repair.y) + dy) else continue
+      sample = @known(Int(pixel.x) + dx, Int(pixel.y) + dy) else continue
       if sample < white { return false }
       is_any_known = true
     }
@@ -143,6 +140,14 @@ fn Mended.touches_only_saturated(self, repair: Repair, white: u16) -> Bool {
 // Takes the mean of the two opposite neighbors that agree best, since they lie along any edge. If
 // no such pair is known, it takes the mean of the neighbors that are.
 fn estimate_from(around: [u16?; 8]) -> u16? {
+  claim (result is none) == around.all(neighbor => neighbor is none)
+
+  // A mended pixel is never a bright or a dark speck.
+  claim if result is some(mean) {
+    around.any(neighbor => neighbor is some(sample) and sample <= mean)
+      and around.any(neighbor => neighbor is some(sample) and sample >= mean)
+  }
+
   var best: u16? = none, least_difference = 1 << 16
   for pair in 0..4 {
     if around[2 * pair] is some(a) and around[2 * pair + 1] is some(b) {

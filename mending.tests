@@ -9,7 +9,7 @@ fn mend(pattern: Pattern, dead: [Pixel], scene: fn(Int, Int) -> u16) -> List<u16
   mended = Mended(Frame(samples, side, side, side, pattern), dead, 4000)
 
   var out = List.filled(side * side, u16(0))
-  for y in 0..side { mended.read(0, y, edit out.chunk(y, side)) }
+  for y in 0..side { mended.read(0, u32(y), edit out.chunk(y, side)) }
   out
 }
 

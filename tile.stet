@@ -56,17 +56,17 @@ fn read_row(mended: Mended, left: Int, y: Int, edit raw: RawRow) {
   require -margin - 1 <= left < mended.frame.width
 
   width = mended.frame.width
-  row = reflect(y, mended.frame.height)
+  row = u32(reflect(y, mended.frame.height))
   right = left + loaded_width
   (from, to) = (max(left, 0), min(right, width))
-  mended.read(from, row, edit raw[from - left..to - left])
+  mended.read(u32(from), row, edit raw[from - left..to - left])
 
   for x in left..from {
-    mended.read(reflect(x, width), row, edit raw.chunk(x - left, 1))
+    mended.read(u32(reflect(x, width)), row, edit raw.chunk(x - left, 1))
   }
 
   for x in to..min(to + margin, right) {
-    mended.read(reflect(x, width), row, edit raw.chunk(x - left, 1))
+    mended.read(u32(reflect(x, width)), row, edit raw.chunk(x - left, 1))
   }
 }
 
