@@ -1,5 +1,8 @@
 // Rebuilds full-color pictures from a camera sensor's raw mosaic, for a caller in C.
 
+// A panic would abort the daemon.
+must not panic
+
 import ./balance { Balance, Gains }
 import ./dead_list { Pixel }
 import ./frame { Frame, Pattern, holds_rows }

@@ -1,7 +1,8 @@
 // Covers an area of the frame with tiles, and copies their colors to the output.
 
+import parallel
 import ./balance { Balance }
-import ./frame { Frame }
+import ./frame { Frame, holds_rows }
 import ./interpolation { Planes, RgbRow }
 import ./mending { Mended }
 import ./plane { cells_across }
@@ -16,18 +17,34 @@ pub fn Crop.is_inside(self, frame: Frame) -> Bool {
 
 // Each band of tiles has its own rows of the output, so the bands run in parallel.
 pub fn paint(mended: Mended, balance: Balance, crop: Crop, edit out: [u16], stride: u32) {
-  used = Int(crop.height - 1) * stride + 3 * Int(crop.width)
-  out[..used].parallel_chunks(max_height * Int(stride), (start, edit band) => {
-    top = start / stride
-    height = min(max_height, crop.height - top)
+  require crop.is_inside(mended.frame), crop.width > 0, crop.height > 0
+  require 3 * Int(crop.width) <= stride,
+    holds_rows(out.size, 3 * Int(crop.width), crop.height, stride)
 
-    var planes = Box.of(Planes {})
-    for left in 0..Int(crop.width) by max_width {
-      width = min(max_width, crop.width - left)
-      tile = Tile { x: u32(crop.x + left), y: u32(crop.y + top), width, height }
-      paint_tile(mended, balance, tile, edit planes, edit band[3 * left..], stride)
-    }
+  parallel.each_index(Int(crop.height).ceil_div(max_height), number => {
+    top = number * max_height
+    band = Crop { ..crop, y: u32(crop.y + top), height: u32(min(max_height, crop.height - top)) }
+    paint_band(
+      mended,
+      balance,
+      band,
+      edit out.chunk_up_to(number, max_height * Int(stride)),
+      stride,
+    )
   })
+}
+
+// `out` starts at the band's first pixel.
+fn paint_band(mended: Mended, balance: Balance, band: Crop, edit out: [u16], stride: u32) {
+  require band.is_inside(mended.frame), 1 <= band.height <= max_height
+  require Int(band.height - 1) * stride + 3 * Int(band.width) <= out.size
+
+  var planes = Box.of(Planes {})
+  for left in 0..Int(band.width) by max_width {
+    width = min(max_width, band.width - left)
+    tile = Tile { x: u32(band.x + left), y: band.y, width, height: band.height }
+    paint_tile(mended, balance, tile, edit planes, edit out[3 * left..], stride)
+  }
 }
 
 // `out` starts at the tile's first pixel.
@@ -39,6 +56,8 @@ fn paint_tile(
   edit out: [u16],
   stride: u32,
 ) {
+  require tile.x < mended.frame.width, (tile.height - 1) * stride + 3 * tile.width <= out.size
+
   tile.load(mended, balance, edit planes.tones)
   planes.interpolate(tile.cell_rows(mended.frame))
 
