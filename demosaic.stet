@@ -31,6 +31,8 @@ pub data Mosaic {
 // Fills `out` with the whole picture: linear red, green and blue for each pixel, from 0 to 65535.
 // Its rows start `out_stride` values (not bytes) apart, and any padding is left alone.
 export fn develop(mosaic: Mosaic, edit out: [u16], out_stride: u32) fails Problem {
+  claim if fails { out == old out }
+
   whole = Crop { x: 0, y: 0, width: mosaic.width, height: mosaic.height }
   develop_crop(mosaic, whole, edit out, out_stride)
 }
@@ -38,6 +40,19 @@ export fn develop(mosaic: Mosaic, edit out: [u16], out_stride: u32) fails Proble
 // Fills `out` with one area of the picture, exactly as `develop` would give it. The crop's top left
 // pixel goes at the start of `out`. A crop with no pixels writes nothing.
 export fn develop_crop(mosaic: Mosaic, crop: Crop, edit out: [u16], out_stride: u32) fails Problem {
+  claim if fails { out == old out }
+
+  // A bad call is refused. A good one is accepted, unless its dead pixels are a whole color.
+  spec is_good = is_sound(mosaic) and can_crop(mosaic, crop, out.size, out_stride)
+  claim if succeeds { is_good }
+  claim if is_good and mosaic.dead_pixels.is_empty() { succeeds }
+
+  // Nothing is written between the crop's rows, or after them.
+  claim every i in 0..out.size {
+    out[i] == (old out)[i]
+      or (out_stride > 0 and i / out_stride < crop.height and i % out_stride < 3 * Int(crop.width))
+  }
+
   frame = Frame(mosaic.samples, mosaic.width, mosaic.height, mosaic.stride, mosaic.pattern)
   balance = Balance(mosaic.black_level, mosaic.white_level, mosaic.gains)
   mended = Mended(frame, mosaic.dead_pixels, mosaic.white_level)
@@ -50,4 +65,22 @@ export fn develop_crop(mosaic: Mosaic, crop: Crop, edit out: [u16], out_stride: 
   if not holds_rows(out.size, row_size, crop.height, out_stride) { fail :output_too_small }
 
   picture.paint(mended, balance, crop, edit out, out_stride)
+}
+
+spec fn is_sound(mosaic: Mosaic) -> Bool {
+  gains = mosaic.gains
+  2 <= mosaic.width <= mosaic.stride
+    and mosaic.height >= 2
+    and (mosaic.height - 1) * mosaic.stride + mosaic.width <= mosaic.samples.size
+    and mosaic.black_level < mosaic.white_level
+    and [gains.red, gains.green, gains.blue].all(gain => gain > 0.0 and gain.is_finite())
+    and mosaic.dead_pixels.all(pixel => pixel.x < mosaic.width and pixel.y < mosaic.height)
+}
+
+spec fn can_crop(mosaic: Mosaic, crop: Crop, out_size: Int, stride: Int) -> Bool {
+  is_empty = crop.width == 0 or crop.height == 0
+  fits = 3 * crop.width <= stride and (crop.height - 1) * stride + 3 * crop.width <= out_size
+  crop.x + crop.width <= mosaic.width
+    and crop.y + crop.height <= mosaic.height
+    and (is_empty or fits)
 }

@@ -15,11 +15,26 @@ pub fn Crop.is_inside(self, frame: Frame) -> Bool {
   Int(@x) + @width <= frame.width and Int(@y) + @height <= frame.height
 }
 
+// Says that two buffers differ only in the first `row_size` values of their first `rows` rows.
+pub spec fn changes_only(
+  before: [u16],
+  after: [u16],
+  stride: Int,
+  row_size: Int,
+  rows: Int,
+) -> Bool {
+  before.size == after.size and every i in 0..after.size {
+    after[i] == before[i] or (stride > 0 and i / stride < rows and i % stride < row_size)
+  }
+}
+
 // Each band of tiles has its own rows of the output, so the bands run in parallel.
 pub fn paint(mended: Mended, balance: Balance, crop: Crop, edit out: [u16], stride: u32) {
   require crop.is_inside(mended.frame), crop.width > 0, crop.height > 0
   require 3 * Int(crop.width) <= stride,
     holds_rows(out.size, 3 * Int(crop.width), crop.height, stride)
+
+  claim changes_only(old out, out, stride, 3 * Int(crop.width), crop.height)
 
   parallel.each_index(Int(crop.height).ceil_div(max_height), number => {
     top = number * max_height
@@ -36,8 +51,12 @@ pub fn paint(mended: Mended, balance: Balance, crop: Crop, edit out: [u16], stri
 
 // `out` starts at the band's first pixel.
 fn paint_band(mended: Mended, balance: Balance, band: Crop, edit out: [u16], stride: u32) {
-  require band.is_inside(mended.frame), 1 <= band.height <= max_height
+  require band.is_inside(mended.frame),
+    1 <= band.height <= max_height,
+    3 * Int(band.width) <= stride
   require Int(band.height - 1) * stride + 3 * Int(band.width) <= out.size
+
+  claim changes_only(old out, out, stride, 3 * Int(band.width), band.height)
 
   var planes = Box.of(Planes {})
   for left in 0..Int(band.width) by max_width {
@@ -56,7 +75,10 @@ fn paint_tile(
   edit out: [u16],
   stride: u32,
 ) {
-  require tile.x < mended.frame.width, (tile.height - 1) * stride + 3 * tile.width <= out.size
+  require tile.x < mended.frame.width, 3 * tile.width <= stride
+  require (tile.height - 1) * stride + 3 * tile.width <= out.size
+
+  claim changes_only(old out, out, stride, 3 * tile.width, tile.height)
 
   tile.load(mended, balance, edit planes.tones)
   planes.interpolate(tile.cell_rows(mended.frame))
