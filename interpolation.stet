@@ -4,7 +4,8 @@
 // it is below green, which is called its gap here. A gap stays smooth along an edge, and jumps
 // about when it's estimated across one, and that's also how an edge's direction is found.
 
-import ./tone { full_tone, to_level }
+import ./tone { to_level }
+import ./highlights { is_blown, is_in_full_square }
 import ./plane {
   Bit, CellRows, Plane, Site, Spot, blank, blue_site, cells_across, green_beside_blue,
   green_beside_red, max_cells_down, red_site,
@@ -125,6 +126,9 @@ inline fn Planes.paint_sites(self, row: Int, even: Site, odd: Site, edit rgb: Rg
 }
 
 inline fn Planes.color(self, spot: Spot) -> (u16, u16, u16) {
+  require cells_across <= spot.cell < (max_cells_down - 1) * cells_across
+  claim if is_in_full_square(@tones, spot) { result == (65_535, 65_535, 65_535) }
+
   (in_row, green, out_of_row) = if spot.site.x == spot.site.y {
     @estimate_at_red_or_blue(spot)
   } else {
@@ -137,23 +141,7 @@ inline fn Planes.color(self, spot: Spot) -> (u16, u16, u16) {
 }
 
 inline fn output(tone: F32, is_white: Bool) -> u16 {
-  to_level(if is_white { full_tone } else { tone })
-}
-
-// Says whether a pixel is in any two-by-two square, and so a sample of every color, that's all at
-// full brightness. Estimates alone would let the colors around such an area tint its rim.
-inline fn is_blown(tones: Plane, spot: Spot) -> Bool {
-  with_left = min(tones[spot.near(-1, 0)], brighter_pair(tones, spot, -1))
-  with_right = min(tones[spot.near(1, 0)], brighter_pair(tones, spot, 1))
-  min(tones[spot.here()], max(with_left, with_right)) >= full_tone
-}
-
-// Takes the two pixels above that complete a square on one side, and the two below, and returns the
-// dimmer tone of the brighter pair.
-inline fn brighter_pair(tones: Plane, spot: Spot, dx: Int) -> F32 {
-  above = min(tones[spot.near(0, -1)], tones[spot.near(dx, -1)])
-  below = min(tones[spot.near(0, 1)], tones[spot.near(dx, 1)])
-  max(above, below)
+  if is_white { 65_535 } else { to_level(tone) }
 }
 
 // These two return the color that the spot's row records besides green, then green, then the third.
