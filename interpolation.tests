@@ -63,3 +63,37 @@ test "a pixel keeps the color that it recorded" (seed: u16) {
 }
 
 fn noise(seed: u16, x: Int, y: Int) -> Rgb { [u16.wrap((seed + 31 * x + 977 * y).pow(3)); 3] }
+
+// A gray edge at an angle to the rows, with the little blur that a lens gives it.
+fn slanted_edge(degrees: Int, x: Int, y: Int) -> Rgb {
+  angle = F64(degrees).to_radians()
+  distance = (F64(x) - 11.7) * angle.sin() + (F64(y) - 12.2) * angle.cos()
+  [u16((26_000.0 + 24_000.0 * (1.5 * distance).tanh()).to_int() else panic("it's finite")); 3]
+}
+
+// The mean of a color's samples among the three-by-three pixels about a place, ignoring any edge.
+fn nearby_mean(degrees: Int, x: Int, y: Int, color: Int) -> Int {
+  var samples = List<Int>()
+  for j in y - 1..=y + 1 {
+    for i in x - 1..=x + 1 {
+      if i % 2 + j % 2 == color { samples.push(slanted_edge(degrees, i, j)[0]) }
+    }
+  }
+
+  samples.sum() / samples.size
+}
+
+test "a gray edge at any angle has under a third of the error of plain averaging" {
+  degrees = 15 * each(0..12)
+  var ours = 0, averaged = 0
+  for (x, y, rgb) in rebuild((x, y) => slanted_edge(degrees, x, y)) {
+    truth = Int(slanted_edge(degrees, x, y)[0])
+    for color in 0..3 {
+      if color == x % 2 + y % 2 { continue }
+      ours += (rgb[color] - truth).abs()
+      averaged += (nearby_mean(degrees, x, y, color) - truth).abs()
+    }
+  }
+
+  expect 3 * ours < averaged
+}
