@@ -1,5 +1,3 @@
-import arrays
-
 type Rgb = [u16; 3]
 
 const side = 24
@@ -39,9 +37,10 @@ fn worst_error(scene: fn(Int, Int) -> Rgb) -> Int {
 
 test "a flat color stays flat" (color: Rgb) { expect worst_error((_, _) => color) == 0 }
 
+fn square(tone: Int) -> u16 { u16(tone * tone) }
+
 test "an even slope of tone stays even" {
-  expect worst_error((x, y) => arrays.map([9 * x, 3 * x + 7 * y, 250 - 5 * y], n => u16(n * n)))
-    == 0
+  expect worst_error((x, y) => [square(9 * x), square(3 * x + 7 * y), square(250 - 5 * y)]) == 0
 }
 
 test "a gray edge along a row or a column stays sharp and gray" (before: u16, after: u16) {

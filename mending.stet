@@ -3,7 +3,6 @@
 // A cluster is mended in rounds, from its rim inward. The whole list is mended on every call, even
 // for a crop, so a dead pixel gets the same sample whichever area is asked for.
 
-import arrays
 import ./dead_list { DeadList, Pixel, key_of }
 import ./frame { Frame }
 import ./problem { Problem }
@@ -115,7 +114,8 @@ fn Mended.neighbors(self, pixel: Pixel) -> [(Int, Int); 8] {
 }
 
 fn Mended.estimate(self, pixel: Pixel, white: u16) -> u16? {
-  around = arrays.map(@neighbors(pixel), ((x, y)) => @known(x, y))
+  var around: [u16?; 8] = [none; 8]
+  for i, (x, y) in @neighbors(pixel) { around[i] = @known(x, y) }
 
   // Near a highlight's corner, the pair that agrees best may be two dark pixels outside it.
   is_color_saturated = around.any(neighbor => neighbor is some(sample) and sample >= white)
