@@ -7,7 +7,7 @@ import ./balance { Balance, Gains }
 import ./dead_list { Pixel }
 import ./frame { Frame, Pattern, holds_rows }
 import ./mending { Mended }
-import ./picture { Crop }
+import ./picture { Crop, changes_only }
 import ./problem { Problem }
 
 // One frame from the sensor. The library only reads it, and keeps nothing after the call.
@@ -33,6 +33,12 @@ pub data Mosaic {
 export fn develop(mosaic: Mosaic, edit out: [u16], out_stride: u32) fails Problem {
   claim if fails { out == old out }
 
+  spec all = Crop { x: 0, y: 0, width: mosaic.width, height: mosaic.height }
+  spec is_good = is_sound(mosaic) and can_crop(mosaic, all, out.size, out_stride)
+  claim if succeeds { is_good }
+  claim if is_good and mosaic.dead_pixels.is_empty() { succeeds }
+  claim changes_only(old out, out, out_stride, 3 * Int(mosaic.width), mosaic.height)
+
   whole = Crop { x: 0, y: 0, width: mosaic.width, height: mosaic.height }
   develop_crop(mosaic, whole, edit out, out_stride)
 }
@@ -48,10 +54,7 @@ export fn develop_crop(mosaic: Mosaic, crop: Crop, edit out: [u16], out_stride: 
   claim if is_good and mosaic.dead_pixels.is_empty() { succeeds }
 
   // Nothing is written between the crop's rows, or after them.
-  claim every i in 0..out.size {
-    out[i] == (old out)[i]
-      or (out_stride > 0 and i / out_stride < crop.height and i % out_stride < 3 * Int(crop.width))
-  }
+  claim changes_only(old out, out, out_stride, 3 * Int(crop.width), crop.height)
 
   frame = Frame(mosaic.samples, mosaic.width, mosaic.height, mosaic.stride, mosaic.pattern)
   balance = Balance(mosaic.black_level, mosaic.white_level, mosaic.gains)
