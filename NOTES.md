@@ -12,3 +12,14 @@
 4. Colors are estimated along edges. A flat color stays flat, and a gray edge along a row or a column stays sharp and gray.
 5. Only the pixels that I asked for are written, and a call that's refused writes nothing.
 6. A bad size, level, gain, crop or dead pixel gets an error, and doesn't crash the daemon.
+
+## Other rules
+- An area counts as saturated where a two-by-two square of pixels is all at full brightness, whether the sensor clipped it or the gains did. All four come out white.
+- A color that clips on its own is cut off at 65535, and isn't rebuilt from the other two.
+- A sample below the black level counts as black.
+- A dead pixel is given the mean of the two opposite neighbors of its color that agree best, or of the neighbors that it has if none are opposite. That estimate then stands in for it, for its neighbors too.
+- A dead pixel is taken as saturated if the known pixels that touch it all are, and so is a neighbor of its color. One on a highlight's very rim is mended like any other, and may come out as a notch.
+- A cluster of dead pixels, of any size, is filled from its rim inward. A call is refused if every pixel of a color is dead.
+- Dead pixels may be listed in any order, and more than once. One that's outside the frame is refused, even if the crop is nowhere near it.
+- A frame is at least 2 pixels each way, and its sides may be odd. At its edges it's treated as if it were mirrored.
+- A crop that leaves the frame is refused, not trimmed. An empty one inside the frame succeeds, and writes nothing.

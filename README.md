@@ -1,3 +1,76 @@
 # demosaic
 
-A library for C programs that rebuilds full-color pictures from a camera sensor's raw mosaic. SPEC.md says what it has to do.
+A library for C programs that rebuilds full-color pictures from a camera sensor's raw mosaic. It mends dead pixels, applies the black level and the gains, estimates each pixel's two missing colors along the edges in the picture, and keeps blown highlights white. It fills your buffer with linear 16-bit RGB, for the whole frame or a crop.
+
+## Try it
+hosts/c/capture.c is a small caller with a simulated camera. This builds the library and the caller, and writes a test chart and a crop of it.
+
+```sh
+stet release demosaic.stet --lib c -o dist/c
+cc -O2 -iquote dist/c hosts/c/capture.c dist/c/demosaic_rt.c dist/c/libdemosaic.a -pthread -lm -o dist/capture
+dist/capture > dist/chart.ppm
+dist/capture 101 87 140 140 > dist/crop.ppm
+```
+
+## Call it
+```c
+#include <stdio.h>
+#include "demosaic.h"
+
+// Develops a 320 by 240 crop of a 1920 by 1080 frame. `rgb` has room for 320 * 240 * 3 values.
+bool develop_preview(const uint16_t *samples, uint16_t *rgb) {
+  static const demosaic_Pixel dead[] = {{.x = 812, .y = 430}, {.x = 17, .y = 5}};
+  demosaic_Mosaic mosaic = {
+    .samples = {samples, 1920 * 1080},
+    .width = 1920, .height = 1080, .stride = 1920,
+    .pattern = demosaic_Pattern_rggb,
+    .black_level = 256, .white_level = 4095,
+    .gains = {.red = 2.0f, .green = 1.0f, .blue = 1.6f},
+    .dead_pixels = {dead, 2},
+  };
+  demosaic_Crop crop = {.x = 801, .y = 421, .width = 320, .height = 240};
+  demosaic_MutableU16Slice out = {rgb, 320 * 240 * 3};
+
+  demosaic_NothingOrProblem result = demosaic_develop_crop(&mosaic, &crop, out, 320 * 3);
+  if (result.kind == demosaic_NothingOrProblem_ok) return true;
+
+  demosaic_Str why = demosaic_describe(result.failed);
+  fprintf(stderr, "%.*s\n", (int)why.size, why.data);
+  return false;
+}
+```
+
+`demosaic_develop(&mosaic, out, out_stride)` does the whole frame. The generated demosaic.h describes each field and each refusal.
+
+- Sizes and strides count 16-bit values, not bytes. Samples are unpacked, one to a `uint16_t`, in any of the four Bayer patterns. The pattern and the dead pixels refer to the whole frame, even for a crop.
+- The output runs from 0 to 65535, with no color matrix and no gamma.
+- If the smallest gain is below 1, all three are divided by it.
+- The library keeps nothing between calls, so several threads may call it at once. A call uses every core, unless that thread has called `demosaic_limit_threads`.
+- Three things abort the process instead of being refused: a `pattern` that isn't one of the four, an output that overlaps the input, and running out of memory. To get a status for those too, call inside `demosaic_TRY`, as capture.c does.
+
+A 24-megapixel frame with 10,000 dead pixels takes about 40 ms on four cores of a recent Xeon, and 135 ms on one. A call needs about 450 KB for each core. It mends the whole list of dead pixels even for a crop, which takes up to a microsecond and about 30 bytes for each.
+
+## What's proved
+- No sizes, levels, gains, crop or dead pixels make the library panic, or reach outside its buffers.
+- A call with a bad size, level, gain, crop or dead pixel is refused, and a refused call writes nothing. A good call with no dead pixels is accepted.
+- Nothing is written between the output's rows, or after them.
+- Two steps toward white highlights: a saturated sample gets the full level whatever the gains, and a pixel in a two-by-two square at full brightness is given pure white.
+- Three steps in mending: every listed pixel is found in the sorted list, the two functions that read samples give a dead pixel's repair in place of its sample, and a mean of neighbors is never brighter or darker than all of them.
+
+## What's only tested
+- That a crop matches the whole picture.
+- That those steps add up: a saturated area is white in the output, and what dead pixels read changes nothing in it. That includes how a tile is laid out, and which neighbors a repair is made from.
+- That a good call with dead pixels is accepted unless they're a whole color, and that mending ends.
+- The colors themselves. They match a plain version (plain.tests) exactly. Flat colors and gray edges along rows and columns come back exactly, and slanted gray edges have under a third of the error of plain averaging. All of the test scenes are synthetic.
+
+test/hosts.sh runs the sample caller and hosts/c/check.c, which tests the optimized library on 24-megapixel frames, from several threads at once.
+
+## Where things are
+| File | What it has |
+|-|-|
+| demosaic.stet, problem.stet | What C calls, and why a call may be refused |
+| frame.stet | The sensor's grid and pattern |
+| dead_list.stet, mending.stet | Finding and mending dead pixels |
+| balance.stet, tone.stet | The black level and the gains, and the scale that colors are interpolated on |
+| interpolation.stet, highlights.stet | The missing colors, and blown highlights |
+| picture.stet, tile.stet, plane.stet | Cutting the work into tiles, and their layout in memory |
