@@ -268,3 +268,50 @@ test "a dead pixel inside a small highlight leaves no spot in it" {
     for x in 4..8 { expect pixel_at(rgb, 12, x, y) == [65_535; 3] }
   }
 }
+
+const noon = Gains { red: 2.0, green: 1.0, blue: 1.6 }
+
+// A 12 by 12 frame whose red, green and blue read `lit` inside `area`. It's dim everywhere else.
+fn lit_samples(area: Crop, lit: [u16; 3]) -> List<u16> {
+  var samples = List.filled(12 * 12, u16(300))
+  for y in area.y..area.y + area.height {
+    for x in area.x..area.x + area.width { samples[y * 12 + x] = lit[x % 2 + y % 2] }
+  }
+
+  samples
+}
+
+fn rggb_with_dead(samples: [u16], gains: Gains, dead: [Pixel]) -> Mosaic {
+  Mosaic {
+    ..mosaic_of(samples, 12, :rggb, gains),
+    black_level: 256,
+    white_level: 4095,
+    dead_pixels: dead,
+  }
+}
+
+const glint = Crop { x: 4, y: 4, width: 4, height: 4 }
+
+test "a dead pixel leaves no spot in a highlight that the gains clipped" {
+  (lit, gains, at): ([u16; 3], Gains, u32) = each(
+    ([3000, 4095, 3000], noon, 5),
+    ([3000, 4095, 3000], noon, 6),
+    ([2176, 4095, 2656], noon, 5),  // These are the lowest readings at full brightness.
+    ([2200, 2200, 2200], Gains { red: 4.0, green: 2.0, blue: 3.2 }, 5),
+    ([3000, 4095, 3000], Gains { red: 0.5, green: 0.25, blue: 0.4 }, 5),
+  )
+  var samples = lit_samples(glint, lit)
+  samples[at * 12 + at] = each(0, 65_535)
+  dead = [Pixel { x: at, y: at }]
+  mosaic = rggb_with_dead(samples, gains, dead)
+  expect cut_out(developed(mosaic), 12, glint) == [65_535; 3 * 16]
+  expect cropped(mosaic, Crop { x: 5, y: 5, width: 3, height: 3 }) == [65_535; 3 * 9]
+}
+
+test "a dead blue pixel in a bright yellow stays yellow" {
+  samples = lit_samples(Crop { x: 0, y: 0, width: 12, height: 12 }, [3000, 4095, 500])
+  dead = [Pixel { x: 5, y: 5 }]
+  expect developed(rggb_with_dead(samples, noon, dead))
+    .chunks(3)
+    .all(pixel => pixel == [65_535, 65_535, 6664])
+}
