@@ -315,3 +315,124 @@ test "a dead blue pixel in a bright yellow stays yellow" {
     .chunks(3)
     .all(pixel => pixel == [65_535, 65_535, 6664])
 }
+
+// Returns the lowest reading that's at full brightness at a place.
+fn lowest_full(mosaic: Mosaic, x: Int, y: Int) -> Int {
+  var dim = Int(mosaic.black_level), full = Int(mosaic.white_level)
+  while full - dim > 1 {
+    middle = (dim + full) / 2
+    if plain.level(mosaic, plain.letter(mosaic, x, y), middle) == 65_535.0 {
+      full = middle
+    } else {
+      dim = middle
+    }
+  }
+
+  full
+}
+
+// Random readings for a sensor, which are at full brightness in just the places that `is_lit`
+// picks. The gains clip some of those and the sensor clips others, and many readings only just make
+// or miss it.
+fn expose(seed: Int, sensor: Mosaic, is_lit: fn(Int, Int) -> Bool) -> List<u16> {
+  var rng = random.new(seed), samples = List<u16>()
+  for y in 0..Int(sensor.height) {
+    for x in 0..Int(sensor.width) {
+      lowest = lowest_full(sensor, x, y)
+      samples.push(u16(match (is_lit(x, y), rng.below(3)) {
+        (true, 0) => lowest
+        (true, 1) => lowest + rng.below(sensor.white_level - lowest + 1)
+        (true, _) => lowest + rng.below(65_536 - lowest)
+        (false, 0) => lowest - 1
+        (false, _) => rng.below(lowest)
+      }))
+    }
+  }
+
+  samples
+}
+
+// A 12 by 12 frame with random levels, and no samples yet.
+fn any_sensor(pattern: Pattern, gains: Gains) -> Mosaic {
+  white_level = u16(sim.one_of([1, 255, 1023, 4000, 16_383, 65_535]))
+  black_level = u16(Sim.below(white_level))
+  Mosaic { ..mosaic_of([], 12, pattern, gains), height: 12, black_level, white_level }
+}
+
+// Usual gains, some that clip every color before the sensor does, some below 1, and then `drawn`.
+fn gains_to_try(drawn: Gains) -> [Gains; 4] {
+  [
+    daylight,
+    Gains { red: 3.0, green: 1.5, blue: 5.0 },
+    Gains { red: 0.3, green: 0.9, blue: 0.5 },
+    drawn,
+  ]
+}
+
+// In a highlight of at least 4 by 4, a pixel that's off the rim has three or more neighbors of its
+// color, so three dead pixels always leave each other a live one. A frame's edge isn't a rim.
+test "a few dead pixels inside a highlight change nothing in the picture, whatever clipped it" (
+  seed: u16,
+  pattern: Pattern,
+  red: Gain,
+  green: Gain,
+  blue: Gain,
+) {
+  (width, height) = (4 + Sim.below(3), 4 + Sim.below(3))
+  (left, top) = (Sim.below(13 - width), Sim.below(13 - height))
+  area = Crop { x: u32(left), y: u32(top), width: u32(width), height: u32(height) }
+  dead_pixels = List.filled_by(1 + Sim.below(3), _ => Pixel {
+    x: off_the_rim(left, width),
+    y: off_the_rim(top, height),
+  })
+
+  for gains in gains_to_try(Gains { red, green, blue }) {
+    sensor = any_sensor(pattern, gains)
+    samples = expose(seed, sensor, (x, y) => 0 <= x - left < width and 0 <= y - top < height)
+    var stuck = copy samples
+    for pixel in dead_pixels { stuck[pixel.y * 12 + pixel.x] = 0 }
+
+    rgb = developed(Mosaic { ..sensor, samples: stuck, dead_pixels })
+    expect cut_out(rgb, 12, area).all(value => value == 65_535)
+    expect rgb == developed(Mosaic { ..sensor, samples })
+  }
+}
+
+// Picks one of a highlight's rows or columns that has no unlit one beside it.
+fn off_the_rim(start: Int, size: Int) -> u32 {
+  first = if start == 0 { 0 } else { start + 1 }
+  end = if start + size == 12 { 12 } else { start + size - 1 }
+  u32(first + Sim.below(end - first))
+}
+
+test "dead pixels among ragged highlights match the plain version, in any crop and whatever they read" (
+  seed: u16,
+  pattern: Pattern,
+  red: Gain,
+  green: Gain,
+  blue: Gain,
+  stuck_at: u16,
+) {
+  unlit = scatter(seed + 65_536, 12, 12, Sim.below(60))
+  dead_pixels = scatter(seed, 12, 12, sim.one_of([10, 60, 300]))
+  (left, top) = (u32(Sim.below(12)), u32(Sim.below(12)))
+  crop = Crop {
+    x: left,
+    y: top,
+    width: u32(1 + Sim.below(12 - left)),
+    height: u32(1 + Sim.below(12 - top)),
+  }
+
+  for gains in gains_to_try(Gains { red, green, blue }) {
+    sensor = any_sensor(pattern, gains)
+    samples = expose(seed, sensor, (x, y) => not unlit.has(Pixel { x: u32(x), y: u32(y) }))
+    var stuck = copy samples
+    for pixel in dead_pixels { stuck[pixel.y * 12 + pixel.x] = stuck_at }
+
+    mosaic = Mosaic { ..sensor, samples, dead_pixels }
+    whole = developed(mosaic)
+    expect whole == plain.develop(mosaic)
+    expect developed(Mosaic { ..mosaic, samples: stuck }) == whole
+    expect cropped(mosaic, crop) == cut_out(whole, 12, crop)
+  }
+}

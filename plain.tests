@@ -64,14 +64,15 @@ fn guess(mosaic: Mosaic, known: Map<(Int, Int), Int>, x: Int, y: Int) -> Int? {
     [-step, step].filter_map(n => known.get((x + n * dx, y + n * dy)).map(sample => sample))
   })
 
-  white = Int(mosaic.white_level)
-  touching = [0, 1, 2, 3, 5, 6, 7, 8].filter_map(
-    k => known.get((x + k % 3 - 1, y + k / 3 - 1)).map(sample => sample)
-  )
-  if touching.min() is some(dimmest)
-      and dimmest >= white
-      and lines.flatten().any(sample => sample >= white) {
-    return white
+  touching = [0, 1, 2, 3, 5, 6, 7, 8].filter_map(k => {
+    (i, j) = (x + k % 3 - 1, y + k / 3 - 1)
+    known.get((i, j)).map(sample => level(mosaic, letter(mosaic, i, j), sample))
+  })
+
+  if not touching.is_empty()
+      and touching.all(brightness => brightness == 65_535.0)
+      and lines.flatten().any(sample => level(mosaic, letter(mosaic, x, y), sample) == 65_535.0) {
+    return Int(mosaic.white_level)
   }
 
   pairs = lines.filter(line => line.size == 2).sorted_by(pair => (pair[0] - pair[1]).abs())
@@ -79,13 +80,14 @@ fn guess(mosaic: Mosaic, known: Map<(Int, Int), Int>, x: Int, y: Int) -> Int? {
   if used.is_empty() { none } else { (2 * used.sum() + used.size) / (2 * used.size) }
 }
 
-fn level(mosaic: Mosaic, known: Map<(Int, Int), Int>, x: Int, y: Int) -> F32 {
-  sample = known.get((x, y)) else panic("a whole color is dead")
+// Returns what a reading of the color 'r', 'g' or 'b' comes to, after the black level and the
+// gains.
+pub fn level(mosaic: Mosaic, color: u8, sample: Int) -> F32 {
   if sample >= mosaic.white_level { return 65_535.0 }
   if sample <= mosaic.black_level { return 0.0 }
 
   gains = mosaic.gains
-  gain = match letter(mosaic, x, y) {
+  gain = match color {
     'r' => gains.red
     'g' => gains.green
     else => gains.blue
@@ -137,11 +139,12 @@ fn is_in_full_square(tones: Grid, x: Int, y: Int) -> Bool {
 // Returns the whole picture, with no padding between its rows.
 pub fn develop(mosaic: Mosaic) -> List<u16> {
   known = mend(mosaic)
-  tones = grid(
-    mosaic,
-    6,
-    (x, y) => level(mosaic, known, bounce(x, mosaic.width), bounce(y, mosaic.height)).sqrt(),
-  )
+  tones = grid(mosaic, 6, (x, y) => {
+    sample = known.get((bounce(x, mosaic.width), bounce(y, mosaic.height)))
+      else panic("a whole color is dead")
+    level(mosaic, letter(mosaic, x, y), sample).sqrt()
+  })
+
   across = line_gaps(mosaic, tones, 1, 0)
   down = line_gaps(mosaic, tones, 0, 1)
   upright =
