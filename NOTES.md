@@ -8,17 +8,18 @@
 ## Rules that must always hold
 1. A crop is exactly that area of the full picture, wherever it starts.
 2. What a dead pixel reads makes no difference anywhere in the picture.
-3. An area that's saturated in every color is pure white, whatever the gains.
+3. An area that's saturated in every color is pure white, whatever the gains, and whether the sensor or the gains clipped it. A dead pixel that's taken as saturated leaves no spot in it.
 4. Colors are estimated along edges. A flat color stays flat, and a gray edge along a row or a column stays sharp and gray.
 5. Only the pixels that I asked for are written, and a call that's refused writes nothing.
 6. A bad size, level, gain, crop or dead pixel gets an error, and doesn't crash the daemon.
 
 ## Other rules
-- An area counts as saturated where a two-by-two square of pixels is all at full brightness, whether the sensor clipped it or the gains did. All four come out white.
+- A pixel is at full brightness if its own color comes to 65535 after the black level and the gains. An area counts as saturated where a two-by-two square of pixels is all at full brightness. All four come out white.
 - A color that clips on its own is cut off at 65535, and isn't rebuilt from the other two.
 - A sample below the black level counts as black.
 - A dead pixel is given the mean of the two opposite neighbors of its color that agree best, or of the neighbors that it has if none are opposite. That estimate then stands in for it, for its neighbors too.
-- A dead pixel is taken as saturated if the known pixels that touch it all are, and so is a neighbor of its color. One on a highlight's very rim is mended like any other, and may come out as a notch.
+- A dead pixel is taken as saturated if some pixels that touch it are known (live, or already mended), all of those are at full brightness, and so is a known neighbor of its own color. It then stands in as a reading at the white level.
+- Any other dead pixel in a highlight is mended by the mean, and may come out as a notch or a spot. That goes for one on the very rim, and for one with no known neighbor of its color in the highlight, such as a red one in the middle of a three-by-three glint.
 - A cluster of dead pixels, of any size, is filled from its rim inward. A call is refused if every pixel of a color is dead.
 - Dead pixels may be listed in any order, and more than once. One that's outside the frame is refused, even if the crop is nowhere near it.
 - A frame is at least 2 pixels each way, and its sides may be odd. At its edges it's treated as if it were mirrored.

@@ -60,6 +60,7 @@ A 24-megapixel frame with 10,000 dead pixels takes about 40 ms on four cores of 
 ## What's only tested
 - That a crop matches the whole picture.
 - That those steps add up: a saturated area is white in the output, and what dead pixels read changes nothing in it. That includes how a tile is laid out, and which neighbors a repair is made from.
+- Which dead pixels are taken as saturated, and that they leave no spot, whether the sensor or the gains clipped the highlight.
 - That a good call with dead pixels is accepted unless they're a whole color, and that mending ends.
 - The colors themselves. They match a plain version (plain.tests) exactly. Flat colors and gray edges along rows and columns come back exactly, and slanted gray edges have under a third of the error of plain averaging. All of the test scenes are synthetic.
 

@@ -1,6 +1,7 @@
 // Turns raw samples into levels, which run from 0 to `full` in every color, and are equal in a
 // gray.
 
+import ./frame { Color }
 import ./problem { Problem }
 
 // A level is a whole number that's kept as a float, which is what the interpolation works in.
@@ -36,6 +37,14 @@ pub fn Balance.new(black: u16, white: u16, gains: Gains) -> Balance {
   }
 }
 
+pub fn Balance.ramp_for(self, color: Color) -> Ramp {
+  match color {
+    :red => @red
+    :green => @green
+    :blue => @blue
+  }
+}
+
 fn is_usable(gain: F32) -> Bool { gain > 0.0 and gain.is_finite() }
 
 fn ramp(black: u16, white: u16, gain: F64) -> Ramp {
@@ -53,3 +62,6 @@ pub inline fn Ramp.level(self, sample: u16) -> F32 {
   scaled = ((F32(sample) - F32(@black)) * @slope).clamp(0.0, full).round_half_even()
   if sample >= @white { full } else { scaled }
 }
+
+// Says whether a sample is at full brightness, whether the sensor clipped it or the gain did.
+pub fn Ramp.is_full(self, sample: u16) -> Bool { @level(sample) == full }

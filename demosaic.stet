@@ -58,7 +58,7 @@ export fn develop_crop(mosaic: Mosaic, crop: Crop, edit out: [u16], out_stride: 
 
   frame = Frame(mosaic.samples, mosaic.width, mosaic.height, mosaic.stride, mosaic.pattern)
   balance = Balance(mosaic.black_level, mosaic.white_level, mosaic.gains)
-  mended = Mended(frame, mosaic.dead_pixels, mosaic.white_level)
+  mended = Mended(frame, mosaic.dead_pixels, balance)
 
   if not crop.is_inside(frame) { fail :crop_outside_frame }
   if crop.width == 0 or crop.height == 0 { return }

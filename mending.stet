@@ -3,6 +3,7 @@
 // A cluster is mended in rounds, from its rim inward. The whole list is mended on every call, even
 // for a crop, so a dead pixel gets the same sample whichever area is asked for.
 
+import ./balance { Balance }
 import ./dead_list { DeadList, Pixel, key_of }
 import ./frame { Frame }
 import ./problem { Problem }
@@ -14,8 +15,8 @@ type Repair { sample: u16 = 0, progress: Progress = :waiting }
 pub type Mended { pub readonly frame: Frame, dead: DeadList, repairs: List<Repair> }
   where dead.height == frame.height and repairs.size == dead.keys.size
 
-// `white` is the lowest saturated sample.
-pub fn Mended.new(frame: Frame, pixels: [Pixel], white: u16) -> Mended {
+// `balance` says which samples are at full brightness.
+pub fn Mended.new(frame: Frame, pixels: [Pixel], balance: Balance) -> Mended {
   claim if not pixels.all(pixel => frame.contains(pixel.x, pixel.y)) { fails }
   claim if pixels.is_empty() { succeeds }
   claim if succeeds { identical(result.frame, frame) }
@@ -29,7 +30,7 @@ pub fn Mended.new(frame: Frame, pixels: [Pixel], white: u16) -> Mended {
 
   dead = DeadList(pixels, frame.height)
   var mended = Mended { frame, repairs: List.filled(dead.keys.size, Repair {}), dead }
-  mended.mend_all(white)
+  mended.mend_all(balance)
 
   // Any two pixels of a color are joined by a chain of neighbors, so one live pixel reaches them
   // all.
@@ -78,10 +79,10 @@ fn Mended.known(self, x: Int, y: Int) -> u16? {
 }
 
 // A round's estimates are all made before any is stored, so their order doesn't matter.
-fn Mended.mend_all(edit self, white: u16) {
+fn Mended.mend_all(edit self, balance: Balance) {
   var round = List<Size>.filled_by(@repairs.size, index => index)
   while not round.is_empty() {
-    estimates = round.filter_map(index => (index, try @estimate(@dead.pixel(index), white)))
+    estimates = round.filter_map(index => (index, try @estimate(@dead.pixel(index), balance)))
     for (index, sample) in estimates { @repairs[index] = Repair { sample, progress: :mended } }
     if estimates.size == @repairs.size { return }
 
@@ -113,23 +114,26 @@ fn Mended.neighbors(self, pixel: Pixel) -> [(Int, Int); 8] {
   ]
 }
 
-fn Mended.estimate(self, pixel: Pixel, white: u16) -> u16? {
+fn Mended.estimate(self, pixel: Pixel, balance: Balance) -> u16? {
   var around: [u16?; 8] = [none; 8]
   for i, (x, y) in @neighbors(pixel) { around[i] = @known(x, y) }
 
   // Near a highlight's corner, the pair that agrees best may be two dark pixels outside it.
-  is_color_saturated = around.any(neighbor => neighbor is some(sample) and sample >= white)
-  if is_color_saturated and @touches_only_saturated(pixel, white) { return white }
+  ramp = balance.ramp_for(@frame.color_at(pixel.x, pixel.y))
+  is_color_full = around.any(neighbor => neighbor is some(sample) and ramp.is_full(sample))
+  if is_color_full and @touches_only_full(pixel, balance) { return ramp.white }
   estimate_from(around)
 }
 
-// Says whether some of the pixels that touch a dead one are known, and all of those are saturated.
-fn Mended.touches_only_saturated(self, pixel: Pixel, white: u16) -> Bool {
+// Says whether some of the pixels that touch a dead one are known, and all of those are at full
+// brightness, each in its own color.
+fn Mended.touches_only_full(self, pixel: Pixel, balance: Balance) -> Bool {
   var is_any_known = false
   for dy in -1..=1 {
     for dx in -1..=1 {
-      sample = @known(Int(pixel.x) + dx, Int(pixel.y) + dy) else continue
-      if sample < white { return false }
+      (x, y) = (Int(pixel.x) + dx, Int(pixel.y) + dy)
+      sample = @known(x, y) else continue
+      if not balance.ramp_for(@frame.color_at(u32(x), u32(y))).is_full(sample) { return false }
       is_any_known = true
     }
   }

@@ -1,12 +1,15 @@
+import ./balance { Gains }
 import ./frame { Pattern }
 
 const side = 12
+
+fn unit_balance() -> Balance { Balance(0, 4000, Gains { red: 1.0, green: 1.0, blue: 1.0 }) }
 
 // Records a gray scene on a sensor whose dead pixels are stuck at 65535, and mends it.
 fn mend(pattern: Pattern, dead: [Pixel], scene: fn(Int, Int) -> u16) -> List<u16> {
   var samples = record(scene)
   for pixel in dead { samples[pixel.y * side + pixel.x] = 65_535 }
-  mended = Mended(Frame(samples, side, side, side, pattern), dead, 4000)
+  mended = Mended(Frame(samples, side, side, side, pattern), dead, unit_balance())
 
   var out = List.filled(side * side, u16(0))
   for y in 0..side { mended.read(0, u32(y), edit out.chunk(y, side)) }
@@ -61,7 +64,7 @@ test "a dead pixel outside the frame is refused" {
   expect Mended(
     Frame(samples, side, side, side, :rggb),
     [outside],
-    4000,
+    unit_balance(),
   ) fails :dead_pixel_outside_frame
 }
 
@@ -77,4 +80,18 @@ test "a dead pixel isn't taken as saturated just because the other colors are" {
   } else {
     4095
   })[6 * side + 6] == 500
+}
+
+// With these gains, red is at full brightness from 2000, green from 3200 and blue from 2500.
+test "a dead pixel stands in as the white level only if every color around it is at full brightness" {
+  balance = Balance(0, 4000, Gains { red: 2.0, green: 1.25, blue: 1.6 })
+  (lit, expected): ([u16; 3], u16) = each(
+    ([2000, 3200, 2500], 4000),
+    ([1999, 3200, 2500], 1999),
+    ([2000, 3199, 2500], 2000),
+    ([2000, 3200, 2499], 2000),
+  )
+  samples = record((x, y) => lit[x % 2 + y % 2])
+  mended = Mended(Frame(samples, side, side, side, :rggb), [Pixel { x: 6, y: 6 }], balance)
+  expect mended.known(6, 6) == expected
 }

@@ -12,7 +12,7 @@ test "a tile holds each nearby pixel's tone, under its own color's gain" {
   start = u32(each(0, 1))
   tile = Tile { x: start, y: 1, width: min(width - start, max_width), height: 8 }
   var tones = plane.blank
-  tile.load(Mended(frame, [], 65_535), balance, edit tones)
+  tile.load(Mended(frame, [], balance), balance, edit tones)
 
   first = Spot { site: tile.first_site(frame), cell: margin / 2 * (cells_across + 1) }
   for dy in -margin..tile.height + margin {
