@@ -1,9 +1,7 @@
 # Notes
 
 ## Open questions about the spec
-- **When is a pixel saturated?** The spec passes a black level but no white level, and a 10-bit sensor's 1023 is a 12-bit sensor's gray. So the daemon passes `white_level` too.
-- **What should a gain below 1 do?** Taken as given, it would turn a blown area gray or tinted. So if the smallest gain is below 1, all three are divided by it. That keeps their ratios, and it means that gains can't darken a picture. A gain of 0 or less has no such ratio, and is refused.
-- **What goes in the output buffer?** The spec doesn't say. It's linear 16-bit RGB, with no color matrix and no gamma.
+None.
 
 ## Rules that must always hold
 1. A crop is exactly that area of the full picture, wherever it starts.
@@ -14,6 +12,9 @@
 6. A bad size, level, gain, crop or dead pixel gets an error, and doesn't crash the daemon.
 
 ## Other rules
+- The daemon passes a white level as well as a black level. A reading at or above it is at full brightness.
+- If the smallest gain is below 1, all three are divided by it, so gains can't darken a picture. A gain of 0 or less is refused.
+- The output is linear 16-bit RGB, with no color matrix and no gamma.
 - A pixel is at full brightness if its own color comes to 65535 after the black level and the gains. An area counts as saturated where a two-by-two square of pixels is all at full brightness. All four come out white.
 - A color that clips on its own is cut off at 65535, and isn't rebuilt from the other two.
 - A sample below the black level counts as black.
