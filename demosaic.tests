@@ -160,6 +160,58 @@ test "so is a crop of several tiles that starts on an odd row or column" {
   }
 }
 
+// Random pixels, with repeats. Unlike in `scatter`, the two-by-two that's spared may be anywhere.
+fn scatter_anywhere(seed: Int, width: Int, height: Int, count: Int) -> List<Pixel> {
+  (right, down) = (Sim.below(width - 1), Sim.below(height - 1))
+  scatter(seed, width, height, count)
+    .map(pixel => Pixel { x: u32((pixel.x + right) % width), y: u32((pixel.y + down) % height) })
+}
+
+// Expects a crop to have the plain version's colors, and the noise around its rows to be kept.
+fn expect_plain_crop(mosaic: Mosaic, crop: Crop, padding: Int, spare: Int) {
+  row_size = 3 * Int(crop.width)
+  stride = row_size + padding
+  var out = noise(6, (crop.height - 1) * stride + row_size + spare), expected = copy out
+  colors = cut_out(plain.develop(mosaic), mosaic.width, crop)
+  for y in 0..Int(crop.height) {
+    expected[y * stride..y * stride + row_size].copy_from(colors.chunk(y, row_size))
+  }
+
+  develop_crop(mosaic, crop, edit out, u32(stride))
+  expect out == expected
+}
+
+test "a crop of a padded frame with dead pixels matches the plain version" (
+  seed: u16,
+  width: Side,
+  height: Side,
+  pattern: Pattern,
+) {
+  // The padding is noise too, and the last row may have none.
+  stride = u32(width + 1 + Sim.below(5))
+  samples = noise(seed, (height - 1) * stride + width + Sim.below(3))
+  dead_pixels = scatter_anywhere(seed, width, height, width * height * sim.one_of([1, 6, 30]) / 10)
+  mosaic = Mosaic { ..mosaic_of(samples, width, pattern), height, stride, dead_pixels }
+  (x, y) = (u32(Sim.below(width)), u32(Sim.below(height)))
+  crop = Crop { x, y, width: u32(1 + Sim.below(width - x)), height: u32(1 + Sim.below(height - y)) }
+  expect_plain_crop(mosaic, crop, Sim.below(4), Sim.below(3))
+}
+
+test "so does a crop of several tiles, up to a padded frame's last row and column" {
+  set_time_limit(120s)
+  (width, height) = (u32(tile.max_width + 5), u32(tile.max_height + 5))
+  samples = noise(7, (height - 1) * (width + 3) + width)
+  corners = [Pixel { x: 0, y: 0 }, Pixel { x: width - 1, y: height - 1 }]
+  mosaic = Mosaic {
+    ..mosaic_of(samples, width, each(Pattern.all)),
+    height,
+    stride: width + 3,
+    dead_pixels: scatter(7, width, height, 1000) + corners,
+  }
+
+  expect_plain_crop(mosaic, Crop { x: 1, y: 3, width: width - 1, height: height - 3 }, 2, 0)
+}
+
 test "a crop that leaves the frame is refused, and an empty one writes nothing" {
   samples = noise(5, 4 * 4)
   mosaic = mosaic_of(samples, 4, :bggr)
