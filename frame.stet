@@ -1,5 +1,6 @@
 // The sensor's grid: where each sample is stored, and which color it records.
 
+import ./model/grid { color_of }
 import ./problem { Problem }
 
 pub type Color = red | green | blue
@@ -52,6 +53,8 @@ pub fn Frame.row(self, y: Int) -> [u16] {
 }
 
 pub fn Frame.color_at(self, x: u32, y: u32) -> Color {
+  claim result == color_of(@pattern, x, y)
+
   (red_x, red_y) = first_red(@pattern)
   match (x % 2 == red_x, y % 2 == red_y) {
     (true, true) => :red

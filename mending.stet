@@ -6,6 +6,8 @@
 import ./balance { Balance }
 import ./dead_list { DeadList, Pixel, key_of }
 import ./frame { Frame }
+import ./model/grid { Grid }
+import ./model/repairs { is_among_full, mean_of, neighbor_samples, repair }
 import ./problem { Problem }
 
 type Progress = waiting | queued | mended
@@ -14,6 +16,19 @@ type Repair { sample: u16 = 0, progress: Progress = :waiting }
 // A frame, with its dead pixels' samples replaced. There's a repair for each dead pixel.
 pub type Mended { pub readonly frame: Frame, dead: DeadList, repairs: List<Repair> }
   where dead.height == frame.height and repairs.size == dead.keys.size
+
+// The samples that are known so far.
+pub spec fn Mended.grid(self, balance: Balance) -> Grid {
+  opaque
+
+  claim result.width == @frame.width and result.height == @frame.height
+  claim result.pattern == @frame.pattern and identical(result.balance, balance)
+  claim every y in 0..@frame.height {
+    every x in 0..@frame.width { result.at(x, y) == @known(x, y) }
+  }
+
+  Grid.of(@frame.width, @frame.height, @frame.pattern, balance, (x, y) => @known(x, y))
+}
 
 // `balance` says which samples are at full brightness.
 pub fn Mended.new(frame: Frame, pixels: [Pixel], balance: Balance) -> Mended {
@@ -115,8 +130,12 @@ fn Mended.neighbors(self, pixel: Pixel) -> [(Int, Int); 8] {
 }
 
 fn Mended.estimate(self, pixel: Pixel, balance: Balance) -> u16? {
+  // It's made from live and mended pixels alone, since a grid has no others.
+  claim result == repair(@grid(balance), pixel.x, pixel.y)
+
   var around: [u16?; 8] = [none; 8]
   for i, (x, y) in @neighbors(pixel) { around[i] = @known(x, y) }
+  prove around == neighbor_samples(@grid(balance), pixel.x, pixel.y)
 
   // Near a highlight's corner, the pair that agrees best may be two dark pixels outside it.
   ramp = balance.ramp_for(@frame.color_at(pixel.x, pixel.y))
@@ -128,10 +147,13 @@ fn Mended.estimate(self, pixel: Pixel, balance: Balance) -> u16? {
 // Says whether some of the pixels that touch a dead one are known, and all of those are at full
 // brightness, each in its own color.
 fn Mended.touches_only_full(self, pixel: Pixel, balance: Balance) -> Bool {
+  claim result == is_among_full(@grid(balance), pixel.x, pixel.y)
+
   var is_any_known = false
   for dy in -1..=1 {
     for dx in -1..=1 {
       (x, y) = (Int(pixel.x) + dx, Int(pixel.y) + dy)
+      prove @known(x, y) == @grid(balance).at(x, y)
       sample = @known(x, y) else continue
       if not balance.ramp_for(@frame.color_at(u32(x), u32(y))).is_full(sample) { return false }
       is_any_known = true
@@ -144,6 +166,7 @@ fn Mended.touches_only_full(self, pixel: Pixel, balance: Balance) -> Bool {
 // Takes the mean of the two opposite neighbors that agree best, since they lie along any edge. If
 // no such pair is known, it takes the mean of the neighbors that are.
 fn estimate_from(around: [u16?; 8]) -> u16? {
+  claim result == mean_of(around)
   claim (result is none) == around.all(neighbor => neighbor is none)
 
   // A mended pixel is never a bright or a dark speck.

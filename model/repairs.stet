@@ -1,0 +1,90 @@
+// What a dead pixel is given in place of its reading, going by a grid's known samples alone.
+
+import ./grid { Grid, color_of }
+
+// How far it is along a diagonal to the next pixel of the same color.
+pub spec fn diagonal_step(grid: Grid, x: Int, y: Int) -> Int {
+  if color_of(grid.pattern, x, y) is :green { 1 } else { 2 }
+}
+
+// The nearest samples of a pixel's color in eight directions, with opposite ones together.
+pub spec fn neighbor_samples(grid: Grid, x: Int, y: Int) -> [u16?; 8] {
+  step = diagonal_step(grid, x, y)
+  [
+    grid.at(x - 2, y),
+    grid.at(x + 2, y),
+    grid.at(x, y - 2),
+    grid.at(x, y + 2),
+    grid.at(x - step, y - step),
+    grid.at(x + step, y + step),
+    grid.at(x - step, y + step),
+    grid.at(x + step, y - step),
+  ]
+}
+
+// Some pixels that touch this one are known, and all of those are at full brightness.
+pub spec fn is_among_full(grid: Grid, x: Int, y: Int) -> Bool {
+  opaque
+
+  (any j in y - 1..y + 2 {
+    any i in x - 1..x + 2 { grid.at(i, j) is not none }
+  })
+    and every j in y - 1..y + 2 {
+      every i in x - 1..x + 2 { grid.at(i, j) is none or grid.is_full(i, j) }
+    }
+}
+
+pub spec fn is_taken_as_saturated(grid: Grid, x: Int, y: Int) -> Bool {
+  ramp = grid.balance.ramp_for(color_of(grid.pattern, x, y))
+  is_among_full(grid, x, y)
+    and neighbor_samples(grid, x, y)
+      .any(neighbor => neighbor is some(sample) and ramp.is_full(sample))
+}
+
+// How far apart a pair of opposite neighbors are, or more than any can be if one isn't known.
+spec fn disagreement(around: [u16?; 8], pair: Int) -> Int {
+  require 0 <= pair < 4
+
+  if around[2 * pair] is some(a) and around[2 * pair + 1] is some(b) {
+    (Int(a) - b).abs()
+  } else {
+    65_536
+  }
+}
+
+// The rounded mean of the first pair that agrees best, or of all the known neighbors if no two of
+// them are opposite.
+pub spec fn mean_of(around: [u16?; 8]) -> u16? {
+  opaque
+
+  claim (result is none) == around.all(neighbor => neighbor is none)
+
+  var best = 0
+  if disagreement(around, 1) < disagreement(around, best) { best = 1 }
+  if disagreement(around, 2) < disagreement(around, best) { best = 2 }
+  if disagreement(around, 3) < disagreement(around, best) { best = 3 }
+
+  if around[2 * best] is some(a) and around[2 * best + 1] is some(b) {
+    return u16((Int(a) + b + 1) / 2)
+  }
+
+  count = around.count(neighbor => neighbor is not none)
+  if count == 0 {
+    none
+  } else {
+    u16((around.sum(neighbor => Int(neighbor else 0)) + count / 2) / count)
+  }
+}
+
+// What a dead pixel is given, if it has a known neighbor of its color.
+pub spec fn repair(grid: Grid, x: Int, y: Int) -> u16? {
+  opaque
+
+  claim (result is none) == neighbor_samples(grid, x, y).all(neighbor => neighbor is none)
+
+  if is_taken_as_saturated(grid, x, y) {
+    grid.balance.ramp_for(color_of(grid.pattern, x, y)).white
+  } else {
+    mean_of(neighbor_samples(grid, x, y))
+  }
+}
