@@ -5,6 +5,10 @@ import ./frame { Side }
 // A pixel's column and row in the whole frame, counted from 0 at its top left.
 pub data Pixel { x: u32, y: u32 }
 
+pub spec fn is_listed(pixels: [Pixel], x: Int, y: Int) -> Bool {
+  any pixel in pixels { pixel.x == x and pixel.y == y }
+}
+
 const row_span = 1 << 32
 
 // Returns a number that sorts pixels in reading order.

@@ -31,6 +31,7 @@ pub data Mosaic {
 // Fills `out` with the whole picture: linear red, green and blue for each pixel, from 0 to 65535.
 // Its rows start `out_stride` values (not bytes) apart, and any padding is left alone.
 export fn develop(mosaic: Mosaic, edit out: [u16], out_stride: u32) fails Problem {
+  claim terminates
   claim if fails { out == old out }
 
   spec all = Crop { x: 0, y: 0, width: mosaic.width, height: mosaic.height }
@@ -46,6 +47,7 @@ export fn develop(mosaic: Mosaic, edit out: [u16], out_stride: u32) fails Proble
 // Fills `out` with one area of the picture, exactly as `develop` would give it. The crop's top left
 // pixel goes at the start of `out`. A crop with no pixels writes nothing.
 export fn develop_crop(mosaic: Mosaic, crop: Crop, edit out: [u16], out_stride: u32) fails Problem {
+  claim terminates
   claim if fails { out == old out }
 
   // A bad call is refused. A good one is accepted, unless its dead pixels are a whole color.

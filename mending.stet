@@ -3,11 +3,16 @@
 // A cluster is mended in rounds, from its rim inward. The whole list is mended on every call, even
 // for a crop, so a dead pixel gets the same sample whichever area is asked for.
 
+part proofs/mending
+
 import ./balance { Balance }
-import ./dead_list { DeadList, Pixel, key_of }
+import ./dead_list { DeadList, Pixel, is_listed, key_of }
 import ./frame { Frame }
-import ./model/grid { Grid }
-import ./model/repairs { is_among_full, mean_of, neighbor_samples, repair }
+import ./model/grid { Grid, same_samples }
+import ./model/repairs {
+  are_neighbors, is_among_full, needs_a_neighbor, mean_of, neighbor_samples, repair,
+}
+import ./model/sweeps { fully_swept, holes, sweep, sweep_fills_holes }
 import ./problem { Problem }
 
 type Progress = waiting | queued | mended
@@ -16,6 +21,9 @@ type Repair { sample: u16 = 0, progress: Progress = :waiting }
 // A frame, with its dead pixels' samples replaced. There's a repair for each dead pixel.
 pub type Mended { pub readonly frame: Frame, dead: DeadList, repairs: List<Repair> }
   where dead.height == frame.height and repairs.size == dead.keys.size
+  claim every index in 0..@dead.keys.size {
+    @frame.contains(@dead.pixel(index).x, @dead.pixel(index).y)
+  }
 
 // The samples that are known so far.
 pub spec fn Mended.grid(self, balance: Balance) -> Grid {
@@ -30,6 +38,13 @@ pub spec fn Mended.grid(self, balance: Balance) -> Grid {
   Grid.of(@frame.width, @frame.height, @frame.pattern, balance, (x, y) => @known(x, y))
 }
 
+// A frame's samples, without those of its dead pixels.
+pub spec fn live_grid(frame: Frame, pixels: [Pixel], balance: Balance) -> Grid {
+  Grid.of(frame.width, frame.height, frame.pattern, balance, (x, y) => {
+    if is_listed(pixels, x, y) { none } else { frame.row(y)[x] }
+  })
+}
+
 // `balance` says which samples are at full brightness.
 pub fn Mended.new(frame: Frame, pixels: [Pixel], balance: Balance) -> Mended {
   claim if not pixels.all(pixel => frame.contains(pixel.x, pixel.y)) { fails }
@@ -39,13 +54,23 @@ pub fn Mended.new(frame: Frame, pixels: [Pixel], balance: Balance) -> Mended {
     every pixel in pixels { result.dead.keys.has(key_of(pixel.x, pixel.y)) }
   }
 
+  // Every sample is known, and comes from the live ones alone.
+  claim if succeeds {
+    identical(result.grid(balance), fully_swept(live_grid(frame, pixels, balance)))
+  }
+
+  claim if succeeds { result.grid(balance).is_whole() }
+  claim terminates
+
   if pixels.any(pixel => not frame.contains(pixel.x, pixel.y)) {
     fail Problem.dead_pixel_outside_frame
   }
 
   dead = DeadList(pixels, frame.height)
   var mended = Mended { frame, repairs: List.filled(dead.keys.size, Repair {}), dead }
+  proof starts_live(mended, pixels, balance)
   mended.mend_all(balance)
+  proof is_whole_once_mended(mended, balance)
 
   // Any two pixels of a color are joined by a chain of neighbors, so one live pixel reaches them
   // all.
@@ -75,6 +100,9 @@ pub fn Mended.read(self, from: u32, y: u32, edit into: [u16]) {
 }
 
 fn Mended.find_dead(self, x: Int, y: Int) -> Size? {
+  claim every index in 0..@repairs.size { (result == index) == (@place(index) == (x, y)) }
+  claim if result is some(index) { index < @repairs.size }
+
   if @frame.contains(x, y) { @dead.find(u32(x), u32(y)) } else { none }
 }
 
@@ -93,21 +121,108 @@ fn Mended.known(self, x: Int, y: Int) -> u16? {
   if @repairs[index].progress is :mended { @repairs[index].sample } else { none }
 }
 
-// A round's estimates are all made before any is stored, so their order doesn't matter.
+// A round does what a sweep of the whole grid would, but only visits the pixels that may be due.
 fn Mended.mend_all(edit self, balance: Balance) {
+  proved require every index in 0..@repairs.size { @repairs[index].progress is :waiting }
+  claim identical(@grid(balance), fully_swept((old self).grid(balance)))
+  claim is_same_list(old self, self)
+  claim terminates
+
+  spec start = @grid(balance)
   var round = List<Size>.filled_by(@repairs.size, index => index)
   while not round.is_empty() {
-    estimates = round.filter_map(index => (index, try @estimate(@dead.pixel(index), balance)))
-    for (index, sample) in estimates { @repairs[index] = Repair { sample, progress: :mended } }
-    if estimates.size == @repairs.size { return }
+    invariant identical(fully_swept(@grid(balance)), fully_swept(start))
+    invariant @is_next_round(round, balance)
+    decreases (holes(@grid(balance).rows), round.size)
 
-    round.clear()
-    for (index, _) in estimates {
-      for (x, y) in @neighbors(@dead.pixel(index)) {
-        if @find_dead(x, y) is some(next) and @repairs[next].progress is :waiting {
-          @repairs[next].progress = :queued
-          round.push(next)
+    proof sweep_fills_holes(@grid(balance))
+    estimates = @mend_round(round, balance)
+    if estimates.size == @repairs.size {
+      proof is_settled(self, balance)
+      return
+    }
+
+    spec stored = self
+    @queue_neighbors(estimates, edit round)
+    proof starts_next_round(stored, self, estimates, round, balance)
+  }
+
+  proof is_settled(self, balance)
+}
+
+// A round's estimates are all made before any is stored, so their order doesn't matter.
+fn Mended.mend_round(edit self, round: [Size], balance: Balance) -> List<(Size, u16)> {
+  require every index in round { index < @repairs.size }
+  proved require @is_next_round(round, balance)
+  claim is_same_list(old self, self)
+  claim identical(@grid(balance), sweep((old self).grid(balance)))
+  claim result.is_empty() or not identical(@grid(balance), (old self).grid(balance))
+  claim @has_just_mended(result, balance)
+  claim if result.size == @repairs.size {
+    every index in 0..@repairs.size { @is_mended(index) }
+  }
+
+  spec before = self
+  estimates = round.filter_map(index => (index, try @estimate(@dead.pixel(index), balance)))
+  prove every (index, sample) in estimates {
+    round.has(index) and before.repair_for(index, balance) == sample
+  }
+
+  prove every index in round {
+    if before.repair_for(index, balance) is some(sample) { estimates.has((index, sample)) }
+  }
+
+  prove if estimates.size == round.size {
+    every index in round { before.repair_for(index, balance) is not none }
+  }
+
+  for at, (index, sample) in estimates {
+    invariant is_same_list(before, self)
+    invariant every k in 0..at { @is_mended(estimates[k].0) }
+    invariant every i in 0..@repairs.size {
+      @repairs[i] == before.repairs[i] or (@is_mended(i) and estimates.has((i, @repairs[i].sample)))
+    }
+
+    @repairs[index] = Repair { sample, progress: :mended }
+  }
+
+  prove is_swept(before, self, balance)
+  proof swept_grid(before, self, balance)
+  proof swept_due(before, self, estimates, balance)
+  proof if estimates.first() is some((index, _)) {
+    dead_sample(before, index, balance)
+    dead_sample(self, index, balance)
+  }
+
+  estimates
+}
+
+// Makes the next round from the waiting neighbors of the pixels that were just mended.
+fn Mended.queue_neighbors(edit self, estimates: [(Size, u16)], edit round: List<Size>) {
+  require every (index, _) in estimates { index < @repairs.size }
+  claim has_queued(old self, self, estimates, round)
+  claim every (index, _) in estimates { @has_no_waiting_neighbor(index) }
+
+  spec before = self
+  round.clear()
+  for at, (index, _) in estimates {
+    invariant has_queued(before, self, estimates, round)
+    invariant every k in 0..at { @has_no_waiting_neighbor(estimates[k].0) }
+
+    places = @neighbors(@dead.pixel(index))
+    for n, (x, y) in places {
+      invariant has_queued(before, self, estimates, round)
+      invariant every k in 0..at { @has_no_waiting_neighbor(estimates[k].0) }
+      invariant every i in 0..@repairs.size {
+        every k in 0..n {
+          if @place(i) == places[k] { @repairs[i].progress is not :waiting }
         }
+      }
+
+      if @find_dead(x, y) is some(next) and @repairs[next].progress is :waiting {
+        prove @are_neighbors(index, next)
+        @repairs[next].progress = :queued
+        round.push(next)
       }
     }
   }
@@ -115,6 +230,15 @@ fn Mended.mend_all(edit self, balance: Balance) {
 
 // Returns the nearest places of a pixel's color in eight directions, with opposite ones together.
 fn Mended.neighbors(self, pixel: Pixel) -> [(Int, Int); 8] {
+  claim every (x, y) in result { are_neighbors(@frame.pattern, pixel.x, pixel.y, x, y) }
+  claim every y in pixel.y - 2..pixel.y + 3 {
+    every x in pixel.x - 2..pixel.x + 3 {
+      if are_neighbors(@frame.pattern, pixel.x, pixel.y, x, y) {
+        any place in result { place.0 == x and place.1 == y }
+      }
+    }
+  }
+
   (x, y) = (Int(pixel.x), Int(pixel.y))
   step = if @frame.color_at(pixel.x, pixel.y) is :green { 1 } else { 2 }
   [

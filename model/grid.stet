@@ -35,6 +35,29 @@ pub spec fn Grid.at(self, x: Int, y: Int) -> u16? {
   if @contains(x, y) { @rows[y][x] } else { none }
 }
 
+pub spec fn Grid.is_whole(self) -> Bool {
+  every y in 0..@height {
+    every x in 0..@width { @at(x, y) is not none }
+  }
+}
+
+// Says that two grids differ in nothing but their samples.
+pub spec fn Grid.is_like(self, other: Grid) -> Bool {
+  @width == other.width
+    and @height == other.height
+    and @pattern == other.pattern
+    and identical(@balance, other.balance)
+}
+
+pub proof fn same_samples(a: Grid, b: Grid) {
+  require a.is_like(b)
+  require every y in 0..a.height {
+    every x in 0..a.width { a.at(x, y) == b.at(x, y) }
+  }
+
+  claim identical(a, b)
+}
+
 // The pattern goes on beyond the frame's edges.
 pub spec fn color_of(pattern: Pattern, x: Int, y: Int) -> Color {
   is_red_column = (x.floor_mod(2) == 0) == (pattern is :rggb | :gbrg)

@@ -1,5 +1,6 @@
 // What a dead pixel is given in place of its reading, going by a grid's known samples alone.
 
+import /frame { Pattern }
 import ./grid { Grid, color_of }
 
 // How far it is along a diagonal to the next pixel of the same color.
@@ -86,5 +87,20 @@ pub spec fn repair(grid: Grid, x: Int, y: Int) -> u16? {
     grid.balance.ramp_for(color_of(grid.pattern, x, y)).white
   } else {
     mean_of(neighbor_samples(grid, x, y))
+  }
+}
+
+// Says whether two places are among each other's eight nearest of their color.
+pub spec fn are_neighbors(pattern: Pattern, x: Int, y: Int, i: Int, j: Int) -> Bool {
+  (across, down) = ((i - x).abs(), (j - y).abs())
+  step = if color_of(pattern, x, y) is :green { 1 } else { 2 }
+  (across == 2 and down == 0) or (across == 0 and down == 2) or (across == step and down == step)
+}
+
+pub proof fn needs_a_neighbor(grid: Grid, x: Int, y: Int) {
+  claim (repair(grid, x, y) is not none) == any j in 0..grid.height {
+    any i in 0..grid.width {
+      are_neighbors(grid.pattern, i, j, x, y) and grid.at(i, j) is not none
+    }
   }
 }
