@@ -3,10 +3,14 @@
 // A panic would abort the daemon.
 must not panic
 
+part proofs/demosaic
+
 import ./balance { Balance, Gains }
-import ./dead_list { Pixel }
-import ./frame { Frame, Pattern, holds_rows }
-import ./mending { Mended }
+import ./dead_list { Pixel, is_listed }
+import ./frame { Color, Frame, Pattern, holds_rows }
+import ./mending { Mended, live_grid }
+import ./model/grid { color_of }
+import ./model/reach { has_color }
 import ./picture { Crop, changes_only }
 import ./problem { Problem }
 
@@ -36,8 +40,8 @@ export fn develop(mosaic: Mosaic, edit out: [u16], out_stride: u32) fails Proble
 
   spec all = Crop { x: 0, y: 0, width: mosaic.width, height: mosaic.height }
   spec is_good = is_sound(mosaic) and can_crop(mosaic, all, out.size, out_stride)
-  claim if succeeds { is_good }
-  claim if is_good and mosaic.dead_pixels.is_empty() { succeeds }
+  claim succeeds == is_good
+  claim if fails problem { has_problem(mosaic, all, out.size, out_stride, problem) }
   claim changes_only(old out, out, out_stride, 3 * Int(mosaic.width), mosaic.height)
 
   whole = Crop { x: 0, y: 0, width: mosaic.width, height: mosaic.height }
@@ -50,16 +54,17 @@ export fn develop_crop(mosaic: Mosaic, crop: Crop, edit out: [u16], out_stride: 
   claim terminates
   claim if fails { out == old out }
 
-  // A bad call is refused. A good one is accepted, unless its dead pixels are a whole color.
+  // A good call is accepted. A bad one is refused, for something that really is wrong with it.
   spec is_good = is_sound(mosaic) and can_crop(mosaic, crop, out.size, out_stride)
-  claim if succeeds { is_good }
-  claim if is_good and mosaic.dead_pixels.is_empty() { succeeds }
+  claim succeeds == is_good
+  claim if fails problem { has_problem(mosaic, crop, out.size, out_stride, problem) }
 
   // Nothing is written between the crop's rows, or after them.
   claim changes_only(old out, out, out_stride, 3 * Int(crop.width), crop.height)
 
   frame = Frame(mosaic.samples, mosaic.width, mosaic.height, mosaic.stride, mosaic.pattern)
   balance = Balance(mosaic.black_level, mosaic.white_level, mosaic.gains)
+  proof has_same_colors(mosaic, frame, balance)
   mended = Mended(frame, mosaic.dead_pixels, balance)
 
   if not crop.is_inside(frame) { fail :crop_outside_frame }
@@ -80,6 +85,17 @@ spec fn is_sound(mosaic: Mosaic) -> Bool {
     and mosaic.black_level < mosaic.white_level
     and [gains.red, gains.green, gains.blue].all(gain => gain > 0.0 and gain.is_finite())
     and mosaic.dead_pixels.all(pixel => pixel.x < mosaic.width and pixel.y < mosaic.height)
+    and has_live_pixel(mosaic, :red)
+    and has_live_pixel(mosaic, :green)
+    and has_live_pixel(mosaic, :blue)
+}
+
+spec fn has_live_pixel(mosaic: Mosaic, color: Color) -> Bool {
+  any y in 0..Int(mosaic.height) {
+    any x in 0..Int(mosaic.width) {
+      color_of(mosaic.pattern, x, y) == color and not is_listed(mosaic.dead_pixels, x, y)
+    }
+  }
 }
 
 spec fn can_crop(mosaic: Mosaic, crop: Crop, out_size: Int, stride: Int) -> Bool {
@@ -88,4 +104,28 @@ spec fn can_crop(mosaic: Mosaic, crop: Crop, out_size: Int, stride: Int) -> Bool
   crop.x + crop.width <= mosaic.width
     and crop.y + crop.height <= mosaic.height
     and (is_empty or fits)
+}
+
+spec fn has_problem(
+  mosaic: Mosaic,
+  crop: Crop,
+  out_size: Int,
+  stride: Int,
+  problem: Problem,
+) -> Bool {
+  gains = [mosaic.gains.red, mosaic.gains.green, mosaic.gains.blue]
+  match problem {
+    :frame_too_small => mosaic.width < 2 or mosaic.height < 2
+    :sample_rows_overlap => mosaic.stride < mosaic.width
+    :too_few_samples => mosaic.samples.size < (mosaic.height - 1) * mosaic.stride + mosaic.width
+    :white_not_above_black => mosaic.white_level <= mosaic.black_level
+    :bad_gain => gains.any(gain => not (gain > 0.0 and gain.is_finite()))
+    :dead_pixel_outside_frame =>
+      mosaic.dead_pixels.any(pixel => pixel.x >= mosaic.width or pixel.y >= mosaic.height)
+    :whole_color_dead => any color: Color { not has_live_pixel(mosaic, color) }
+    :crop_outside_frame =>
+      crop.x + crop.width > mosaic.width or crop.y + crop.height > mosaic.height
+    :output_rows_overlap => stride < 3 * crop.width
+    :output_too_small => out_size < (crop.height - 1) * stride + 3 * crop.width
+  }
 }

@@ -31,6 +31,15 @@ pub type Frame {
 pub fn Frame.new(samples: [u16], width: u32, height: u32, stride: u32, pattern: Pattern) -> Frame {
   claim succeeds
     == (2 <= width <= stride and height >= 2 and (height - 1) * stride + width <= samples.size)
+  claim if succeeds {
+    result.width == width and result.height == height and result.pattern == pattern
+  }
+
+  claim if succeeds {
+    every y in 0..height {
+      every x in 0..width { result.row(y)[x] == samples[y * stride + x] }
+    }
+  }
 
   if width < 2 or height < 2 { fail Problem.frame_too_small }
   if stride < width { fail Problem.sample_rows_overlap }

@@ -9,6 +9,7 @@ import ./balance { Balance }
 import ./dead_list { DeadList, Pixel, is_listed, key_of }
 import ./frame { Frame }
 import ./model/grid { Grid, same_samples }
+import ./model/reach { has_every_color, is_mendable }
 import ./model/repairs {
   are_neighbors, is_among_full, needs_a_neighbor, mean_of, neighbor_samples, repair,
 }
@@ -47,8 +48,10 @@ pub spec fn live_grid(frame: Frame, pixels: [Pixel], balance: Balance) -> Grid {
 
 // `balance` says which samples are at full brightness.
 pub fn Mended.new(frame: Frame, pixels: [Pixel], balance: Balance) -> Mended {
-  claim if not pixels.all(pixel => frame.contains(pixel.x, pixel.y)) { fails }
-  claim if pixels.is_empty() { succeeds }
+  spec is_inside = pixels.all(pixel => frame.contains(pixel.x, pixel.y))
+  claim succeeds == (is_inside and has_every_color(live_grid(frame, pixels, balance)))
+  claim (fails :dead_pixel_outside_frame) == not is_inside
+  claim if fails problem { problem is :dead_pixel_outside_frame | :whole_color_dead }
   claim if succeeds { identical(result.frame, frame) }
   claim if succeeds {
     every pixel in pixels { result.dead.keys.has(key_of(pixel.x, pixel.y)) }
@@ -74,6 +77,7 @@ pub fn Mended.new(frame: Frame, pixels: [Pixel], balance: Balance) -> Mended {
 
   // Any two pixels of a color are joined by a chain of neighbors, so one live pixel reaches them
   // all.
+  proof is_mendable(live_grid(frame, pixels, balance))
   if mended.repairs.any(repair => repair.progress is not :mended) { fail Problem.whole_color_dead }
   mended
 }
