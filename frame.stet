@@ -1,5 +1,6 @@
 // The sensor's grid: where each sample is stored, and which color it records.
 
+import ./model/colors { mirror }
 import ./model/grid { color_of }
 import ./problem { Problem }
 
@@ -78,9 +79,20 @@ pub fn reflect(at: Int, side: Side) -> Int {
   claim 0 <= result < side
   claim result % 2 == at.floor_mod(2)
   claim if 0 <= at < side { result == at }
+  claim result == mirror(at, side) by { mirror_folds(at, side) }
 
   if 0 <= at < side { return at }
   period = 2 * (side - 1)
   folded = at.floor_mod(period)
   min(folded, period - folded)
+}
+
+proof fn mirror_folds(at: Int, side: Side) {
+  spec period = 2 * (side - 1)
+
+  decreases if at < 0 { 1 - 2 * at } else { 2 * at }
+
+  claim mirror(at, side) == min(at.floor_mod(period), period - at.floor_mod(period))
+
+  if at < 0 { mirror_folds(-at, side) } else if at >= side { mirror_folds(period - at, side) }
 }

@@ -26,6 +26,13 @@ pub type Mended { pub readonly frame: Frame, dead: DeadList, repairs: List<Repai
     @frame.contains(@dead.pixel(index).x, @dead.pixel(index).y)
   }
 
+// `known`, for other modules' claims.
+pub spec fn Mended.sample(self, x: Int, y: Int) -> u16? {
+  opaque
+
+  if @frame.contains(x, y) { @known(x, y) } else { none }
+}
+
 // The samples that are known so far.
 pub spec fn Mended.grid(self, balance: Balance) -> Grid {
   opaque
@@ -33,10 +40,14 @@ pub spec fn Mended.grid(self, balance: Balance) -> Grid {
   claim result.width == @frame.width and result.height == @frame.height
   claim result.pattern == @frame.pattern and identical(result.balance, balance)
   claim every y in 0..@frame.height {
-    every x in 0..@frame.width { result.at(x, y) == @known(x, y) }
+    every x in 0..@frame.width { result.at(x, y) == @sample(x, y) }
   }
 
-  Grid.of(@frame.width, @frame.height, @frame.pattern, balance, (x, y) => @known(x, y))
+  Grid.of(@frame.width, @frame.height, @frame.pattern, balance, (x, y) => @sample(x, y))
+}
+
+pub spec fn Mended.is_done(self) -> Bool {
+  every index in 0..@repairs.size { @is_mended(index) }
 }
 
 // A frame's samples, without those of its dead pixels.
@@ -62,7 +73,7 @@ pub fn Mended.new(frame: Frame, pixels: [Pixel], balance: Balance) -> Mended {
     identical(result.grid(balance), fully_swept(live_grid(frame, pixels, balance)))
   }
 
-  claim if succeeds { result.grid(balance).is_whole() }
+  claim if succeeds { result.is_done() }
   claim terminates
 
   if pixels.any(pixel => not frame.contains(pixel.x, pixel.y)) {
@@ -95,6 +106,10 @@ pub fn Mended.read(self, from: u32, y: u32, edit into: [u16]) {
 
   claim every i in 0..into.size {
     @dead.keys.has(key_of(from, y) + i) or into[i] == @frame.row(y)[from + i]
+  }
+
+  claim if @is_done() {
+    every i in 0..into.size { into[i] == @sample(from + i, y) }
   }
 
   into.copy_from(@frame.row(y)[from..from + into.size])

@@ -33,6 +33,7 @@ pub fn paint(mended: Mended, balance: Balance, crop: Crop, edit out: [u16], stri
   require crop.is_inside(mended.frame), crop.width > 0, crop.height > 0
   require 3 * Int(crop.width) <= stride,
     holds_rows(out.size, 3 * Int(crop.width), crop.height, stride)
+  proved require mended.is_done()
 
   claim changes_only(old out, out, stride, 3 * Int(crop.width), crop.height)
 
@@ -55,6 +56,7 @@ fn paint_band(mended: Mended, balance: Balance, band: Crop, edit out: [u16], str
     1 <= band.height <= max_height,
     3 * Int(band.width) <= stride
   require Int(band.height - 1) * stride + 3 * Int(band.width) <= out.size
+  proved require mended.is_done()
 
   claim changes_only(old out, out, stride, 3 * Int(band.width), band.height)
 
@@ -75,8 +77,9 @@ fn paint_tile(
   edit out: [u16],
   stride: u32,
 ) {
-  require tile.x < mended.frame.width, 3 * tile.width <= stride
+  require tile.x + tile.width <= mended.frame.width, 3 * tile.width <= stride
   require (tile.height - 1) * stride + 3 * tile.width <= out.size
+  proved require mended.is_done()
 
   claim changes_only(old out, out, stride, 3 * tile.width, tile.height)
 

@@ -38,3 +38,14 @@ pub inline fn Spot.near(self, dx: Int, dy: Int) -> Int {
 }
 
 pub inline fn Spot.here(self) -> Int { @near(0, 0) }
+
+// Returns the number at a column and a row, counted from a plane's top left pixel.
+pub spec fn value_at(plane: Plane, x: Int, y: Int) -> F32 {
+  require 0 <= x < 2 * cells_across, 0 <= y < 2 * max_cells_down
+
+  plane[index_of(x, y)]
+}
+
+pub spec fn index_of(x: Int, y: Int) -> Int {
+  (y % 2 * 2 + x % 2) * run_size + padding + y / 2 * cells_across + x / 2
+}

@@ -1,9 +1,16 @@
 // A piece of the picture that's worked out in one go, and the loading of the tones that it needs.
 
+part proofs/tile
+
 import ./balance { Balance, Ramp }
 import ./frame { Frame, first_red, reflect }
 import ./mending { Mended }
-import ./plane { Bit, CellRows, Plane, Site, Spot, cells_across, max_cells_down }
+import ./model/colors { mirror, sample_at, tone_at }
+import ./model/grid { color_of }
+import ./model/window { Window }
+import ./plane {
+  Bit, CellRows, Plane, Site, Spot, cells_across, max_cells_down, index_of, value_at,
+}
 import ./tone { to_tone }
 
 // A pixel's color depends on samples up to this many pixels away. A tile loads that much more on
@@ -32,28 +39,58 @@ pub fn Tile.cell_rows(self, frame: Frame) -> CellRows {
   (@first_site(frame).y + @height + 2 * margin + 1) / 2
 }
 
+// The tile and its margins, widened to start at a cell's corner.
+pub spec fn Tile.window(self, mended: Mended, balance: Balance) -> Window {
+  first = @first_site(mended.frame)
+  Window {
+    grid: mended.grid(balance),
+    left: @x - first.x - margin,
+    top: @y - first.y - margin,
+    width: first.x + @width + 2 * margin,
+    rows: @cell_rows(mended.frame),
+  }
+}
+
 type RawRow = [u16; loaded_width]
 
 // Fills `tones` for the tile and its margins. Beyond the frame's edges, the frame is reflected.
 pub fn Tile.load(self, mended: Mended, balance: Balance, edit tones: Plane) {
-  require @x < mended.frame.width
+  require @x + @width <= mended.frame.width
+  proved require mended.is_done()
+  claim @window(mended, balance).has_tones(tones, 2 * @cell_rows(mended.frame))
 
   first = @first_site(mended.frame)
   left = Int(@x) - first.x - margin
   top = Int(@y) - first.y - margin
 
+  spec window = @window(mended, balance)
   var raw: RawRow = [0; loaded_width]
   for row in 0..@cell_rows(mended.frame) {
+    invariant window.has_tones(tones, 2 * row)
+
     read_row(mended, left, top + 2 * row, edit raw)
+    spec upper = tones
     convert_row(raw, balance.red, balance.green, row, 0, edit tones)
+    proof adds_row(window, raw, balance.red, balance.green, row, 0, upper, tones)
     read_row(mended, left, top + 2 * row + 1, edit raw)
+    spec lower = tones
     convert_row(raw, balance.green, balance.blue, row, 1, edit tones)
+    proof adds_row(window, raw, balance.green, balance.blue, row, 1, lower, tones)
   }
 }
 
 // Reads row `y` from column `left` on, as far as a margin past the frame's right edge.
 fn read_row(mended: Mended, left: Int, y: Int, edit raw: RawRow) {
   require -margin - 1 <= left < mended.frame.width
+  proved require mended.is_done()
+  claim has_samples(
+    raw,
+    mended,
+    left,
+    y,
+    left,
+    min(left + loaded_width, mended.frame.width + margin),
+  )
 
   width = mended.frame.width
   row = u32(reflect(y, mended.frame.height))
@@ -62,18 +99,27 @@ fn read_row(mended: Mended, left: Int, y: Int, edit raw: RawRow) {
   mended.read(u32(from), row, edit raw[from - left..to - left])
 
   for x in left..from {
+    invariant has_samples(raw, mended, left, y, from, to)
+      and has_samples(raw, mended, left, y, left, x)
+
     mended.read(u32(reflect(x, width)), row, edit raw.chunk(x - left, 1))
   }
 
   for x in to..min(to + margin, right) {
+    invariant has_samples(raw, mended, left, y, left, x)
+
     mended.read(u32(reflect(x, width)), row, edit raw.chunk(x - left, 1))
   }
 }
 
 simd fn convert_row(raw: RawRow, even: Ramp, odd: Ramp, row: Int, y: Bit, edit tones: Plane) {
   require 0 <= row < max_cells_down
+  claim is_converted(raw, even, odd, row, y, cells_across, old tones, tones)
 
+  spec before = tones
   for column in 0..cells_across {
+    invariant is_converted(raw, even, odd, row, y, column, before, tones)
+
     spot = Spot { site: Site { x: 0, y }, cell: row * cells_across + column }
     tones[spot.here()] = to_tone(even.level(raw[2 * column]))
     tones[spot.near(1, 0)] = to_tone(odd.level(raw[2 * column + 1]))
