@@ -4,11 +4,15 @@
 // it is below green, which is called its gap here. A gap stays smooth along an edge, and jumps
 // about when it's estimated across one, and that's also how an edge's direction is found.
 
+part proofs/interpolation
+
+import ./model/colors { line_gap_at, other_gap_at, own_gap_at, upright_at }
+import ./model/window { Window }
 import ./tone { to_level }
 import ./highlights { is_blown, is_in_full_square }
 import ./plane {
   Bit, CellRows, Plane, Site, Spot, blank, blue_site, cells_across, green_beside_blue,
-  green_beside_red, max_cells_down, red_site,
+  green_beside_red, max_cells_down, red_site, index_of, value_at, run_index, run_end,
 }
 
 // A tile's tones, and what each stage works out from them.
@@ -27,8 +31,19 @@ pub data Planes {
   other_gap: Plane = blank,
 }
 
+// Says that the planes have all that's needed to paint a window, apart from its margins.
+pub spec fn Planes.is_interpolated(self, window: Window) -> Bool {
+  @shows(window, window.rows)
+    and @has_own_gaps(window, run_end(blue_site))
+    and @has_other_gaps(window, run_end(blue_site))
+}
+
 // Runs the stages on the tones in the first `rows` rows of cells.
 pub simd fn Planes.interpolate(edit self, rows: CellRows) {
+  claim every window: Window {
+    if (old self).shows(window, rows) { @is_interpolated(window) }
+  }
+
   @find_line_gaps(red_site, rows)
   @find_line_gaps(green_beside_red, rows)
   @find_line_gaps(green_beside_blue, rows)
@@ -42,7 +57,20 @@ pub simd fn Planes.interpolate(edit self, rows: CellRows) {
 }
 
 inline fn Planes.find_line_gaps(edit self, site: Site, rows: CellRows) {
+  claim every window: Window {
+    if @shows(window, rows) and (old self).has_line_gaps(window, run_index(site, 0)) {
+      @has_line_gaps(window, run_end(site))
+    }
+  }
+
+  spec before = self
   for cell in cells_across..(rows - 1) * cells_across {
+    invariant every window: Window {
+      if @shows(window, rows) and before.has_line_gaps(window, run_index(site, 0)) {
+        @has_line_gaps(window, run_index(site, cell))
+      }
+    }
+
     spot = Spot { site, cell }
     @row_gap[spot.here()] = line_gap(@tones, spot, 1, 0)
     @column_gap[spot.here()] = line_gap(@tones, spot, 0, 1)
@@ -58,7 +86,24 @@ inline fn line_gap(tones: Plane, spot: Spot, dx: Int, dy: Int) -> F32 {
 }
 
 inline fn Planes.find_own_gaps(edit self, site: Site, rows: CellRows) {
+  claim every window: Window {
+    if window.rows == rows
+        and @has_line_gaps(window, run_end(blue_site))
+        and (old self).has_own_gaps(window, run_index(site, 0)) {
+      @has_own_gaps(window, run_end(site))
+    }
+  }
+
+  spec before = self
   for cell in 2 * cells_across..(rows - 2) * cells_across {
+    invariant every window: Window {
+      if window.rows == rows
+          and @has_line_gaps(window, run_end(blue_site))
+          and before.has_own_gaps(window, run_index(site, 0)) {
+        @has_own_gaps(window, run_index(site, cell))
+      }
+    }
+
     spot = Spot { site, cell }
     upright = trust_in_second(roughness(@row_gap, spot, 1, 0), roughness(@column_gap, spot, 0, 1))
     by_row = (mean_of_pair(@row_gap, spot, 1, 0) + @row_gap[spot.here()]) * 0.5
@@ -85,7 +130,25 @@ inline fn line_roughness(gaps: Plane, spot: Spot, x: Int, y: Int, dx: Int, dy: I
 
 // A red pixel's nearest blue ones are on its diagonals, and so are a blue pixel's nearest red ones.
 inline fn Planes.find_other_gaps(edit self, site: Site, rows: CellRows) {
+  proved require site.x == site.y
+  claim every window: Window {
+    if @shows(window, rows)
+        and @has_own_gaps(window, run_end(blue_site))
+        and (old self).has_other_gaps(window, run_index(site, 0)) {
+      @has_other_gaps(window, run_end(site))
+    }
+  }
+
+  spec before = self
   for cell in 2 * cells_across..(rows - 2) * cells_across {
+    invariant every window: Window {
+      if @shows(window, rows)
+          and @has_own_gaps(window, run_end(blue_site))
+          and before.has_other_gaps(window, run_index(site, 0)) {
+        @has_other_gaps(window, run_index(site, cell))
+      }
+    }
+
     spot = Spot { site, cell }
     rising = trust_in_second(@diagonal_roughness(spot, 1), @diagonal_roughness(spot, -1))
     @other_gap[spot.here()] =

@@ -30,8 +30,15 @@ pub const blue_site = Site { x: 1, y: 1 }
 // A pixel of a tile. Cells are numbered in reading order.
 pub data Spot { site: Site, cell: Int }
 
+pub spec fn Spot.column(self) -> Int { @cell % cells_across * 2 + @site.x }
+pub spec fn Spot.row(self) -> Int { @cell / cells_across * 2 + @site.y }
+
 // Returns the index in a plane of the pixel that's `dx` to the right of this one and `dy` below it.
 pub inline fn Spot.near(self, dx: Int, dy: Int) -> Int {
+  claim if @cell >= 0 and 0 <= @column() + dx < 2 * cells_across and @row() + dy >= 0 {
+    result == index_of(@column() + dx, @row() + dy)
+  }
+
   (x, y) = (@site.x + dx, @site.y + dy)
   run = (y & 1) * 2 + (x & 1)
   run * run_size + padding + @cell + (y >> 1) * cells_across + (x >> 1)
@@ -49,3 +56,10 @@ pub spec fn value_at(plane: Plane, x: Int, y: Int) -> F32 {
 pub spec fn index_of(x: Int, y: Int) -> Int {
   (y % 2 * 2 + x % 2) * run_size + padding + y / 2 * cells_across + x / 2
 }
+
+// Where a site's run has got to at a cell. The runs are in the order of the sites' constants.
+pub spec fn run_index(site: Site, cell: Int) -> Int {
+  (site.y * 2 + site.x) * run_size + padding + cell
+}
+
+pub spec fn run_end(site: Site) -> Int { run_index(site, cells_across * max_cells_down) }

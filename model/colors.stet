@@ -23,3 +23,76 @@ pub spec fn tone_at(grid: Grid, x: Int, y: Int) -> F32 {
 
   grid.balance.ramp_for(color_of(grid.pattern, x, y)).level(sample_at(grid, x, y)).sqrt()
 }
+
+// The rest follows interpolation.stet, which explains the method. Floats have to match bit for bit,
+// so the arithmetic is in the same order.
+
+pub spec fn is_green(grid: Grid, x: Int, y: Int) -> Bool { color_of(grid.pattern, x, y) is :green }
+
+spec fn mean(a: F32, b: F32) -> F32 { (a + b) * 0.5 }
+
+spec fn mix(a: F32, b: F32, part: F32) -> F32 { a + (b - a) * part }
+
+spec fn share(a: F32, b: F32) -> F32 {
+  tiny: F32 = 1.0 / 65_536.0
+  (a * a + tiny) / ((a * a + tiny) + (b * b + tiny))
+}
+
+// The gap by a row, if `dx` is 1 and `dy` is 0, or else by a column.
+pub spec fn line_gap_at(grid: Grid, x: Int, y: Int, dx: Int, dy: Int) -> F32 {
+  opaque
+
+  beside = mean(tone_at(grid, x - dx, y - dy), tone_at(grid, x + dx, y + dy))
+  far = mean(tone_at(grid, x - 2 * dx, y - 2 * dy), tone_at(grid, x + 2 * dx, y + 2 * dy))
+  own = mean(far, tone_at(grid, x, y))
+  if is_green(grid, x, y) { own - beside } else { beside - own }
+}
+
+spec fn change_at(grid: Grid, x: Int, y: Int, dx: Int, dy: Int) -> F32 {
+  middle = line_gap_at(grid, x, y, dx, dy)
+  (line_gap_at(grid, x - 2 * dx, y - 2 * dy, dx, dy) - middle).abs()
+    + (line_gap_at(grid, x - dx, y - dy, dx, dy) - line_gap_at(grid, x + dx, y + dy, dx, dy)).abs()
+    + (line_gap_at(grid, x + 2 * dx, y + 2 * dy, dx, dy) - middle).abs()
+}
+
+pub spec fn roughness_at(grid: Grid, x: Int, y: Int, dx: Int, dy: Int) -> F32 {
+  change_at(grid, x - dy, y - dx, dx, dy)
+    + change_at(grid, x, y, dx, dy)
+    + change_at(grid, x + dy, y + dx, dx, dy)
+}
+
+pub spec fn upright_at(grid: Grid, x: Int, y: Int) -> F32 {
+  opaque
+
+  share(roughness_at(grid, x, y, 1, 0), roughness_at(grid, x, y, 0, 1))
+}
+
+spec fn smooth_gap_at(grid: Grid, x: Int, y: Int, dx: Int, dy: Int) -> F32 {
+  beside =
+    mean(line_gap_at(grid, x - dx, y - dy, dx, dy), line_gap_at(grid, x + dx, y + dy, dx, dy))
+  mean(beside, line_gap_at(grid, x, y, dx, dy))
+}
+
+pub spec fn own_gap_at(grid: Grid, x: Int, y: Int) -> F32 {
+  opaque
+
+  mix(smooth_gap_at(grid, x, y, 1, 0), smooth_gap_at(grid, x, y, 0, 1), upright_at(grid, x, y))
+}
+
+spec fn green_at(grid: Grid, x: Int, y: Int) -> F32 { tone_at(grid, x, y) + own_gap_at(grid, x, y) }
+
+spec fn own_gap_between(grid: Grid, x: Int, y: Int, dx: Int, dy: Int) -> F32 {
+  mean(own_gap_at(grid, x - dx, y - dy), own_gap_at(grid, x + dx, y + dy))
+}
+
+spec fn diagonal_roughness_at(grid: Grid, x: Int, y: Int, dy: Int) -> F32 {
+  bend = green_at(grid, x - 1, y - dy) + green_at(grid, x + 1, y + dy) - 2.0 * green_at(grid, x, y)
+  (own_gap_at(grid, x - 1, y - dy) - own_gap_at(grid, x + 1, y + dy)).abs() + bend.abs()
+}
+
+pub spec fn other_gap_at(grid: Grid, x: Int, y: Int) -> F32 {
+  opaque
+
+  rising = share(diagonal_roughness_at(grid, x, y, 1), diagonal_roughness_at(grid, x, y, -1))
+  mix(own_gap_between(grid, x, y, 1, 1), own_gap_between(grid, x, y, 1, -1), rising)
+}

@@ -1,0 +1,45 @@
+// Why each stage gives a pixel what its place in the frame decides, wherever the tile starts.
+//
+// A stage is right in a smaller area than the one before it, since it reads some pixels away. It
+// fills its plane in the order of the indexes, so `end` says how far it has got.
+
+part of interpolation
+
+spec fn Planes.shows(self, window: Window, rows: CellRows) -> Bool {
+  window.rows == rows and window.has_tones(@tones, 2 * rows)
+}
+
+spec fn Planes.has_line_gaps(self, window: Window, end: Int) -> Bool {
+  every y in 2..2 * window.rows - 2 {
+    every x in 2..window.width - 2 {
+      (i, j) = (window.left + x, window.top + y)
+      if index_of(x, y) < end {
+        identical(value_at(@row_gap, x, y), line_gap_at(window.grid, i, j, 1, 0))
+          and identical(value_at(@column_gap, x, y), line_gap_at(window.grid, i, j, 0, 1))
+      }
+    }
+  }
+}
+
+spec fn Planes.has_own_gaps(self, window: Window, end: Int) -> Bool {
+  every y in 4..2 * window.rows - 4 {
+    every x in 4..window.width - 4 {
+      (i, j) = (window.left + x, window.top + y)
+      if x % 2 == y % 2 and index_of(x, y) < end {
+        identical(value_at(@upright, x, y), upright_at(window.grid, i, j))
+          and identical(value_at(@own_gap, x, y), own_gap_at(window.grid, i, j))
+      }
+    }
+  }
+}
+
+spec fn Planes.has_other_gaps(self, window: Window, end: Int) -> Bool {
+  every y in 5..2 * window.rows - 5 {
+    every x in 5..window.width - 5 {
+      (i, j) = (window.left + x, window.top + y)
+      if x % 2 == y % 2 and index_of(x, y) < end {
+        identical(value_at(@other_gap, x, y), other_gap_at(window.grid, i, j))
+      }
+    }
+  }
+}
