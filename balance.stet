@@ -13,6 +13,7 @@ pub data Gains { red: F32, green: F32, blue: F32 }
 
 // The line from one color's samples to its levels.
 pub type Ramp { black: u16, pub readonly white: u16, slope: F32 }
+  claim 0.0 <= @slope <= full
 
 pub data Balance { red: Ramp, green: Ramp, blue: Ramp }
 
@@ -48,6 +49,8 @@ pub fn Balance.ramp_for(self, color: Color) -> Ramp {
 fn is_usable(gain: F32) -> Bool { gain > 0.0 and gain.is_finite() }
 
 fn ramp(black: u16, white: u16, gain: F64) -> Ramp {
+  proved require black < white and gain >= 0.0
+
   slope = gain * F64(full) / (F64(white) - F64(black))
 
   // At a slope of `full`, one step above black is already full. A steeper one would give the same
@@ -57,6 +60,7 @@ fn ramp(black: u16, white: u16, gain: F64) -> Ramp {
 
 // Every color is clipped at the same level. Otherwise a blown highlight would have the gains' tint.
 pub inline fn Ramp.level(self, sample: u16) -> F32 {
+  claim 0.0 <= result <= full
   claim if sample >= @white { result == full }
 
   scaled = ((F32(sample) - F32(@black)) * @slope).clamp(0.0, full).round_half_even()

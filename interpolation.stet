@@ -6,7 +6,9 @@
 
 part proofs/interpolation
 
-import ./model/colors { line_gap_at, other_gap_at, own_gap_at, upright_at }
+import ./model/colors {
+  line_gap_at, other_gap_at, own_gap_at, rgb_at, tones_at, is_white_at, upright_at,
+}
 import ./model/window { Window }
 import ./tone { to_level }
 import ./highlights { is_blown, is_in_full_square }
@@ -168,9 +170,22 @@ inline fn Planes.green_at(self, index: Int) -> F32 { @tones[index] + @own_gap[in
 // The red, green and blue of each pixel in one of a tile's rows.
 pub type RgbRow = [u16; 6 * cells_across]
 
+// Says that a window's row `y` has the right colors before column `end`, apart from its margins.
+pub spec fn has_colors(rgb: RgbRow, window: Window, y: Int, end: Int) -> Bool {
+  every x in 0..2 * cells_across {
+    if x < end and window.has(x, y, 6) {
+      (rgb[3 * x], rgb[3 * x + 1], rgb[3 * x + 2])
+        == rgb_at(window.grid, window.left + x, window.top + y)
+    }
+  }
+}
+
 // Puts together the upper (0) or the lower (1) pixels of a row of cells, after `interpolate`.
 pub simd fn Planes.paint_row(self, row: Int, y: Bit, edit rgb: RgbRow) {
   require 1 <= row < max_cells_down - 1
+  claim every window: Window {
+    if @is_interpolated(window) { has_colors(rgb, window, 2 * row + y, 2 * cells_across) }
+  }
 
   if y == 0 {
     @paint_sites(row, red_site, green_beside_red, edit rgb)
@@ -180,7 +195,16 @@ pub simd fn Planes.paint_row(self, row: Int, y: Bit, edit rgb: RgbRow) {
 }
 
 inline fn Planes.paint_sites(self, row: Int, even: Site, odd: Site, edit rgb: RgbRow) {
+  proved require even.x == 0 and odd.x == 1 and even.y == odd.y
+  claim every window: Window {
+    if @is_interpolated(window) { has_colors(rgb, window, 2 * row + even.y, 2 * cells_across) }
+  }
+
   for column in 0..cells_across {
+    invariant every window: Window {
+      if @is_interpolated(window) { has_colors(rgb, window, 2 * row + even.y, 2 * column) }
+    }
+
     cell = row * cells_across + column
     (rgb[6 * column], rgb[6 * column + 1], rgb[6 * column + 2]) = @color(Spot { site: even, cell })
     (rgb[6 * column + 3], rgb[6 * column + 4], rgb[6 * column + 5]) =
@@ -191,6 +215,11 @@ inline fn Planes.paint_sites(self, row: Int, even: Site, odd: Site, edit rgb: Rg
 inline fn Planes.color(self, spot: Spot) -> (u16, u16, u16) {
   require cells_across <= spot.cell < (max_cells_down - 1) * cells_across
   claim if is_in_full_square(@tones, spot) { result == (65_535, 65_535, 65_535) }
+  claim every window: Window {
+    if @paints(window, spot) {
+      result == rgb_at(window.grid, window.left + spot.column(), window.top + spot.row())
+    }
+  }
 
   (in_row, green, out_of_row) = if spot.site.x == spot.site.y {
     @estimate_at_red_or_blue(spot)
@@ -200,6 +229,18 @@ inline fn Planes.color(self, spot: Spot) -> (u16, u16, u16) {
 
   (red, blue) = if spot.site.y == 0 { (in_row, out_of_row) } else { (out_of_row, in_row) }
   is_white = is_blown(@tones, spot)
+  prove every window: Window {
+    (x, y) = (window.left + spot.column(), window.top + spot.row())
+    if @paints(window, spot) { identical((red, green, blue), tones_at(window.grid, x, y)) }
+  } by {
+    cases spot.site.x, spot.site.y
+  }
+
+  prove every window: Window {
+    (x, y) = (window.left + spot.column(), window.top + spot.row())
+    if @paints(window, spot) { is_white == is_white_at(window.grid, x, y) }
+  }
+
   (output(red, is_white), output(green, is_white), output(blue, is_white))
 }
 

@@ -1,6 +1,7 @@
 // A pixel's color by its place in the frame, with no tiles or cells.
 
 import /frame { Side }
+import /tone { full_tone, to_level }
 import ./grid { Grid, color_of }
 
 // Bounces a row or a column off the frame's edges until it's inside.
@@ -20,6 +21,8 @@ pub spec fn sample_at(grid: Grid, x: Int, y: Int) -> u16 {
 
 pub spec fn tone_at(grid: Grid, x: Int, y: Int) -> F32 {
   opaque
+
+  claim result >= 0.0
 
   grid.balance.ramp_for(color_of(grid.pattern, x, y)).level(sample_at(grid, x, y)).sqrt()
 }
@@ -95,4 +98,47 @@ pub spec fn other_gap_at(grid: Grid, x: Int, y: Int) -> F32 {
 
   rising = share(diagonal_roughness_at(grid, x, y, 1), diagonal_roughness_at(grid, x, y, -1))
   mix(own_gap_between(grid, x, y, 1, 1), own_gap_between(grid, x, y, 1, -1), rising)
+}
+
+spec fn other_gap_between(grid: Grid, x: Int, y: Int, dx: Int, dy: Int) -> F32 {
+  mean(other_gap_at(grid, x - dx, y - dy), other_gap_at(grid, x + dx, y + dy))
+}
+
+// The red, green and blue tones of a pixel that isn't in a highlight.
+pub spec fn tones_at(grid: Grid, x: Int, y: Int) -> (F32, F32, F32) {
+  (own, green) = (tone_at(grid, x, y), green_at(grid, x, y))
+  if color_of(grid.pattern, x, y) is :red { return (own, green, green - other_gap_at(grid, x, y)) }
+  if color_of(grid.pattern, x, y) is :blue { return (green - other_gap_at(grid, x, y), green, own) }
+
+  upright = mean(
+    mean(upright_at(grid, x - 1, y), upright_at(grid, x + 1, y)),
+    mean(upright_at(grid, x, y - 1), upright_at(grid, x, y + 1)),
+  )
+  beside =
+    own - mix(own_gap_between(grid, x, y, 1, 0), other_gap_between(grid, x, y, 0, 1), upright)
+  above = own - mix(other_gap_between(grid, x, y, 1, 0), own_gap_between(grid, x, y, 0, 1), upright)
+  if color_of(grid.pattern, x + 1, y) is :red { (beside, own, above) } else { (above, own, beside) }
+}
+
+// Says whether the two-by-two square with this top left pixel is all at full brightness.
+pub spec fn is_full_square_at(grid: Grid, x: Int, y: Int) -> Bool {
+  tone_at(grid, x, y) >= full_tone
+    and tone_at(grid, x + 1, y) >= full_tone
+    and tone_at(grid, x, y + 1) >= full_tone
+    and tone_at(grid, x + 1, y + 1) >= full_tone
+}
+
+pub spec fn is_white_at(grid: Grid, x: Int, y: Int) -> Bool {
+  is_full_square_at(grid, x - 1, y - 1)
+    or is_full_square_at(grid, x, y - 1)
+    or is_full_square_at(grid, x - 1, y)
+    or is_full_square_at(grid, x, y)
+}
+
+pub spec fn rgb_at(grid: Grid, x: Int, y: Int) -> (u16, u16, u16) {
+  opaque
+
+  if is_white_at(grid, x, y) { return (65_535, 65_535, 65_535) }
+  (red, green, blue) = tones_at(grid, x, y)
+  (to_level(red), to_level(green), to_level(blue))
 }

@@ -43,3 +43,7 @@ spec fn Planes.has_other_gaps(self, window: Window, end: Int) -> Bool {
     }
   }
 }
+
+spec fn Planes.paints(self, window: Window, spot: Spot) -> Bool {
+  @is_interpolated(window) and window.has(spot.column(), spot.row(), 6)
+}
