@@ -9,9 +9,10 @@ import ./balance { Balance, Gains }
 import ./dead_list { Pixel, is_listed }
 import ./frame { Color, Frame, Pattern, holds_rows }
 import ./mending { Mended, live_grid }
-import ./model/grid { color_of }
+import ./model/grid { Grid, color_of, same_samples }
 import ./model/reach { has_color }
-import ./picture { Crop, changes_only }
+import ./model/sweeps { fully_swept }
+import ./picture { Crop, changes_only, has_area }
 import ./problem { Problem }
 
 // One frame from the sensor. The library only reads it, and keeps nothing after the call.
@@ -43,6 +44,7 @@ export fn develop(mosaic: Mosaic, edit out: [u16], out_stride: u32) fails Proble
   claim succeeds == is_good
   claim if fails problem { has_problem(mosaic, all, out.size, out_stride, problem) }
   claim changes_only(old out, out, out_stride, 3 * Int(mosaic.width), mosaic.height)
+  claim if succeeds { shows(out, out_stride, mosaic, all) }
 
   whole = Crop { x: 0, y: 0, width: mosaic.width, height: mosaic.height }
   develop_crop(mosaic, whole, edit out, out_stride)
@@ -62,9 +64,13 @@ export fn develop_crop(mosaic: Mosaic, crop: Crop, edit out: [u16], out_stride: 
   // Nothing is written between the crop's rows, or after them.
   claim changes_only(old out, out, out_stride, 3 * Int(crop.width), crop.height)
 
+  // Every pixel of the crop is filled in, with a color that the crop has no say in.
+  claim if succeeds { shows(out, out_stride, mosaic, crop) }
+
   frame = Frame(mosaic.samples, mosaic.width, mosaic.height, mosaic.stride, mosaic.pattern)
   balance = Balance(mosaic.black_level, mosaic.white_level, mosaic.gains)
   proof has_same_colors(mosaic, frame, balance)
+  proof has_same_samples(mosaic, frame)
   mended = Mended(frame, mosaic.dead_pixels, balance)
 
   if not crop.is_inside(frame) { fail :crop_outside_frame }
@@ -77,13 +83,54 @@ export fn develop_crop(mosaic: Mosaic, crop: Crop, edit out: [u16], out_stride: 
   picture.paint(mended, balance, crop, edit out, out_stride)
 }
 
-spec fn is_sound(mosaic: Mosaic) -> Bool {
+// Says that a buffer has an area of a mosaic's picture, as model/ works it out.
+pub spec fn shows(out: [u16], stride: Int, mosaic: Mosaic, crop: Crop) -> Bool {
+  is_readable(mosaic)
+    and has_area(
+      out,
+      stride,
+      fully_swept(live_samples(mosaic)),
+      crop.x,
+      crop.y,
+      crop.width,
+      crop.height,
+    )
+}
+
+// All that the picture is made from. It leaves out the dead pixels' readings and the padding.
+pub spec fn live_samples(mosaic: Mosaic) -> Grid {
+  require is_readable(mosaic)
+
+  Grid.of(
+    mosaic.width,
+    mosaic.height,
+    mosaic.pattern,
+    balance_of(mosaic),
+    (x, y) => live_sample(mosaic, x, y),
+  )
+}
+
+pub spec fn live_sample(mosaic: Mosaic, x: Int, y: Int) -> u16? {
+  if is_listed(mosaic.dead_pixels, x, y) { none } else { mosaic.samples.get(y * mosaic.stride + x) }
+}
+
+spec fn balance_of(mosaic: Mosaic) -> Balance {
+  require is_readable(mosaic)
+
+  Balance(mosaic.black_level, mosaic.white_level, mosaic.gains) catch _ { never }
+}
+
+pub spec fn is_readable(mosaic: Mosaic) -> Bool {
   gains = mosaic.gains
   2 <= mosaic.width <= mosaic.stride
     and mosaic.height >= 2
     and (mosaic.height - 1) * mosaic.stride + mosaic.width <= mosaic.samples.size
     and mosaic.black_level < mosaic.white_level
     and [gains.red, gains.green, gains.blue].all(gain => gain > 0.0 and gain.is_finite())
+}
+
+spec fn is_sound(mosaic: Mosaic) -> Bool {
+  is_readable(mosaic)
     and mosaic.dead_pixels.all(pixel => pixel.x < mosaic.width and pixel.y < mosaic.height)
     and has_live_pixel(mosaic, :red)
     and has_live_pixel(mosaic, :green)

@@ -3,8 +3,10 @@
 import parallel
 import ./balance { Balance }
 import ./frame { Frame, holds_rows }
-import ./interpolation { Planes, RgbRow }
+import ./interpolation { Planes, RgbRow, has_colors }
 import ./mending { Mended }
+import ./model/colors { rgb_at }
+import ./model/grid { Grid }
 import ./plane { cells_across }
 import ./tile { Tile, margin, max_height, max_width }
 
@@ -28,6 +30,29 @@ pub spec fn changes_only(
   }
 }
 
+// Says that a buffer has this color for the pixel in its column `x` and its row `y`.
+pub spec fn has_pixel(out: [u16], stride: Int, x: Int, y: Int, rgb: (u16, u16, u16)) -> Bool {
+  at = y * stride + 3 * x
+  0 <= at and at + 3 <= out.size and (out[at], out[at + 1], out[at + 2]) == rgb
+}
+
+// Says that a buffer has every pixel of the area whose top left is at `left` and `top`.
+pub spec fn has_area(
+  out: [u16],
+  stride: Int,
+  grid: Grid,
+  left: Int,
+  top: Int,
+  width: Int,
+  height: Int,
+) -> Bool {
+  every y in 0..height {
+    every x in 0..width {
+      has_pixel(out, stride, x, y, rgb_at(grid, left + x, top + y))
+    }
+  }
+}
+
 // Each band of tiles has its own rows of the output, so the bands run in parallel.
 pub fn paint(mended: Mended, balance: Balance, crop: Crop, edit out: [u16], stride: u32) {
   require crop.is_inside(mended.frame), crop.width > 0, crop.height > 0
@@ -36,8 +61,19 @@ pub fn paint(mended: Mended, balance: Balance, crop: Crop, edit out: [u16], stri
   proved require mended.is_done()
 
   claim changes_only(old out, out, stride, 3 * Int(crop.width), crop.height)
+  claim has_area(out, stride, mended.grid(balance), crop.x, crop.y, crop.width, crop.height)
 
   parallel.each_index(Int(crop.height).ceil_div(max_height), number => {
+    invariant has_area(
+      out,
+      stride,
+      mended.grid(balance),
+      crop.x,
+      crop.y,
+      crop.width,
+      min(number * max_height, crop.height),
+    )
+
     top = number * max_height
     band = Crop { ..crop, y: u32(crop.y + top), height: u32(min(max_height, crop.height - top)) }
     paint_band(
@@ -59,9 +95,12 @@ fn paint_band(mended: Mended, balance: Balance, band: Crop, edit out: [u16], str
   proved require mended.is_done()
 
   claim changes_only(old out, out, stride, 3 * Int(band.width), band.height)
+  claim has_area(out, stride, mended.grid(balance), band.x, band.y, band.width, band.height)
 
   var planes = Box.of(Planes {})
   for left in 0..Int(band.width) by max_width {
+    invariant has_area(out, stride, mended.grid(balance), band.x, band.y, left, band.height)
+
     width = min(max_width, band.width - left)
     tile = Tile { x: u32(band.x + left), y: band.y, width, height: band.height }
     paint_tile(mended, balance, tile, edit planes, edit out[3 * left..], stride)
@@ -82,6 +121,7 @@ fn paint_tile(
   proved require mended.is_done()
 
   claim changes_only(old out, out, stride, 3 * tile.width, tile.height)
+  claim has_area(out, stride, mended.grid(balance), tile.x, tile.y, tile.width, tile.height)
 
   tile.load(mended, balance, edit planes.tones)
   planes.interpolate(tile.cell_rows(mended.frame))
@@ -90,9 +130,14 @@ fn paint_tile(
   skipped = 3 * (margin + first.x)
   size = 3 * tile.width
   var rgb: RgbRow = [0; 6 * cells_across]
+  spec window = tile.window(mended, balance)
+  prove planes.is_interpolated(window)
   for row in 0..tile.height {
+    invariant has_area(out, stride, mended.grid(balance), tile.x, tile.y, tile.width, row)
+
     y = margin + first.y + row
     planes.paint_row(y / 2, y % 2, edit rgb)
+    prove has_colors(rgb, window, y, 2 * cells_across)
     out[row * stride..row * stride + size].copy_from(rgb[skipped..skipped + size])
   }
 }

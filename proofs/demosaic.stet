@@ -17,3 +17,17 @@ proof fn has_same_colors(mosaic: Mosaic, frame: Frame, balance: Balance) {
     }
   }
 }
+
+proof fn has_same_samples(mosaic: Mosaic, frame: Frame) {
+  require is_readable(mosaic)
+  require frame.width == mosaic.width,
+    frame.height == mosaic.height,
+    frame.pattern == mosaic.pattern
+  require every y in 0..frame.height {
+    every x in 0..frame.width { mosaic.samples.get(y * mosaic.stride + x) == frame.row(y)[x] }
+  }
+
+  claim identical(live_grid(frame, mosaic.dead_pixels, balance_of(mosaic)), live_samples(mosaic))
+
+  same_samples(live_grid(frame, mosaic.dead_pixels, balance_of(mosaic)), live_samples(mosaic))
+}
