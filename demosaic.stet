@@ -100,6 +100,9 @@ pub spec fn shows(out: [u16], stride: Int, mosaic: Mosaic, crop: Crop) -> Bool {
 // All that the picture is made from. It leaves out the dead pixels' readings and the padding.
 pub spec fn live_samples(mosaic: Mosaic) -> Grid {
   require is_readable(mosaic)
+  claim every y in 0..result.height {
+    every x in 0..result.width { result.at(x, y) == live_sample(mosaic, x, y) }
+  }
 
   Grid.of(
     mosaic.width,

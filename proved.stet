@@ -1,0 +1,122 @@
+// The three rules in SPEC.md, as claims about the calls that C makes. Nothing calls these
+// functions, and they aren't in the built library.
+//
+// Each says what a call gives if it succeeds. demosaic.stet claims just when that is.
+
+part proofs/proved
+
+import ./dead_list { is_listed }
+import ./demosaic { Mosaic, develop, develop_crop, is_readable, live_sample, live_samples }
+import ./model/colors { rgb_at, is_full_square_at, tone_at }
+import ./model/grid { Grid, same_samples }
+import ./model/repairs { is_taken_as_saturated, repair }
+import ./model/sweeps { fully_swept, sweep }
+import ./picture { Crop }
+import ./tone { full_tone }
+
+// A pixel's red, green and blue in an output.
+spec fn pixel(out: [u16], stride: Int, x: Int, y: Int) -> (u16, u16, u16)? {
+  at = y * stride + 3 * x
+  if 0 <= at <= out.size - 3 { (out[at], out[at + 1], out[at + 2]) } else { none }
+}
+
+// A crop is exactly that area of the whole picture, wherever it starts.
+pub fn develop_whole_and_crop(
+  mosaic: Mosaic,
+  crop: Crop,
+  edit whole: [u16],
+  whole_stride: u32,
+  edit out: [u16],
+  stride: u32,
+) {
+  claim if succeeds {
+    every y in 0..crop.height {
+      every x in 0..crop.width {
+        pixel(out, stride, x, y) is some(rgb)
+          and pixel(whole, whole_stride, crop.x + x, crop.y + y) == rgb
+      }
+    }
+  }
+
+  develop(mosaic, edit whole, whole_stride)
+  develop_crop(mosaic, crop, edit out, stride)
+}
+
+// Two mosaics may differ in what their dead pixels read, in their padding, and in the order and the
+// repeats of their lists of dead pixels.
+spec fn is_same_shot(a: Mosaic, b: Mosaic) -> Bool {
+  (a.width, a.height, a.pattern) == (b.width, b.height, b.pattern)
+    and (a.black_level, a.white_level) == (b.black_level, b.white_level)
+    and identical(a.gains, b.gains)
+    and every y in 0..a.height {
+      every x in 0..a.width {
+        is_listed(a.dead_pixels, x, y) == is_listed(b.dead_pixels, x, y)
+          and (is_listed(a.dead_pixels, x, y)
+            or a.samples.get(y * a.stride + x) == b.samples.get(y * b.stride + x))
+      }
+    }
+}
+
+// What a dead pixel reads makes no difference anywhere in the picture.
+pub fn develop_both(
+  a: Mosaic,
+  b: Mosaic,
+  crop: Crop,
+  edit out_a: [u16],
+  edit out_b: [u16],
+  stride: u32,
+) {
+  claim if succeeds and is_same_shot(a, b) {
+    every y in 0..crop.height {
+      every x in 0..crop.width {
+        pixel(out_a, stride, x, y) is some(rgb) and pixel(out_b, stride, x, y) == rgb
+      }
+    }
+  }
+
+  develop_crop(a, crop, edit out_a, stride)
+  develop_crop(b, crop, edit out_b, stride)
+  proof if is_same_shot(a, b) { same_samples(live_samples(a), live_samples(b)) }
+}
+
+// A live pixel that the sensor or its gain clipped, or a dead one that's taken as saturated going
+// by the live ones around it.
+spec fn is_saturated(mosaic: Mosaic, x: Int, y: Int) -> Bool {
+  require is_readable(mosaic)
+
+  live = live_samples(mosaic)
+  live.contains(x, y) and match live_sample(mosaic, x, y) {
+    some(sample) => sample >= mosaic.white_level or live.is_full(x, y)
+    none => is_taken_as_saturated(live, x, y)
+  }
+}
+
+// Any two-by-two square has a pixel of every color.
+spec fn is_in_saturated_square(mosaic: Mosaic, x: Int, y: Int) -> Bool {
+  require is_readable(mosaic)
+
+  any top in y - 1..y + 1 {
+    any left in x - 1..x + 1 {
+      is_saturated(mosaic, left, top)
+        and is_saturated(mosaic, left + 1, top)
+        and is_saturated(mosaic, left, top + 1)
+        and is_saturated(mosaic, left + 1, top + 1)
+    }
+  }
+}
+
+// An area that's saturated in every color is pure white up to its rim, whatever the gains.
+pub fn develop_highlights(mosaic: Mosaic, crop: Crop, edit out: [u16], stride: u32) {
+  claim if succeeds {
+    every y in 0..crop.height {
+      every x in 0..crop.width {
+        if is_in_saturated_square(mosaic, crop.x + x, crop.y + y) {
+          pixel(out, stride, x, y) == (65_535, 65_535, 65_535)
+        }
+      }
+    }
+  }
+
+  develop_crop(mosaic, crop, edit out, stride)
+  proof saturated_is_full(mosaic)
+}
