@@ -132,7 +132,7 @@ pub spec fn is_readable(mosaic: Mosaic) -> Bool {
     and [gains.red, gains.green, gains.blue].all(gain => gain > 0.0 and gain.is_finite())
 }
 
-spec fn is_sound(mosaic: Mosaic) -> Bool {
+pub spec fn is_sound(mosaic: Mosaic) -> Bool {
   is_readable(mosaic)
     and mosaic.dead_pixels.all(pixel => pixel.x < mosaic.width and pixel.y < mosaic.height)
     and has_live_pixel(mosaic, :red)

@@ -6,11 +6,14 @@
 part proofs/proved
 
 import ./dead_list { is_listed }
-import ./demosaic { Mosaic, develop, develop_crop, is_readable, live_sample, live_samples }
+import ./demosaic {
+  Mosaic, develop, develop_crop, is_readable, is_sound, live_sample, live_samples,
+}
 import ./model/colors { rgb_at, is_full_square_at, tone_at }
 import ./model/grid { Grid, same_samples }
-import ./model/repairs { is_taken_as_saturated, repair }
-import ./model/sweeps { fully_swept, sweep }
+import ./model/reach { has_every_color, is_mendable }
+import ./model/repairs { is_taken_as_saturated, mean_of, neighbor_samples, repair }
+import ./model/sweeps { fully_swept, holes, sweep, sweep_fills_holes }
 import ./picture { Crop }
 import ./tone { full_tone }
 
@@ -103,6 +106,26 @@ spec fn is_in_saturated_square(mosaic: Mosaic, x: Int, y: Int) -> Bool {
         and is_saturated(mosaic, left + 1, top + 1)
     }
   }
+}
+
+spec fn is_blown_out(mosaic: Mosaic) -> Bool {
+  every y in 0..mosaic.height {
+    every x in 0..mosaic.width {
+      if live_sample(mosaic, x, y) is some(sample) { sample >= mosaic.white_level }
+    }
+  }
+}
+
+// If the sensor clipped every live pixel, no cluster of dead ones shows, however large it is.
+pub fn develop_blown_out(mosaic: Mosaic, edit out: [u16], stride: u32) {
+  claim if succeeds and is_blown_out(mosaic) {
+    every y in 0..mosaic.height {
+      every x in 0..mosaic.width { pixel(out, stride, x, y) == (65_535, 65_535, 65_535) }
+    }
+  }
+
+  develop(mosaic, edit out, stride)
+  proof if is_blown_out(mosaic) { blown_out_is_white(mosaic) }
 }
 
 // An area that's saturated in every color is pure white up to its rim, whatever the gains.

@@ -24,3 +24,58 @@ proof fn full_has_full_tone(grid: Grid, x: Int, y: Int) {
   require grid.is_full(x, y)
   claim tone_at(grid, x, y) >= full_tone
 }
+
+spec fn is_clipped(grid: Grid, white: u16) -> Bool {
+  grid.balance.red.white == white
+    and grid.balance.green.white == white
+    and grid.balance.blue.white == white
+    and every y in 0..grid.height {
+      every x in 0..grid.width {
+        if grid.at(x, y) is some(sample) { sample >= white }
+      }
+    }
+}
+
+proof fn blown_out_is_white(mosaic: Mosaic) {
+  require is_sound(mosaic), is_blown_out(mosaic)
+  claim every y in 0..mosaic.height {
+    every x in 0..mosaic.width {
+      rgb_at(fully_swept(live_samples(mosaic)), x, y) == (65_535, 65_535, 65_535)
+    }
+  }
+
+  live = live_samples(mosaic)
+  stays_clipped(live, mosaic.white_level)
+  prove has_every_color(live)
+  is_mendable(live)
+  prove every y in 0..mosaic.height + 1 {
+    every x in 0..mosaic.width + 1 { tone_at(fully_swept(live), x, y) >= full_tone }
+  }
+}
+
+proof fn stays_clipped(grid: Grid, white: u16) {
+  require is_clipped(grid, white)
+  decreases holes(grid.rows)
+  claim is_clipped(fully_swept(grid), white)
+
+  if not identical(sweep(grid), grid) {
+    prove every y in 0..grid.height {
+      every x in 0..grid.width {
+        if repair(grid, x, y) is some(sample) { sample >= white }
+      }
+    } by {
+      mean_is_bright(neighbor_samples(grid, x, y), white)
+    }
+
+    sweep_fills_holes(grid)
+    stays_clipped(sweep(grid), white)
+  }
+}
+
+proof fn mean_is_bright(around: [u16?; 8], least: u16) {
+  require every neighbor in around {
+    if neighbor is some(sample) { sample >= least }
+  }
+
+  claim if mean_of(around) is some(mean) { mean >= least }
+}
