@@ -171,7 +171,6 @@ fn Mended.mend_all(edit self, balance: Balance) {
 
 // A round's estimates are all made before any is stored, so their order doesn't matter.
 fn Mended.mend_round(edit self, round: [Size], balance: Balance) -> List<(Size, u16)> {
-  require every index in round { index < @repairs.size }
   proved require @is_next_round(round, balance)
   claim is_same_list(old self, self)
   claim identical(@grid(balance), sweep((old self).grid(balance)))
@@ -218,7 +217,7 @@ fn Mended.mend_round(edit self, round: [Size], balance: Balance) -> List<(Size, 
 
 // Makes the next round from the waiting neighbors of the pixels that were just mended.
 fn Mended.queue_neighbors(edit self, estimates: [(Size, u16)], edit round: List<Size>) {
-  require every (index, _) in estimates { index < @repairs.size }
+  proved require every (index, _) in estimates { index < @repairs.size }
   claim has_queued(old self, self, estimates, round)
   claim every (index, _) in estimates { @has_no_waiting_neighbor(index) }
 
