@@ -1,3 +1,5 @@
+import sim
+
 type Gain = F32 where it > 0.0 and it.is_finite()
 
 fn levels(balance: Balance, sample: u16) -> [F32; 3] {
@@ -31,6 +33,33 @@ test "the most lopsided gains still keep black black" {
 test "a highlight fades into white with no jump" (red: Gain, green: Gain, blue: Gain) {
   balance = Balance(0, 4095, Gains { red, green, blue })
   expect levels(balance, 4094).all(level => full - 17.0 <= level <= full)
+}
+
+// A gain in 256ths, which a float holds exactly.
+type Steps = Int where 1 <= it <= 1 << 16
+
+// This works in whole numbers, since plain.tests shares the library's float formula.
+test "a level is the exact one, rounded, and is full from where the gain clips it" (
+  black: u16,
+  red: Steps,
+  green: Steps,
+  blue: Steps,
+) {
+  if black == 65_535 { return }
+  range = 1 + Sim.below(65_535 - black)
+  gains = Gains { red: F32(red) / 256.0, green: F32(green) / 256.0, blue: F32(blue) / 256.0 }
+  balance = Balance(black, u16(black + range), gains)
+
+  // At a gain of `steps`, a reading that's `above` black is `above * steps / whole` of full.
+  whole = min(min(red, green), min(blue, 256)) * range
+  for color, steps in [red, green, blue] {
+    clips = whole.ceil_div(steps)
+    for above in [0, 1, Sim.below(clips), clips - 1, clips, clips + Sim.below(range - clips + 1)] {
+      level = levels(balance, u16(black + above))[color].to_int() else panic("it's finite")
+      exact = min(above * steps, whole) * 65_535
+      expect 100 * (level * whole - exact).abs() <= 51 * whole
+    }
+  }
 }
 
 test "bad levels and gains are refused" {

@@ -98,6 +98,30 @@ test "a flat color stays flat up to the frame's corners" (
   expect developed(mosaic).chunks(3).all(pixel => pixel == [24_576, 8192, 4096])
 }
 
+// A 16-bit sensor with no gains, whose readings are its levels.
+fn linear_mosaic(samples: [u16], width: u32, pattern: Pattern) -> Mosaic {
+  unity = Gains { red: 1.0, green: 1.0, blue: 1.0 }
+  Mosaic { ..mosaic_of(samples, width, pattern, unity), black_level: 0, white_level: 65_535 }
+}
+
+test "any flat color stays flat, however many pixels are dead" (
+  seed: u16,
+  width: Side,
+  height: Side,
+  pattern: Pattern,
+  color: [u16; 3],
+) {
+  var samples = List.filled_by(width * height, i => {
+    color["rgb".find(pattern.name[i / width % 2 * 2 + i % width % 2]) else panic("it's a color")]
+  })
+
+  dead_pixels = scatter_anywhere(seed, width, height, Sim.below(3 * width * height))
+  for pixel in dead_pixels { samples[pixel.y * width + pixel.x] = seed }
+
+  mosaic = Mosaic { ..linear_mosaic(samples, width, pattern), dead_pixels }
+  expect developed(mosaic).chunks(3).all(pixel => pixel == color)
+}
+
 test "padding is neither read nor written" {
   samples = noise(2, 5 * 4)
   padded = samples.chunks(5).map(row => row + [9999, 9999]).flatten()
