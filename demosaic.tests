@@ -122,6 +122,59 @@ test "any flat color stays flat, however many pixels are dead" (
   expect developed(mosaic).chunks(3).all(pixel => pixel == color)
 }
 
+// Expects a gray scene that only changes from column to column to come back exactly, and then the
+// same scene on its side.
+fn expect_sharp_stripes(grays: [u16], length: u32, pattern: Pattern) {
+  upright = List.filled_by(grays.size * length, i => grays[i % grays.size])
+  on_its_side = List.filled_by(grays.size * length, i => grays[i / length])
+  expect developed(linear_mosaic(upright, u32(grays.size), pattern))
+    == upright.flat_map(gray => [gray; 3])
+  expect developed(linear_mosaic(on_its_side, length, pattern))
+    == on_its_side.flat_map(gray => [gray; 3])
+}
+
+test "a gray edge along any row or column stays sharp and gray, even at the frame's rim" (
+  width: Side,
+  height: Side,
+  pattern: Pattern,
+  before: u16,
+  after: u16,
+) {
+  edge = 1 + Sim.below(width - 1)
+  expect_sharp_stripes(
+    List.filled_by(width, x => if x < edge { before } else { after }),
+    height,
+    pattern,
+  )
+}
+
+test "so do any number of them, however close together" (
+  width: Side,
+  height: Side,
+  pattern: Pattern,
+  grays: [u16; 3],
+) {
+  expect_sharp_stripes(List.filled_by(width, _ => grays[Sim.below(3)]), height, pattern)
+}
+
+// These look just as smooth across their edges as along them. So do the narrow frames, once they're
+// mirrored.
+test "gray stripes that repeat every two or four pixels stay gray" {
+  pattern = each(Pattern.all)
+  expect_sharp_stripes([0, 1], 2, pattern)
+  expect_sharp_stripes([40_000, 300, 300], 5, pattern)
+  expect_sharp_stripes(
+    List.filled_by(16, x => if x % 2 == 0 { u16(9000) } else { 500 }),
+    8,
+    pattern,
+  )
+  expect_sharp_stripes(
+    List.filled_by(16, x => if x % 4 == 0 { u16(9000) } else { 500 }),
+    8,
+    pattern,
+  )
+}
+
 test "padding is neither read nor written" {
   samples = noise(2, 5 * 4)
   padded = samples.chunks(5).map(row => row + [9999, 9999]).flatten()

@@ -7,7 +7,8 @@
 part proofs/interpolation
 
 import ./model/colors {
-  line_gap_at, other_gap_at, own_gap_at, rgb_at, tones_at, is_white_at, upright_at,
+  line_gap_at, other_gap_at, own_gap_at, rgb_at, roughness_at, smooth_gap_at, tones_at, is_white_at,
+  upright_at,
 }
 import ./model/window { Window }
 import ./tone { to_level }
@@ -107,11 +108,29 @@ inline fn Planes.find_own_gaps(edit self, site: Site, rows: CellRows) {
     }
 
     spot = Spot { site, cell }
-    upright = trust_in_second(roughness(@row_gap, spot, 1, 0), roughness(@column_gap, spot, 0, 1))
     by_row = (mean_of_pair(@row_gap, spot, 1, 0) + @row_gap[spot.here()]) * 0.5
     by_column = (mean_of_pair(@column_gap, spot, 0, 1) + @column_gap[spot.here()]) * 0.5
+    (across, down) = (roughness(@row_gap, spot, 1, 0), roughness(@column_gap, spot, 0, 1))
+    upright = trust_in_second(doubt_about_line(across, by_row), doubt_about_line(down, by_column))
+    own_gap = blend(by_row, by_column, upright)
+
+    // These two steps keep the proof quick.
+    prove every window: Window {
+      if @has_line_gaps(window, run_end(blue_site)) and window.has(spot.column(), spot.row(), 4) {
+        has_own_gap(window, spot, upright, own_gap)
+      }
+    } by {
+      measures_lines(self, window, spot)
+    }
+
+    prove every y in 0..2 * max_cells_down {
+      every x in 0..2 * cells_across {
+        (index_of(x, y) == spot.here()) == (x == spot.column() and y == spot.row())
+      }
+    }
+
     @upright[spot.here()] = upright
-    @own_gap[spot.here()] = blend(by_row, by_column, upright)
+    @own_gap[spot.here()] = own_gap
   }
 }
 
@@ -152,7 +171,8 @@ inline fn Planes.find_other_gaps(edit self, site: Site, rows: CellRows) {
     }
 
     spot = Spot { site, cell }
-    rising = trust_in_second(@diagonal_roughness(spot, 1), @diagonal_roughness(spot, -1))
+    rising =
+      trust_in_second(doubt(@diagonal_roughness(spot, 1)), doubt(@diagonal_roughness(spot, -1)))
     @other_gap[spot.here()] =
       blend(mean_of_pair(@own_gap, spot, 1, 1), mean_of_pair(@own_gap, spot, 1, -1), rising)
   }
@@ -270,11 +290,17 @@ inline fn mean_of_pair(plane: Plane, spot: Spot, dx: Int, dy: Int) -> F32 {
 // Roughness well below 1/256 of a tone, which is at most two levels, counts as none.
 const least_squared_roughness: F32 = 1.0 / 65_536.0
 
-// Weighs two directions by their roughness. It's near 1 if the second is much the smoother, and a
-// half if they're alike, even if both are perfectly smooth.
-inline fn trust_in_second(first: F32, second: F32) -> F32 {
-  against_first = first * first + least_squared_roughness
-  against_first / (against_first + (second * second + least_squared_roughness))
+// How much a direction's roughness counts against it. It's never 0, so that two can be compared.
+inline fn doubt(rough: F32) -> F32 { rough * rough + least_squared_roughness }
+
+// Gray stripes that repeat every two or four pixels look as smooth across as along, but only along
+// them is there no color. So a row or a column that's perfectly smooth and gray wins outright.
+inline fn doubt_about_line(rough: F32, gap: F32) -> F32 {
+  if rough + gap.abs() == 0.0 { 1e-30 } else { doubt(rough) }
 }
+
+// Weighs two directions by the doubt about each. It's near 1 if the second is much the smoother,
+// and a half if they're alike, even if both are perfectly smooth.
+inline fn trust_in_second(first: F32, second: F32) -> F32 { first / (first + second) }
 
 inline fn blend(first: F32, second: F32, share: F32) -> F32 { first + (second - first) * share }

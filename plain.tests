@@ -121,9 +121,17 @@ fn roughness(gaps: Grid, x: Int, y: Int, dx: Int, dy: Int) -> F32 {
   total
 }
 
-fn share(a: F32, b: F32) -> F32 {
-  tiny: F32 = 1.0 / 65_536.0
-  (a * a + tiny) / ((a * a + tiny) + (b * b + tiny))
+fn share(a: F32, b: F32) -> F32 { a / (a + b) }
+
+fn squared(rough: F32) -> F32 { rough * rough + 1.0 / 65_536.0 }
+
+fn smoothed(gaps: Grid, x: Int, y: Int, dx: Int, dy: Int) -> F32 {
+  (gaps.pair(x, y, dx, dy) + gaps.at(x, y)) / 2.0
+}
+
+fn doubt(gaps: Grid, x: Int, y: Int, dx: Int, dy: Int) -> F32 {
+  rough = roughness(gaps, x, y, dx, dy)
+  if rough == 0.0 and smoothed(gaps, x, y, dx, dy) == 0.0 { 1e-30 } else { squared(rough) }
 }
 
 fn mix(a: F32, b: F32, part: F32) -> F32 { a + (b - a) * part }
@@ -147,12 +155,10 @@ pub fn develop(mosaic: Mosaic) -> List<u16> {
 
   across = line_gaps(mosaic, tones, 1, 0)
   down = line_gaps(mosaic, tones, 0, 1)
-  upright =
-    grid(mosaic, 2, (x, y) => share(roughness(across, x, y, 1, 0), roughness(down, x, y, 0, 1)))
+  upright = grid(mosaic, 2, (x, y) => share(doubt(across, x, y, 1, 0), doubt(down, x, y, 0, 1)))
 
   own = grid(mosaic, 2, (x, y) => {
-    by_row = (across.pair(x, y, 1, 0) + across.at(x, y)) / 2.0
-    by_column = (down.pair(x, y, 0, 1) + down.at(x, y)) / 2.0
+    (by_row, by_column) = (smoothed(across, x, y, 1, 0), smoothed(down, x, y, 0, 1))
     if letter(mosaic, x, y) == 'g' { 0.0 } else { mix(by_row, by_column, upright.at(x, y)) }
   })
 
@@ -162,7 +168,7 @@ pub fn develop(mosaic: Mosaic) -> List<u16> {
       dy => (own.at(x - 1, y - dy) - own.at(x + 1, y + dy)).abs()
         + (2.0 * green.pair(x, y, 1, dy) - 2.0 * green.at(x, y)).abs()
     )
-    mix(own.pair(x, y, 1, 1), own.pair(x, y, 1, -1), share(rough[0], rough[1]))
+    mix(own.pair(x, y, 1, 1), own.pair(x, y, 1, -1), share(squared(rough[0]), squared(rough[1])))
   })
 
   var out = List<u16>()

@@ -30,16 +30,15 @@ pub spec fn tone_at(grid: Grid, x: Int, y: Int) -> F32 {
 // The rest follows interpolation.stet, which explains the method. Floats have to match bit for bit,
 // so the arithmetic is in the same order.
 
-pub spec fn is_green(grid: Grid, x: Int, y: Int) -> Bool { color_of(grid.pattern, x, y) is :green }
+spec fn is_green(grid: Grid, x: Int, y: Int) -> Bool { color_of(grid.pattern, x, y) is :green }
 
 spec fn mean(a: F32, b: F32) -> F32 { (a + b) * 0.5 }
 
 spec fn mix(a: F32, b: F32, part: F32) -> F32 { a + (b - a) * part }
 
-spec fn share(a: F32, b: F32) -> F32 {
-  tiny: F32 = 1.0 / 65_536.0
-  (a * a + tiny) / ((a * a + tiny) + (b * b + tiny))
-}
+spec fn share(a: F32, b: F32) -> F32 { a / (a + b) }
+
+spec fn squared(rough: F32) -> F32 { rough * rough + 1.0 / 65_536.0 }
 
 // The gap by a row, if `dx` is 1 and `dy` is 0, or else by a column.
 pub spec fn line_gap_at(grid: Grid, x: Int, y: Int, dx: Int, dy: Int) -> F32 {
@@ -59,21 +58,30 @@ spec fn change_at(grid: Grid, x: Int, y: Int, dx: Int, dy: Int) -> F32 {
 }
 
 pub spec fn roughness_at(grid: Grid, x: Int, y: Int, dx: Int, dy: Int) -> F32 {
+  opaque
+
   change_at(grid, x - dy, y - dx, dx, dy)
     + change_at(grid, x, y, dx, dy)
     + change_at(grid, x + dy, y + dx, dx, dy)
 }
 
-pub spec fn upright_at(grid: Grid, x: Int, y: Int) -> F32 {
+pub spec fn smooth_gap_at(grid: Grid, x: Int, y: Int, dx: Int, dy: Int) -> F32 {
   opaque
 
-  share(roughness_at(grid, x, y, 1, 0), roughness_at(grid, x, y, 0, 1))
-}
-
-spec fn smooth_gap_at(grid: Grid, x: Int, y: Int, dx: Int, dy: Int) -> F32 {
   beside =
     mean(line_gap_at(grid, x - dx, y - dy, dx, dy), line_gap_at(grid, x + dx, y + dy, dx, dy))
   mean(beside, line_gap_at(grid, x, y, dx, dy))
+}
+
+spec fn doubt_at(grid: Grid, x: Int, y: Int, dx: Int, dy: Int) -> F32 {
+  rough = roughness_at(grid, x, y, dx, dy)
+  if rough + smooth_gap_at(grid, x, y, dx, dy).abs() == 0.0 { 1e-30 } else { squared(rough) }
+}
+
+pub spec fn upright_at(grid: Grid, x: Int, y: Int) -> F32 {
+  opaque
+
+  share(doubt_at(grid, x, y, 1, 0), doubt_at(grid, x, y, 0, 1))
 }
 
 pub spec fn own_gap_at(grid: Grid, x: Int, y: Int) -> F32 {
@@ -96,7 +104,10 @@ spec fn diagonal_roughness_at(grid: Grid, x: Int, y: Int, dy: Int) -> F32 {
 pub spec fn other_gap_at(grid: Grid, x: Int, y: Int) -> F32 {
   opaque
 
-  rising = share(diagonal_roughness_at(grid, x, y, 1), diagonal_roughness_at(grid, x, y, -1))
+  rising = share(
+    squared(diagonal_roughness_at(grid, x, y, 1)),
+    squared(diagonal_roughness_at(grid, x, y, -1)),
+  )
   mix(own_gap_between(grid, x, y, 1, 1), own_gap_between(grid, x, y, 1, -1), rising)
 }
 

@@ -47,3 +47,32 @@ spec fn Planes.has_other_gaps(self, window: Window, end: Int) -> Bool {
 spec fn Planes.paints(self, window: Window, spot: Spot) -> Bool {
   @is_interpolated(window) and window.has(spot.column(), spot.row(), 6)
 }
+
+spec fn has_own_gap(window: Window, spot: Spot, upright: F32, own_gap: F32) -> Bool {
+  (x, y) = (window.left + spot.column(), window.top + spot.row())
+  identical(upright, upright_at(window.grid, x, y))
+    and identical(own_gap, own_gap_at(window.grid, x, y))
+}
+
+proof fn measures_lines(planes: Planes, window: Window, spot: Spot) {
+  spec x = window.left + spot.column()
+  spec y = window.top + spot.row()
+
+  require planes.has_line_gaps(window, run_end(blue_site)), window.has(spot.column(), spot.row(), 4)
+
+  claim identical(roughness(planes.row_gap, spot, 1, 0), roughness_at(window.grid, x, y, 1, 0))
+  claim identical(roughness(planes.column_gap, spot, 0, 1), roughness_at(window.grid, x, y, 0, 1))
+  claim identical(
+    (mean_of_pair(planes.row_gap, spot, 1, 0) + planes.row_gap[spot.here()]) * 0.5,
+    smooth_gap_at(window.grid, x, y, 1, 0),
+  )
+  claim identical(
+    (mean_of_pair(planes.column_gap, spot, 0, 1) + planes.column_gap[spot.here()]) * 0.5,
+    smooth_gap_at(window.grid, x, y, 0, 1),
+  )
+
+  unfold roughness_at(window.grid, x, y, 1, 0)
+  unfold roughness_at(window.grid, x, y, 0, 1)
+  unfold smooth_gap_at(window.grid, x, y, 1, 0)
+  unfold smooth_gap_at(window.grid, x, y, 0, 1)
+}
