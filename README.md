@@ -48,7 +48,16 @@ bool develop_preview(const uint16_t *samples, uint16_t *rgb) {
 - The library keeps nothing between calls, so several threads may call it at once. A call uses every core, unless that thread has called `demosaic_limit_threads`.
 - Three things abort the process instead of being refused: a `pattern` that isn't one of the four, an output that overlaps the input, and running out of memory. To get a status for those too, call inside `demosaic_TRY`, as capture.c does.
 
-A 24-megapixel frame with 10,000 dead pixels takes about 40 ms on four cores of a recent Xeon, and 135 ms on one. A call needs about 450 KB for each core. It mends the whole list of dead pixels even for a crop, which takes up to a microsecond and about 30 bytes for each.
+A 24-megapixel frame with 10,000 dead pixels takes 40 to 70 ms on four cores, and 135 to 270 ms on one, going by the two Xeons that it was timed on. A call needs about 450 KB for each core.
+
+Every call mends the whole list of dead pixels, on one core, even for a crop. That takes up to about 40 bytes for each, and more time for each in a very large cluster. These times are from the slower machine, and slow/dead_costs.sh prints them for yours.
+
+| Dead pixels in a 24-megapixel frame | Microseconds for each | In all |
+|-|-:|-:|
+| 10,000, scattered | 0.75 | 7.5 ms |
+| A million, scattered | 0.4 | 0.4 s |
+| A million, in one block | 0.9 | 0.9 s |
+| All but four | 4.3 | 100 s |
 
 ## What's proved
 - No sizes, levels, gains, crop or dead pixels make the library panic, or reach outside its buffers.
