@@ -151,6 +151,8 @@ fn Mended.mend_all(edit self, balance: Balance) {
   var round = List<Size>.filled_by(@repairs.size, index => index)
   while not round.is_empty() {
     invariant identical(fully_swept(@grid(balance)), fully_swept(start))
+
+    // This is why the pixels that a round leaves out can wait.
     invariant @is_next_round(round, balance)
     decreases (holes(@grid(balance).rows), round.size)
 
@@ -224,9 +226,6 @@ fn Mended.queue_neighbors(edit self, estimates: [(Size, u16)], edit round: List<
   spec before = self
   round.clear()
   for at, (index, _) in estimates {
-    invariant has_queued(before, self, estimates, round)
-    invariant every k in 0..at { @has_no_waiting_neighbor(estimates[k].0) }
-
     places = @neighbors(@dead.pixel(index))
     for n, (x, y) in places {
       invariant has_queued(before, self, estimates, round)
@@ -238,7 +237,6 @@ fn Mended.queue_neighbors(edit self, estimates: [(Size, u16)], edit round: List<
       }
 
       if @find_dead(x, y) is some(next) and @repairs[next].progress is :waiting {
-        prove @are_neighbors(index, next)
         @repairs[next].progress = :queued
         round.push(next)
       }

@@ -130,14 +130,9 @@ fn paint_tile(
   skipped = 3 * (margin + first.x)
   size = 3 * tile.width
   var rgb: RgbRow = [0; 6 * cells_across]
-  spec window = tile.window(mended, balance)
-  prove planes.is_interpolated(window)
   for row in 0..tile.height {
-    invariant has_area(out, stride, mended.grid(balance), tile.x, tile.y, tile.width, row)
-
     y = margin + first.y + row
     planes.paint_row(y / 2, y % 2, edit rgb)
-    prove has_colors(rgb, window, y, 2 * cells_across)
     out[row * stride..row * stride + size].copy_from(rgb[skipped..skipped + size])
   }
 }

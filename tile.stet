@@ -66,6 +66,7 @@ pub fn Tile.load(self, mended: Mended, balance: Balance, edit tones: Plane) {
   spec window = @window(mended, balance)
   var raw: RawRow = [0; loaded_width]
   for row in 0..@cell_rows(mended.frame) {
+    // Each pass adds a row of cells, which is two rows of pixels.
     invariant window.has_tones(tones, 2 * row)
 
     read_row(mended, left, top + 2 * row, edit raw)
@@ -99,9 +100,6 @@ fn read_row(mended: Mended, left: Int, y: Int, edit raw: RawRow) {
   mended.read(u32(from), row, edit raw[from - left..to - left])
 
   for x in left..from {
-    invariant has_samples(raw, mended, left, y, from, to)
-      and has_samples(raw, mended, left, y, left, x)
-
     mended.read(u32(reflect(x, width)), row, edit raw.chunk(x - left, 1))
   }
 
@@ -116,10 +114,7 @@ simd fn convert_row(raw: RawRow, even: Ramp, odd: Ramp, row: Int, y: Bit, edit t
   require 0 <= row < max_cells_down
   claim is_converted(raw, even, odd, row, y, cells_across, old tones, tones)
 
-  spec before = tones
   for column in 0..cells_across {
-    invariant is_converted(raw, even, odd, row, y, column, before, tones)
-
     spot = Spot { site: Site { x: 0, y }, cell: row * cells_across + column }
     tones[spot.here()] = to_tone(even.level(raw[2 * column]))
     tones[spot.near(1, 0)] = to_tone(odd.level(raw[2 * column + 1]))

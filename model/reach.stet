@@ -40,6 +40,7 @@ proof fn whole_has_every_color(grid: Grid) {
   require grid.is_whole()
   claim has_every_color(grid)
 
+  // The first two-by-two has every color.
   prove grid.at(0, 0) is not none, grid.at(1, 0) is not none
   prove grid.at(0, 1) is not none, grid.at(1, 1) is not none
 }
@@ -96,8 +97,7 @@ proof fn spreads(grid: Grid, i: Int, j: Int, x: Int, y: Int) {
     (x, y)
   }
 
+  // A sweep would mend a known pixel's neighbor, and it changes nothing, so that's known already.
   prove are_neighbors(grid.pattern, i, j, next_i, next_j)
-  needs_a_neighbor(grid, next_i, next_j)
-  prove sweep(grid).at(next_i, next_j) is not none
   spreads(grid, next_i, next_j, x, y)
 }

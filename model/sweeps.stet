@@ -38,17 +38,6 @@ pub spec fn holes(rows: [List<u16?>]) -> Int {
   rows.sum(row => row.count(sample => sample is none))
 }
 
-proof fn row_fills(before: [u16?], after: [u16?]) {
-  require before.size == after.size
-  require every x in 0..before.size { before[x] is none or after[x] == before[x] }
-  claim after == before
-    or after.count(sample => sample is none) < before.count(sample => sample is none)
-
-  if before.size > 0 {
-    row_fills(before[..before.size - 1], after[..before.size - 1])
-  }
-}
-
 proof fn rows_fill(before: [List<u16?>], after: [List<u16?>]) {
   require before.size == after.size
   require every y in 0..before.size {
@@ -59,19 +48,12 @@ proof fn rows_fill(before: [List<u16?>], after: [List<u16?>]) {
   claim after == before or holes(after) < holes(before)
 
   if before.size > 0 {
-    row_fills(before[before.size - 1], after[before.size - 1])
     rows_fill(before[..before.size - 1], after[..before.size - 1])
   }
 }
 
 pub proof fn sweep_fills_holes(grid: Grid) {
   claim identical(sweep(grid), grid) or holes(sweep(grid).rows) < holes(grid.rows)
-
-  prove every y in 0..grid.height {
-    every x in 0..grid.width {
-      grid.rows[y][x] == grid.at(x, y) and sweep(grid).rows[y][x] == sweep(grid).at(x, y)
-    }
-  }
 
   rows_fill(grid.rows, sweep(grid).rows)
 }

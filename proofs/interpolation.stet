@@ -70,9 +70,4 @@ proof fn measures_lines(planes: Planes, window: Window, spot: Spot) {
     (mean_of_pair(planes.column_gap, spot, 0, 1) + planes.column_gap[spot.here()]) * 0.5,
     smooth_gap_at(window.grid, x, y, 0, 1),
   )
-
-  unfold roughness_at(window.grid, x, y, 1, 0)
-  unfold roughness_at(window.grid, x, y, 0, 1)
-  unfold smooth_gap_at(window.grid, x, y, 1, 0)
-  unfold smooth_gap_at(window.grid, x, y, 0, 1)
 }

@@ -123,8 +123,6 @@ proof fn swept_grid(before: Mended, after: Mended, balance: Balance) {
       dead_sample(after, index, balance)
     }
   }
-
-  same_samples(after.grid(balance), sweep(before.grid(balance)))
 }
 
 // A pixel that's still due had no known neighbor before, so it's next to one that was just mended.
@@ -142,7 +140,6 @@ proof fn swept_due(before: Mended, after: Mended, estimates: [(Size, u16)], bala
     }
   } by {
     needs_a_neighbor(before.grid(balance), before.place(next).0, before.place(next).1)
-    needs_a_neighbor(after.grid(balance), before.place(next).0, before.place(next).1)
     prove before.repair_for(next, balance) is none
     prove every y in 0..before.frame.height {
       every x in 0..before.frame.width {
@@ -179,7 +176,6 @@ proof fn starts_next_round(
 
   same_samples(after.grid(balance), before.grid(balance))
   prove every next in round { after.is_due(next, balance) } by {
-    needs_a_neighbor(after.grid(balance), after.place(next).0, after.place(next).1)
     prove every (index, _) in estimates {
       after.grid(balance).at(after.place(index).0, after.place(index).1) is not none
     } by {

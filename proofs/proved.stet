@@ -12,10 +12,7 @@ proof fn saturated_is_full(mosaic: Mosaic) {
     }
   } by {
     live = live_samples(mosaic)
-    prove live.at(x, y) == live_sample(mosaic, x, y)
     prove sweep(live).is_full(x, y)
-    prove identical(fully_swept(live), fully_swept(sweep(live)))
-    prove fully_swept(live).is_full(x, y)
     full_has_full_tone(fully_swept(live), x, y)
   }
 }

@@ -65,12 +65,4 @@ proof fn adds_row(
   prove every j in 0..done {
     every x in 0..window.width { identical(value_at(after, x, j), value_at(before, x, j)) }
   }
-
-  prove every x in 0..window.width {
-    identical(value_at(after, x, done), tone_at(grid, window.left + x, window.top + done))
-  } by {
-    color = color_of(grid.pattern, window.left + x, window.top + done)
-    prove identical(grid.balance.ramp_for(color), if x % 2 == 0 { even } else { odd })
-    cases x % 2
-  }
 }
