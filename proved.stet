@@ -12,8 +12,8 @@ import ./demosaic {
 import ./model/colors { rgb_at, is_full_square_at, tone_at }
 import ./model/grid { Grid, same_samples }
 import ./model/reach { has_every_color, is_mendable }
-import ./model/repairs { is_taken_as_saturated, mean_of, neighbor_samples, repair }
-import ./model/sweeps { fully_swept, holes, sweep, sweep_fills_holes }
+import ./model/repairs { mean_of, neighbor_samples, repair }
+import ./model/sweeps { fully_swept, holes, is_mended_as_saturated, sweep, sweep_fills_holes }
 import ./picture { Crop }
 import ./tone { full_tone }
 
@@ -82,15 +82,14 @@ pub fn develop_both(
   proof if is_same_shot(a, b) { same_samples(live_samples(a), live_samples(b)) }
 }
 
-// A live pixel that the sensor or its gain clipped, or a dead one that's taken as saturated going
-// by the live ones around it.
+// A live pixel that the sensor or its gain clipped, or a dead one that's taken as saturated.
 spec fn is_saturated(mosaic: Mosaic, x: Int, y: Int) -> Bool {
   require is_readable(mosaic)
 
   live = live_samples(mosaic)
   live.contains(x, y) and match live_sample(mosaic, x, y) {
     some(sample) => sample >= mosaic.white_level or live.is_full(x, y)
-    none => is_taken_as_saturated(live, x, y)
+    none => is_mended_as_saturated(live, x, y)
   }
 }
 

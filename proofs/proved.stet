@@ -11,9 +11,7 @@ proof fn saturated_is_full(mosaic: Mosaic) {
       }
     }
   } by {
-    live = live_samples(mosaic)
-    prove sweep(live).is_full(x, y)
-    full_has_full_tone(fully_swept(live), x, y)
+    full_has_full_tone(fully_swept(live_samples(mosaic)), x, y)
   }
 }
 
