@@ -60,20 +60,33 @@ Every call mends the whole list of dead pixels, on one core, even for a crop. Th
 | All but four | 4.3 | 100 s |
 
 ## What's proved
-- No sizes, levels, gains, crop or dead pixels make the library panic, or reach outside its buffers.
-- A call with a bad size, level, gain, crop or dead pixel is refused, and a refused call writes nothing. A good call with no dead pixels is accepted.
-- Nothing is written between the output's rows, or after them.
-- Two steps toward white highlights: a saturated sample gets the full level whatever the gains, and a pixel in a two-by-two square at full brightness is given pure white.
-- Three steps in mending: every listed pixel is found in the sorted list, the two functions that read samples give a dead pixel's repair in place of its sample, and a mean of neighbors is never brighter or darker than all of them.
+These hold for `develop` and `develop_crop`, with any sizes, strides, pattern, levels, gains and dead pixels.
+
+- A crop is exactly that area of the whole picture, wherever it starts.
+- What dead pixels read makes no difference to the picture. Nor does the samples' padding, or the order of the list of dead pixels and its repeats.
+- Every pixel of a two-by-two square that's all saturated comes out pure white. That counts a live pixel that reads the white level or more, one that its gain brings to 65535, and a dead one that's taken as saturated. If every live pixel reads the white level or more, the whole picture is white, however many are dead.
+- Each dead pixel is mended from live and already mended pixels alone, by the rules in NOTES.md: which neighbors, which mean, and which are taken as saturated. A mean of neighbors is never brighter or darker than all of them.
+- A call that succeeds fills every pixel that you asked for, and writes nothing between the output's rows or after them. A refused call writes nothing.
+- A call is accepted exactly when its sizes, levels, gains, crop and dead pixels are good, and each color has a live pixel. A refusal names something that really is wrong.
+- Every call ends, and none panics or reaches outside its buffers.
+
+model/ says what color each pixel should be by its place in the frame, with no tiles, threads or lists of dead pixels. The library is proved to give exactly that (demosaic.stet), and the first three rules follow (proved.stet).
+
+### Where the proofs stop
+- The model uses the library's own arithmetic for turning a reading into a level, and an estimate back into one. A level is proved to be from 0 to 65535, and 65535 from the white level up. Its exact value is only tested, and so is the reading at which a gain starts to clip.
+- The model has the same formulas for the missing colors as the library. So the proof shows that they're applied to the right pixels, and not that they make a good picture.
+- Nothing is proved about time or memory.
+- The proofs are about the Stet code. They trust the compiler and its threads, and that C's pointers and sizes describe real buffers.
+
+## What's checked at run time
+A `pattern` that isn't one of the four, and an output that overlaps the input, are caught as a call comes in from C. Like running out of memory, they stop the call, as "Call it" says.
 
 ## What's only tested
-- That a crop matches the whole picture.
-- That those steps add up: a saturated area is white in the output, and what dead pixels read changes nothing in it. That includes how a tile is laid out, and which neighbors a repair is made from.
-- Which dead pixels are taken as saturated, and that they leave no spot, whether the sensor or the gains clipped the highlight.
-- That a good call with dead pixels is accepted unless they're a whole color, and that mending ends.
-- The colors themselves. They match a plain version (plain.tests) exactly. Flat colors and gray edges along rows and columns come back exactly, and slanted gray edges have under a third of the error of plain averaging. All of the test scenes are synthetic.
+- That a level is within 0.51 of the exact one, and is 65535 from where its gain clips it.
+- That colors follow edges. A flat color comes back exactly, even with dead pixels. So do gray edges and stripes along rows or columns, even in the narrowest frames. Slanted gray edges have under a third of the error of plain averaging. All of the test scenes are synthetic.
+- That a few dead pixels off the rim of a highlight of at least 4 by 4 change nothing in the picture.
 
-test/hosts.sh runs the sample caller and hosts/c/check.c, which tests the optimized library on 24-megapixel frames, from several threads at once.
+Tests also compare the library bit for bit with a plain version that runs (plain.tests), on padded frames, crops and dead pixels together. test/hosts.sh runs the sample caller and hosts/c/check.c, which tests the optimized library on 24-megapixel frames, from several threads at once.
 
 ## Where things are
 | File | What it has |
@@ -84,3 +97,6 @@ test/hosts.sh runs the sample caller and hosts/c/check.c, which tests the optimi
 | balance.stet, tone.stet | The black level and the gains, and the scale that colors are interpolated on |
 | interpolation.stet, highlights.stet | The missing colors, and blown highlights |
 | picture.stet, tile.stet, plane.stet | Cutting the work into tiles, and their layout in memory |
+| proved.stet | The spec's three rules, as claims about whole calls |
+| model/ | What the claims compare the library with. It's never built |
+| proofs/ | Lemmas, and the searches that the prover saved |
