@@ -175,6 +175,22 @@ test "gray stripes that repeat every two or four pixels stay gray" {
   )
 }
 
+// A sensor's readings are whole numbers, so under real gains a gray is never quite gray. Here one
+// step of red is 35 levels.
+test "fine gray stripes stay gray under daylight gains" {
+  (bright, dark): ([u16; 3], [u16; 3]) = ([1376, 2819, 1786], [251, 458, 310])
+  (width, period) = each((16, 2), (16, 4), (2, 2), (3, 4))
+  samples = List.filled_by(width * 8, i => {
+    (x, y) = (i % width, i / width)
+    if x % period == 0 { bright[x % 2 + y % 2] } else { dark[x % 2 + y % 2] }
+  })
+
+  for i, level in developed(mosaic_of(samples, u32(width), :rggb)) {
+    gray = if i / 3 % width % period == 0 { 45_875 } else { 6554 }
+    expect (level - gray).abs() <= 35
+  }
+}
+
 test "padding is neither read nor written" {
   samples = noise(2, 5 * 4)
   padded = samples.chunks(5).map(row => row + [9999, 9999]).flatten()
