@@ -191,6 +191,47 @@ test "fine gray stripes stay gray under daylight gains" {
   }
 }
 
+// A gain in hundredths, over the range that white balance calls for.
+type Percent = Int where 100 <= it <= 400
+
+// How far apart two levels look.
+fn tones_apart(a: F32, b: F32) -> F32 { (a.sqrt() - b.sqrt()).abs() }
+
+// The wrong direction gives an error as large as the stripes' contrast, however clean the samples.
+test "gray stripes have no more false color than noise accounts for, whatever the gains" (
+  seed: u16,
+  width: Side,
+  height: Side,
+  pattern: Pattern,
+  percents: [Percent; 3],
+  is_upright: Bool,
+) {
+  var rng = random.new(seed), grays = List<F32>()
+  for _ in 0..2 + Sim.below(5) { grays.push(F32(3000 + rng.below(60_000))) }
+  scene = List.filled_by(width * height, i => {
+    grays[(if is_upright { i % width } else { i / width }) % grays.size]
+  })
+
+  gains = percents.map(percent => F32(percent) / 100.0)
+  sensor = mosaic_of([], width, pattern, Gains { red: gains[0], green: gains[1], blue: gains[2] })
+  range = F32(sensor.white_level - sensor.black_level)
+  jitter = sim.one_of([0, 1, 4])
+  var samples = List<u16>(), worst_noise: F32 = 0.0
+  for i, gray in scene {
+    letter = plain.letter(sensor, i % width, i / width)
+    gain = gains["rgb".find(letter) else panic("it's a color")]
+    above = (gray / 65_535.0 * range / gain).round().to_int() else panic("it's finite")
+    sample = sensor.black_level + above + rng.below(2 * jitter + 1) - jitter
+    samples.push(u16(sample))
+    worst_noise = max(worst_noise, tones_apart(plain.level(sensor, letter, sample), gray))
+  }
+
+  // Stripes that are very faint can't be told from the noise, so there's room for those.
+  for i, level in developed(Mosaic { ..sensor, samples, height }) {
+    expect tones_apart(F32(level), scene[i / 3]) <= 20.0 * worst_noise
+  }
+}
+
 test "padding is neither read nor written" {
   samples = noise(2, 5 * 4)
   padded = samples.chunks(5).map(row => row + [9999, 9999]).flatten()
