@@ -16,7 +16,7 @@ None.
 - If the smallest gain is below 1, all three are divided by it, so gains can't darken a picture. A gain of 0 or less is refused.
 - The output is linear 16-bit RGB, with no color matrix and no gamma.
 - A pixel is at full brightness if its own color comes to 65535 after the black level and the gains. An area counts as saturated where a two-by-two square of pixels is all at full brightness. All four come out white.
-- Stripes that repeat every two or four pixels can look just as smooth across as along. They're taken as gray if that fits the samples exactly. With any noise on them, they may show false color.
+- Stripes that repeat every two to four pixels can look just as smooth across as along. They're taken to run whichever way gives much less color, so gray ones stay gray, with any gains and with noise. Strongly colored ones that fine may come out in the wrong color.
 - A color that clips on its own is cut off at 65535, and isn't rebuilt from the other two.
 - A sample below the black level counts as black.
 - A dead pixel is given the mean of the two opposite neighbors of its color that agree best, or of the neighbors that it has if none are opposite. That estimate then stands in for it, for its neighbors too.

@@ -111,7 +111,10 @@ inline fn Planes.find_own_gaps(edit self, site: Site, rows: CellRows) {
     by_row = (mean_of_pair(@row_gap, spot, 1, 0) + @row_gap[spot.here()]) * 0.5
     by_column = (mean_of_pair(@column_gap, spot, 0, 1) + @column_gap[spot.here()]) * 0.5
     (across, down) = (roughness(@row_gap, spot, 1, 0), roughness(@column_gap, spot, 0, 1))
-    upright = trust_in_second(doubt_about_line(across, by_row), doubt_about_line(down, by_column))
+    upright = trust_in_second(
+      doubt(across + false_color(by_row, by_column, down)),
+      doubt(down + false_color(by_column, by_row, across)),
+    )
     own_gap = blend(by_row, by_column, upright)
 
     // These two steps keep the proof quick.
@@ -293,10 +296,15 @@ const least_squared_roughness: F32 = 1.0 / 65_536.0
 // How much a direction's roughness counts against it. It's never 0, so that two can be compared.
 inline fn doubt(rough: F32) -> F32 { rough * rough + least_squared_roughness }
 
-// Gray stripes that repeat every two or four pixels look as smooth across as along, but only along
-// them is there no color. So a row or a column that's perfectly smooth and gray wins outright.
-inline fn doubt_about_line(rough: F32, gap: F32) -> F32 {
-  if rough + gap.abs() == 0.0 { 1e-30 } else { doubt(rough) }
+// This is enough that clean gray stripes are left with under half a level of color, however faint.
+const false_color_weight: F32 = 8.0
+
+// Fine gray stripes can look as smooth across as along, but only across them is there any color. So
+// a direction's gap counts as roughness too, as far as it's more than twice the other direction's.
+// The other's roughness is allowed on top, since a rough line may look gray by chance.
+inline fn false_color(gap: F32, rival_gap: F32, rival_roughness: F32) -> F32 {
+  excess = gap.abs() - 2.0 * rival_gap.abs() - rival_roughness
+  if excess > 0.0 { false_color_weight * excess } else { 0.0 }
 }
 
 // Weighs two directions by the doubt about each. It's near 1 if the second is much the smoother,

@@ -129,9 +129,12 @@ fn smoothed(gaps: Grid, x: Int, y: Int, dx: Int, dy: Int) -> F32 {
   (gaps.pair(x, y, dx, dy) + gaps.at(x, y)) / 2.0
 }
 
-fn doubt(gaps: Grid, x: Int, y: Int, dx: Int, dy: Int) -> F32 {
-  rough = roughness(gaps, x, y, dx, dy)
-  if rough == 0.0 and smoothed(gaps, x, y, dx, dy) == 0.0 { 1e-30 } else { squared(rough) }
+// `crossing` has the gaps in the other direction.
+fn doubt(gaps: Grid, crossing: Grid, x: Int, y: Int, dx: Int, dy: Int) -> F32 {
+  excess = smoothed(gaps, x, y, dx, dy).abs()
+    - 2.0 * smoothed(crossing, x, y, dy, dx).abs()
+    - roughness(crossing, x, y, dy, dx)
+  squared(roughness(gaps, x, y, dx, dy) + 8.0 * max(excess, 0.0))
 }
 
 fn mix(a: F32, b: F32, part: F32) -> F32 { a + (b - a) * part }
@@ -155,7 +158,9 @@ pub fn develop(mosaic: Mosaic) -> List<u16> {
 
   across = line_gaps(mosaic, tones, 1, 0)
   down = line_gaps(mosaic, tones, 0, 1)
-  upright = grid(mosaic, 2, (x, y) => share(doubt(across, x, y, 1, 0), doubt(down, x, y, 0, 1)))
+  upright = grid(mosaic, 2, (x, y) => {
+    share(doubt(across, down, x, y, 1, 0), doubt(down, across, x, y, 0, 1))
+  })
 
   own = grid(mosaic, 2, (x, y) => {
     (by_row, by_column) = (smoothed(across, x, y, 1, 0), smoothed(down, x, y, 0, 1))

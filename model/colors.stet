@@ -74,8 +74,10 @@ pub spec fn smooth_gap_at(grid: Grid, x: Int, y: Int, dx: Int, dy: Int) -> F32 {
 }
 
 spec fn doubt_at(grid: Grid, x: Int, y: Int, dx: Int, dy: Int) -> F32 {
-  rough = roughness_at(grid, x, y, dx, dy)
-  if rough + smooth_gap_at(grid, x, y, dx, dy).abs() == 0.0 { 1e-30 } else { squared(rough) }
+  excess = smooth_gap_at(grid, x, y, dx, dy).abs()
+    - 2.0 * smooth_gap_at(grid, x, y, dy, dx).abs()
+    - roughness_at(grid, x, y, dy, dx)
+  squared(roughness_at(grid, x, y, dx, dy) + if excess > 0.0 { 8.0 * excess } else { 0.0 })
 }
 
 pub spec fn upright_at(grid: Grid, x: Int, y: Int) -> F32 {
