@@ -66,6 +66,7 @@ These hold for `develop` and `develop_crop`, with any sizes, strides, pattern, l
 - What dead pixels read makes no difference to the picture. Nor does the samples' padding, or the order of the list of dead pixels and its repeats.
 - Every pixel of a two-by-two square that's all saturated comes out pure white. That counts a live pixel that reads the white level or more, one that its gain brings to 65535, and a dead one that's taken as saturated. If every live pixel reads the white level or more, the whole picture is white, however many are dead.
 - Each dead pixel is mended from live and already mended pixels alone, by the rules in NOTES.md: which neighbors, which mean, and which are taken as saturated. A mean of neighbors is never brighter or darker than all of them.
+- Each color is scaled by its own gain. A reading below the white level comes to within 1.01 of the level that the black level and the gains call for. An estimate is rounded to within 0.51 of a level, and is clipped if it overshoots.
 - A call that succeeds fills every pixel that you asked for, and writes nothing between the output's rows or after them. A refused call writes nothing.
 - A call is accepted exactly when its sizes, levels, gains, crop and dead pixels are good, and each color has a live pixel. A refusal names something that really is wrong.
 - Every call ends, and none panics or reaches outside its buffers.
@@ -73,7 +74,7 @@ These hold for `develop` and `develop_crop`, with any sizes, strides, pattern, l
 model/ says what color each pixel should be by its place in the frame, with no tiles, threads or lists of dead pixels. The library is proved to give exactly that (demosaic.stet), and the first three rules follow (proved.stet).
 
 ### Where the proofs stop
-- The model uses the library's own arithmetic for turning a reading into a level, and an estimate back into one. A level is proved to be from 0 to 65535, and 65535 from the white level up. Its exact value is only tested, and so is the reading at which a gain starts to clip.
+- The claim about a level takes the conversion of a reading to a float, and the subtraction of the black level, as they come. It allows a whole level for rounding, so the very reading at which a gain starts to clip is only tested.
 - The model has the same formulas for the missing colors as the library. So the proof shows that they're applied to the right pixels, and not that they make a good picture.
 - Nothing is proved about time or memory.
 - The proofs are about the Stet code. They trust the compiler and its threads, and that C's pointers and sizes describe real buffers.

@@ -25,6 +25,13 @@ pub fn Balance.new(black: u16, white: u16, gains: Gains) -> Balance {
     [result.red, result.green, result.blue].all(ramp => ramp.black == black and ramp.white == white)
   }
 
+  // Each color has its own gain.
+  claim if succeeds {
+    result.red.has_gain(applied_gain(gains.red, gains))
+      and result.green.has_gain(applied_gain(gains.green, gains))
+      and result.blue.has_gain(applied_gain(gains.blue, gains))
+  }
+
   if white <= black { fail Problem.white_not_above_black }
   if not (is_usable(gains.red) and is_usable(gains.green) and is_usable(gains.blue)) {
     fail Problem.bad_gain
@@ -36,6 +43,16 @@ pub fn Balance.new(black: u16, white: u16, gains: Gains) -> Balance {
     green: ramp(black, white, F64(gains.green) / unit),
     blue: ramp(black, white, F64(gains.blue) / unit),
   }
+}
+
+spec fn applied_gain(gain: F32, gains: Gains) -> F64 {
+  smallest = min(gains.red, min(gains.green, gains.blue))
+  F64(gain) / F64(if smallest < 1.0 { smallest } else { 1.0 })
+}
+
+// At a gain of 1, the levels run from 0 to 65535 as the samples run from black to white.
+spec fn Ramp.has_gain(self, gain: F64) -> Bool {
+  identical(@slope, F32(min(gain * 65_535.0 / (F64(@white) - F64(@black)), 65_535.0)))
 }
 
 pub fn Balance.ramp_for(self, color: Color) -> Ramp {
@@ -62,6 +79,11 @@ fn ramp(black: u16, white: u16, gain: F64) -> Ramp {
 pub inline fn Ramp.level(self, sample: u16) -> F32 {
   claim 0.0 <= result <= full
   claim if sample >= @white { result == full }
+
+  // The prover only knows that this rounding moves a number by at most 1. A test holds it to a
+  // half.
+  spec exact = F64(F32(sample) - F32(@black)) * F64(@slope)
+  claim if sample < @white { (F64(result) - exact.clamp(0.0, 65_535.0)).abs() <= 1.01 }
 
   scaled = ((F32(sample) - F32(@black)) * @slope).clamp(0.0, full).round_half_even()
   if sample >= @white { full } else { scaled }

@@ -10,5 +10,9 @@ pub inline fn to_tone(level: F32) -> F32 { level.sqrt() }
 
 // An estimate can overshoot either way at a sharp edge, so it's clipped as well as rounded.
 pub inline fn to_level(tone: F32) -> u16 {
+  claim if tone <= 0.0 { result == 0 }
+  claim if tone >= full_tone { result == 65_535 }
+  claim if 0.0 <= tone <= full_tone { (F64(result) - F64(tone) * F64(tone)).abs() <= 0.51 }
+
   u16((tone * tone.abs() + 0.5).to_int_clamped(0, 65_535))
 }
