@@ -67,5 +67,6 @@ pub spec fn color_of(pattern: Pattern, x: Int, y: Int) -> Color {
 
 // Says whether a pixel is known, and at full brightness in its own color.
 pub spec fn Grid.is_full(self, x: Int, y: Int) -> Bool {
-  @at(x, y) is some(sample) and @balance.ramp_for(color_of(@pattern, x, y)).is_full(sample)
+  @at(x, y) is some(sample)
+    and @balance.ramp_for(color_of(@pattern, x, y)).level(sample) == 65_535.0
 }

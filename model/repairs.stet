@@ -39,7 +39,7 @@ pub spec fn is_taken_as_saturated(grid: Grid, x: Int, y: Int) -> Bool {
   ramp = grid.balance.ramp_for(color_of(grid.pattern, x, y))
   is_among_full(grid, x, y)
     and neighbor_samples(grid, x, y)
-      .any(neighbor => neighbor is some(sample) and ramp.is_full(sample))
+      .any(neighbor => neighbor is some(sample) and ramp.level(sample) == 65_535.0)
 }
 
 // How far apart a pair of opposite neighbors are, or more than any can be if one isn't known.
