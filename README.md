@@ -85,6 +85,7 @@ A `pattern` that isn't one of the four, and an output that overlaps the input, a
 ## What's only tested
 - That a level is within 0.51 of the exact one, and is 65535 from where its gain clips it.
 - That colors follow edges. A flat color comes back exactly, even with dead pixels. So do gray edges and stripes along rows or columns, even in the narrowest frames, if their levels are exactly gray and no pixel is dead. With rounded or noisy readings and gains of 1 to 4, their false color stays in proportion to the noise. Slanted gray edges have under a third of the error of plain averaging. All of the test scenes are synthetic.
+- That a frame that the gains blew out is white however many pixels are dead. The proof is for one that the sensor clipped.
 - That a few dead pixels off the rim of a highlight of at least 4 by 4 change nothing in the picture.
 
 Tests also compare the library bit for bit with a plain version that runs (plain.tests), on padded frames, crops and dead pixels together. test/hosts.sh runs the sample caller and hosts/c/check.c, which tests the optimized library on 24-megapixel frames, from several threads at once.

@@ -555,6 +555,23 @@ fn gains_to_try(drawn: Gains) -> [Gains; 4] {
   ]
 }
 
+test "a frame that the gains blew out is white however many of its pixels are dead" (
+  seed: u16,
+  pattern: Pattern,
+  red: Gain,
+  green: Gain,
+  blue: Gain,
+) {
+  dead_pixels = scatter_anywhere(seed, 12, 12, Sim.below(4 * 12 * 12))
+  for gains in gains_to_try(Gains { red, green, blue }) {
+    sensor = any_sensor(pattern, gains)
+    var samples = expose(seed, sensor, (_, _) => true)
+    for pixel in dead_pixels { samples[pixel.y * 12 + pixel.x] = 0 }
+
+    expect developed(Mosaic { ..sensor, samples, dead_pixels }).all(value => value == 65_535)
+  }
+}
+
 // In a highlight of at least 4 by 4, a pixel that's off the rim has three or more neighbors of its
 // color, so three dead pixels always leave each other a live one. A frame's edge isn't a rim.
 test "a few dead pixels inside a highlight change nothing in the picture, whatever clipped it" (
