@@ -46,7 +46,8 @@ bool develop_preview(const uint16_t *samples, uint16_t *rgb) {
 - The output runs from 0 to 65535, with no color matrix and no gamma.
 - If the smallest gain is below 1, all three are divided by it.
 - The library keeps nothing between calls, so several threads may call it at once. A call uses every core, unless that thread has called `demosaic_limit_threads`.
-- Three things abort the process instead of being refused: a `pattern` that isn't one of the four, an output that overlaps the input, and running out of memory. To get a status for those too, call inside `demosaic_TRY`, as capture.c does.
+- Three things abort the process instead of being refused: a `pattern` that isn't one of the four, an output that overlaps the input, and running out of memory. To get a status for those too, call inside `demosaic_TRY`, as capture.c does. A call that runs out of memory may have filled part of the output.
+- `demosaic_describe` also aborts on a number that isn't a `demosaic_Problem`, so only read `result.failed` if the call failed. Pointers aren't checked, and one may only be null if its size is 0.
 
 A 24-megapixel frame with 10,000 dead pixels takes 40 to 70 ms on four cores, and 135 to 270 ms on one, going by the two Xeons that it was timed on. A call needs about 450 KB for each core.
 

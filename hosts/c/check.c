@@ -125,6 +125,7 @@ static void check_stopped_calls(void) {
   EXPECT(try_develop(bad_pattern, whole, 0) != demosaic_RETURNED);
   EXPECT(try_develop(in_place, whole, 0) != demosaic_RETURNED);
   EXPECT(try_develop(mosaic, whole, 100000) != demosaic_RETURNED);
+  EXPECT(demosaic_TRY(NULL, demosaic_describe(200)) != demosaic_RETURNED);
   EXPECT(try_develop(mosaic, whole, 0) == demosaic_RETURNED);
 }
 
