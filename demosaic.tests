@@ -639,3 +639,76 @@ test "dead pixels among ragged highlights match the plain version, in any crop a
     expect cropped(mosaic, crop) == cut_out(whole, 12, crop)
   }
 }
+
+// What a red, a green and a blue pixel read.
+const paper: [u16; 3] = [1456, 2656, 1756]
+const ink: [u16; 3] = [456, 656, 506]
+const sky: [u16; 3] = [3000, 4095, 3000]
+
+// A 12 by 12 RGGB frame. Each of `changes` is a column, a row and what that pixel reads instead.
+fn drawing(
+  ground: [u16; 3],
+  figure: [u16; 3],
+  is_figure: fn(Int, Int) -> Bool,
+  changes: [(Int, Int, u16)] = [],
+) -> List<u16> {
+  var samples = List.filled_by(12 * 12, i => {
+    (x, y) = (i % 12, i / 12)
+    if is_figure(x, y) { figure[x % 2 + y % 2] } else { ground[x % 2 + y % 2] }
+  })
+
+  for (x, y, sample) in changes { samples[y * 12 + x] = sample }
+  samples
+}
+
+// Expects a pixel to have a color, and listing it as dead to change nothing in the picture.
+fn expect_no_trace(samples: [u16], x: u32, y: u32, color: [u16; 3]) {
+  rgb = developed(rggb_with_dead(samples, noon, [Pixel { x, y }]))
+  expect pixel_at(rgb, 12, x, y) == color
+  expect rgb == developed(rggb_with_dead(samples, noon, []))
+}
+
+test "a dead pixel on or beside a thin upright line leaves no speck" {
+  samples = drawing(paper, ink, (x, _) => x == 6)
+  for y in [u32(6), 5] { expect_no_trace(samples, 6, y, [6828; 3]) }
+  for x in [u32(4), 5, 8] { expect_no_trace(samples, x, 6, [40_970; 3]) }
+}
+
+test "nor does one in the middle of a line that's three pixels wide" {
+  expect_no_trace(drawing(paper, ink, (x, _) => 4 <= x <= 6), 5, 5, [6828; 3])
+}
+
+test "nor does one on a level line with a little noise" {
+  samples = drawing(paper, ink, (_, y) => y == 6, [(4, 6, 454), (8, 6, 458)])
+  expect_no_trace(samples, 6, 6, [6828; 3])
+}
+
+test "nor does one on a red line over green" {
+  samples = drawing([456, 1856, 756], [1456, 656, 506], (x, _) => 6 <= x <= 7)
+  expect_no_trace(samples, 6, 6, [40_970, 6828, 3414])
+}
+
+test "nor does one on a line over a sky that the gains clipped" {
+  changes: [(Int, Int, u16); 6] = [
+    (4, 6, 2200),
+    (8, 6, 4000),
+    (4, 4, 2500),
+    (4, 8, 2500),
+    (6, 4, 454),
+    (6, 8, 458),
+  ]
+  expect_no_trace(drawing(sky, ink, (x, _) => x == 6, changes), 6, 6, [6828; 3])
+}
+
+test "nor does one on a diagonal line" {
+  slope = each(1, -1)
+  samples = drawing(paper, ink, (x, y) => (x - 6 - slope * (y - 6)).abs() <= 1)
+  rgb = developed(rggb_with_dead(samples, noon, [Pixel { x: 6, y: 6 }]))
+  expect pixel_at(rgb, 12, 6, 6)[0] == 6828
+}
+
+test "a crop along a thin line has no speck, whatever its dead pixel reads" {
+  samples = drawing(paper, ink, (x, _) => x == 6, [(6, 6, each(0, 65_535))])
+  mosaic = rggb_with_dead(samples, noon, [Pixel { x: 6, y: 6 }])
+  expect cropped(mosaic, Crop { x: 6, y: 5, width: 1, height: 3 }) == [6828; 9]
+}
