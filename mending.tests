@@ -1,3 +1,5 @@
+import random
+import sim
 import ./balance { Gains }
 import ./frame { Pattern }
 
@@ -94,4 +96,61 @@ test "a dead pixel stands in as the white level only if every color around it is
   samples = record((x, y) => lit[x % 2 + y % 2])
   mended = Mended(Frame(samples, side, side, side, :rggb), [Pixel { x: 6, y: 6 }], balance)
   expect mended.known(6, 6) == expected
+}
+
+// A step straight across stripes that run along a row, a column or either diagonal.
+const across_stripes: [(Int, Int); 4] = [(0, 1), (1, 0), (1, -1), (1, 1)]
+const jitter = 3
+
+// Any two of these are either the same in a color, or clearly apart. No gain up to 4 clips them.
+fn any_ink(edit rng: random.Rng) -> [Int; 3] {
+  [100 + 200 * rng.below(5), 100 + 200 * rng.below(5), 100 + 200 * rng.below(5)]
+}
+
+// Expects a dead pixel to be mended to within the noise, anywhere that's two or more pixels from
+// the frame's edge. `ink_at` gives the stripes' colors by how far they are from that pixel.
+fn expect_mended_along(edit rng: random.Rng, across: (Int, Int), ink_at: fn(Int) -> [Int; 3]) {
+  (dead_x, dead_y) = (2 + rng.below(side - 4), 2 + rng.below(side - 4))
+  noise = List.filled_by(side * side, _ => rng.below(2 * jitter + 1) - jitter)
+  gains = List.filled_by(3, _ => 1.0 + F32(rng.below(31)) / 10.0)
+  pattern = Pattern.all[rng.below(4)]
+  scene = record((x, y) => {
+    color = "rgb".find(pattern.name[y % 2 * 2 + x % 2]) else panic("it's a color")
+    u16(ink_at((x - dead_x) * across.0 + (y - dead_y) * across.1)[color])
+  })
+
+  samples = List.filled_by(side * side, i => u16(scene[i] + noise[i]))
+  mended = Mended(
+    Frame(samples, side, side, side, pattern),
+    [Pixel { x: u32(dead_x), y: u32(dead_y) }],
+    Balance(0, 4000, Gains { red: gains[0], green: gains[1], blue: gains[2] }),
+  )
+  repaired = mended.known(dead_x, dead_y) else panic("it's mended")
+  expect (Int(repaired) - scene[dead_y * side + dead_x]).abs() <= jitter
+}
+
+test "noise doesn't turn a repair across a line of any width, color or direction" (seed: u16) {
+  var rng = random.new(seed)
+  across = sim.one_of(across_stripes)
+  for width in 1..=8 {
+    for start in -width - 1..=2 {
+      (line, ground) = (any_ink(edit rng), any_ink(edit rng))
+      expect_mended_along(edit rng, across, at => if 0 <= at - start < width {
+        line
+      } else {
+        ground
+      })
+    }
+  }
+}
+
+test "nor across any number of lines, however close together" (seed: u16) {
+  var rng = random.new(seed)
+  for across in across_stripes {
+    for period in 2..=9 {
+      inks = [any_ink(edit rng), any_ink(edit rng), any_ink(edit rng)]
+      stripes = List.filled_by(period, _ => inks[rng.below(3)])
+      expect_mended_along(edit rng, across, at => stripes[at.floor_mod(period)])
+    }
+  }
 }
