@@ -712,3 +712,8 @@ test "a crop along a thin line has no speck, whatever its dead pixel reads" {
   mosaic = rggb_with_dead(samples, noon, [Pixel { x: 6, y: 6 }])
   expect cropped(mosaic, Crop { x: 6, y: 5, width: 1, height: 3 }) == [6828; 9]
 }
+
+test "a dead pixel leaves no notch in the straight rim of a highlight that the gains clipped" {
+  samples = drawing(paper, sky, (x, _) => x >= 6, [(6, 4, 2200), (8, 6, 2200), (6, 8, 4000)])
+  expect_no_trace(samples, 6, 6, [65_535; 3])
+}
