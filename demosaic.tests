@@ -717,3 +717,60 @@ test "a dead pixel leaves no notch in the straight rim of a highlight that the g
   samples = drawing(paper, sky, (x, _) => x >= 6, [(6, 4, 2200), (8, 6, 2200), (6, 8, 4000)])
   expect_no_trace(samples, 6, 6, [65_535; 3])
 }
+
+// Paints stripes over the five-by-five square around a pixel. Along a stripe, each color has one
+// level, though its readings vary where that's black or full brightness.
+fn paint_stripes(edit rng: random.Rng, edit samples: [u16], sensor: Mosaic, center: Pixel) {
+  is_upright = rng.below(2) == 0
+  parts = [rng.below(1000), rng.below(1000)]
+  for across in -2..=2 {
+    kinds = [rng.below(4), rng.below(4)]
+    for along in -2..=2 {
+      (dx, dy) = if is_upright { (across, along) } else { (along, across) }
+      (x, y) = (center.x + dx, center.y + dy)
+      (black, full) = (Int(sensor.black_level), lowest_full(sensor, x, y))
+      kind = kinds[along.floor_mod(2)]
+      samples[y * 12 + x] = u16(match kind {
+        0 | 1 => black + (full - black) * parts[kind] / 1000
+        2 => rng.below(black + 1)
+        else => full + rng.below(65_536 - full)
+      })
+    }
+  }
+}
+
+fn level_at(mosaic: Mosaic, x: Int, y: Int) -> F32 {
+  plain.level(mosaic, plain.letter(mosaic, x, y), mosaic.samples[y * mosaic.stride + x])
+}
+
+// This is for a pixel whose five-by-five square is otherwise live.
+fn would_be_saturated(mosaic: Mosaic, pixel: Pixel) -> Bool {
+  steps = [(-1, -1), (0, -1), (1, -1), (-1, 0), (1, 0), (-1, 1), (0, 1), (1, 1)]
+  steps.all(((dx, dy)) => level_at(mosaic, pixel.x + dx, pixel.y + dy) == 65_535.0)
+    and (plain.letter(mosaic, pixel.x, pixel.y) == 'g'
+      or steps.any(((dx, dy)) => level_at(mosaic, pixel.x + 2 * dx, pixel.y + 2 * dy) == 65_535.0))
+}
+
+// Outside its square there's noise, and there may be other dead pixels.
+test "a lone dead pixel among stripes along rows or columns changes nothing in the picture" (
+  seed: u16,
+  pattern: Pattern,
+  red: Gain,
+  green: Gain,
+  blue: Gain,
+) {
+  var rng = random.new(seed)
+  lone = Pixel { x: u32(2 + rng.below(8)), y: u32(2 + rng.below(8)) }
+  others = scatter(seed, 12, 12, sim.one_of([0, 20, 200]))
+    .filter(pixel => (Int(pixel.x) - lone.x).abs() > 2 or (Int(pixel.y) - lone.y).abs() > 2)
+
+  for gains in gains_to_try(Gains { red, green, blue }) {
+    sensor = any_sensor(pattern, gains)
+    var samples = expose(seed, sensor, (x, y) => (x * y + seed) % 5 == 0)
+    paint_stripes(edit rng, edit samples, sensor, lone)
+
+    mosaic = Mosaic { ..sensor, samples, dead_pixels: others }
+    if would_be_saturated(mosaic, lone) { continue }
+    expect developed(Mosaic { ..mosaic, dead_pixels: others + [lone] }) == developed(mosaic)
+  }
+}
