@@ -1,12 +1,5 @@
 # Notes
 
-## Open questions about the spec
-The first two would change the rule for mending, which the owner settled, so they're left as they are.
-
-- **Should a dead pixel on a thin line be mended along it?** On a line up to 3 pixels wide, the neighbors on either side can agree as well as those along it, and a tie goes to the row. So a dead red pixel on an upright dark gray line turns (6560, 6555, 6561) into (45886, 25886, 29787), which is at odds with rule 4. Judging the direction by the other colors too could mend that, and would change other repairs.
-- **Should two neighbors at full brightness count as agreeing?** They're compared by their raw readings, so reds of 2200 and 4000 are far apart even where a gain of 2 clips both. A dead pixel on the straight rim of such a highlight can then leave a notch, such as (49574, 56554, 55352), where one that the sensor clipped has none. Comparing them after clipping would avoid that, but would break more thin lines against a blown sky, unless the first question is settled too.
-- **Should a dead pixel be able to tint a highlight's live pixels?** One beside a corner tints the corner, and a red one in the middle of a three-by-three glint tints all eight around it, since no square of theirs is all saturated. Letting a square count when its live pixels are all saturated would keep them white, but could put white spots in a bright yellow or cyan.
-
 ## Rules that must always hold
 1. A crop is exactly that area of the full picture, wherever it starts.
 2. What a dead pixel reads makes no difference anywhere in the picture.
@@ -14,6 +7,7 @@ The first two would change the rule for mending, which the owner settled, so the
 4. Colors are estimated along edges. A flat color stays flat, and a gray edge along a row or a column stays sharp and gray.
 5. Only the pixels that I asked for are written, and a call that's refused writes nothing.
 6. A bad size, level, gain, crop or dead pixel gets an error, and doesn't crash the daemon.
+7. A lone dead pixel on or beside a straight line or edge along a row or a column doesn't show in the picture, unless it's taken as saturated. That's one whose five-by-five square is inside the frame, has no other dead pixel, and has one level of each color down each column, or else along each row.
 
 ## Other rules
 - The daemon passes a white level as well as a black level. A reading at or above it is at full brightness.
@@ -23,7 +17,9 @@ The first two would change the rule for mending, which the owner settled, so the
 - Stripes that repeat every two to four pixels can look just as smooth across as along. They're taken to run whichever way gives much less color, so gray ones stay gray, with any gains and with noise. Strongly colored ones that fine may come out in the wrong color.
 - A color that clips on its own is cut off at 65535, and isn't rebuilt from the other two.
 - A sample below the black level counts as black.
-- A dead pixel is given the mean of the two opposite neighbors of its color that agree best, or of the neighbors that it has if none are opposite. That goes by their raw readings, even below the black level or above the white level. The estimate then stands in for it, for its neighbors too.
+- A dead pixel is given the mean of two opposite neighbors of its color, or of the neighbors that it has if none are opposite. The mean is of their raw readings, even below the black level or above the white level. The estimate then stands in for it, for its neighbors too.
+- The pair is the one along the line or edge there: the direction in which the known pixels of all three colors change least, in the dead pixel's five-by-five square. The pixels four away in its row and column help to choose between the diagonals. A tie goes to the row, and then to the column. A few counts of noise don't turn the choice across a clear line.
+- That choice goes by levels, after the black level and the gains. So two readings of a color agree exactly if both are at full brightness, or both are black.
 - A dead pixel is taken as saturated if some pixels that touch it are known (live, or already mended), all of those are at full brightness, and so is a known neighbor of its own color. It then stands in as a reading at the white level.
 - Any other dead pixel in a highlight is mended by the mean, and may come out as a notch or a spot. That goes for one on the very rim, and for one with no known neighbor of its color in the highlight, such as a red one in the middle of a three-by-three glint.
 - A cluster of dead pixels, of any size, is filled from its rim inward. A call is refused if every pixel of a color is dead.

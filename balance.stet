@@ -91,3 +91,6 @@ pub inline fn Ramp.level(self, sample: u16) -> F32 {
 
 // Says whether a sample is at full brightness, whether the sensor clipped it or the gain did.
 pub fn Ramp.is_full(self, sample: u16) -> Bool { @level(sample) == full }
+
+// A sample's level, as an integer.
+pub fn Ramp.whole_level(self, sample: u16) -> u16 { u16(@level(sample).to_int_clamped(0, 65_535)) }

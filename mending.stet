@@ -7,7 +7,9 @@ part proofs/mending
 
 import ./balance { Balance }
 import ./dead_list { DeadList, Pixel, is_listed, key_of }
+import ./direction { Surroundings }
 import ./frame { Frame }
+import ./model/directions { beyond_at, roughness_around, square_at }
 import ./model/grid { Grid, same_samples }
 import ./model/reach { has_every_color, is_mendable }
 import ./model/repairs {
@@ -277,11 +279,49 @@ fn Mended.estimate(self, pixel: Pixel, balance: Balance) -> u16? {
   for i, (x, y) in @neighbors(pixel) { around[i] = @known(x, y) }
   prove around == neighbor_samples(@grid(balance), pixel.x, pixel.y)
 
-  // Near a highlight's corner, the pair that agrees best may be two dark pixels outside it.
+  // Near a highlight's corner, the smoothest pair may be two dark pixels outside it.
   ramp = balance.ramp_for(@frame.color_at(pixel.x, pixel.y))
   is_color_full = around.any(neighbor => neighbor is some(sample) and ramp.is_full(sample))
   if is_color_full and @touches_only_full(pixel, balance) { return ramp.white }
-  estimate_from(around)
+
+  // Most of a large cluster's pixels have no pairs to choose between.
+  roughness = if has_choice(around) { @surroundings(pixel, balance).roughness() } else { [0; 4] }
+  proof if not has_choice(around) {
+    needs_no_roughness(around, roughness_around(@grid(balance), pixel.x, pixel.y))
+  }
+
+  estimate_from(around, roughness)
+}
+
+fn Mended.known_level(self, x: Int, y: Int, balance: Balance) -> u16? {
+  claim result == @grid(balance).level_at(x, y)
+
+  sample = try @known(x, y)
+  balance.ramp_for(@frame.color_at(u32(x), u32(y))).whole_level(sample)
+}
+
+fn Mended.surroundings(self, pixel: Pixel, balance: Balance) -> Surroundings {
+  claim result.is_green == (@frame.color_at(pixel.x, pixel.y) is :green)
+  claim result.square[..] == square_at(@grid(balance), pixel.x, pixel.y)
+  claim result.beyond == beyond_at(@grid(balance), pixel.x, pixel.y)
+
+  (x, y) = (Int(pixel.x), Int(pixel.y))
+  var square: [u16?; 25] = [none; 25]
+  for i in 0..25 {
+    square[i] = @known_level(x + i % 5 - 2, y + i / 5 - 2, balance)
+  }
+
+  // For a dead pixel beyond the square, the one halfway to it stands in. If it were left out, even
+  // a lone one on a straight line could show in the picture, by turning this repair.
+  var beyond: [u16?; 4] = [none; 4]
+  for i, (dx, dy) in [(-2, 0), (2, 0), (0, -2), (0, 2)] {
+    if @frame.contains(x + 2 * dx, y + 2 * dy) {
+      beyond[i] =
+        @known_level(x + 2 * dx, y + 2 * dy, balance) else @known_level(x + dx, y + dy, balance)
+    }
+  }
+
+  Surroundings { is_green: @frame.color_at(pixel.x, pixel.y) is :green, square, beyond }
 }
 
 // Says whether some of the pixels that touch a dead one are known, and all of those are at full
@@ -303,10 +343,15 @@ fn Mended.touches_only_full(self, pixel: Pixel, balance: Balance) -> Bool {
   is_any_known
 }
 
-// Takes the mean of the two opposite neighbors that agree best, since they lie along any edge. If
-// no such pair is known, it takes the mean of the neighbors that are.
-fn estimate_from(around: [u16?; 8]) -> u16? {
-  claim result == mean_of(around)
+// Says whether more than one pair of opposite neighbors is known.
+fn has_choice(around: [u16?; 8]) -> Bool {
+  [0, 2, 4, 6].count(i => around[i] is not none and around[i + 1] is not none) > 1
+}
+
+// Takes the mean of the two opposite neighbors whose direction is the least rough, since they lie
+// along any line or edge. If no such pair is known, it takes the mean of the neighbors that are.
+fn estimate_from(around: [u16?; 8], roughness: [Int; 4]) -> u16? {
+  claim result == mean_of(around, roughness)
   claim (result is none) == around.all(neighbor => neighbor is none)
 
   // A mended pixel is never a bright or a dark speck.
@@ -315,12 +360,11 @@ fn estimate_from(around: [u16?; 8]) -> u16? {
       and around.any(neighbor => neighbor is some(sample) and sample >= mean)
   }
 
-  var best: u16? = none, least_difference = 1 << 16
+  var best: u16? = none, least = 0
   for pair in 0..4 {
     if around[2 * pair] is some(a) and around[2 * pair + 1] is some(b) {
-      difference = (Int(a) - b).abs()
-      if difference < least_difference {
-        (best, least_difference) = (u16((Int(a) + b + 1) / 2), difference)
+      if best is none or roughness[pair] < least {
+        (best, least) = (u16((Int(a) + b + 1) / 2), roughness[pair])
       }
     }
   }

@@ -58,8 +58,60 @@ fn mend(mosaic: Mosaic) -> Map<(Int, Int), Int> {
   }
 }
 
+fn known_level(mosaic: Mosaic, known: Map<(Int, Int), Int>, x: Int, y: Int) -> Int? {
+  level(mosaic, letter(mosaic, x, y), try known.get((x, y))).to_int()
+}
+
+// The mean squared change from each pixel to the next of its color, in a dead pixel's square.
+fn change_near(
+  mosaic: Mosaic,
+  known: Map<(Int, Int), Int>,
+  x: Int,
+  y: Int,
+  dx: Int,
+  dy: Int,
+) -> Int {
+  var changes = List<Int>()
+  for j in y - 2..=y + 2 {
+    for i in x - 2..=x + 2 {
+      here = known_level(mosaic, known, i, j) else continue
+      var step = if letter(mosaic, i + dx, j + dy) == letter(mosaic, i, j) { 1 } else { 2 }
+      is_own_pair = (i + step * dx, j + step * dy) == (x, y)
+      if is_own_pair { step *= 2 }
+
+      (next_i, next_j) = (i + step * dx, j + step * dy)
+      if (next_i - x).abs() > 2 or (next_j - y).abs() > 2 { continue }
+      next = known_level(mosaic, known, next_i, next_j) else continue
+      changes.grow_by(if is_own_pair { 4 } else { 1 }, (next - here).pow(2))
+    }
+  }
+
+  if changes.is_empty() { 0 } else { changes.sum().ceil_div(changes.size) }
+}
+
+// How much worse the pixels four away match the square's corners along one diagonal than the other.
+fn change_far(mosaic: Mosaic, known: Map<(Int, Int), Int>, x: Int, y: Int, slope: Int) -> Int {
+  var total = 0
+  for (dx, dy) in [(1, 0), (-1, 0), (0, 1), (0, -1)] {
+    (i, j) = (x + 4 * dx, y + 4 * dy)
+    if not (0 <= i < mosaic.width and 0 <= j < mosaic.height) { continue }
+    halfway = known_level(mosaic, known, x + 2 * dx, y + 2 * dy)
+    far = (known_level(mosaic, known, i, j) else halfway) else continue
+    (aside_x, aside_y) = (2 * dy * slope, 2 * dx * slope)
+    along = known_level(mosaic, known, x + 2 * dx - aside_x, y + 2 * dy - aside_y) else continue
+    across = known_level(mosaic, known, x + 2 * dx + aside_x, y + 2 * dy + aside_y) else continue
+    total += (far - along).pow(2) - (far - across).pow(2)
+  }
+
+  max(total, 0) / 16
+}
+
 fn guess(mosaic: Mosaic, known: Map<(Int, Int), Int>, x: Int, y: Int) -> Int? {
-  lines = [(1, 0), (0, 1), (1, 1), (1, -1)].map(((dx, dy)) => {
+  directions = [(1, 0), (0, 1), (1, 1), (1, -1)].sorted_by(((dx, dy)) => {
+    change_near(mosaic, known, x, y, dx, dy) + change_far(mosaic, known, x, y, dx * dy)
+  })
+
+  lines = directions.map(((dx, dy)) => {
     step = if letter(mosaic, x + dx, y + dy) == letter(mosaic, x, y) { 1 } else { 2 }
     [-step, step].filter_map(n => known.get((x + n * dx, y + n * dy)).map(sample => sample))
   })
@@ -75,7 +127,7 @@ fn guess(mosaic: Mosaic, known: Map<(Int, Int), Int>, x: Int, y: Int) -> Int? {
     return Int(mosaic.white_level)
   }
 
-  pairs = lines.filter(line => line.size == 2).sorted_by(pair => (pair[0] - pair[1]).abs())
+  pairs = lines.filter(line => line.size == 2)
   used = if pairs.is_empty() { lines.flatten() } else { pairs[0] }
   if used.is_empty() { none } else { (2 * used.sum() + used.size) / (2 * used.size) }
 }

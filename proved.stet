@@ -10,6 +10,7 @@ import ./demosaic {
   Mosaic, develop, develop_crop, is_readable, is_sound, live_sample, live_samples,
 }
 import ./model/colors { rgb_at, is_full_square_at, tone_at }
+import ./model/directions { roughness_around }
 import ./model/grid { Grid, same_samples }
 import ./model/reach { has_every_color, is_mendable }
 import ./model/repairs { mean_of, neighbor_samples, repair }

@@ -70,3 +70,12 @@ pub spec fn Grid.is_full(self, x: Int, y: Int) -> Bool {
   @at(x, y) is some(sample)
     and @balance.ramp_for(color_of(@pattern, x, y)).level(sample) == 65_535.0
 }
+
+// A pixel's level in its own color, if it's known.
+pub spec fn Grid.level_at(self, x: Int, y: Int) -> u16? {
+  opaque
+
+  claim (result is none) == (@at(x, y) is none)
+
+  @balance.ramp_for(color_of(@pattern, x, y)).whole_level(try @at(x, y))
+}

@@ -1,6 +1,7 @@
 // What a dead pixel is given in place of its reading, going by a grid's known samples alone.
 
 import /frame { Pattern }
+import ./directions { roughness_around }
 import ./grid { Grid, color_of }
 
 // How far it is along a diagonal to the next pixel of the same color.
@@ -42,28 +43,25 @@ pub spec fn is_taken_as_saturated(grid: Grid, x: Int, y: Int) -> Bool {
       .any(neighbor => neighbor is some(sample) and ramp.level(sample) == 65_535.0)
 }
 
-// How far apart a pair of opposite neighbors are, or more than any can be if one isn't known.
-spec fn disagreement(around: [u16?; 8], pair: Int) -> Int {
-  require 0 <= pair < 4
-
-  if around[2 * pair] is some(a) and around[2 * pair + 1] is some(b) {
-    (Int(a) - b).abs()
-  } else {
-    65_536
-  }
+spec fn has_pair(around: [u16?; 8], pair: Int) -> Bool {
+  0 <= pair < 4 and around[2 * pair] is not none and around[2 * pair + 1] is not none
 }
 
-// The rounded mean of the first pair that agrees best, or of all the known neighbors if no two of
-// them are opposite.
-pub spec fn mean_of(around: [u16?; 8]) -> u16? {
+spec fn is_better(around: [u16?; 8], roughness: [Int; 4], pair: Int, other: Int) -> Bool {
+  has_pair(around, pair) and (not has_pair(around, other) or roughness[pair] < roughness[other])
+}
+
+// The rounded mean of the first known pair whose direction is the least rough, or of all the known
+// neighbors if no two of them are opposite.
+pub spec fn mean_of(around: [u16?; 8], roughness: [Int; 4]) -> u16? {
   opaque
 
   claim (result is none) == around.all(neighbor => neighbor is none)
 
   var best = 0
-  if disagreement(around, 1) < disagreement(around, best) { best = 1 }
-  if disagreement(around, 2) < disagreement(around, best) { best = 2 }
-  if disagreement(around, 3) < disagreement(around, best) { best = 3 }
+  if is_better(around, roughness, 1, best) { best = 1 }
+  if is_better(around, roughness, 2, best) { best = 2 }
+  if is_better(around, roughness, 3, best) { best = 3 }
 
   if around[2 * best] is some(a) and around[2 * best + 1] is some(b) {
     return u16((Int(a) + b + 1) / 2)
@@ -86,7 +84,7 @@ pub spec fn repair(grid: Grid, x: Int, y: Int) -> u16? {
   if is_taken_as_saturated(grid, x, y) {
     grid.balance.ramp_for(color_of(grid.pattern, x, y)).white
   } else {
-    mean_of(neighbor_samples(grid, x, y))
+    mean_of(neighbor_samples(grid, x, y), roughness_around(grid, x, y))
   }
 }
 

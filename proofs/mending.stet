@@ -211,3 +211,8 @@ proof fn is_whole_once_mended(mended: Mended, balance: Balance) {
     dead_sample(mended, index, balance)
   }
 }
+
+proof fn needs_no_roughness(around: [u16?; 8], roughness: [Int; 4]) {
+  require not has_choice(around)
+  claim mean_of(around, roughness) == mean_of(around, [0; 4])
+}

@@ -59,7 +59,7 @@ proof fn stays_clipped(grid: Grid, white: u16) {
         if repair(grid, x, y) is some(sample) { sample >= white }
       }
     } by {
-      mean_is_bright(neighbor_samples(grid, x, y), white)
+      mean_is_bright(neighbor_samples(grid, x, y), roughness_around(grid, x, y), white)
     }
 
     sweep_fills_holes(grid)
@@ -67,10 +67,10 @@ proof fn stays_clipped(grid: Grid, white: u16) {
   }
 }
 
-proof fn mean_is_bright(around: [u16?; 8], least: u16) {
+proof fn mean_is_bright(around: [u16?; 8], roughness: [Int; 4], least: u16) {
   require every neighbor in around {
     if neighbor is some(sample) { sample >= least }
   }
 
-  claim if mean_of(around) is some(mean) { mean >= least }
+  claim if mean_of(around, roughness) is some(mean) { mean >= least }
 }
