@@ -93,4 +93,22 @@ pub inline fn Ramp.level(self, sample: u16) -> F32 {
 pub fn Ramp.is_full(self, sample: u16) -> Bool { @level(sample) == full }
 
 // A sample's level, as an integer.
-pub fn Ramp.whole_level(self, sample: u16) -> u16 { u16(@level(sample).to_int_clamped(0, 65_535)) }
+pub fn Ramp.whole_level(self, sample: u16) -> u16 {
+  claim (F64(result) - F64(@level(sample))).abs() <= 1.01
+
+  u16(@level(sample).to_int_clamped(0, 65_535))
+}
+
+// A higher reading never has a lower level.
+pub proof fn levels_rise(line: Ramp, low: u16, high: u16) {
+  require low <= high
+  claim line.whole_level(low) <= line.whole_level(high)
+
+  (a, b) = (F32(low) - F32(line.black), F32(high) - F32(line.black))
+  prove -65_535.0 <= a <= b <= 65_535.0
+  prove a * line.slope <= b * line.slope
+  prove (a * line.slope).clamp(0.0, full) <= (b * line.slope).clamp(0.0, full)
+  prove (a * line.slope).clamp(0.0, full).round_half_even()
+    <= (b * line.slope).clamp(0.0, full).round_half_even()
+  prove line.level(low) <= line.level(high)
+}

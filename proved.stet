@@ -1,5 +1,5 @@
-// The three rules in SPEC.md, as claims about the calls that C makes. Nothing calls these
-// functions, and they aren't in the built library.
+// The three rules in SPEC.md, as claims about the calls that C makes, and the rule for a dead pixel
+// on a line. Nothing calls these functions, and they aren't in the built library.
 //
 // Each says what a call gives if it succeeds. demosaic.stet claims just when that is.
 
@@ -10,10 +10,11 @@ import ./demosaic {
   Mosaic, develop, develop_crop, is_readable, is_sound, live_sample, live_samples,
 }
 import ./model/colors { rgb_at, is_full_square_at, tone_at }
-import ./model/directions { roughness_around }
+import ./model/directions { roughness_around, square_at }
 import ./model/grid { Grid, same_samples }
+import ./model/lines { follows_stripes, has_even_columns, has_even_rows, is_lone }
 import ./model/reach { has_every_color, is_mendable }
-import ./model/repairs { mean_of, neighbor_samples, repair }
+import ./model/repairs { is_taken_as_saturated, mean_of, neighbor_samples, repair }
 import ./model/sweeps { fully_swept, holes, is_mended_as_saturated, sweep, sweep_fills_holes }
 import ./picture { Crop }
 import ./tone { full_tone }
@@ -142,4 +143,21 @@ pub fn develop_highlights(mosaic: Mosaic, crop: Crop, edit out: [u16], stride: u
 
   develop_crop(mosaic, crop, edit out, stride)
   proof saturated_is_full(mosaic)
+}
+
+// A lone dead pixel on or beside a straight line or edge gets the level that its color has in its
+// own row or column, unless it's taken as saturated. Every picture is made from `mended`.
+pub proof fn is_mended_along_stripes(mosaic: Mosaic, x: Int, y: Int) {
+  require is_readable(mosaic)
+
+  spec live = live_samples(mosaic)
+  spec mended = fully_swept(live)
+  spec square = square_at(live, x, y)
+  spec is_exact = is_lone(square) and not is_taken_as_saturated(live, x, y)
+  claim if is_exact and has_even_rows(square) { mended.level_at(x, y) == live.level_at(x + 2, y) }
+  claim if is_exact and has_even_columns(square) {
+    mended.level_at(x, y) == live.level_at(x, y + 2)
+  }
+
+  if is_exact { follows_stripes(live, x, y) }
 }
