@@ -154,3 +154,27 @@ test "nor across any number of lines, however close together" (seed: u16) {
     }
   }
 }
+
+test "a bright dot doesn't spread to a dead pixel near it" {
+  pattern = each(Pattern.rggb, :grbg)
+  dot = (each(2..=10), each(2..=10))
+  mended = mend(pattern, [Pixel { x: 6, y: 6 }], (x, y) => two_tones((x, y) == dot))
+  expect mended[6 * side + 6] == 200
+}
+
+test "a thin line carries on across a dead column" {
+  (pattern, top, width) = (each(Pattern.all), each(4, 5), each(1..=3))
+  expect mend(pattern, pixels_where((x, _) => x == 5), (_, y) => two_tones(0 <= y - top < width))
+    == record((_, y) => two_tones(0 <= y - top < width))
+}
+
+// The square of (4, 4) fits both diagonals. Of the pixels beyond it, two favor each, so leaving out
+// (8, 4) would tip the balance.
+test "a lone dead pixel on a level line doesn't turn the repair of one that's four away" {
+  bright = [(2, 6), (6, 2), (8, 2), (10, 2), (0, 4), (4, 8)]
+  (first, lone) = (Pixel { x: 4, y: 4 }, Pixel { x: 8, y: 4 })
+  is_flipped = each(false, true)
+  scene = record((x, y) => two_tones(bright.has((x, if is_flipped { 8 - y } else { y }))))
+  expect mend(:rggb, [first, lone], (x, y) => scene[y * side + x])
+    == mend(:rggb, [first], (x, y) => scene[y * side + x])
+}
