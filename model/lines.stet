@@ -75,8 +75,6 @@ proof fn takes_level(grid: Grid, x: Int, y: Int, dx: Int, dy: Int) {
   prove color_of(grid.pattern, x - dx, y - dy) == color,
     color_of(grid.pattern, x + dx, y + dy) == color
   prove sweep(grid).at(x, y) == repair(grid, x, y)
-  prove identical(fully_swept(grid), fully_swept(sweep(grid)))
-  prove fully_swept(grid).at(x, y) == repair(grid, x, y)
   if grid.at(x - dx, y - dy) is some(a)
       and grid.at(x + dx, y + dy) is some(b)
       and repair(grid, x, y) is some(mean) {
@@ -99,11 +97,6 @@ proof fn smooth_rows_agree(square: [u16?], is_green: Bool) {
   require is_lone(square), mean_change(square, is_green, 1, 0) == 0
   claim square[10] == square[14]
   claim if has_even_columns(square) { square[14] == square[22] }
-
-  sums_to_zero(square, is_green, 1, 0, 25)
-  prove changes(square, is_green, 1, 0, 25).0 == 0
-  prove change_from(square, is_green, 1, 0, 12) == 0, change_from(square, is_green, 1, 0, 22) == 0
-  prove square[22] == square[24]
 }
 
 proof fn sums_to_zero(square: [u16?], is_green: Bool, dx: Int, dy: Int, cells: Int) {

@@ -140,7 +140,6 @@ proof fn swept_due(before: Mended, after: Mended, estimates: [(Size, u16)], bala
     }
   } by {
     needs_a_neighbor(before.grid(balance), before.place(next).0, before.place(next).1)
-    prove before.repair_for(next, balance) is none
     prove every y in 0..before.frame.height {
       every x in 0..before.frame.width {
         if are_neighbors(before.frame.pattern, x, y, before.place(next).0, before.place(next).1)

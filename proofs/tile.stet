@@ -61,8 +61,4 @@ proof fn adds_row(
   }
 
   claim window.has_tones(after, done + 1)
-
-  prove every j in 0..done {
-    every x in 0..window.width { identical(value_at(after, x, j), value_at(before, x, j)) }
-  }
 }
