@@ -13,7 +13,7 @@
 - The daemon passes a white level as well as a black level. A reading at or above it is at full brightness.
 - If the smallest gain is below 1, all three are divided by it, so gains can't darken a picture. A gain of 0 or less is refused.
 - The output is linear 16-bit RGB, with no color matrix and no gamma.
-- A pixel is at full brightness if its own color comes to 65535 after the black level and the gains. An area counts as saturated where a two-by-two square of pixels is all at full brightness. All four come out white.
+- A pixel is at full brightness if its own color comes to 65535 after the black level and the gains. An area counts as saturated where a two-by-two square of pixels, live or mended, is all at full brightness. All four come out white.
 - Stripes that repeat every two to four pixels can look just as smooth across as along. They're taken to run whichever way gives much less color, so gray ones stay gray, with any gains and with noise. Strongly colored ones that fine may come out in the wrong color.
 - A color that clips on its own is cut off at 65535, and isn't rebuilt from the other two.
 - A sample below the black level counts as black.
@@ -21,7 +21,7 @@
 - The pair is the one along the line or edge there: the direction in which the known pixels of all three colors change least, in the dead pixel's five-by-five square. The pixels four away in its row and column help to choose between the diagonals. A tie goes to the row, and then to the column. A few counts of noise don't turn the choice across a clear line.
 - That choice goes by levels, after the black level and the gains. So two readings of a color agree exactly if both are at full brightness, or both are black.
 - A dead pixel is taken as saturated if some pixels that touch it are known (live, or already mended), all of those are at full brightness, and so is a known neighbor of its own color. It then stands in as a reading at the white level.
-- Any other dead pixel in a highlight is mended by the mean, and may come out as a notch or a spot. That goes for one on the very rim, and for one with no known neighbor of its color in the highlight, such as a red one in the middle of a three-by-three glint.
+- Any other dead pixel in a highlight is mended by the mean. Where rule 7 doesn't apply, as at a corner or in a three-by-three glint, it may come out as a notch or a spot.
 - A cluster of dead pixels, of any size, is filled from its rim inward. A call is refused if every pixel of a color is dead.
 - Dead pixels may be listed in any order, and more than once. One that's outside the frame is refused, even if the crop is nowhere near it.
 - A frame is at least 2 pixels each way, and its sides may be odd. At its edges it's treated as if it were mirrored.

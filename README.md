@@ -49,16 +49,24 @@ bool develop_preview(const uint16_t *samples, uint16_t *rgb) {
 - Three things abort the process instead of being refused: a `pattern` that isn't one of the four, an output that overlaps the input, and running out of memory. To get a status for those too, call inside `demosaic_TRY`, as capture.c does. A call that runs out of memory may have filled part of the output.
 - `demosaic_describe` also aborts on a number that isn't a `demosaic_Problem`, so only read `result.failed` if the call failed. Pointers aren't checked, and one may only be null if its size is 0.
 
-A 24-megapixel frame with 10,000 dead pixels takes 40 to 70 ms on four cores, and 135 to 270 ms on one, going by the two Xeons that it was timed on. A call needs about 450 KB for each core.
+## Dead pixels
+A dead pixel is given the mean of the two neighbors of its color that lie along the line or edge there, unless it's taken as saturated. NOTES.md has the rules.
 
-Every call mends the whole list of dead pixels, on one core, even for a crop. That takes up to about 40 bytes for each, and more time for each in a very large cluster. These times are from the slower machine, and slow/dead_costs.sh prints them for yours.
+- A lone one on or beside a straight line or edge along a row or a column doesn't show, whatever the line's width and color, unless it's taken as saturated. Its five-by-five square has to be inside the frame, with no other dead pixel.
+- Near the frame's edge, among other dead pixels, and at corners and curves, a repair is a best guess.
+- A two-by-two square only counts as saturated if all four of its pixels are at full brightness, live or mended. So a dead pixel beside a highlight's corner, or in a three-by-three glint, may tint live pixels there.
+
+## Time and memory
+A 24-megapixel frame with 10,000 dead pixels takes about 55 ms on four cores, and 155 ms on one. A call needs about 450 KB for each core.
+
+Every call mends the whole list of dead pixels, on one core, even for a crop. That takes up to about 40 bytes for each, and more time for each in a very large cluster. All of these times are from one machine, and slow/dead_costs.sh prints them for yours.
 
 | Dead pixels in a 24-megapixel frame | Microseconds for each | In all |
 |-|-:|-:|
-| 10,000, scattered | 0.75 | 7.5 ms |
-| A million, scattered | 0.4 | 0.4 s |
-| A million, in one block | 0.9 | 0.9 s |
-| All but four | 4.3 | 100 s |
+| 10,000, scattered | 1.2 | 12 ms |
+| A million, scattered | 1.1 | 1.1 s |
+| A million, in one block | 0.65 | 0.65 s |
+| All but four | 2.1 | 51 s |
 
 ## What's proved
 These hold for `develop` and `develop_crop`, with any sizes, strides, pattern, levels, gains and dead pixels.
@@ -67,16 +75,18 @@ These hold for `develop` and `develop_crop`, with any sizes, strides, pattern, l
 - What dead pixels read makes no difference to the picture. Nor does the samples' padding, or the order of the list of dead pixels and its repeats.
 - Every pixel of a two-by-two square that's all saturated comes out pure white. That counts a live pixel that reads the white level or more, one that its gain brings to 65535, and a dead one that's taken as saturated. If every live pixel reads the white level or more, the whole picture is white, however many are dead.
 - Each dead pixel is mended from live and already mended pixels alone, by the rules in NOTES.md: which neighbors, which mean, and which are taken as saturated. A mean of neighbors is never brighter or darker than all of them.
+- A dead pixel gets the level that its color has in its own column, if the rest of its five-by-five square is live and each color's level there is the same down each column. The same goes for rows. That leaves out one that's taken as saturated.
 - Each color is scaled by its own gain. A reading below the white level comes to within 1.01 of the level that the black level and the gains call for. An estimate is rounded to within 0.51 of a level, and is clipped if it overshoots.
 - A call that succeeds fills every pixel that you asked for, and writes nothing between the output's rows or after them. A refused call writes nothing.
 - A call is accepted exactly when its sizes, levels, gains, crop and dead pixels are good, and each color has a live pixel. A refusal names something that really is wrong.
 - Every call ends, and none panics or reaches outside its buffers.
 
-model/ says what color each pixel should be by its place in the frame, with no tiles, threads or lists of dead pixels. The library is proved to give exactly that (demosaic.stet), and the first three rules follow (proved.stet).
+model/ says what color each pixel should be by its place in the frame, with no tiles, threads or lists of dead pixels. The library is proved to give exactly that (demosaic.stet), and the first three rules follow, as does the one about a dead pixel's column or row (proved.stet).
 
 ### Where the proofs stop
 - The claim about a level takes the conversion of a reading to a float, and the subtraction of the black level, as they come. It allows a whole level for rounding, so the very reading at which a gain starts to clip is only tested.
 - The model has the same formulas for the missing colors as the library. So the proof shows that they're applied to the right pixels, and not that they make a good picture.
+- The model also has the library's formula for a dead pixel's direction. That it finds the right one is only proved for noiseless rows and columns, and that claim compares levels as whole numbers.
 - Nothing is proved about time or memory.
 - The proofs are about the Stet code. They trust the compiler and its threads, and that C's pointers and sizes describe real buffers.
 
@@ -86,6 +96,8 @@ A `pattern` that isn't one of the four, and an output that overlaps the input, a
 ## What's only tested
 - That a level is within 0.51 of the exact one, and is 65535 from where its gain clips it.
 - That colors follow edges. A flat color comes back exactly, even with dead pixels. So do gray edges and stripes along rows or columns, even in the narrowest frames, if their levels are exactly gray and no pixel is dead. With rounded or noisy readings and gains of 1 to 4, their false color stays in proportion to the noise. Slanted gray edges have under a third of the error of plain averaging. All of the test scenes are synthetic.
+- That the whole picture is unchanged by a lone dead pixel on a line along a row or a column, even with other dead pixels just outside its square. The proof is for that pixel's level.
+- That 3 counts of noise don't turn a repair across a line along a row, a column or a diagonal, with gains of 1 to 4, if the line differs from its ground by 200 counts or more.
 - That a frame that the gains blew out is white however many pixels are dead. The proof is for one that the sensor clipped.
 - That a few dead pixels off the rim of a highlight of at least 4 by 4 change nothing in the picture.
 
@@ -96,10 +108,10 @@ Tests also compare the library bit for bit with a plain version that runs (plain
 |-|-|
 | demosaic.stet, problem.stet | What C calls, and why a call may be refused |
 | frame.stet | The sensor's grid and pattern |
-| dead_list.stet, mending.stet | Finding and mending dead pixels |
+| dead_list.stet, mending.stet, direction.stet | Finding dead pixels, and mending them along lines and edges |
 | balance.stet, tone.stet | The black level and the gains, and the scale that colors are interpolated on |
 | interpolation.stet, highlights.stet | The missing colors, and blown highlights |
 | picture.stet, tile.stet, plane.stet | Cutting the work into tiles, and their layout in memory |
-| proved.stet | The spec's three rules, as claims about whole calls |
+| proved.stet | The spec's three rules, as claims about whole calls, and the rule for a dead pixel on a line |
 | model/ | What the claims compare the library with. It's never built |
 | proofs/ | Lemmas, and the searches that the prover saved |
