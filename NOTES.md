@@ -1,18 +1,19 @@
 # Notes
 
 ## Rules that must always hold
-1. A crop is exactly that area of the full picture, wherever it starts.
-2. What a dead pixel reads makes no difference anywhere in the picture.
+1. A crop is exactly that area of the full picture, wherever it starts, linear or finished.
+2. What a dead pixel reads makes no difference anywhere in the picture, linear or finished.
 3. An area that's saturated in every color is pure white, whatever the gains, and whether the sensor or the gains clipped it. A dead pixel that's taken as saturated leaves no spot in it.
 4. Colors are estimated along edges. A flat color stays flat, and a gray edge along a row or a column stays sharp and gray.
 5. Only the pixels that I asked for are written, and a call that's refused writes nothing.
-6. A bad size, level, gain, crop or dead pixel gets an error, and doesn't crash the daemon.
+6. A bad size, level, gain, crop, dead pixel, factor, matrix or table gets an error, and doesn't crash the daemon.
 7. A lone dead pixel on or beside a straight line or edge along a row or a column doesn't show in the picture, unless it's taken as saturated. That's one whose five-by-five square is inside the frame, has no other dead pixel, and has one level of each color down each column, or else along each row.
+8. With any matrix, curve and factor that are accepted, a gray stays gray, and a finished pixel whose whole block is saturated is (255, 255, 255).
 
 ## Other rules
 - The daemon passes a white level as well as a black level. A reading at or above it is at full brightness.
 - If the smallest gain is below 1, all three are divided by it, so gains can't darken a picture. A gain of 0 or less is refused.
-- The output is linear 16-bit RGB, with no color matrix and no gamma.
+- A developed picture is linear 16-bit RGB, with no color matrix and no gamma. A finished one is made from exactly that, by shrinking, the matrix, the curve and the layout, in that order.
 - A pixel is at full brightness if its own color comes to 65535 after the black level and the gains. An area counts as saturated where a two-by-two square of pixels, live or mended, is all at full brightness. All four come out white.
 - Stripes that repeat every two to four pixels can look just as smooth across as along. They're taken to run whichever way gives much less color, so gray ones stay gray, with any gains and with noise. Strongly colored ones that fine may come out in the wrong color.
 - A color that clips on its own is cut off at 65535, and isn't rebuilt from the other two.
@@ -26,3 +27,12 @@
 - Dead pixels may be listed in any order, and more than once. One that's outside the frame is refused, even if the crop is nowhere near it.
 - A frame is at least 2 pixels each way, and its sides may be odd. At its edges it's treated as if it were mirrored.
 - A crop that leaves the frame is refused, not trimmed. An empty one inside the frame succeeds, and writes nothing.
+- Shrinking cuts the frame into square blocks from its top left, even for a crop. Each becomes the mean of the pixels that it has, rounded to the nearest level, halves up. So the finished picture's sides are the frame's divided by the factor, rounded up.
+- A block counts as saturated if each of its pixels is in a saturated two-by-two square.
+- Each row of the matrix is divided by its own sum. A result is rounded, and clipped to 0 to 65535. It may be one level off, but a gray keeps exactly its level, and the identity matrix changes nothing.
+- The curve is sRGB, rounded to the nearest byte, unless the daemon passes a table of 65,536 bytes. An empty table is no table. A table needn't start at 0.
+- The layout is RGB, RGBA or BGRA, and A is 255. A finished picture's buffer and stride count bytes. An unknown layout stops the call, as an unknown pattern does.
+- A finished crop is given in the finished picture's pixels, and has to lie inside that picture. The pattern and the dead pixels still refer to the full-size frame.
+- There are three more refusals, even for an empty crop. One is for a factor outside 1 to 16. One is for a matrix with a number that isn't finite, a row whose sum is 0 or less, or a number that's beyond -16 to 16 once divided. One is for a table that has another size, ever falls, or doesn't end at 255.
+- A problem keeps its number, so new ones go at the end.
+- Finishing keeps no full-size picture in between, and only develops the part of the frame that its crop covers.
