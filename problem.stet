@@ -20,6 +20,9 @@ pub type Problem =
   | output_rows_overlap
   // The output ends before the picture's last row does.
   | output_too_small
+  // A number in the matrix isn't finite, a row's sum is 0 or less, or a number is beyond -16 to 16
+  // once it's divided by its row's sum.
+  | bad_matrix
 
 // Says what a problem means, for a log. The text is a constant, with no zero byte after it.
 export fn describe(problem: Problem) -> Str {
@@ -34,5 +37,7 @@ export fn describe(problem: Problem) -> Str {
     :crop_outside_frame => "part of the crop is outside the frame"
     :output_rows_overlap => "the output's stride is less than three values for each pixel"
     :output_too_small => "the output ends before the picture's last row does"
+    :bad_matrix =>
+      "a matrix row isn't finite, sums to 0 or less, or is beyond -16 to 16 once divided"
   }
 }
