@@ -177,6 +177,6 @@ spec fn has_problem(
       crop.x + crop.width > mosaic.width or crop.y + crop.height > mosaic.height
     :output_rows_overlap => stride < 3 * crop.width
     :output_too_small => out_size < (crop.height - 1) * stride + 3 * crop.width
-    :bad_matrix => false
+    :bad_matrix | :bad_table => false
   }
 }

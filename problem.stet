@@ -23,6 +23,8 @@ pub type Problem =
   // A number in the matrix isn't finite, a row's sum is 0 or less, or a number is beyond -16 to 16
   // once it's divided by its row's sum.
   | bad_matrix
+  // The curve's table doesn't have 65,536 bytes, or it falls somewhere, or doesn't end at 255.
+  | bad_table
 
 // Says what a problem means, for a log. The text is a constant, with no zero byte after it.
 export fn describe(problem: Problem) -> Str {
@@ -39,5 +41,6 @@ export fn describe(problem: Problem) -> Str {
     :output_too_small => "the output ends before the picture's last row does"
     :bad_matrix =>
       "a matrix row isn't finite, sums to 0 or less, or is beyond -16 to 16 once divided"
+    :bad_table => "the curve's table isn't 65,536 bytes that never fall and end at 255"
   }
 }
