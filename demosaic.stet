@@ -7,6 +7,8 @@ part proofs/demosaic
 
 import ./balance { Balance, Gains }
 import ./dead_list { Pixel, is_listed }
+import ./finished_picture
+import ./finisher { Finish, Finisher }
 import ./frame { Color, Frame, Pattern, holds_rows }
 import ./mending { Mended, live_grid }
 import ./model/grid { Grid, color_of, same_samples }
@@ -81,6 +83,32 @@ export fn develop_crop(mosaic: Mosaic, crop: Crop, edit out: [u16], out_stride: 
   if not holds_rows(out.size, row_size, crop.height, out_stride) { fail :output_too_small }
 
   picture.paint(mended, balance, crop, edit out, out_stride)
+}
+
+// Fills `out` with the whole picture, finished as 8-bit pixels. Its rows start `out_stride` bytes
+// apart, and any padding is left alone.
+export fn finish(mosaic: Mosaic, how: Finish, edit out: [u8], out_stride: u32) fails Problem {
+  whole = Crop { x: 0, y: 0, width: mosaic.width, height: mosaic.height }
+  finish_crop(mosaic, how, whole, edit out, out_stride)
+}
+
+// Fills `out` with one area of the finished picture, exactly as `finish` would give it. The crop's
+// top left pixel goes at the start of `out`. A crop with no pixels writes nothing.
+export fn finish_crop(mosaic: Mosaic, how: Finish, crop: Crop, edit out: [u8], out_stride: u32)
+    fails Problem {
+  frame = Frame(mosaic.samples, mosaic.width, mosaic.height, mosaic.stride, mosaic.pattern)
+  balance = Balance(mosaic.black_level, mosaic.white_level, mosaic.gains)
+  finisher = Finisher(how)
+  mended = Mended(frame, mosaic.dead_pixels, balance)
+
+  if not crop.is_inside(frame) { fail :crop_outside_frame }
+  if crop.width == 0 or crop.height == 0 { return }
+
+  row_size = how.layout.pixel_size() * crop.width
+  if out_stride < row_size { fail :output_rows_overlap }
+  if not holds_rows(out.size, row_size, crop.height, out_stride) { fail :output_too_small }
+
+  finished_picture.paint(mended, balance, finisher, crop, edit out, out_stride)
 }
 
 // Says that a buffer has an area of a mosaic's picture, as model/ works it out.

@@ -108,7 +108,7 @@ fn paint_band(mended: Mended, balance: Balance, band: Crop, edit out: [u16], str
 }
 
 // `out` starts at the tile's first pixel.
-fn paint_tile(
+pub fn paint_tile(
   mended: Mended,
   balance: Balance,
   tile: Tile,

@@ -16,7 +16,7 @@ pub type Problem =
   | whole_color_dead
   // Part of the crop is outside the frame.
   | crop_outside_frame
-  // The output's stride is less than the three values for each pixel of a row.
+  // The output's stride is less than a row's pixels take up.
   | output_rows_overlap
   // The output ends before the picture's last row does.
   | output_too_small
@@ -37,7 +37,7 @@ export fn describe(problem: Problem) -> Str {
     :dead_pixel_outside_frame => "a dead pixel is outside the frame"
     :whole_color_dead => "every pixel of one color is dead"
     :crop_outside_frame => "part of the crop is outside the frame"
-    :output_rows_overlap => "the output's stride is less than three values for each pixel"
+    :output_rows_overlap => "the output's stride is less than a row's pixels take up"
     :output_too_small => "the output ends before the picture's last row does"
     :bad_matrix =>
       "a matrix row isn't finite, sums to 0 or less, or is beyond -16 to 16 once divided"

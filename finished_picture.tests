@@ -1,0 +1,140 @@
+// Tests `finish` and `finish_crop`, as a caller sees them.
+
+import ./balance { Gains }
+import ./dead_list { Pixel }
+import ./demosaic { Mosaic, finish, finish_crop }
+import ./finisher { Finish, Layout }
+import ./matrix { Matrix, Weights }
+import ./problem { Problem }
+
+// What a red, a green and a blue pixel read.
+type Surface = [u16; 3]
+
+const skin: Surface = [1156, 1456, 756]
+const brick: Surface = [1456, 656, 506]
+const paper: Surface = [1456, 2656, 1756]
+const ink: Surface = [456, 656, 506]
+const sky: Surface = [3000, 4095, 3000]
+
+// The samples of a 12 by 12 RGGB frame that only changes from column to column.
+fn columns(surface_at: fn(Int) -> Surface) -> List<u16> {
+  List.filled_by(12 * 12, i => surface_at(i % 12)[i % 2 + i / 12 % 2])
+}
+
+fn mosaic_of(samples: [u16]) -> Mosaic {
+  Mosaic {
+    samples,
+    width: 12,
+    height: 12,
+    stride: 12,
+    pattern: :rggb,
+    black_level: 256,
+    white_level: 4095,
+    gains: Gains { red: 2.0, green: 1.0, blue: 1.6 },
+    dead_pixels: [],
+  }
+}
+
+fn matrix_of(rows: [[F32; 3]; 3]) -> Matrix {
+  weights = rows.map(row => Weights { red: row[0], green: row[1], blue: row[2] })
+  Matrix { red: weights[0], green: weights[1], blue: weights[2] }
+}
+
+const vivid = matrix_of([[1.75, -0.5, -0.25], [-0.25, 1.5, -0.25], [0.0, -0.5, 1.5]])
+const identity = matrix_of([[1.0, 0.0, 0.0], [0.0, 1.0, 0.0], [0.0, 0.0, 1.0]])
+
+fn usual() -> Finish { Finish { matrix: vivid, curve: [], layout: :rgb } }
+
+fn with_first_row(red: F32, green: F32, blue: F32) -> Finish {
+  Finish { ..usual(), matrix: Matrix { ..vivid, red: Weights { red, green, blue } } }
+}
+
+// The whole finished picture, with no padding between its rows.
+fn finished(mosaic: Mosaic, how: Finish) -> List<u8> {
+  row_size = how.layout.pixel_size() * mosaic.width
+  var out = List.filled(row_size * mosaic.height, u8(7))
+  finish(mosaic, how, edit out, u32(row_size))
+  out
+}
+
+fn expect_flat(surface: Surface, how: Finish, pixel: [u8]) {
+  samples = columns(_ => surface)
+  expect finished(mosaic_of(samples), how) == List.filled(12 * 12, copy pixel).flatten()
+}
+
+test "skin is finished in each layout" {
+  expect_flat(skin, usual(), [205, 149, 110])
+  expect_flat(skin, Finish { ..usual(), layout: :rgba }, [205, 149, 110, 255])
+  expect_flat(skin, Finish { ..usual(), layout: :bgra }, [110, 149, 205, 255])
+  expect_flat(skin, Finish { ..usual(), matrix: identity }, [182, 152, 126])
+}
+
+test "a matrix's rows may be scaled differently" {
+  matrix = matrix_of([[3.5, -1.0, -0.5], [-1.0, 6.0, -1.0], [0.0, -0.25, 0.75]])
+  how = Finish { ..usual(), matrix }
+  expect_flat(skin, how, [205, 149, 110])
+  expect_flat(paper, how, [207; 3])
+  expect_flat(ink, how, [91; 3])
+  expect_flat(sky, how, [255; 3])
+  expect_flat(brick, how, [255, 0, 91])
+}
+
+test "the strongest rows leave paper gray" {
+  expect_flat(paper, with_first_row(16.0, -15.0, 0.0), [207; 3])
+  expect_flat(paper, with_first_row(32.0, -30.0, 0.0), [207; 3])
+}
+
+fn high_bytes() -> List<u8> { List.filled_by(65_536, level => u8(level / 256)) }
+
+test "a table takes the place of sRGB" {
+  curve = high_bytes()
+  how = Finish { ..usual(), curve }
+  expect_flat(skin, how, [156, 76, 40])
+  expect_flat(paper, how, [160; 3])
+  expect_flat(sky, how, [255; 3])
+}
+
+const empty_crop = Crop { x: 0, y: 0, width: 0, height: 0 }
+
+// Expects the same refusal of a whole picture and of an empty crop, with nothing written.
+fn expect_refusal(mosaic: Mosaic, how: Finish, problem: Problem) {
+  var out = List.filled(3 * 12 * 12, u8(7))
+  expect finish(mosaic, how, edit out, 3 * 12) fails whole and whole == problem
+  expect finish_crop(mosaic, how, empty_crop, edit out, 0) fails empty and empty == problem
+  expect out.all(byte => byte == 7)
+}
+
+test "a bad matrix is refused" {
+  samples = columns(_ => paper)
+  how = each(
+    with_first_row(8.5, -8.0, 0.0),
+    with_first_row(1.0, -1.0, 0.0),
+    with_first_row(-1.0, 0.0, 0.0),
+    with_first_row(0.0 / 0.0, 0.0, 1.0),
+  )
+  expect_refusal(mosaic_of(samples), how, :bad_matrix)
+}
+
+test "so is a bad table" {
+  samples = columns(_ => paper)
+  var falling = high_bytes()
+  falling[0] = 1
+  curve = each(copy high_bytes()[..65_535], falling, high_bytes().map(byte => min(byte, 254)))
+  expect_refusal(mosaic_of(samples), Finish { ..usual(), curve }, :bad_table)
+}
+
+test "so is a mosaic that couldn't be developed" {
+  samples = columns(_ => paper)
+  good = mosaic_of(samples)
+  outside = [Pixel { x: 12, y: 0 }]
+  top_left = [Pixel { x: 0, y: 0 }]
+  no_gain = Gains { ..good.gains, blue: 0.0 }
+  expect_refusal(Mosaic { ..good, width: 1 }, usual(), :frame_too_small)
+  expect_refusal(Mosaic { ..good, stride: 11 }, usual(), :sample_rows_overlap)
+  expect_refusal(Mosaic { ..good, samples: samples[1..] }, usual(), :too_few_samples)
+  expect_refusal(Mosaic { ..good, white_level: 256 }, usual(), :white_not_above_black)
+  expect_refusal(Mosaic { ..good, gains: no_gain }, usual(), :bad_gain)
+  expect_refusal(Mosaic { ..good, dead_pixels: outside }, usual(), :dead_pixel_outside_frame)
+  tiny = Mosaic { ..good, width: 2, height: 2, dead_pixels: top_left }
+  expect_refusal(tiny, usual(), :whole_color_dead)
+}
