@@ -16,6 +16,7 @@ import ./model/reach { has_color }
 import ./model/sweeps { fully_swept }
 import ./picture { Crop, changes_only, has_area }
 import ./problem { Problem }
+import ./shrink { shrunk_side }
 
 // One frame from the sensor. The library only reads it, and keeps nothing after the call.
 pub data Mosaic {
@@ -88,12 +89,15 @@ export fn develop_crop(mosaic: Mosaic, crop: Crop, edit out: [u16], out_stride: 
 // Fills `out` with the whole picture, finished as 8-bit pixels. Its rows start `out_stride` bytes
 // apart, and any padding is left alone.
 export fn finish(mosaic: Mosaic, how: Finish, edit out: [u8], out_stride: u32) fails Problem {
-  whole = Crop { x: 0, y: 0, width: mosaic.width, height: mosaic.height }
+  factor = how.checked_factor()
+  (width, height) = (shrunk_side(mosaic.width, factor), shrunk_side(mosaic.height, factor))
+  whole = Crop { x: 0, y: 0, width, height }
   finish_crop(mosaic, how, whole, edit out, out_stride)
 }
 
-// Fills `out` with one area of the finished picture, exactly as `finish` would give it. The crop's
-// top left pixel goes at the start of `out`. A crop with no pixels writes nothing.
+// Fills `out` with one area of the finished picture, exactly as `finish` would give it. The crop is
+// in the finished picture's pixels, and its top left one goes at the start of `out`. A crop with no
+// pixels writes nothing.
 export fn finish_crop(mosaic: Mosaic, how: Finish, crop: Crop, edit out: [u8], out_stride: u32)
     fails Problem {
   frame = Frame(mosaic.samples, mosaic.width, mosaic.height, mosaic.stride, mosaic.pattern)
@@ -101,7 +105,7 @@ export fn finish_crop(mosaic: Mosaic, how: Finish, crop: Crop, edit out: [u8], o
   finisher = Finisher(how)
   mended = Mended(frame, mosaic.dead_pixels, balance)
 
-  if not crop.is_inside(frame) { fail :crop_outside_frame }
+  if not finished_picture.is_inside(crop, frame, finisher.factor) { fail :crop_outside_frame }
   if crop.width == 0 or crop.height == 0 { return }
 
   row_size = how.layout.pixel_size() * crop.width
@@ -205,6 +209,6 @@ spec fn has_problem(
       crop.x + crop.width > mosaic.width or crop.y + crop.height > mosaic.height
     :output_rows_overlap => stride < 3 * crop.width
     :output_too_small => out_size < (crop.height - 1) * stride + 3 * crop.width
-    :bad_matrix | :bad_table => false
+    :bad_factor | :bad_matrix | :bad_table => false
   }
 }

@@ -1,20 +1,26 @@
 // Covers an area of the finished picture with tiles, and finishes each as soon as it's developed.
+// A tile holds only whole blocks, apart from those that the frame's edges cut short.
 
 import parallel
 import ./balance { Balance }
 import ./finisher { Finisher, MixedRow }
-import ./frame { holds_rows }
+import ./frame { Frame, holds_rows }
 import ./interpolation { Planes }
 import ./mending { Mended }
 import ./picture { Crop, paint_tile }
+import ./shrink { BlockRow, Factor, LinearTile, linear_stride, shrunk_side }
 import ./tile { Tile, max_height, max_width }
 
-const linear_stride = 3 * max_width
+pub fn is_inside(crop: Crop, frame: Frame, factor: Factor) -> Bool {
+  Int(crop.x) + crop.width <= shrunk_side(u32(frame.width), factor)
+    and Int(crop.y) + crop.height <= shrunk_side(u32(frame.height), factor)
+}
 
 // What a band's tiles are worked out in. Only one tile of the linear picture is ever kept.
 data Workspace {
   planes: Planes = Planes {},
-  linear: [u16; linear_stride * max_height] = [0; linear_stride * max_height],
+  linear: LinearTile = [0; linear_stride * max_height],
+  blocks: BlockRow = BlockRow {},
   mixed: MixedRow = MixedRow {},
 }
 
@@ -29,14 +35,15 @@ pub fn paint(
 ) {
   spec row_size = finisher.layout.pixel_size() * crop.width
 
-  require crop.is_inside(mended.frame), crop.width > 0, crop.height > 0
+  require is_inside(crop, mended.frame, finisher.factor), crop.width > 0, crop.height > 0
   proved require row_size <= stride and holds_rows(out.size, row_size, crop.height, stride)
   proved require mended.is_done()
 
-  parallel.each_index(Int(crop.height).ceil_div(max_height), number => {
-    top = number * max_height
-    band = Crop { ..crop, y: u32(crop.y + top), height: u32(min(max_height, crop.height - top)) }
-    edit rows = out.chunk_up_to(number, max_height * Int(stride))
+  band_height = max_height / finisher.factor
+  parallel.each_index(Int(crop.height).ceil_div(band_height), number => {
+    top = number * band_height
+    band = Crop { ..crop, y: u32(crop.y + top), height: u32(min(band_height, crop.height - top)) }
+    edit rows = out.chunk_up_to(number, band_height * Int(stride))
     paint_band(mended, balance, finisher, band, edit rows, stride)
   })
 }
@@ -50,25 +57,59 @@ fn paint_band(
   edit out: [u8],
   stride: u32,
 ) {
-  require band.is_inside(mended.frame), 1 <= band.height <= max_height
+  require is_inside(band, mended.frame, finisher.factor)
   proved require mended.is_done()
 
-  pixel_size = finisher.layout.pixel_size()
   var work = Box.of(Workspace {})
-  for left in 0..Int(band.width) by max_width {
-    width = min(max_width, band.width - left)
-    tile = Tile { x: u32(band.x + left), y: band.y, width, height: band.height }
-    paint_tile(mended, balance, tile, edit work.planes, edit work.linear, linear_stride)
+  piece_width = max_width / finisher.factor
+  for left in 0..Int(band.width) by piece_width {
+    piece = Crop { ..band, x: u32(band.x + left), width: u32(min(piece_width, band.width - left)) }
+    start = finisher.layout.pixel_size() * left
+    paint_piece(mended, balance, finisher, piece, edit work, edit out[start..], stride)
+  }
+}
 
-    for row in 0..tile.height {
-      linear = work.linear[row * linear_stride..row * linear_stride + 3 * width]
-      start = row * stride + pixel_size * left
+// A piece is the part of the finished picture that one tile makes. `out` starts at its first pixel.
+fn paint_piece(
+  mended: Mended,
+  balance: Balance,
+  finisher: Finisher,
+  piece: Crop,
+  edit work: Workspace,
+  edit out: [u8],
+  stride: u32,
+) {
+  require is_inside(piece, mended.frame, finisher.factor)
+  proved require mended.is_done()
+
+  factor = finisher.factor
+  tile = tile_under(piece, mended.frame, factor)
+  paint_tile(mended, balance, tile, edit work.planes, edit work.linear, linear_stride)
+
+  row_size = finisher.layout.pixel_size() * piece.width
+  for row in 0..Int(piece.height) {
+    edit bytes = out[row * stride..row * stride + row_size]
+    top = row * factor
+    if factor == 1 {
       finisher.finish_row(
-        linear,
-        width,
+        work.linear[top * linear_stride..],
+        piece.width,
         edit work.mixed,
-        edit out[start..start + pixel_size * width],
+        edit bytes,
       )
+    } else {
+      work.blocks.shrink(work.linear, top, min(factor, tile.height - top), tile.width, factor)
+      finisher.finish_row(work.blocks.means, piece.width, edit work.mixed, edit bytes)
     }
+  }
+}
+
+fn tile_under(piece: Crop, frame: Frame, factor: Factor) -> Tile {
+  (x, y) = (piece.x * factor, piece.y * factor)
+  Tile {
+    x: u32(x),
+    y: u32(y),
+    width: min(piece.width * factor, frame.width - x),
+    height: min(piece.height * factor, frame.height - y),
   }
 }

@@ -43,7 +43,7 @@ fn matrix_of(rows: [[F32; 3]; 3]) -> Matrix {
 const vivid = matrix_of([[1.75, -0.5, -0.25], [-0.25, 1.5, -0.25], [0.0, -0.5, 1.5]])
 const identity = matrix_of([[1.0, 0.0, 0.0], [0.0, 1.0, 0.0], [0.0, 0.0, 1.0]])
 
-fn usual() -> Finish { Finish { matrix: vivid, curve: [], layout: :rgb } }
+fn usual() -> Finish { Finish { factor: 1, matrix: vivid, curve: [], layout: :rgb } }
 
 fn with_first_row(red: F32, green: F32, blue: F32) -> Finish {
   Finish { ..usual(), matrix: Matrix { ..vivid, red: Weights { red, green, blue } } }
@@ -51,8 +51,8 @@ fn with_first_row(red: F32, green: F32, blue: F32) -> Finish {
 
 // The whole finished picture, with no padding between its rows.
 fn finished(mosaic: Mosaic, how: Finish) -> List<u8> {
-  row_size = how.layout.pixel_size() * mosaic.width
-  var out = List.filled(row_size * mosaic.height, u8(7))
+  row_size = how.layout.pixel_size() * Int(mosaic.width).ceil_div(how.factor)
+  var out = List.filled(row_size * Int(mosaic.height).ceil_div(how.factor), u8(7))
   finish(mosaic, how, edit out, u32(row_size))
   out
 }
@@ -94,6 +94,56 @@ test "a table takes the place of sRGB" {
   expect_flat(sky, how, [255; 3])
 }
 
+fn inked_paper() -> List<u16> {
+  columns(x => if x == 6 or x == 11 { ink } else { paper })
+}
+
+fn rows_of_grays(grays: [u8], rows: Int) -> List<u8> {
+  List.filled(rows, grays.flat_map(gray => [gray; 3])).flatten()
+}
+
+test "a block is the mean of the pixels that it has" {
+  samples = inked_paper()
+  mosaic = mosaic_of(samples)
+  expect finished(mosaic, Finish { ..usual(), factor: 4 }) == rows_of_grays([207, 187, 187], 3)
+  expect finished(mosaic, Finish { ..usual(), factor: 5 }) == rows_of_grays([207, 191, 163], 3)
+  expect finished(mosaic, Finish { ..usual(), factor: 16 }) == [194; 3]
+}
+
+test "the mean is taken before the matrix clips a color" {
+  samples = columns(x => if x <= 5 { brick } else { paper })
+  expect finished(mosaic_of(samples), Finish { ..usual(), factor: 12 }) == [228, 150, 163]
+}
+
+test "a shrunk crop may have an odd stride, and has to fit its picture and its buffer" {
+  var samples = inked_paper()
+  samples[6 * 12 + 6] = each(0, 65_535)
+  dead_pixels = [Pixel { x: 6, y: 6 }]
+  mosaic = Mosaic { ..mosaic_of(samples), dead_pixels }
+  how = Finish { ..usual(), factor: 5, layout: :bgra }
+  crop = Crop { x: 1, y: 1, width: 2, height: 2 }
+
+  var out = List.filled(17, u8(7))
+  expect finish_crop(mosaic, how, crop, edit out[..16], 9) fails :output_too_small
+  expect finish_crop(mosaic, how, crop, edit out, 7) fails :output_rows_overlap
+  for outside in [
+    Crop { ..crop, x: 2 },
+    Crop { ..crop, y: 2 },
+    Crop { ..crop, x: u32.max_value() },
+    Crop { x: 4, y: 0, width: 0, height: 0 },
+  ] {
+    expect finish_crop(mosaic, how, outside, edit out, 9) fails :crop_outside_frame
+  }
+
+  finish_crop(mosaic, how, Crop { x: 3, y: 1, width: 0, height: 2 }, edit out, 0)
+  finish_crop(mosaic, how, Crop { x: 1, y: 3, width: 2, height: 0 }, edit out, 0)
+  expect out == [7; 17]
+
+  finish_crop(mosaic, how, crop, edit out, 9)
+  row: List<u8> = [191, 191, 191, 255, 163, 163, 163, 255]
+  expect out == row + [7] + row
+}
+
 const empty_crop = Crop { x: 0, y: 0, width: 0, height: 0 }
 
 // Expects the same refusal of a whole picture and of an empty crop, with nothing written.
@@ -104,7 +154,13 @@ fn expect_refusal(mosaic: Mosaic, how: Finish, problem: Problem) {
   expect out.all(byte => byte == 7)
 }
 
-test "a bad matrix is refused" {
+test "a factor outside 1 to 16 is refused" {
+  samples = columns(_ => paper)
+  how = Finish { ..usual(), factor: each(0, 17, u32.max_value()) }
+  expect_refusal(mosaic_of(samples), how, :bad_factor)
+}
+
+test "so is a bad matrix" {
   samples = columns(_ => paper)
   how = each(
     with_first_row(8.5, -8.0, 0.0),

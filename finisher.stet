@@ -2,6 +2,8 @@
 
 import ./curve { Curve }
 import ./matrix { Matrix, Mixer }
+import ./problem { Problem }
+import ./shrink { Factor }
 import ./tile { max_width }
 
 // The order of a pixel's bytes. RGB has three, and the others have four, of which A is 255.
@@ -16,6 +18,9 @@ pub fn Layout.pixel_size(self) -> Int {
 
 // How to make a finished picture from the linear one. The steps are taken in this order.
 pub data Finish {
+  // From 1 to 16. Each square block of this side becomes one pixel, so the picture's sides are the
+  // frame's divided by the factor, rounded up.
+  factor: u32,
   matrix: Matrix,
   // The byte for each of the 65,536 levels, which must never fall and must end at 255. If it's
   // empty, the curve is sRGB.
@@ -23,11 +28,19 @@ pub data Finish {
   layout: Layout,
 }
 
+pub fn Finish.checked_factor(self) -> Factor { Factor.of(@factor) else fail Problem.bad_factor }
+
 // A Finish that has been checked.
-pub data Finisher { mixer: Mixer, curve: Curve, layout: Layout }
+pub data Finisher { factor: Factor, mixer: Mixer, curve: Curve, layout: Layout }
 
 pub fn Finisher.new(finish: Finish) -> Finisher {
-  Finisher { mixer: Mixer(finish.matrix), curve: Curve(finish.curve), layout: finish.layout }
+  factor = finish.checked_factor()
+  Finisher {
+    factor,
+    mixer: Mixer(finish.matrix),
+    curve: Curve(finish.curve),
+    layout: finish.layout,
+  }
 }
 
 type Levels = [u16; max_width]
@@ -41,7 +54,7 @@ pub data MixedRow {
 
 // Finishes `width` pixels. The matrix has a loop of its own, since the curve's can't be vectorized.
 pub fn Finisher.finish_row(self, linear: [u16], width: Int, edit mixed: MixedRow, edit out: [u8]) {
-  require 0 <= width <= max_width, linear.size == 3 * width
+  require 0 <= width <= max_width, 3 * width <= linear.size
   require out.size == @layout.pixel_size() * width
 
   mix_row(@mixer, linear, width, edit mixed)
@@ -53,7 +66,7 @@ pub fn Finisher.finish_row(self, linear: [u16], width: Int, edit mixed: MixedRow
 }
 
 simd fn mix_row(mixer: Mixer, linear: [u16], width: Int, edit mixed: MixedRow) {
-  require 0 <= width <= max_width, linear.size == 3 * width
+  require 0 <= width <= max_width, 3 * width <= linear.size
 
   for x in 0..width {
     (red, green, blue) = (linear[3 * x], linear[3 * x + 1], linear[3 * x + 2])

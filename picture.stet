@@ -10,7 +10,7 @@ import ./model/grid { Grid }
 import ./plane { cells_across }
 import ./tile { Tile, margin, max_height, max_width }
 
-// A rectangle of the frame. `x` and `y` are its top left pixel's column and row, counted from 0.
+// A rectangle of the picture. `x` and `y` are its top left pixel's column and row, counted from 0.
 pub data Crop { x: u32, y: u32, width: u32, height: u32 }
 
 pub fn Crop.is_inside(self, frame: Frame) -> Bool {

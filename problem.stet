@@ -14,12 +14,14 @@ pub type Problem =
   | dead_pixel_outside_frame
   // Every pixel of one color is dead, so there's nothing to mend them from.
   | whole_color_dead
-  // Part of the crop is outside the frame.
+  // Part of the crop is outside the frame, or a finished crop is outside the finished picture.
   | crop_outside_frame
   // The output's stride is less than a row's pixels take up.
   | output_rows_overlap
   // The output ends before the picture's last row does.
   | output_too_small
+  // The shrink factor isn't from 1 to 16.
+  | bad_factor
   // A number in the matrix isn't finite, a row's sum is 0 or less, or a number is beyond -16 to 16
   // once it's divided by its row's sum.
   | bad_matrix
@@ -39,6 +41,7 @@ export fn describe(problem: Problem) -> Str {
     :crop_outside_frame => "part of the crop is outside the frame"
     :output_rows_overlap => "the output's stride is less than a row's pixels take up"
     :output_too_small => "the output ends before the picture's last row does"
+    :bad_factor => "the shrink factor isn't from 1 to 16"
     :bad_matrix =>
       "a matrix row isn't finite, sums to 0 or less, or is beyond -16 to 16 once divided"
     :bad_table => "the curve's table isn't 65,536 bytes that never fall and end at 255"
