@@ -1,11 +1,16 @@
 // Tests `finish` and `finish_crop`, as a caller sees them.
 
+import random
+import sim
 import ./balance { Gains }
 import ./dead_list { Pixel }
 import ./demosaic { Mosaic, finish, finish_crop }
 import ./finisher { Finish, Layout }
+import ./frame { Pattern }
 import ./matrix { Matrix, Weights }
+import ./plain
 import ./problem { Problem }
+import ./tile
 
 // What a red, a green and a blue pixel read.
 type Surface = [u16; 3]
@@ -193,4 +198,186 @@ test "so is a mosaic that couldn't be developed" {
   expect_refusal(Mosaic { ..good, dead_pixels: outside }, usual(), :dead_pixel_outside_frame)
   tiny = Mosaic { ..good, width: 2, height: 2, dead_pixels: top_left }
   expect_refusal(tiny, usual(), :whole_color_dead)
+}
+
+type Side = u32 where 2 <= it <= 36
+
+// Random readings, from `least` up to just under `least + spread`.
+fn noise(edit rng: random.Rng, count: Int, least: Int, spread: Int) -> List<u16> {
+  var values = List<u16>()
+  for _ in 0..count { values.push(u16(least + rng.below(spread))) }
+  values
+}
+
+// A 16-bit sensor with no gains, whose readings are its levels.
+fn linear_mosaic(samples: [u16], width: u32, pattern: Pattern) -> Mosaic {
+  Mosaic {
+    ..mosaic_of(samples),
+    width,
+    height: u32(samples.size / width),
+    stride: width,
+    pattern,
+    black_level: 0,
+    white_level: 65_535,
+    gains: Gains { red: 1.0, green: 1.0, blue: 1.0 },
+  }
+}
+
+// A table with a byte for each of the 256 levels from `least` on, so that one level's error shows.
+fn magnifier(least: Int) -> List<u8> {
+  List.filled(least, u8(0)) + List.filled_by(256, i => u8(i)) + List.filled(65_280 - least, u8(255))
+}
+
+// Rows of any scale, from mild ones to nearly the strongest that are allowed.
+fn any_matrix(edit rng: random.Rng) -> Matrix {
+  var rows = [[F32(0); 3]; 3]
+  for edit row in rows {
+    strength = [100, 750][rng.below(2)]
+    (first, second) = (rng.below(2 * strength) - strength, rng.below(2 * strength) - strength)
+    scale = F32(1 + rng.below(1000)) / 777.0
+    for i, weight in [first, second, 100 - first - second] { row[i] = F32(weight) * scale }
+  }
+
+  matrix_of(rows)
+}
+
+// Expects a crop to have the plain version's bytes, to within `error` levels before the curve, and
+// the bytes between and after its rows to be kept.
+fn expect_plain_crop(
+  linear: [u16],
+  mosaic: Mosaic,
+  how: Finish,
+  crop: Crop,
+  padding: Int,
+  error: F64,
+) {
+  size = how.layout.name.size
+  stride = size * crop.width + padding
+  var out = List.filled(stride * crop.height, u8(7))
+  finish_crop(mosaic, how, crop, edit out, u32(stride))
+
+  for y in 0..Int(crop.height) {
+    row = out.chunk(y, stride)
+    expect row[size * crop.width..].all(byte => byte == 7)
+    for x in 0..Int(crop.width) {
+      low = plain.finish_pixel(linear, mosaic, how, crop.x + x, crop.y + y, -error)
+      high = plain.finish_pixel(linear, mosaic, how, crop.x + x, crop.y + y, error)
+      for i, byte in row.chunk(x, size) { expect low[i] <= byte <= high[i] }
+    }
+  }
+}
+
+fn any_crop(mosaic: Mosaic, factor: Int) -> Crop {
+  (width, height) = (Int(mosaic.width).ceil_div(factor), Int(mosaic.height).ceil_div(factor))
+  (x, y) = (u32(Sim.below(width)), u32(Sim.below(height)))
+  Crop { x, y, width: u32(1 + Sim.below(width - x)), height: u32(1 + Sim.below(height - y)) }
+}
+
+test "any crop is within a level of the plain version, with any matrix" (
+  seed: u16,
+  width: Side,
+  height: Side,
+  pattern: Pattern,
+  factor: Factor,
+  layout: Layout,
+) {
+  var rng = random.new(seed)
+  is_magnified = rng.below(2) == 0
+  samples = if is_magnified {
+    noise(edit rng, width * height, 50_000, 60)
+  } else {
+    noise(edit rng, width * height, 0, 65_536)
+  }
+
+  curve = if is_magnified { magnifier(49_900) } else { List<u8>() }
+  mosaic = linear_mosaic(samples, width, pattern)
+  how = Finish { factor: u32(factor), matrix: any_matrix(edit rng), curve, layout }
+  expect_plain_crop(plain.develop(mosaic), mosaic, how, any_crop(mosaic, factor), Sim.below(4), 1.0)
+}
+
+test "with the identity matrix, a crop of several tiles has exactly the plain version's means" {
+  set_time_limit(120s)
+  (width, height) = (u32(tile.max_width + 27), u32(tile.max_height + 21))
+  var rng = random.new(1)
+  samples = noise(edit rng, width * height, 60_050, 150)
+  dead_pixels = [Pixel { x: 240, y: 48 }, Pixel { x: width - 1, y: height - 1 }]
+  mosaic = Mosaic { ..linear_mosaic(samples, width, :gbrg), dead_pixels }
+  linear = plain.develop(mosaic)
+  curve = magnifier(60_000)
+
+  for factor in 1..=16 {
+    how = Finish { factor: u32(factor), matrix: identity, curve, layout: Layout.all[factor % 3] }
+    (across, down) = (u32(Int(width).ceil_div(factor)), u32(Int(height).ceil_div(factor)))
+    crop = Crop { x: 1, y: 1, width: across - 1, height: down - 1 }
+    expect_plain_crop(linear, mosaic, how, crop, factor % 4, 0.0)
+  }
+}
+
+test "a crop is that area of the whole finished picture, whatever the dead pixels read" (
+  seed: u16,
+  width: Side,
+  height: Side,
+  pattern: Pattern,
+  factor: Factor,
+  layout: Layout,
+  stuck_at: u16,
+) {
+  var rng = random.new(seed), dead_pixels = List<Pixel>()
+  samples = noise(edit rng, width * height, 0, 65_536)
+  var stuck = copy samples
+  for i in 2 * Int(width)..samples.size {
+    if rng.below(8) > 0 { continue }
+    dead_pixels.push(Pixel { x: u32(i % width), y: u32(i / width) })
+    stuck[i] = stuck_at
+  }
+
+  mosaic = Mosaic { ..linear_mosaic(samples, width, pattern), dead_pixels }
+  how = Finish { factor: u32(factor), matrix: any_matrix(edit rng), curve: [], layout }
+  whole = finished(mosaic, how)
+
+  crop = any_crop(mosaic, factor)
+  size = layout.name.size
+  var out = List.filled(size * crop.width * crop.height, u8(7))
+  finish_crop(Mosaic { ..mosaic, samples: stuck }, how, crop, edit out, u32(size * crop.width))
+  for y in 0..Int(crop.height) {
+    start = size * ((crop.y + y) * Int(width).ceil_div(factor) + crop.x)
+    expect out.chunk(y, size * crop.width) == whole[start..start + size * crop.width]
+  }
+}
+
+test "gray stripes stay gray, with any matrix and factor" (
+  seed: u16,
+  width: Side,
+  pattern: Pattern,
+  factor: Factor,
+) {
+  var rng = random.new(seed)
+  least = rng.below(65_281)
+  samples = List.filled(5, noise(edit rng, width, least, 256)).flatten()
+  curve = magnifier(least)
+  how = Finish { factor: u32(factor), matrix: any_matrix(edit rng), curve, layout: :rgb }
+  mosaic = linear_mosaic(samples, width, pattern)
+  bytes = finished(mosaic, how)
+  expect bytes.chunks(3).all(pixel => pixel[0] == pixel[1] == pixel[2])
+  expect bytes == finished(mosaic, Finish { ..how, matrix: identity })
+}
+
+test "a saturated block is white, whatever is around it" (
+  seed: u16,
+  factor: Factor,
+  layout: Layout,
+) {
+  var rng = random.new(seed)
+  var samples = noise(edit rng, 36 * 36, 0, 3000)
+  for y in factor..2 * factor + 1 {
+    for x in factor..2 * factor + 1 { samples[y * 36 + x] = sky[x % 2 + y % 2] }
+  }
+
+  // Only the very top level is white in this table.
+  curve = List.filled(65_535, u8(0)) + [255]
+  mosaic = Mosaic { ..mosaic_of(samples), width: 36, height: 36, stride: 36 }
+  how = Finish { factor: u32(factor), matrix: any_matrix(edit rng), curve, layout }
+  var out = List.filled(layout.name.size, u8(7))
+  finish_crop(mosaic, how, Crop { x: 1, y: 1, width: 1, height: 1 }, edit out, 4)
+  expect out.all(byte => byte == 255)
 }

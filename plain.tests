@@ -3,6 +3,7 @@
 // code.
 
 import ./demosaic { Mosaic }
+import ./finisher { Finish }
 
 // A number for each pixel of the frame, and of a border around it.
 type Grid { values: List<F32>, width: Int, border: Int }
@@ -263,4 +264,43 @@ pub fn develop(mosaic: Mosaic) -> List<u16> {
   }
 
   out
+}
+
+// The mean level of one color in the block that makes a finished pixel.
+fn block_mean(linear: [u16], mosaic: Mosaic, factor: Int, x: Int, y: Int, color: Int) -> F64 {
+  var levels = List<Int>()
+  for j in y * factor..min((y + 1) * factor, mosaic.height) {
+    for i in x * factor..min((x + 1) * factor, mosaic.width) {
+      levels.push(linear[3 * (j * mosaic.width + i) + color])
+    }
+  }
+
+  (F64(levels.sum()) / F64(levels.size) + 0.5).floor()
+}
+
+fn byte_for(level: F64, curve: [u8]) -> u8 {
+  if not curve.is_empty() { return curve[Int(level)] }
+
+  v = level / 65_535.0
+  u8((255.0 * if v <= 0.0031308 { 12.92 * v } else { 1.055 * v.pow(1.0 / 2.4) - 0.055 }).round())
+}
+
+// Returns the bytes of one finished pixel, given the whole `linear` picture. The matrix may be a
+// level off, so `error` is added to each of its results.
+pub fn finish_pixel(
+  linear: [u16],
+  mosaic: Mosaic,
+  how: Finish,
+  x: Int,
+  y: Int,
+  error: F64,
+) -> List<u8> {
+  means = [0, 1, 2].map(color => block_mean(linear, mosaic, how.factor, x, y, color))
+  bytes = [how.matrix.red, how.matrix.green, how.matrix.blue].map(row => {
+    (a, b, c) = (F64(row.red), F64(row.green), F64(row.blue))
+    mixed = (a * means[0] + b * means[1] + c * means[2]) / (a + b + c)
+    byte_for((mixed.round() + error).clamp(0.0, 65_535.0), how.curve)
+  })
+
+  how.layout.name.bytes.map(letter => if "rgb".find(letter) is some(at) { bytes[at] } else { 255 })
 }
