@@ -1,4 +1,5 @@
 // Tests the optimized library from C, on frames as large as a real camera's, and prints its times.
+#include <math.h>
 #include <pthread.h>
 #include <stdio.h>
 #include <stdlib.h>
@@ -10,6 +11,7 @@ enum { WIDTH = 6000, HEIGHT = 4000, STRIDE = 6016, BLACK = 512, WHITE = 16383, U
 enum { SAMPLES = STRIDE * HEIGHT, VALUES = 3 * WIDTH * HEIGHT };
 
 static uint16_t *samples, *whole, *other;
+static uint8_t *finished, *by_hand, srgb[65536];
 static demosaic_Pixel *dead;
 static demosaic_Mosaic mosaic;
 
@@ -71,6 +73,115 @@ static void *check_crops(void *first_seed) {
   return NULL;
 }
 
+// Its weights are quarters, so floats give its results exactly.
+static const demosaic_Matrix vivid = {{1.75f, -.5f, -.25f}, {-.25f, 1.5f, -.25f}, {0, -.5f, 1.5f}};
+
+static uint32_t shrunk(uint32_t side, uint32_t factor) { return (side + factor - 1) / factor; }
+
+static inline uint8_t byte_for(demosaic_Weights row, float red, float green, float blue) {
+  int level = row.red * red + row.green * green + row.blue * blue + .5f;
+  level = level < 0 ? 0 : level;
+  return srgb[level > 65535 ? 65535 : level];
+}
+
+static inline void put_pixel(uint8_t *out, float red, float green, float blue) {
+  out[0] = byte_for(vivid.red, red, green, blue);
+  out[1] = byte_for(vivid.green, red, green, blue);
+  out[2] = byte_for(vivid.blue, red, green, blue);
+}
+
+// What a caller would do without demosaic_finish. It makes `by_hand` from `whole`, as RGB.
+static void finish_by_hand(uint32_t factor) {
+  uint8_t *out = by_hand;
+  const uint16_t *linear = whole;
+  if (factor == 1) {
+    for (size_t i = 0; i < VALUES; i += 3) put_pixel(out + i, linear[i], linear[i + 1], linear[i + 2]);
+    return;
+  }
+
+  for (uint32_t top = 0; top < HEIGHT; top += factor) {
+    for (uint32_t left = 0; left < WIDTH; left += factor, out += 3) {
+      uint32_t red = 0, green = 0, blue = 0, count = 0;
+      for (uint32_t y = top; y < top + factor && y < HEIGHT; y++) {
+        for (uint32_t x = left; x < left + factor && x < WIDTH; x++, count++) {
+          const uint16_t *pixel = linear + 3 * (y * WIDTH + x);
+          red += pixel[0], green += pixel[1], blue += pixel[2];
+        }
+      }
+      put_pixel(out, (red + count / 2) / count, (green + count / 2) / count, (blue + count / 2) / count);
+    }
+  }
+}
+
+// Returns how long it took to finish the whole frame, which has to match `by_hand`.
+static double time_finishing(uint32_t factor, unsigned threads) {
+  demosaic_Finish how = {.factor = factor, .matrix = vivid, .layout = demosaic_Layout_rgb};
+  size_t stride = 3 * shrunk(WIDTH, factor), size = stride * shrunk(HEIGHT, factor);
+  memset(finished, 0x5a, size);
+
+  demosaic_limit_threads(threads);
+  double start = milliseconds();
+  demosaic_NothingOrProblem result = demosaic_finish(&mosaic, &how, (demosaic_MutableBytes){finished, size}, stride);
+  double taken = milliseconds() - start;
+  demosaic_limit_threads(0);
+
+  EXPECT(result.kind == demosaic_NothingOrProblem_ok);
+  EXPECT(memcmp(finished, by_hand, size) == 0);
+  return taken;
+}
+
+// Compares random crops in each layout with `by_hand`, and checks that their padding is kept.
+static void *check_finished_crops(void *factor_as_pointer) {
+  static _Atomic uint64_t next_seed;
+  static const char *const orders[] = {"012", "012A", "210A"};
+  uint64_t seed = next_seed++;
+  uint32_t factor = (uintptr_t)factor_as_pointer, width = shrunk(WIDTH, factor), height = shrunk(HEIGHT, factor);
+  for (int i = 0; i < 6; i++) {
+    demosaic_Finish how = {.factor = factor, .matrix = vivid, .curve = {srgb, i % 2 * 65536}, .layout = i % 3};
+    demosaic_Crop crop = {.width = 1 + below(&seed, 700 / factor), .height = 1 + below(&seed, 200 / factor)};
+    crop.x = i < 2 ? width - crop.width : below(&seed, width - crop.width);
+    crop.y = i % 4 == 0 ? height - crop.height : below(&seed, height - crop.height);
+
+    const char *order = orders[how.layout];
+    size_t pixel_size = strlen(order), stride = pixel_size * crop.width + below(&seed, 4), size = stride * (crop.height + 1);
+    uint8_t *out = malloc(size);
+    EXPECT(out);
+    memset(out, 0x5a, size);
+    demosaic_NothingOrProblem result = demosaic_finish_crop(&mosaic, &how, &crop, (demosaic_MutableBytes){out, size}, stride);
+    EXPECT(result.kind == demosaic_NothingOrProblem_ok);
+
+    for (size_t at = 0; at < size; at++) {
+      size_t y = at / stride, x = at % stride / pixel_size;
+      char color = order[at % stride % pixel_size];
+      if (y >= crop.height || x >= crop.width) EXPECT(out[at] == 0x5a);
+      else EXPECT(out[at] == (color == 'A' ? 255 : by_hand[3 * ((crop.y + y) * width + crop.x + x) + color - '0']));
+    }
+    free(out);
+  }
+  return NULL;
+}
+
+// `whole` has to hold the mosaic's linear picture.
+static void check_finishing(void) {
+  for (int level = 0; level < 65536; level++) {
+    double v = level / 65535.0;
+    srgb[level] = lround(255 * (v <= 0.0031308 ? 12.92 * v : 1.055 * pow(v, 1 / 2.4) - 0.055));
+  }
+  memset(by_hand, 0x5a, VALUES);
+
+  for (uintptr_t factor = 1; factor <= 16; factor++) {
+    double start = milliseconds();
+    finish_by_hand(factor);
+    double hand = milliseconds() - start, all_threads = time_finishing(factor, 0), one_thread = time_finishing(factor, 1);
+    printf("%7.1f ms  finished at a factor of %d, or %.1f on one thread. By hand it adds %.1f to developing\n",
+           all_threads, (int)factor, one_thread, hand);
+
+    pthread_t callers[4];
+    for (int i = 0; i < 4; i++) EXPECT(pthread_create(&callers[i], NULL, check_finished_crops, (void *)factor) == 0);
+    for (int i = 0; i < 4; i++) EXPECT(pthread_join(callers[i], NULL) == 0);
+  }
+}
+
 static void check_a_noisy_frame(void) {
   uint64_t seed = 1;
   for (size_t i = 0; i < SAMPLES; i++) samples[i] = below(&seed, 12000);
@@ -129,12 +240,43 @@ static void check_stopped_calls(void) {
   EXPECT(try_develop(mosaic, whole, 0) == demosaic_RETURNED);
 }
 
+static demosaic_TryStatus try_finish(demosaic_Finish how, size_t memory) {
+  demosaic_Heap heap = {.limit = memory};
+  demosaic_NothingOrProblem result;
+  demosaic_TryStatus status =
+    demosaic_TRY(&heap, result = demosaic_finish(&mosaic, &how, (demosaic_MutableBytes){finished, VALUES}, 3 * WIDTH));
+  demosaic_free_heap(&heap);
+  EXPECT(status != demosaic_RETURNED || result.kind == demosaic_NothingOrProblem_ok);
+  return status;
+}
+
+static void check_stopped_finishing(void) {
+  demosaic_Finish good = {.factor = 1, .matrix = vivid, .layout = demosaic_Layout_rgb}, bad_layout = good, in_place = good;
+  bad_layout.layout = 3;
+  in_place.curve = (demosaic_Bytes){finished, 65536};
+  memcpy(finished, srgb, sizeof srgb);
+  EXPECT(try_finish(bad_layout, 0) != demosaic_RETURNED);
+  EXPECT(try_finish(in_place, 0) != demosaic_RETURNED);
+  EXPECT(memcmp(finished, srgb, sizeof srgb) == 0);
+
+  // Four threads need far less memory than a full-size picture would.
+  demosaic_limit_threads(4);
+  EXPECT(try_finish(good, 100000) != demosaic_RETURNED);
+  EXPECT(try_finish(good, 4000000) == demosaic_RETURNED);
+  demosaic_limit_threads(0);
+}
+
+// Callers may have stored these numbers.
+_Static_assert(demosaic_Problem_frame_too_small == 0 && demosaic_Problem_output_too_small == 9, "problems keep their numbers");
+
 int main(void) {
   samples = malloc(SAMPLES * sizeof *samples);
   whole = malloc(VALUES * sizeof *whole);
   other = malloc(VALUES * sizeof *other);
   dead = malloc(1010000 * sizeof *dead);
-  EXPECT(samples && whole && other && dead);
+  finished = malloc(VALUES);
+  by_hand = malloc(VALUES);
+  EXPECT(samples && whole && other && dead && finished && by_hand);
 
   mosaic = (demosaic_Mosaic){
     .samples = {samples, SAMPLES},
@@ -149,7 +291,9 @@ int main(void) {
   };
 
   check_a_noisy_frame();
+  check_finishing();
   check_a_saturated_frame_with_a_large_hole();
   check_gray_stripes();
   check_stopped_calls();
+  check_stopped_finishing();
 }
