@@ -1,5 +1,5 @@
-// A capture program, with a simulated camera that's pointed at a test chart. It develops one frame,
-// or a crop of it, and writes that to standard output as a PPM picture.
+// A capture program, with a simulated camera that's pointed at a test chart. It finishes one frame,
+// or a crop of it, full size or shrunk, and writes that to standard output as a PPM picture.
 #include <math.h>
 #include <stdio.h>
 #include <stdlib.h>
@@ -9,6 +9,13 @@ enum { WIDTH = 640, HEIGHT = 400, BLACK = 256, WHITE = 4095 };
 
 // The sensor is less sensitive to red and blue than to green, and these make up for it.
 static const float gains[3] = {2.0f, 1.0f, 1.6f};
+
+// A real camera's matrix comes from its maker, or from a calibration.
+static const demosaic_Matrix matrix = {
+  .red = {1.3f, -.2f, -.1f},
+  .green = {-.1f, 1.2f, -.1f},
+  .blue = {0, -.2f, 1.2f},
+};
 
 // These read as saturated whatever the light.
 static const demosaic_Pixel dead[] = {{12, 9}, {101, 60}, {102, 60}, {360, 345}, {333, 201}, {639, 399}};
@@ -37,34 +44,45 @@ static void expose(uint16_t *samples) {
   for (int i = 0; i < DEAD_COUNT; i++) samples[dead[i].y * WIDTH + dead[i].x] = WHITE;
 }
 
-// The library's output is linear, so it needs a gamma curve before it's shown.
-static bool write_ppm(const uint16_t *rgb, uint32_t width, uint32_t height) {
+static bool write_ppm(const uint8_t *rgb, uint32_t width, uint32_t height) {
   printf("P6\n%u %u\n255\n", width, height);
-  for (size_t i = 0; i < (size_t)3 * width * height; i++) {
-    putchar(lround(255 * pow(rgb[i] / 65535.0, 1 / 2.2)));
-  }
+  fwrite(rgb, 3, (size_t)width * height, stdout);
   return fflush(stdout) == 0 && !ferror(stdout);
 }
 
-static bool parse_crop(char **words, demosaic_Crop *crop) {
-  uint32_t *fields[] = {&crop->x, &crop->y, &crop->width, &crop->height};
-  for (int i = 0; i < 4; i++) {
-    char *end;
-    long long number = strtoll(words[i], &end, 10);
-    if (end == words[i] || *end || number < 0 || number > UINT32_MAX) return false;
-    *fields[i] = number;
+static bool parse_number(const char *word, uint32_t *number) {
+  char *end;
+  long long parsed = strtoll(word, &end, 10);
+  *number = parsed;
+  return end != word && !*end && parsed >= 0 && parsed <= UINT32_MAX;
+}
+
+// The library refuses a factor of 0.
+static uint32_t shrunk(uint32_t side, uint32_t factor) { return factor ? (side - 1) / factor + 1 : 0; }
+
+static bool parse_arguments(int count, char **words, uint32_t *factor, demosaic_Crop *crop) {
+  if (count == 1 || count == 5) {
+    if (!parse_number(*words++, factor)) return false;
+    count--;
   }
-  return true;
+
+  *crop = (demosaic_Crop){.x = 0, .y = 0, .width = shrunk(WIDTH, *factor), .height = shrunk(HEIGHT, *factor)};
+  if (count == 0) return true;
+  return count == 4 && parse_number(words[0], &crop->x) && parse_number(words[1], &crop->y) &&
+         parse_number(words[2], &crop->width) && parse_number(words[3], &crop->height);
 }
 
 int main(int argc, char **argv) {
-  demosaic_Crop crop = {.x = 0, .y = 0, .width = WIDTH, .height = HEIGHT};
-  if (argc != 1 && !(argc == 5 && parse_crop(argv + 1, &crop))) {
-    fputs("usage: capture [X Y WIDTH HEIGHT] > picture.ppm\n", stderr);
+  // With no table, the curve is sRGB.
+  demosaic_Finish how = {.factor = 1, .matrix = matrix, .curve = {NULL, 0}, .layout = demosaic_Layout_rgb};
+  demosaic_Crop crop;
+  if (!parse_arguments(argc - 1, argv + 1, &how.factor, &crop)) {
+    fputs("usage: capture [FACTOR] [X Y WIDTH HEIGHT] > picture.ppm\n", stderr);
     return 2;
   }
 
-  static uint16_t samples[WIDTH * HEIGHT], rgb[3 * WIDTH * HEIGHT];
+  static uint16_t samples[WIDTH * HEIGHT];
+  static uint8_t rgb[3 * WIDTH * HEIGHT];
   expose(samples);
 
   demosaic_Mosaic mosaic = {
@@ -78,13 +96,13 @@ int main(int argc, char **argv) {
     .gains = {.red = gains[0], .green = gains[1], .blue = gains[2]},
     .dead_pixels = {dead, DEAD_COUNT},
   };
-  demosaic_MutableU16Slice out = {rgb, 3 * WIDTH * HEIGHT};
+  demosaic_MutableBytes out = {rgb, 3 * WIDTH * HEIGHT};
 
   // Without demosaic_TRY, running out of memory would abort the process.
   demosaic_Heap heap = {0};
   demosaic_NothingOrProblem result;
   demosaic_TryStatus status =
-    demosaic_TRY(&heap, result = demosaic_develop_crop(&mosaic, &crop, out, 3 * crop.width));
+    demosaic_TRY(&heap, result = demosaic_finish_crop(&mosaic, &how, &crop, out, 3 * crop.width));
   demosaic_free_heap(&heap);
 
   if (status != demosaic_RETURNED) {
