@@ -21,9 +21,7 @@ pub type Curve { bytes: [u8] } where bytes.size == level_count
 pub fn Curve.new(bytes: [u8]) -> Curve {
   claim succeeds == is_good_table(bytes)
   claim if fails problem { problem is :bad_table }
-  claim if succeeds {
-    result.bytes == if bytes.is_empty() { srgb_table[..] } else { bytes }
-  }
+  claim if succeeds { result.is_for(bytes) }
 
   if bytes.is_empty() { return Curve { bytes: srgb_table } }
   if bytes.size != level_count or bytes[level_count - 1] != 255 or not bytes.is_sorted() {
@@ -42,4 +40,9 @@ pub inline fn Curve.byte(self, level: u16) -> u8 {
 pub spec fn is_good_table(bytes: [u8]) -> Bool {
   never_falls = every level in 1..bytes.size { bytes[level - 1] <= bytes[level] }
   bytes.size == 0 or (bytes.size == 65_536 and never_falls and bytes[65_535] == 255)
+}
+
+pub spec fn Curve.is_for(self, bytes: [u8]) -> Bool {
+  wanted = if bytes.size == 0 { srgb_table[..] } else { bytes }
+  every level: u16 { wanted.get(level) == @byte(level) }
 }

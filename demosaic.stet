@@ -6,11 +6,13 @@ must not panic
 part proofs/demosaic
 
 import ./balance { Balance, Gains }
+import ./curve { is_good_table }
 import ./dead_list { Pixel, is_listed }
-import ./finished_picture
+import ./finished_picture { fits }
 import ./finisher { Finish, Finisher }
 import ./frame { Color, Frame, Pattern, holds_rows }
 import ./mending { Mended, live_grid }
+import ./model/finishing { bytes_in, has_finished_area }
 import ./model/grid { Grid, color_of, same_samples }
 import ./model/reach { has_color }
 import ./model/sweeps { fully_swept }
@@ -89,6 +91,18 @@ export fn develop_crop(mosaic: Mosaic, crop: Crop, edit out: [u16], out_stride: 
 // Fills `out` with the whole picture, finished as 8-bit pixels. Its rows start `out_stride` bytes
 // apart, and any padding is left alone.
 export fn finish(mosaic: Mosaic, how: Finish, edit out: [u8], out_stride: u32) fails Problem {
+  claim terminates
+  claim if fails { out == old out }
+
+  spec all = whole_picture(mosaic, how)
+  claim succeeds == can_finish(mosaic, how, all, out.size, out_stride)
+  claim if fails problem {
+    has_finishing_problem(mosaic, how, all, out.size, out_stride, problem)
+  }
+
+  claim changes_only(old out, out, out_stride, bytes_in(how.layout, all.width), all.height)
+  claim if succeeds { shows_finished(out, out_stride, mosaic, how, all) }
+
   factor = how.checked_factor()
   (width, height) = (shrunk_side(mosaic.width, factor), shrunk_side(mosaic.height, factor))
   whole = Crop { x: 0, y: 0, width, height }
@@ -100,8 +114,20 @@ export fn finish(mosaic: Mosaic, how: Finish, edit out: [u8], out_stride: u32) f
 // pixels writes nothing.
 export fn finish_crop(mosaic: Mosaic, how: Finish, crop: Crop, edit out: [u8], out_stride: u32)
     fails Problem {
+  claim terminates
+  claim if fails { out == old out }
+  claim succeeds == can_finish(mosaic, how, crop, out.size, out_stride)
+  claim if fails problem {
+    has_finishing_problem(mosaic, how, crop, out.size, out_stride, problem)
+  }
+
+  claim changes_only(old out, out, out_stride, bytes_in(how.layout, crop.width), crop.height)
+  claim if succeeds { shows_finished(out, out_stride, mosaic, how, crop) }
+
   frame = Frame(mosaic.samples, mosaic.width, mosaic.height, mosaic.stride, mosaic.pattern)
   balance = Balance(mosaic.black_level, mosaic.white_level, mosaic.gains)
+  proof has_same_colors(mosaic, frame, balance)
+  proof has_same_samples(mosaic, frame)
   finisher = Finisher(how)
   mended = Mended(frame, mosaic.dead_pixels, balance)
 
@@ -127,6 +153,34 @@ pub spec fn shows(out: [u16], stride: Int, mosaic: Mosaic, crop: Crop) -> Bool {
       crop.width,
       crop.height,
     )
+}
+
+// The same for an area of its finished picture.
+pub spec fn shows_finished(
+  out: [u8],
+  stride: Int,
+  mosaic: Mosaic,
+  how: Finish,
+  crop: Crop,
+) -> Bool {
+  is_readable(mosaic)
+    and how.is_good()
+    and has_finished_area(
+      out,
+      stride,
+      fully_swept(live_samples(mosaic)),
+      finisher_of(how),
+      crop.x,
+      crop.y,
+      crop.width,
+      crop.height,
+    )
+}
+
+pub spec fn finisher_of(how: Finish) -> Finisher {
+  require how.is_good()
+
+  Finisher(how) catch _ { never }
 }
 
 // All that the picture is made from. It leaves out the dead pixels' readings and the padding.
@@ -210,5 +264,44 @@ spec fn has_problem(
     :output_rows_overlap => stride < 3 * crop.width
     :output_too_small => out_size < (crop.height - 1) * stride + 3 * crop.width
     :bad_factor | :bad_matrix | :bad_table => false
+  }
+}
+
+// The finished picture's sides are the frame's divided by the factor, rounded up.
+spec fn whole_picture(mosaic: Mosaic, how: Finish) -> Crop {
+  factor = max(Int(how.factor), 1)
+  (width, height) = ((mosaic.width + factor - 1) / factor, (mosaic.height + factor - 1) / factor)
+  Crop { x: 0, y: 0, width: u32(width), height: u32(height) }
+}
+
+spec fn is_in_finished_picture(mosaic: Mosaic, how: Finish, crop: Crop) -> Bool {
+  whole = whole_picture(mosaic, how)
+  crop.x + crop.width <= whole.width and crop.y + crop.height <= whole.height
+}
+
+spec fn can_finish(mosaic: Mosaic, how: Finish, crop: Crop, out_size: Int, stride: Int) -> Bool {
+  is_sound(mosaic)
+    and how.is_good()
+    and is_in_finished_picture(mosaic, how, crop)
+    and (crop.width == 0 or crop.height == 0 or fits(crop, how.layout, out_size, stride))
+}
+
+spec fn has_finishing_problem(
+  mosaic: Mosaic,
+  how: Finish,
+  crop: Crop,
+  out_size: Int,
+  stride: Int,
+  problem: Problem,
+) -> Bool {
+  row_size = bytes_in(how.layout, crop.width)
+  match problem {
+    :bad_factor => not (1 <= how.factor <= 16)
+    :bad_matrix => not how.matrix.is_good()
+    :bad_table => not is_good_table(how.curve)
+    :crop_outside_frame => not is_in_finished_picture(mosaic, how, crop)
+    :output_rows_overlap => stride < row_size
+    :output_too_small => out_size < (crop.height - 1) * stride + row_size
+    else => has_problem(mosaic, crop, out_size, stride, problem)
   }
 }

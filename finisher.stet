@@ -1,7 +1,8 @@
 // Turns a row of linear pixels into finished bytes, by the matrix, the curve and the layout.
 
-import ./curve { Curve }
+import ./curve { Curve, is_good_table }
 import ./matrix { Matrix, Mixer }
+import ./model/finishing { bytes_for, bytes_in, has_bytes }
 import ./problem { Problem }
 import ./shrink { Factor }
 import ./tile { max_width }
@@ -30,10 +31,23 @@ pub data Finish {
 
 pub fn Finish.checked_factor(self) -> Factor { Factor.of(@factor) else fail Problem.bad_factor }
 
+pub spec fn Finish.is_good(self) -> Bool {
+  1 <= @factor <= 16 and @matrix.is_good() and is_good_table(@curve)
+}
+
 // A Finish that has been checked.
 pub data Finisher { factor: Factor, mixer: Mixer, curve: Curve, layout: Layout }
 
 pub fn Finisher.new(finish: Finish) -> Finisher {
+  claim succeeds == finish.is_good()
+  claim if succeeds {
+    result.factor == finish.factor and result.layout == finish.layout
+  }
+
+  claim if succeeds {
+    result.mixer.is_for(finish.matrix) and result.curve.is_for(finish.curve)
+  }
+
   factor = finish.checked_factor()
   Finisher {
     factor,
@@ -56,6 +70,14 @@ pub data MixedRow {
 pub fn Finisher.finish_row(self, linear: [u16], width: Int, edit mixed: MixedRow, edit out: [u8]) {
   require 0 <= width <= max_width, 3 * width <= linear.size
   require out.size == @layout.pixel_size() * width
+  claim every x in 0..width {
+    has_bytes(
+      out,
+      bytes_in(@layout, x),
+      @layout,
+      bytes_for(self, linear[3 * x], linear[3 * x + 1], linear[3 * x + 2]),
+    )
+  }
 
   mix_row(@mixer, linear, width, edit mixed)
   match @layout {
@@ -67,6 +89,12 @@ pub fn Finisher.finish_row(self, linear: [u16], width: Int, edit mixed: MixedRow
 
 simd fn mix_row(mixer: Mixer, linear: [u16], width: Int, edit mixed: MixedRow) {
   require 0 <= width <= max_width, 3 * width <= linear.size
+  claim every x in 0..width {
+    (red, green, blue) = (linear[3 * x], linear[3 * x + 1], linear[3 * x + 2])
+    mixed.red[x] == mixer.red.level(red, green, blue)
+      and mixed.green[x] == mixer.green.level(red, green, blue)
+      and mixed.blue[x] == mixer.blue.level(red, green, blue)
+  }
 
   for x in 0..width {
     (red, green, blue) = (linear[3 * x], linear[3 * x + 1], linear[3 * x + 2])
@@ -85,6 +113,11 @@ fn put_three(
   edit out: [u8],
 ) {
   require 0 <= width <= max_width, out.size == 3 * width
+  claim every x in 0..width {
+    out[3 * x] == curve.byte(first[x])
+      and out[3 * x + 1] == curve.byte(second[x])
+      and out[3 * x + 2] == curve.byte(third[x])
+  }
 
   for x in 0..width {
     out[3 * x] = curve.byte(first[x])
@@ -102,6 +135,12 @@ fn put_four(
   edit out: [u8],
 ) {
   require 0 <= width <= max_width, out.size == 4 * width
+  claim every x in 0..width {
+    out[4 * x] == curve.byte(first[x])
+      and out[4 * x + 1] == curve.byte(second[x])
+      and out[4 * x + 2] == curve.byte(third[x])
+      and out[4 * x + 3] == 255
+  }
 
   for x in 0..width {
     out[4 * x] = curve.byte(first[x])

@@ -18,9 +18,9 @@ pub fn Crop.is_inside(self, frame: Frame) -> Bool {
 }
 
 // Says that two buffers differ only in the first `row_size` values of their first `rows` rows.
-pub spec fn changes_only(
-  before: [u16],
-  after: [u16],
+pub spec fn changes_only<T: Exact + Equal>(
+  before: [T],
+  after: [T],
   stride: Int,
   row_size: Int,
   rows: Int,

@@ -136,11 +136,11 @@ proof fn is_block_total(
 }
 
 // Says that a tile is just the blocks of some pixels of the shrunk picture.
-pub spec fn is_under(tile: Tile, piece: Crop, grid: Grid, factor: Factor) -> Bool {
+pub spec fn is_under(tile: Tile, piece: Crop, width: Int, height: Int, factor: Factor) -> Bool {
   tile.x == piece.x * factor
     and tile.y == piece.y * factor
-    and tile.width == min(piece.width * factor, grid.width - tile.x)
-    and tile.height == min(piece.height * factor, grid.height - tile.y)
+    and tile.width == min(piece.width * factor, width - tile.x)
+    and tile.height == min(piece.height * factor, height - tile.y)
     and (piece.width - 1) * factor < tile.width
     and (piece.height - 1) * factor < tile.height
 }
@@ -156,7 +156,7 @@ proof fn is_mean(
   channel: Channel,
 ) {
   require holds(linear, grid, tile),
-    is_under(tile, piece, grid, factor),
+    is_under(tile, piece, grid.width, grid.height, factor),
     x < piece.width,
     y < piece.height
 
@@ -181,7 +181,7 @@ pub proof fn shrinks_row(
   y: Size,
 ) {
   require holds(linear, grid, tile),
-    is_under(tile, piece, grid, factor),
+    is_under(tile, piece, grid.width, grid.height, factor),
     y < piece.height,
     y * factor < tile.height
   require has_means(
@@ -208,7 +208,9 @@ pub proof fn shrinks_row(
 
 // At a factor of 1, each pixel is its own block.
 pub proof fn keeps_row(linear: LinearTile, grid: Grid, tile: Tile, piece: Crop, y: Size) {
-  require holds(linear, grid, tile), is_under(tile, piece, grid, 1), y < piece.height
+  require holds(linear, grid, tile),
+    is_under(tile, piece, grid.width, grid.height, 1),
+    y < piece.height
   claim has_blocks(linear[y * linear_stride..], grid, 1, piece.x, piece.y + y, piece.width)
 
   prove every x in 0..piece.width {
