@@ -1,5 +1,6 @@
-// The three rules in SPEC.md, as claims about the calls that C makes, and the rule for a dead pixel
-// on a line. Nothing calls these functions, and they aren't in the built library.
+// The three rules in SPEC.md, as claims about the calls that C makes, the rule for a dead pixel on
+// a line, and the rules for finished pictures. Nothing calls these functions, and they aren't in
+// the built library.
 //
 // Each says what a call gives if it succeeds. demosaic.stet claims just when that is.
 
@@ -7,16 +8,20 @@ part proofs/proved
 
 import ./dead_list { is_listed }
 import ./demosaic {
-  Mosaic, develop, develop_crop, is_readable, is_sound, live_sample, live_samples,
+  Mosaic, develop, develop_crop, finish, finish_crop, finisher_of, is_readable, is_sound,
+  live_sample, live_samples,
 }
+import ./finisher { Finish, Layout }
+import ./model/blocks { has_block, is_gray_block, is_white_block, stays_gray, stays_white }
 import ./model/colors { rgb_at, is_full_square_at, tone_at }
 import ./model/directions { roughness_around, square_at }
+import ./model/finishing { bytes_in, finished_at }
 import ./model/grid { Grid, same_samples }
 import ./model/lines { follows_stripes, has_even_columns, has_even_rows, is_lone }
 import ./model/reach { has_every_color, is_mendable }
 import ./model/repairs { is_taken_as_saturated, mean_of, neighbor_samples, repair }
 import ./model/sweeps { fully_swept, holes, is_mended_as_saturated, sweep, sweep_fills_holes }
-import ./picture { Crop }
+import ./picture { Crop, has_area }
 import ./tone { full_tone }
 
 // A pixel's red, green and blue in an output.
@@ -160,4 +165,148 @@ pub proof fn is_mended_along_stripes(mosaic: Mosaic, x: Int, y: Int) {
   }
 
   if is_exact { follows_stripes(live, x, y) }
+}
+
+// A pixel's bytes in a finished output, in its layout's order. RGB is given a fourth, of 255.
+spec fn bytes_at(out: [u8], stride: Int, layout: Layout, x: Int, y: Int) -> (u8, u8, u8, u8)? {
+  at = y * stride + bytes_in(layout, x)
+  if at < 0 or at + bytes_in(layout, 1) > out.size { return none }
+  (out[at], out[at + 1], out[at + 2], if layout is :rgb { 255 } else { out[at + 3] })
+}
+
+// A finished crop is exactly that area of the whole finished picture.
+pub fn finish_whole_and_crop(
+  mosaic: Mosaic,
+  how: Finish,
+  crop: Crop,
+  edit whole: [u8],
+  whole_stride: u32,
+  edit out: [u8],
+  stride: u32,
+) {
+  claim if succeeds {
+    every y in 0..crop.height {
+      every x in 0..crop.width {
+        bytes_at(out, stride, how.layout, x, y) is some(bytes)
+          and bytes_at(whole, whole_stride, how.layout, crop.x + x, crop.y + y) == bytes
+      }
+    }
+  }
+
+  finish(mosaic, how, edit whole, whole_stride)
+  finish_crop(mosaic, how, crop, edit out, stride)
+}
+
+// What a dead pixel reads makes no difference anywhere in the finished picture.
+pub fn finish_both(
+  a: Mosaic,
+  b: Mosaic,
+  how: Finish,
+  crop: Crop,
+  edit out_a: [u8],
+  edit out_b: [u8],
+  stride: u32,
+) {
+  claim if succeeds and is_same_shot(a, b) {
+    every y in 0..crop.height {
+      every x in 0..crop.width {
+        bytes_at(out_a, stride, how.layout, x, y) is some(bytes)
+          and bytes_at(out_b, stride, how.layout, x, y) == bytes
+      }
+    }
+  }
+
+  finish_crop(a, how, crop, edit out_a, stride)
+  finish_crop(b, how, crop, edit out_b, stride)
+  proof if is_same_shot(a, b) { same_samples(live_samples(a), live_samples(b)) }
+}
+
+// The columns or the rows of the frame that make one of the finished picture's.
+spec fn block_start(at: Int, how: Finish) -> Int { at * how.factor }
+spec fn block_end(at: Int, how: Finish, side: u32) -> Int { min((at + 1) * how.factor, side) }
+
+spec fn is_saturated_block(mosaic: Mosaic, how: Finish, x: Int, y: Int) -> Bool {
+  require is_readable(mosaic)
+
+  every j in block_start(y, how)..block_end(y, how, mosaic.height) {
+    every i in block_start(x, how)..block_end(x, how, mosaic.width) {
+      is_in_saturated_square(mosaic, i, j)
+    }
+  }
+}
+
+// A pixel whose whole block is saturated is white, with any matrix, curve and factor.
+pub fn finish_highlights(mosaic: Mosaic, how: Finish, crop: Crop, edit out: [u8], stride: u32) {
+  claim if succeeds {
+    every y in 0..crop.height {
+      every x in 0..crop.width {
+        if is_saturated_block(mosaic, how, crop.x + x, crop.y + y) {
+          bytes_at(out, stride, how.layout, x, y) == (255, 255, 255, 255)
+        }
+      }
+    }
+  }
+
+  finish_crop(mosaic, how, crop, edit out, stride)
+  prove every y in 0..crop.height {
+    every x in 0..crop.width {
+      if is_saturated_block(mosaic, how, crop.x + x, crop.y + y) {
+        finished_at(fully_swept(live_samples(mosaic)), finisher_of(how), crop.x + x, crop.y + y)
+          == (255, 255, 255)
+      }
+    }
+  } by {
+    prove (crop.x + x) * how.factor < mosaic.width and (crop.y + y) * how.factor < mosaic.height
+    saturated_block_is_white(mosaic, how, crop.x + x, crop.y + y)
+  }
+}
+
+spec fn is_gray_in(
+  linear: [u16],
+  stride: Int,
+  mosaic: Mosaic,
+  how: Finish,
+  x: Int,
+  y: Int,
+) -> Bool {
+  every j in block_start(y, how)..block_end(y, how, mosaic.height) {
+    every i in block_start(x, how)..block_end(x, how, mosaic.width) {
+      pixel(linear, stride, i, j) is some((red, green, blue)) and red == green and green == blue
+    }
+  }
+}
+
+// A block that's all grays in the linear picture is gray, with any matrix, curve and factor.
+pub fn finish_grays(
+  mosaic: Mosaic,
+  how: Finish,
+  crop: Crop,
+  edit linear: [u16],
+  linear_stride: u32,
+  edit out: [u8],
+  stride: u32,
+) {
+  claim if succeeds {
+    every y in 0..crop.height {
+      every x in 0..crop.width {
+        if is_gray_in(linear, linear_stride, mosaic, how, crop.x + x, crop.y + y) {
+          bytes_at(out, stride, how.layout, x, y) is some((a, b, c, _)) and a == b and b == c
+        }
+      }
+    }
+  }
+
+  develop(mosaic, edit linear, linear_stride)
+  finish_crop(mosaic, how, crop, edit out, stride)
+  prove every y in 0..crop.height {
+    every x in 0..crop.width {
+      if is_gray_in(linear, linear_stride, mosaic, how, crop.x + x, crop.y + y) {
+        is_gray(
+          finished_at(fully_swept(live_samples(mosaic)), finisher_of(how), crop.x + x, crop.y + y)
+        )
+      }
+    }
+  } by {
+    gray_block_is_gray(linear, linear_stride, mosaic, how, crop.x + x, crop.y + y)
+  }
 }

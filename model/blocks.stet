@@ -79,3 +79,110 @@ pub proof fn is_own_mean(grid: Grid, x: Int, y: Int) {
     mean_at(grid, 1, x, y, channel) == channel_at(grid, x, y, channel)
   }
 }
+
+spec fn is_white_area(grid: Grid, left: Int, top: Int, right: Int, bottom: Int) -> Bool {
+  every y in top..bottom {
+    every x in left..right { rgb_at(grid, x, y) == (65_535, 65_535, 65_535) }
+  }
+}
+
+pub spec fn is_white_block(grid: Grid, factor: Factor, x: Int, y: Int) -> Bool {
+  is_white_area(
+    grid,
+    x * factor,
+    y * factor,
+    min((x + 1) * factor, grid.width),
+    min((y + 1) * factor, grid.height),
+  )
+}
+
+pub proof fn stays_white(grid: Grid, factor: Factor, x: Int, y: Int) {
+  require has_block(grid, factor, x, y), is_white_block(grid, factor, x, y)
+  claim every channel in 0..3 { mean_at(grid, factor, x, y, channel) == 65_535 } by {
+    white_block_total(
+      grid,
+      x * factor,
+      y * factor,
+      min(factor, grid.width - x * factor),
+      min(factor, grid.height - y * factor),
+      channel,
+    )
+  }
+}
+
+proof fn white_block_total(
+  grid: Grid,
+  left: Int,
+  top: Int,
+  columns: Size,
+  rows: Size,
+  channel: Channel,
+) {
+  require is_white_area(grid, left, top, left + columns, top + rows)
+  decreases columns
+  claim block_total(grid, left, top, columns, rows, channel) == 65_535 * rows * columns
+
+  if columns > 0 {
+    white_block_total(grid, left, top, columns - 1, rows, channel)
+    prove every n in 0..rows + 1 {
+      column_total(grid, left + columns - 1, top, n, channel) == 65_535 * n
+    }
+  }
+}
+
+spec fn is_gray_area(grid: Grid, left: Int, top: Int, right: Int, bottom: Int) -> Bool {
+  every y in top..bottom {
+    every x in left..right {
+      (red, green, blue) = rgb_at(grid, x, y)
+      red == green and green == blue
+    }
+  }
+}
+
+pub spec fn is_gray_block(grid: Grid, factor: Factor, x: Int, y: Int) -> Bool {
+  is_gray_area(
+    grid,
+    x * factor,
+    y * factor,
+    min((x + 1) * factor, grid.width),
+    min((y + 1) * factor, grid.height),
+  )
+}
+
+pub proof fn stays_gray(grid: Grid, factor: Factor, x: Int, y: Int) {
+  require has_block(grid, factor, x, y), is_gray_block(grid, factor, x, y)
+  claim every channel in 0..3 {
+    mean_at(grid, factor, x, y, channel) == mean_at(grid, factor, x, y, 1)
+  } by {
+    gray_block_total(
+      grid,
+      x * factor,
+      y * factor,
+      min(factor, grid.width - x * factor),
+      min(factor, grid.height - y * factor),
+      channel,
+    )
+  }
+}
+
+proof fn gray_block_total(
+  grid: Grid,
+  left: Int,
+  top: Int,
+  columns: Size,
+  rows: Size,
+  channel: Channel,
+) {
+  require is_gray_area(grid, left, top, left + columns, top + rows)
+  decreases columns
+  claim block_total(grid, left, top, columns, rows, channel)
+    == block_total(grid, left, top, columns, rows, 1)
+
+  if columns > 0 {
+    gray_block_total(grid, left, top, columns - 1, rows, channel)
+    prove every n in 0..rows + 1 {
+      column_total(grid, left + columns - 1, top, n, channel)
+        == column_total(grid, left + columns - 1, top, n, 1)
+    }
+  }
+}

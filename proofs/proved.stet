@@ -1,4 +1,5 @@
-// Why a saturated pixel is still at full brightness once the frame is mended.
+// Why a saturated pixel is still at full brightness once the frame is mended, and why white and
+// gray blocks are still so once they're finished.
 
 part of proved
 
@@ -73,4 +74,49 @@ proof fn mean_is_bright(around: [u16?; 8], roughness: [Int; 4], least: u16) {
   }
 
   claim if mean_of(around, roughness) is some(mean) { mean >= least }
+}
+
+proof fn saturated_block_is_white(mosaic: Mosaic, how: Finish, x: Int, y: Int) {
+  require is_readable(mosaic), how.is_good()
+
+  spec grid = fully_swept(live_samples(mosaic))
+
+  require has_block(grid, how.factor, x, y)
+
+  claim if is_saturated_block(mosaic, how, x, y) {
+    finished_at(grid, finisher_of(how), x, y) == (255, 255, 255)
+  }
+
+  if is_saturated_block(mosaic, how, x, y) {
+    saturated_is_full(mosaic)
+    prove is_white_block(grid, how.factor, x, y)
+    stays_white(grid, how.factor, x, y)
+  }
+}
+
+spec fn is_gray(rgb: (u8, u8, u8)) -> Bool { rgb.0 == rgb.1 and rgb.1 == rgb.2 }
+
+proof fn gray_block_is_gray(
+  linear: [u16],
+  stride: Int,
+  mosaic: Mosaic,
+  how: Finish,
+  x: Int,
+  y: Int,
+) {
+  require is_readable(mosaic), how.is_good()
+
+  spec grid = fully_swept(live_samples(mosaic))
+
+  require has_block(grid, how.factor, x, y),
+    has_area(linear, stride, grid, 0, 0, mosaic.width, mosaic.height)
+
+  claim if is_gray_in(linear, stride, mosaic, how, x, y) {
+    is_gray(finished_at(grid, finisher_of(how), x, y))
+  }
+
+  if is_gray_in(linear, stride, mosaic, how, x, y) {
+    prove is_gray_block(grid, how.factor, x, y)
+    stays_gray(grid, how.factor, x, y)
+  }
 }
