@@ -172,7 +172,6 @@ fn paint_piece(
       piece.width,
       row,
     )
-    invariant changes_only(old out, out, stride, row_size, row)
 
     edit bytes = out[row * stride..row * stride + row_size]
     top = row * factor

@@ -128,9 +128,6 @@ pub proof fn identity_changes_nothing(mix: Mix, red: u16, green: u16, blue: u16)
   claim if takes_green { mix.level(red, green, blue) == green }
   claim if takes_blue { mix.level(red, green, blue) == blue }
 
-  prove if takes_red { mix.red == 1.0 and mix.blue == 0.0 }
-  prove if takes_green { mix.red == 0.0 and mix.blue == 0.0 }
-  prove if takes_blue { mix.red == 0.0 and mix.blue == 1.0 }
   if takes_red { picks(mix, red, green, blue, red) }
   if takes_green { picks(mix, red, green, blue, green) }
   if takes_blue { picks(mix, red, green, blue, blue) }

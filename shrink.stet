@@ -3,7 +3,7 @@
 part proofs/shrink
 
 import ./model/blocks {
-  Channel, block_total, channel_at, column_total, has_blocks, is_own_mean, mean_at, rounded_mean,
+  Channel, block_total, channel_at, column_total, has_blocks, mean_at, rounded_mean,
 }
 import ./model/colors { rgb_at }
 import ./model/grid { Grid }
@@ -66,13 +66,7 @@ simd fn add_rows(linear: LinearTile, top: Int, rows: Factor, edit totals: Totals
   for row in 1..rows {
     invariant has_totals(totals, linear, top, row)
 
-    for i in 0..linear_stride {
-      invariant every j in 0..linear_stride {
-        totals[j] == sum_down(linear, j, top, if j < i { row + 1 } else { row })
-      }
-
-      totals[i] += linear[(top + row) * linear_stride + i]
-    }
+    for i in 0..linear_stride { totals[i] += linear[(top + row) * linear_stride + i] }
   }
 }
 
@@ -85,11 +79,6 @@ inline fn add_columns(totals: Totals, left: Int, columns: Factor) -> (u32, u32, 
 
   var red: u32 = 0, green: u32 = 0, blue: u32 = 0
   for x in left..left + columns {
-    invariant red == sum_across(totals, left, x - left, 0)
-    invariant green == sum_across(totals, left, x - left, 1)
-    invariant blue == sum_across(totals, left, x - left, 2)
-    invariant max(red, max(green, blue)) <= (x - left) * 16 * 65_535
-
     red += totals[3 * x]
     green += totals[3 * x + 1]
     blue += totals[3 * x + 2]

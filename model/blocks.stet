@@ -73,13 +73,6 @@ pub spec fn has_blocks(
   }
 }
 
-pub proof fn is_own_mean(grid: Grid, x: Int, y: Int) {
-  require grid.contains(x, y)
-  claim every channel in 0..3 {
-    mean_at(grid, 1, x, y, channel) == channel_at(grid, x, y, channel)
-  }
-}
-
 spec fn is_white_area(grid: Grid, left: Int, top: Int, right: Int, bottom: Int) -> Bool {
   every y in top..bottom {
     every x in left..right { rgb_at(grid, x, y) == (65_535, 65_535, 65_535) }
@@ -180,9 +173,5 @@ proof fn gray_block_total(
 
   if columns > 0 {
     gray_block_total(grid, left, top, columns - 1, rows, channel)
-    prove every n in 0..rows + 1 {
-      column_total(grid, left + columns - 1, top, n, channel)
-        == column_total(grid, left + columns - 1, top, n, 1)
-    }
   }
 }

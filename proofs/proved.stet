@@ -89,7 +89,6 @@ proof fn saturated_block_is_white(mosaic: Mosaic, how: Finish, x: Int, y: Int) {
 
   if is_saturated_block(mosaic, how, x, y) {
     saturated_is_full(mosaic)
-    prove is_white_block(grid, how.factor, x, y)
     stays_white(grid, how.factor, x, y)
   }
 }

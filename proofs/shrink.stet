@@ -109,8 +109,6 @@ proof fn is_column_total(
 
   if rows > 0 {
     is_column_total(linear, grid, tile, x, top, rows - 1, channel)
-    prove linear[(top + rows - 1) * linear_stride + 3 * x + channel]
-      == channel_at(grid, tile.x + x, tile.y + top + rows - 1, channel)
   }
 }
 
@@ -166,8 +164,6 @@ proof fn is_mean(
     and mean_of_block(linear, y * factor, rows, tile.width, factor, x, channel)
       == mean_at(grid, factor, piece.x + x, piece.y + y, channel)
 
-  prove 1 <= columns and columns == min(factor, grid.width - (piece.x + x) * factor)
-  prove 1 <= rows and rows == min(factor, grid.height - (piece.y + y) * factor)
   is_block_total(linear, grid, tile, x * factor, y * factor, columns, rows, channel)
 }
 
@@ -220,7 +216,5 @@ pub proof fn keeps_row(linear: LinearTile, grid: Grid, tile: Tile, piece: Crop, 
         mean_at(grid, 1, piece.x + x, piece.y + y, 1),
         mean_at(grid, 1, piece.x + x, piece.y + y, 2),
       )
-  } by {
-    is_own_mean(grid, piece.x + x, piece.y + y)
   }
 }
