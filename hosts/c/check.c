@@ -220,6 +220,15 @@ static void check_gray_stripes(void) {
   for (size_t i = 0; i < VALUES; i++) EXPECT(whole[i] == stripe(i / 3 % WIDTH));
 }
 
+static void time_a_small_crop(uint32_t factor) {
+  demosaic_Finish how = {.factor = factor, .matrix = vivid, .layout = demosaic_Layout_rgb};
+  demosaic_Crop crop = {.x = 101, .y = 101, .width = 64, .height = 64};
+  demosaic_MutableBytes out = {finished, 3 * 64 * 64};
+  double start = milliseconds();
+  for (int i = 0; i < 20; i++) EXPECT(demosaic_finish_crop(&mosaic, &how, &crop, out, 3 * 64).kind == demosaic_NothingOrProblem_ok);
+  printf("%7.1f ms  a finished crop of 64 by 64, at a factor of %u\n", (milliseconds() - start) / 20, factor);
+}
+
 static demosaic_TryStatus try_develop(demosaic_Mosaic frame, uint16_t *out, size_t memory) {
   demosaic_Heap heap = {.limit = memory};
   demosaic_TryStatus status =
@@ -294,6 +303,8 @@ int main(void) {
   check_finishing();
   check_a_saturated_frame_with_a_large_hole();
   check_gray_stripes();
+  time_a_small_crop(1);
+  time_a_small_crop(16);
   check_stopped_calls();
   check_stopped_finishing();
 }
