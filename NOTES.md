@@ -30,6 +30,7 @@
 - Shrinking cuts the frame into square blocks from its top left, even for a crop. Each becomes the mean of the pixels that it has, rounded to the nearest level, halves up. So the finished picture's sides are the frame's divided by the factor, rounded up.
 - A block counts as saturated if each of its pixels is in a saturated two-by-two square.
 - Each row of the matrix is divided by its own sum. A result is rounded, and clipped to 0 to 65535. It may be one level off, but a gray keeps exactly its level, and the identity matrix changes nothing.
+- A matrix's numbers are 32-bit floats, as the gains are. So a row in decimals that comes to exactly 16 once divided may be rounded just past it, and be refused.
 - The curve is sRGB, rounded to the nearest byte, unless the daemon passes a table of 65,536 bytes. An empty table is no table. A table needn't start at 0.
 - The layout is RGB, RGBA or BGRA, and A is 255. A finished picture's buffer and stride count bytes. An unknown layout stops the call, as an unknown pattern does.
 - A finished crop is given in the finished picture's pixels, and has to lie inside that picture. The pattern and the dead pixels still refer to the full-size frame.

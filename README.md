@@ -1,15 +1,16 @@
 # demosaic
 
-A library for C programs that rebuilds full-color pictures from a camera sensor's raw mosaic. It mends dead pixels, applies the black level and the gains, estimates each pixel's two missing colors along the edges in the picture, and keeps blown highlights white. It fills your buffer with linear 16-bit RGB, for the whole frame or a crop.
+A library for C programs that rebuilds full-color pictures from a camera sensor's raw mosaic. It mends dead pixels, applies the black level and the gains, estimates each pixel's two missing colors along the edges in the picture, and keeps blown highlights white. It fills your buffer with linear 16-bit RGB, or with a finished 8-bit picture at full size or shrunk, for the whole frame or a crop.
 
 ## Try it
-hosts/c/capture.c is a small caller with a simulated camera. This builds the library and the caller, and writes a test chart and a crop of it.
+hosts/c/capture.c is a small caller with a simulated camera. This builds the library and the caller, and writes a finished test chart, a crop of it, and the chart shrunk by a factor of 4.
 
 ```sh
 stet release demosaic.stet --lib c -o dist/c
 cc -O2 -iquote dist/c hosts/c/capture.c dist/c/demosaic_rt.c dist/c/libdemosaic.a -pthread -lm -o dist/capture
 dist/capture > dist/chart.ppm
 dist/capture 101 87 140 140 > dist/crop.ppm
+dist/capture 4 > dist/small.ppm
 ```
 
 ## Call it
@@ -42,12 +43,42 @@ bool develop_preview(const uint16_t *samples, uint16_t *rgb) {
 
 `demosaic_develop(&mosaic, out, out_stride)` does the whole frame. The generated demosaic.h describes each field and each refusal.
 
-- Sizes and strides count 16-bit values, not bytes. Samples are unpacked, one to a `uint16_t`, in any of the four Bayer patterns. The pattern and the dead pixels refer to the whole frame, even for a crop.
-- The output runs from 0 to 65535, with no color matrix and no gamma.
+- The sizes and strides of samples and of a linear output count 16-bit values, not bytes. Samples are unpacked, one to a `uint16_t`, in any of the four Bayer patterns. The pattern and the dead pixels refer to the whole frame, even for a crop.
+- The linear output runs from 0 to 65535, with no color matrix and no gamma.
 - If the smallest gain is below 1, all three are divided by it.
 - The library keeps nothing between calls, so several threads may call it at once. A call uses every core, unless that thread has called `demosaic_limit_threads`.
-- Three things abort the process instead of being refused: a `pattern` that isn't one of the four, an output that overlaps the input, and running out of memory. To get a status for those too, call inside `demosaic_TRY`, as capture.c does. A call that runs out of memory may have filled part of the output.
+- Three things abort the process instead of being refused: a `pattern` or a `layout` that isn't a known one, an output that overlaps the input, and running out of memory. To get a status for those too, call inside `demosaic_TRY`, as capture.c does. A call that runs out of memory may have filled part of the output.
 - `demosaic_describe` also aborts on a number that isn't a `demosaic_Problem`, so only read `result.failed` if the call failed. Pointers aren't checked, and one may only be null if its size is 0.
+
+## Finished pictures
+`demosaic_finish` fills a buffer of bytes with a picture that's ready to show or encode.
+
+```c
+// Finishes a 6000 by 4000 frame as a 1500 by 1000 preview. `bgra` has room for 1500 * 1000 * 4 bytes.
+bool finish_preview(const demosaic_Mosaic *mosaic, uint8_t *bgra) {
+  demosaic_Finish how = {
+    .factor = 4,
+    .matrix = {
+      .red = {1.75f, -0.5f, -0.25f},
+      .green = {-0.25f, 1.5f, -0.25f},
+      .blue = {0.0f, -0.5f, 1.5f},
+    },
+    .curve = {NULL, 0},  // With no table, it's sRGB.
+    .layout = demosaic_Layout_bgra,
+  };
+  demosaic_MutableBytes out = {bgra, 1500 * 1000 * 4};
+  return demosaic_finish(mosaic, &how, out, 1500 * 4).kind == demosaic_NothingOrProblem_ok;
+}
+```
+
+`demosaic_finish_crop(&mosaic, &how, &crop, out, out_stride)` does a crop, which is given in the finished picture's pixels. Both start from exactly the linear picture, and take these steps in order.
+
+1. **Shrink.** `factor` is from 1 to 16. Each square block of that side becomes one pixel, with the mean level of each color. A block that the frame's edge cuts short counts too, so a side of the picture is `(side + factor - 1) / factor`.
+2. **Matrix.** The rows give the new red, green and blue. Each is divided by its own sum, so its scale doesn't matter, and it can't tint a gray or a highlight. The sum has to be positive, and each number has to be from -16 to 16 once divided.
+3. **Curve.** This is sRGB, or your table of 65,536 bytes, one for each level. A table must never fall, and must end at 255.
+4. **Layout.** This is RGB, RGBA or BGRA, and A is 255. The buffer's size and stride count bytes. The stride may be odd, and the last row needs no padding.
+
+A bad factor, matrix or table is refused as `bad_factor`, `bad_matrix` or `bad_table`, even for an empty crop. A crop that leaves the finished picture is refused as `crop_outside_frame`.
 
 ## Dead pixels
 A dead pixel is given the mean of the two neighbors of its color that lie along the line or edge there, unless it's taken as saturated. NOTES.md has the rules.
@@ -57,7 +88,18 @@ A dead pixel is given the mean of the two neighbors of its color that lie along 
 - A two-by-two square only counts as saturated if all four of its pixels are at full brightness, live or mended. So a dead pixel beside a highlight's corner, or in a three-by-three glint, may tint live pixels there.
 
 ## Time and memory
-A 24-megapixel frame with 10,000 dead pixels takes about 55 ms on four cores, and 155 ms on one. A call needs about 450 KB for each core.
+A 24-megapixel frame with 10,000 dead pixels takes about 45 ms to develop on four cores, and 135 ms on one. A call needs about 450 KB for each core.
+
+Finishing needs about 550 KB for each core, and no full-size picture. These times are for the same frame as RGB, and are the best of several runs. RGBA and BGRA take about as long. "By hand" is developing and then a plain C loop on one core, which is in hosts/c/check.c.
+
+| Factor | Four cores | By hand | One core | By hand |
+|-:|-:|-:|-:|-:|
+| 1 | 60 ms | 162 ms | 178 ms | 250 ms |
+| 2 | 65 ms | 130 ms | 182 ms | 218 ms |
+| 4 | 49 ms | 86 ms | 137 ms | 174 ms |
+| 16 | 40 ms | 67 ms | 124 ms | 155 ms |
+
+A crop only develops the blocks that it covers. With no dead pixels, a finished one of 64 by 64 takes 0.1 ms at a factor of 1, and 2 ms at 16. test/hosts.sh prints such times for your machine.
 
 Every call mends the whole list of dead pixels, on one core, even for a crop. That takes up to about 40 bytes for each, and more time for each in a very large cluster. All of these times are from one machine, and slow/dead_costs.sh prints them for yours.
 
@@ -83,15 +125,27 @@ These hold for `develop` and `develop_crop`, with any sizes, strides, pattern, l
 
 model/ says what color each pixel should be by its place in the frame, with no tiles, threads or lists of dead pixels. The library is proved to give exactly that (demosaic.stet), and the first three rules follow, as does the one about a dead pixel's column or row (proved.stet).
 
+These hold for `finish` and `finish_crop`, with any mosaic, factor, matrix, curve and layout.
+
+- Each pixel is the rounded mean of its block of the linear picture, put through the matrix and then the curve, with its bytes in the layout's order (model/blocks.stet and model/finishing.stet).
+- The matrix's result is less than a level from the exact one, once that's clipped. A gray keeps exactly its level, and the identity matrix changes nothing.
+- A block that's all grays in the linear picture comes out gray. One whose pixels are each in a saturated two-by-two square comes out (255, 255, 255).
+- A crop is exactly that area of the whole finished picture, and what dead pixels read makes no difference to either.
+- A call that succeeds fills every pixel that you asked for, and writes no other byte. A refused call writes nothing.
+- A call is accepted exactly when its mosaic, factor, matrix, table, crop and buffer are good. A refusal names something that really is wrong.
+- Every call ends, and none panics or reaches outside its buffers.
+
 ### Where the proofs stop
 - The claim about a level takes the conversion of a reading to a float, and the subtraction of the black level, as they come. It allows a whole level for rounding, so the very reading at which a gain starts to clip is only tested.
 - The model has the same formulas for the missing colors as the library. So the proof shows that they're applied to the right pixels, and not that they make a good picture.
 - The model also has the library's formula for a dead pixel's direction. That it finds the right one is only proved for noiseless rows and columns, and that claim compares levels as whole numbers.
+- A matrix's numbers are floats. The claims add and divide them as doubles, both for the exact result and for the limit of 16. The one about being within a level takes it as given that a row's positive sum is at least 1e-50, as any of floats is.
+- Of the sRGB table, it's only proved that it ends at 255.
 - Nothing is proved about time or memory.
 - The proofs are about the Stet code. They trust the compiler and its threads, and that C's pointers and sizes describe real buffers.
 
 ## What's checked at run time
-A `pattern` that isn't one of the four, and an output that overlaps the input, are caught as a call comes in from C. Like running out of memory, they stop the call, as "Call it" says.
+A `pattern` or a `layout` that isn't a known one, and an output that overlaps the input, are caught as a call comes in from C. Like running out of memory, they stop the call, as "Call it" says.
 
 ## What's only tested
 - That a level is within 0.51 of the exact one, and is 65535 from where its gain clips it.
@@ -100,8 +154,10 @@ A `pattern` that isn't one of the four, and an output that overlaps the input, a
 - That 3 counts of noise don't turn a repair across a line along a row, a column or a diagonal, with gains of 1 to 4, if the line differs from its ground by 200 counts or more.
 - That a frame that the gains blew out is white however many pixels are dead. The proof is for one that the sensor clipped.
 - That a few dead pixels off the rim of a highlight of at least 4 by 4 change nothing in the picture.
+- That each of the 65,536 levels gets the nearest sRGB byte.
+- That finishing 24 megapixels on four threads fits in 4 MB.
 
-Tests also compare the library bit for bit with a plain version that runs (plain.tests), on padded frames, crops and dead pixels together. test/hosts.sh runs the sample caller and hosts/c/check.c, which tests the optimized library on 24-megapixel frames, from several threads at once.
+Tests also compare the library bit for bit with a plain version that runs (plain.tests), on padded frames, crops and dead pixels together. A finished picture has to match it exactly with the identity matrix, and to within a level with any other. test/hosts.sh runs the sample caller and hosts/c/check.c, which tests the optimized library on 24-megapixel frames, from several threads at once.
 
 ## Where things are
 | File | What it has |
@@ -112,6 +168,8 @@ Tests also compare the library bit for bit with a plain version that runs (plain
 | balance.stet, tone.stet | The black level and the gains, and the scale that colors are interpolated on |
 | interpolation.stet, highlights.stet | The missing colors, and blown highlights |
 | picture.stet, tile.stet, plane.stet | Cutting the work into tiles, and their layout in memory |
-| proved.stet | The spec's three rules, as claims about whole calls, and the rule for a dead pixel on a line |
+| finished_picture.stet, finisher.stet | Finishing each tile as it's developed, and the layouts |
+| shrink.stet, matrix.stet, curve.stet | The means of blocks, the color matrix and the curve |
+| proved.stet | The spec's three rules, as claims about whole calls, and the rules for a dead pixel on a line and for finished pictures |
 | model/ | What the claims compare the library with. It's never built |
 | proofs/ | Lemmas, and the searches that the prover saved |
