@@ -1,17 +1,27 @@
 # Notes
 
+## Open questions
+- Should dead pixels in the covered columns count toward the black level? The request was for the mean of the raw readings there, but then a stuck pixel would shift the whole picture, against rule 2. So they're left out.
+- What should happen if every covered pixel is dead? There's nothing to measure, so the call is refused. Falling back on the black level that was passed would bring the tint back with no warning.
+
 ## Rules that must always hold
 1. A crop is exactly that area of the full picture, wherever it starts, linear or finished.
 2. What a dead pixel reads makes no difference anywhere in the picture, linear or finished.
 3. An area that's saturated in every color is pure white, whatever the gains, and whether the sensor or the gains clipped it. A dead pixel that's taken as saturated leaves no spot in it.
 4. Colors are estimated along edges. A flat color stays flat, and a gray edge along a row or a column stays sharp and gray.
 5. Only the pixels that I asked for are written, and a call that's refused writes nothing.
-6. A bad size, level, gain, crop, dead pixel, factor, matrix or table gets an error, and doesn't crash the daemon.
+6. A bad size, level, gain, crop, dead pixel, number of covered columns, factor, matrix or table gets an error, and doesn't crash the daemon.
 7. A lone dead pixel on or beside a straight line or edge along a row or a column doesn't show in the picture, unless it's taken as saturated. That's one whose five-by-five square is inside the frame, has no other dead pixel, and has one level of each color down each column, or else along each row.
 8. With any matrix, curve and factor that are accepted, a gray stays gray, and a finished pixel whose whole block is saturated is (255, 255, 255).
+9. With covered columns, the picture is exactly the one that I'd get by passing the measured level as the black level, with none covered.
+10. With no covered columns, nothing is measured, and the black level is the one that I pass.
 
 ## Other rules
 - The daemon passes a white level as well as a black level. A reading at or above it is at full brightness.
+- The daemon may say how many columns at the frame's left edge are covered. The black level is then the mean of their live pixels' raw readings, in all colors and all of the frame's rows, even for a crop. It's rounded to the nearest whole number, halves up, and the black level that was passed is ignored.
+- Covered columns stay in the frame, and are developed like any others. Their number may be odd, and as large as the frame's width.
+- A call is refused, even for an empty crop, if it has more covered columns than the frame is wide, or if every covered pixel is dead. Each has its own problem. A measured level that isn't below the white level is refused as a passed one is.
+- Listing a covered pixel as dead takes it out of the mean, which may move the black level. Rule 7 is about its repair, at the level that's measured.
 - If the smallest gain is below 1, all three are divided by it, so gains can't darken a picture. A gain of 0 or less is refused.
 - A developed picture is linear 16-bit RGB, with no color matrix and no gamma. A finished one is made from exactly that, by shrinking, the matrix, the curve and the layout, in that order.
 - A pixel is at full brightness if its own color comes to 65535 after the black level and the gains. An area counts as saturated where a two-by-two square of pixels, live or mended, is all at full brightness. All four come out white.
