@@ -264,6 +264,7 @@ spec fn has_problem(
     :output_rows_overlap => stride < 3 * crop.width
     :output_too_small => out_size < (crop.height - 1) * stride + 3 * crop.width
     :bad_factor | :bad_matrix | :bad_table => false
+    :too_many_covered_columns | :covered_columns_dead => false
   }
 }
 

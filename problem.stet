@@ -6,7 +6,7 @@ pub type Problem =
   | sample_rows_overlap
   // The samples end before the mosaic's last row does.
   | too_few_samples
-  // The white level isn't above the black level.
+  // The white level isn't above the black level, whether that was passed or measured.
   | white_not_above_black
   // A gain is zero, negative, infinite or not a number.
   | bad_gain
@@ -27,6 +27,10 @@ pub type Problem =
   | bad_matrix
   // The curve's table doesn't have 65,536 bytes, or it falls somewhere, or doesn't end at 255.
   | bad_table
+  // There are more covered columns than the frame is wide.
+  | too_many_covered_columns
+  // Every pixel in the covered columns is dead, so there's no black level to measure.
+  | covered_columns_dead
 
 // Says what a problem means, for a log. The text is a constant, with no zero byte after it.
 export fn describe(problem: Problem) -> Str {
@@ -45,5 +49,7 @@ export fn describe(problem: Problem) -> Str {
     :bad_matrix =>
       "a matrix row isn't finite, sums to 0 or less, or is beyond -16 to 16 once divided"
     :bad_table => "the curve's table isn't 65,536 bytes that never fall and end at 255"
+    :too_many_covered_columns => "there are more covered columns than the frame is wide"
+    :covered_columns_dead => "every pixel in the covered columns is dead"
   }
 }
