@@ -6,6 +6,7 @@ must not panic
 part proofs/demosaic
 
 import ./balance { Balance, Gains }
+import ./covered { measure_black }
 import ./curve { is_good_table }
 import ./dead_list { Pixel, is_listed }
 import ./finished_picture { fits }
@@ -29,13 +30,16 @@ pub data Mosaic {
   // How many samples (not bytes) it is from the start of one row to the start of the next.
   stride: u32,
   pattern: Pattern,
-  // What a pixel reads in the dark.
+  // What a pixel reads in the dark. It's ignored if any columns are covered.
   black_level: u16,
   // The lowest reading of a saturated pixel, such as 4095 for a 12-bit sensor.
   white_level: u16,
   gains: Gains,
   // The pixels whose samples are to be ignored, in any order. A pixel may be listed twice.
   dead_pixels: [Pixel],
+  // How many columns at the frame's left edge are covered from the light. Unless it's 0, the black
+  // level is the mean reading of their live pixels. They're still part of the picture.
+  covered_columns: u32 = 0,
 }
 
 // Fills `out` with the whole picture: linear red, green and blue for each pixel, from 0 to 65535.
@@ -73,7 +77,7 @@ export fn develop_crop(mosaic: Mosaic, crop: Crop, edit out: [u16], out_stride: 
   claim if succeeds { shows(out, out_stride, mosaic, crop) }
 
   frame = Frame(mosaic.samples, mosaic.width, mosaic.height, mosaic.stride, mosaic.pattern)
-  balance = Balance(mosaic.black_level, mosaic.white_level, mosaic.gains)
+  balance = Balance(black_level(mosaic, frame), mosaic.white_level, mosaic.gains)
   proof has_same_colors(mosaic, frame, balance)
   proof has_same_samples(mosaic, frame)
   mended = Mended(frame, mosaic.dead_pixels, balance)
@@ -125,7 +129,7 @@ export fn finish_crop(mosaic: Mosaic, how: Finish, crop: Crop, edit out: [u8], o
   claim if succeeds { shows_finished(out, out_stride, mosaic, how, crop) }
 
   frame = Frame(mosaic.samples, mosaic.width, mosaic.height, mosaic.stride, mosaic.pattern)
-  balance = Balance(mosaic.black_level, mosaic.white_level, mosaic.gains)
+  balance = Balance(black_level(mosaic, frame), mosaic.white_level, mosaic.gains)
   proof has_same_colors(mosaic, frame, balance)
   proof has_same_samples(mosaic, frame)
   finisher = Finisher(how)
@@ -139,6 +143,11 @@ export fn finish_crop(mosaic: Mosaic, how: Finish, crop: Crop, edit out: [u8], o
   if not holds_rows(out.size, row_size, crop.height, out_stride) { fail :output_too_small }
 
   finished_picture.paint(mended, balance, finisher, crop, edit out, out_stride)
+}
+
+fn black_level(mosaic: Mosaic, frame: Frame) -> u16 {
+  if mosaic.covered_columns == 0 { return mosaic.black_level }
+  measure_black(frame, mosaic.covered_columns, mosaic.dead_pixels)
 }
 
 // Says that a buffer has an area of a mosaic's picture, as model/ works it out.
