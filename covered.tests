@@ -1,8 +1,12 @@
+import random
+import sim
 import ./balance { Gains }
 import ./demosaic { Mosaic, develop, develop_crop, finish, finish_crop }
 import ./finisher { Finish }
+import ./frame { Pattern }
 import ./matrix { Matrix, Weights }
 import ./picture { Crop }
+import ./plain
 
 // Measures a frame that's 3 wide and 2 high, with one sample of padding between its rows.
 fn measured(samples: [u16; 7], columns: u32, dead: [(u32, u32)] = []) -> u16 {
@@ -164,4 +168,46 @@ test "a dead pixel below the covered columns is still refused" {
   samples = gray_beside(2, (_, _) => 280)
   dead_pixels = [Pixel { x: 0, y: 12 }]
   expect_refusal(Mosaic { ..mosaic_of(samples), dead_pixels }, :dead_pixel_outside_frame)
+}
+
+type Side = u32 where 2 <= it <= 20
+
+// The whole linear picture, and the whole finished one.
+fn pictures(mosaic: Mosaic, factor: u32) -> (List<u16>, List<u8>) {
+  size = 3 * Int(mosaic.width) * mosaic.height
+  var levels = List.filled(size, u16(7)), bytes = List.filled(size, u8(7))
+  develop(mosaic, edit levels, 3 * mosaic.width)
+  finish(mosaic, shrunk_by(factor), edit bytes, 3 * mosaic.width)
+  (levels, bytes)
+}
+
+test "any covered columns give the picture of their level, whatever the dead pixels read" (
+  seed: u16,
+  width: Side,
+  height: Side,
+  pattern: Pattern,
+  black_level: u16,
+  stuck_at: u16,
+) {
+  var rng = random.new(seed), samples = List<u16>(), dead_pixels = List<Pixel>()
+  stride = u32(width + Sim.below(3))
+  for _ in 0..(height - 1) * stride + width { samples.push(u16(rng.below(4095))) }
+
+  // The first two-by-two are spared, so that every color and the first column have a live pixel.
+  var stuck = copy samples
+  for _ in 0..width * height * sim.one_of([0, 1, 6, 30]) / 10 {
+    pixel = Pixel { x: u32(rng.below(width)), y: u32(rng.below(height)) }
+    if pixel.x < 2 and pixel.y < 2 { continue }
+    dead_pixels.push(pixel)
+    stuck[pixel.y * stride + pixel.x] = stuck_at
+  }
+
+  sensor = mosaic_of(samples, u32(1 + Sim.below(width)))
+  mosaic = Mosaic { ..sensor, width, height, stride, pattern, black_level, dead_pixels }
+  uncovered = Mosaic { ..mosaic, black_level: plain.black_level(mosaic), covered_columns: 0 }
+  factor = u32(1 + Sim.below(16))
+  both = pictures(mosaic, factor)
+  expect both.0 == plain.develop(mosaic)
+  expect both == pictures(uncovered, factor)
+  expect both == pictures(Mosaic { ..mosaic, samples: stuck }, factor)
 }

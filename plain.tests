@@ -200,8 +200,25 @@ fn is_in_full_square(tones: Grid, x: Int, y: Int) -> Bool {
   )
 }
 
+// The mean of the live readings in the covered columns, or the level that was passed if no column
+// is covered.
+pub fn black_level(mosaic: Mosaic) -> u16 {
+  if mosaic.covered_columns == 0 { return mosaic.black_level }
+
+  var readings = List<Int>()
+  for y in 0..mosaic.height {
+    for x in 0..mosaic.covered_columns {
+      if mosaic.dead_pixels.any(pixel => pixel.x == x and pixel.y == y) { continue }
+      readings.push(mosaic.samples[y * mosaic.stride + x])
+    }
+  }
+
+  u16((2 * readings.sum() + readings.size) / (2 * readings.size))
+}
+
 // Returns the whole picture, with no padding between its rows.
-pub fn develop(mosaic: Mosaic) -> List<u16> {
+pub fn develop(given: Mosaic) -> List<u16> {
+  mosaic = Mosaic { ..given, black_level: black_level(given) }
   known = mend(mosaic)
   tones = grid(mosaic, 6, (x, y) => {
     sample = known.get((bounce(x, mosaic.width), bounce(y, mosaic.height)))
