@@ -229,6 +229,59 @@ static void time_a_small_crop(uint32_t factor) {
   printf("%7.1f ms  a finished crop of 64 by 64, at a factor of %u\n", (milliseconds() - start) / 20, factor);
 }
 
+// Returns the median time for an empty crop, which only measures and mends. A new frame wouldn't be
+// in the cache, so `other` is written before each call, to push this one out.
+static double time_an_empty_crop(demosaic_Mosaic frame) {
+  enum { RUNS = 9 };
+  double times[RUNS];
+  for (int run = 0; run < RUNS; run++) {
+    for (size_t i = 0; i < VALUES; i += 32) other[i]++;
+    double start = milliseconds();
+    demosaic_NothingOrProblem result = demosaic_develop_crop(&frame, &(demosaic_Crop){0}, (demosaic_MutableU16Slice){NULL, 0}, 0);
+    double taken = milliseconds() - start;
+    EXPECT(result.kind == demosaic_NothingOrProblem_ok);
+
+    int at = run;
+    for (; at > 0 && times[at - 1] > taken; at--) times[at] = times[at - 1];
+    times[at] = taken;
+  }
+  return times[RUNS / 2];
+}
+
+// The live readings are 20,001 in the top half and 20,000 in the bottom, and their total is far
+// beyond 32 bits if the whole width is covered.
+static void check_covered_columns(uint32_t columns) {
+  uint64_t seed = 2;
+  for (size_t i = 0; i < SAMPLES; i++) samples[i] = i % STRIDE < columns ? 20000 + (i < SAMPLES / 2) : below(&seed, 65536);
+  demosaic_Mosaic before = mosaic;
+  mosaic.black_level = 20001;
+  mosaic.white_level = 65535;
+  mosaic.gains = (demosaic_Gains){.red = 40, .green = 30, .blue = 35};
+  mosaic.dead_pixels.size = 0;
+
+  demosaic_Mosaic covered = mosaic;
+  covered.covered_columns = columns;
+  printf("%7.2f ms  added by %u covered columns\n", time_an_empty_crop(covered) - time_an_empty_crop(mosaic), columns);
+
+  // A dead column takes as many from each half, so the mean is still 20,000 and a half.
+  for (uint32_t y = 0; y < HEIGHT; y++) mark_dead(3, y);
+  set_dead_samples(0);
+  develop("with a dead column, and the black level passed", whole);
+
+  mosaic.black_level = 65535;
+  mosaic.covered_columns = columns;
+  develop("with it measured", other);
+  EXPECT(memcmp(whole, other, VALUES * sizeof *whole) == 0);
+
+  pthread_t callers[4];
+  for (uintptr_t i = 0; i < 4; i++) EXPECT(pthread_create(&callers[i], NULL, check_crops, (void *)i) == 0);
+  for (int i = 0; i < 4; i++) EXPECT(pthread_join(callers[i], NULL) == 0);
+
+  finish_by_hand(4);
+  printf("%7.1f ms  and finished at a factor of 4\n", time_finishing(4, 0));
+  mosaic = before;
+}
+
 static demosaic_TryStatus try_develop(demosaic_Mosaic frame, uint16_t *out, size_t memory) {
   demosaic_Heap heap = {.limit = memory};
   demosaic_TryStatus status =
@@ -277,6 +330,7 @@ static void check_stopped_finishing(void) {
 
 // Callers may have stored these numbers.
 _Static_assert(demosaic_Problem_frame_too_small == 0 && demosaic_Problem_output_too_small == 9, "problems keep their numbers");
+_Static_assert(demosaic_Problem_bad_table == 12 && demosaic_Problem_covered_columns_dead == 14, "so do later ones");
 
 int main(void) {
   samples = malloc(SAMPLES * sizeof *samples);
@@ -305,6 +359,8 @@ int main(void) {
   check_gray_stripes();
   time_a_small_crop(1);
   time_a_small_crop(16);
+  check_covered_columns(16);
+  check_covered_columns(WIDTH);
   check_stopped_calls();
   check_stopped_finishing();
 }
