@@ -6,13 +6,14 @@ must not panic
 part proofs/demosaic
 
 import ./balance { Balance, Gains }
-import ./covered { measure_black }
+import ./covered { live_columns, measure_black }
 import ./curve { is_good_table }
 import ./dead_list { Pixel, is_listed }
 import ./finished_picture { fits }
 import ./finisher { Finish, Finisher }
 import ./frame { Color, Frame, Pattern, holds_rows }
 import ./mending { Mended, live_grid }
+import ./model/black { live_mean }
 import ./model/finishing { bytes_in, has_finished_area }
 import ./model/grid { Grid, color_of, same_samples }
 import ./model/reach { has_color }
@@ -146,7 +147,15 @@ export fn finish_crop(mosaic: Mosaic, how: Finish, crop: Crop, edit out: [u8], o
 }
 
 fn black_level(mosaic: Mosaic, frame: Frame) -> u16 {
+  proved require is_frame_of(mosaic, frame)
+  claim terminates
+  claim if succeeds { black_of(mosaic) == result } else { black_of(mosaic) is none }
+  claim (fails :too_many_covered_columns) == (mosaic.covered_columns > mosaic.width)
+  claim if fails problem { problem is :too_many_covered_columns | :covered_columns_dead }
+  claim if fails :covered_columns_dead { are_covered_columns_dead(mosaic) }
+
   if mosaic.covered_columns == 0 { return mosaic.black_level }
+  proof if mosaic.covered_columns <= mosaic.width { has_same_columns(mosaic, frame) }
   measure_black(frame, mosaic.covered_columns, mosaic.dead_pixels)
 }
 
@@ -212,10 +221,22 @@ pub spec fn live_sample(mosaic: Mosaic, x: Int, y: Int) -> u16? {
   if is_listed(mosaic.dead_pixels, x, y) { none } else { mosaic.samples.get(y * mosaic.stride + x) }
 }
 
+pub spec fn covered_readings(mosaic: Mosaic) -> List<List<u16?>> {
+  range_list(0, mosaic.height)
+    .map(y => range_list(0, mosaic.covered_columns).map(x => live_sample(mosaic, x, y)))
+}
+
+// The black level that the picture is made with, unless the covered columns can't be measured.
+pub spec fn black_of(mosaic: Mosaic) -> u16? {
+  if mosaic.covered_columns == 0 { return mosaic.black_level }
+  if mosaic.covered_columns > mosaic.width { return none }
+  live_mean(covered_readings(mosaic))
+}
+
 spec fn balance_of(mosaic: Mosaic) -> Balance {
   require is_readable(mosaic)
 
-  Balance(mosaic.black_level, mosaic.white_level, mosaic.gains) catch _ { never }
+  Balance(black_of(mosaic) else never, mosaic.white_level, mosaic.gains) catch _ { never }
 }
 
 pub spec fn is_readable(mosaic: Mosaic) -> Bool {
@@ -223,7 +244,7 @@ pub spec fn is_readable(mosaic: Mosaic) -> Bool {
   2 <= mosaic.width <= mosaic.stride
     and mosaic.height >= 2
     and (mosaic.height - 1) * mosaic.stride + mosaic.width <= mosaic.samples.size
-    and mosaic.black_level < mosaic.white_level
+    and (black_of(mosaic) is some(black) and black < mosaic.white_level)
     and [gains.red, gains.green, gains.blue].all(gain => gain > 0.0 and gain.is_finite())
 }
 
@@ -240,6 +261,12 @@ spec fn has_live_pixel(mosaic: Mosaic, color: Color) -> Bool {
     any x in 0..Int(mosaic.width) {
       color_of(mosaic.pattern, x, y) == color and not is_listed(mosaic.dead_pixels, x, y)
     }
+  }
+}
+
+spec fn are_covered_columns_dead(mosaic: Mosaic) -> Bool {
+  mosaic.covered_columns > 0 and every y in 0..mosaic.height {
+    every x in 0..mosaic.covered_columns { is_listed(mosaic.dead_pixels, x, y) }
   }
 }
 
@@ -263,7 +290,7 @@ spec fn has_problem(
     :frame_too_small => mosaic.width < 2 or mosaic.height < 2
     :sample_rows_overlap => mosaic.stride < mosaic.width
     :too_few_samples => mosaic.samples.size < (mosaic.height - 1) * mosaic.stride + mosaic.width
-    :white_not_above_black => mosaic.white_level <= mosaic.black_level
+    :white_not_above_black => black_of(mosaic) is some(black) and mosaic.white_level <= black
     :bad_gain => gains.any(gain => not (gain > 0.0 and gain.is_finite()))
     :dead_pixel_outside_frame =>
       mosaic.dead_pixels.any(pixel => pixel.x >= mosaic.width or pixel.y >= mosaic.height)
@@ -273,7 +300,8 @@ spec fn has_problem(
     :output_rows_overlap => stride < 3 * crop.width
     :output_too_small => out_size < (crop.height - 1) * stride + 3 * crop.width
     :bad_factor | :bad_matrix | :bad_table => false
-    :too_many_covered_columns | :covered_columns_dead => false
+    :too_many_covered_columns => mosaic.covered_columns > mosaic.width
+    :covered_columns_dead => are_covered_columns_dead(mosaic)
   }
 }
 

@@ -1,6 +1,6 @@
 // The three rules in SPEC.md, as claims about the calls that C makes, the rule for a dead pixel on
-// a line, and the rules for finished pictures. Nothing calls these functions, and they aren't in
-// the built library.
+// a line, and the rules for finished pictures and covered columns. Nothing calls these functions,
+// and they aren't in the built library.
 //
 // Each says what a call gives if it succeeds. demosaic.stet claims just when that is.
 
@@ -8,12 +8,13 @@ part proofs/proved
 
 import ./dead_list { is_listed }
 import ./demosaic {
-  Mosaic, develop, develop_crop, finish, finish_crop, finisher_of, is_readable, is_sound,
-  live_sample, live_samples,
+  Mosaic, black_of, covered_readings, develop, develop_crop, finish, finish_crop, finisher_of,
+  is_readable, is_sound, live_sample, live_samples,
 }
 import ./finisher { Finish, Layout }
 import ./model/blocks { has_block, is_gray_block, is_white_block, stays_gray, stays_white }
 import ./model/colors { rgb_at, is_full_square_at, tone_at }
+import ./model/black { are_between, mean_is_between }
 import ./model/directions { roughness_around, square_at }
 import ./model/finishing { bytes_in, finished_at }
 import ./model/grid { Grid, same_samples }
@@ -53,10 +54,11 @@ pub fn develop_whole_and_crop(
 }
 
 // Two mosaics may differ in what their dead pixels read, in their padding, and in the order and the
-// repeats of their lists of dead pixels.
+// repeats of their lists of dead pixels. With covered columns, their black levels may differ too.
 spec fn is_same_shot(a: Mosaic, b: Mosaic) -> Bool {
   (a.width, a.height, a.pattern) == (b.width, b.height, b.pattern)
-    and (a.black_level, a.white_level) == (b.black_level, b.white_level)
+    and (a.covered_columns, a.white_level) == (b.covered_columns, b.white_level)
+    and (a.covered_columns > 0 or a.black_level == b.black_level)
     and identical(a.gains, b.gains)
     and every y in 0..a.height {
       every x in 0..a.width {
@@ -86,7 +88,10 @@ pub fn develop_both(
 
   develop_crop(a, crop, edit out_a, stride)
   develop_crop(b, crop, edit out_b, stride)
-  proof if is_same_shot(a, b) { same_samples(live_samples(a), live_samples(b)) }
+  proof if is_same_shot(a, b) {
+    has_same_black(a, b)
+    same_samples(live_samples(a), live_samples(b))
+  }
 }
 
 // A live pixel that the sensor or its gain clipped, or a dead one that's taken as saturated.
@@ -218,7 +223,10 @@ pub fn finish_both(
 
   finish_crop(a, how, crop, edit out_a, stride)
   finish_crop(b, how, crop, edit out_b, stride)
-  proof if is_same_shot(a, b) { same_samples(live_samples(a), live_samples(b)) }
+  proof if is_same_shot(a, b) {
+    has_same_black(a, b)
+    same_samples(live_samples(a), live_samples(b))
+  }
 }
 
 // The columns or the rows of the frame that make one of the finished picture's.
@@ -309,4 +317,75 @@ pub fn finish_grays(
   } by {
     gray_block_is_gray(linear, linear_stride, mosaic, how, crop.x + x, crop.y + y)
   }
+}
+
+// The same mosaic with no covered columns, and the level that they'd give as its black level.
+spec fn is_uncovered(passed: Mosaic, covered: Mosaic) -> Bool {
+  black_of(covered) is some(black_level)
+    and identical(passed, Mosaic { ..covered, black_level, covered_columns: 0 })
+}
+
+// Covered columns give exactly the picture that passing their level does.
+pub fn develop_covered_and_passed(
+  covered: Mosaic,
+  passed: Mosaic,
+  crop: Crop,
+  edit out_a: [u16],
+  edit out_b: [u16],
+  stride: u32,
+) {
+  claim if succeeds and is_uncovered(passed, covered) {
+    every y in 0..crop.height {
+      every x in 0..crop.width {
+        pixel(out_a, stride, x, y) is some(rgb) and pixel(out_b, stride, x, y) == rgb
+      }
+    }
+  }
+
+  develop_crop(covered, crop, edit out_a, stride)
+  develop_crop(passed, crop, edit out_b, stride)
+  proof if is_uncovered(passed, covered) {
+    same_samples(live_samples(covered), live_samples(passed))
+  }
+}
+
+// The same goes for the finished picture.
+pub fn finish_covered_and_passed(
+  covered: Mosaic,
+  passed: Mosaic,
+  how: Finish,
+  crop: Crop,
+  edit out_a: [u8],
+  edit out_b: [u8],
+  stride: u32,
+) {
+  claim if succeeds and is_uncovered(passed, covered) {
+    every y in 0..crop.height {
+      every x in 0..crop.width {
+        bytes_at(out_a, stride, how.layout, x, y) is some(bytes)
+          and bytes_at(out_b, stride, how.layout, x, y) == bytes
+      }
+    }
+  }
+
+  finish_crop(covered, how, crop, edit out_a, stride)
+  finish_crop(passed, how, crop, edit out_b, stride)
+  proof if is_uncovered(passed, covered) {
+    same_samples(live_samples(covered), live_samples(passed))
+  }
+}
+
+// Nothing but the live covered pixels can pull the black level up or down: it's never above or
+// below all of their readings.
+pub proof fn black_is_among_covered(mosaic: Mosaic, low: u16, high: u16) {
+  require mosaic.covered_columns > 0
+  require every y in 0..mosaic.height {
+    every x in 0..mosaic.covered_columns {
+      if live_sample(mosaic, x, y) is some(sample) { low <= sample <= high }
+    }
+  }
+
+  claim if black_of(mosaic) is some(black) { low <= black <= high }
+
+  mean_is_between(covered_readings(mosaic), low, high)
 }

@@ -2,6 +2,29 @@
 
 part of demosaic
 
+spec fn is_frame_of(mosaic: Mosaic, frame: Frame) -> Bool {
+  frame.width == mosaic.width
+    and frame.height == mosaic.height
+    and frame.pattern == mosaic.pattern
+    and every y in 0..frame.height {
+      every x in 0..frame.width { mosaic.samples.get(y * mosaic.stride + x) == frame.row(y)[x] }
+    }
+}
+
+proof fn has_same_columns(mosaic: Mosaic, frame: Frame) {
+  require is_frame_of(mosaic, frame), mosaic.covered_columns <= mosaic.width
+  claim live_columns(frame, mosaic.covered_columns, mosaic.dead_pixels) == covered_readings(mosaic)
+  claim if mosaic.covered_columns > 0 and black_of(mosaic) is none {
+    are_covered_columns_dead(mosaic)
+  }
+
+  prove every y in 0..mosaic.height {
+    every x in 0..mosaic.covered_columns {
+      (covered_readings(mosaic)[y][x] is none) == is_listed(mosaic.dead_pixels, x, y)
+    }
+  }
+}
+
 proof fn has_same_colors(mosaic: Mosaic, frame: Frame, balance: Balance) {
   require frame.width == mosaic.width,
     frame.height == mosaic.height,
@@ -19,14 +42,7 @@ proof fn has_same_colors(mosaic: Mosaic, frame: Frame, balance: Balance) {
 }
 
 proof fn has_same_samples(mosaic: Mosaic, frame: Frame) {
-  require is_readable(mosaic)
-  require frame.width == mosaic.width,
-    frame.height == mosaic.height,
-    frame.pattern == mosaic.pattern
-  require every y in 0..frame.height {
-    every x in 0..frame.width { mosaic.samples.get(y * mosaic.stride + x) == frame.row(y)[x] }
-  }
-
+  require is_readable(mosaic), is_frame_of(mosaic, frame)
   claim identical(live_grid(frame, mosaic.dead_pixels, balance_of(mosaic)), live_samples(mosaic))
 
   same_samples(live_grid(frame, mosaic.dead_pixels, balance_of(mosaic)), live_samples(mosaic))

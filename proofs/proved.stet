@@ -1,5 +1,5 @@
-// Why a saturated pixel is still at full brightness once the frame is mended, and why white and
-// gray blocks are still so once they're finished.
+// Why a saturated pixel is still at full brightness once the frame is mended, why white and
+// gray blocks are still so once they're finished, and why dead pixels don't move the black level.
 
 part of proved
 
@@ -118,4 +118,11 @@ proof fn gray_block_is_gray(
     prove is_gray_block(grid, how.factor, x, y)
     stays_gray(grid, how.factor, x, y)
   }
+}
+
+proof fn has_same_black(a: Mosaic, b: Mosaic) {
+  require is_same_shot(a, b)
+  claim black_of(a) == black_of(b)
+
+  if a.covered_columns <= a.width { prove covered_readings(a) == covered_readings(b) }
 }
