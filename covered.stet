@@ -56,7 +56,6 @@ fn add_live(readings: [u16], y: u32, dead: DeadList) -> (Int, Int) {
 
   var total = readings.sum(reading => Int(reading))
   (start, end) = (dead.count_before(0, y), dead.count_before(u32(readings.size), y))
-  proof starts_whole(readings, y, dead.keys[..start])
   for index in start..end {
     spec left = without_dead(readings, y, dead.keys[..index])
 

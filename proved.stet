@@ -344,9 +344,6 @@ pub fn develop_covered_and_passed(
 
   develop_crop(covered, crop, edit out_a, stride)
   develop_crop(passed, crop, edit out_b, stride)
-  proof if is_uncovered(passed, covered) {
-    same_samples(live_samples(covered), live_samples(passed))
-  }
 }
 
 // The same goes for the finished picture.
@@ -370,9 +367,6 @@ pub fn finish_covered_and_passed(
 
   finish_crop(covered, how, crop, edit out_a, stride)
   finish_crop(passed, how, crop, edit out_b, stride)
-  proof if is_uncovered(passed, covered) {
-    same_samples(live_samples(covered), live_samples(passed))
-  }
 }
 
 // Nothing but the live covered pixels can pull the black level up or down: it's never above or

@@ -8,19 +8,6 @@ spec fn without_dead(readings: [u16], y: u32, keys: [u64]) -> List<u16?> {
   })
 }
 
-proof fn starts_whole(readings: [u16], y: u32, keys: [u64]) {
-  require every key in keys { key < key_of(0, y) }
-  decreases readings.size
-  claim row_total(without_dead(readings, y, keys)) == readings.sum(reading => Int(reading))
-  claim row_count(without_dead(readings, y, keys)) == readings.size
-
-  if readings.size > 0 {
-    last = readings.size - 1
-    starts_whole(readings[..last], y, keys)
-    prove without_dead(readings, y, keys)[..last] == without_dead(readings[..last], y, keys)
-  }
-}
-
 proof fn drops_one(readings: [u16], y: u32, keys: [u64], index: Size) {
   require index < keys.size, every i in 0..index { keys[i] < keys[index] }
 

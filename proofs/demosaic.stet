@@ -17,12 +17,6 @@ proof fn has_same_columns(mosaic: Mosaic, frame: Frame) {
   claim if mosaic.covered_columns > 0 and black_of(mosaic) is none {
     are_covered_columns_dead(mosaic)
   }
-
-  prove every y in 0..mosaic.height {
-    every x in 0..mosaic.covered_columns {
-      (covered_readings(mosaic)[y][x] is none) == is_listed(mosaic.dead_pixels, x, y)
-    }
-  }
 }
 
 proof fn has_same_colors(mosaic: Mosaic, frame: Frame, balance: Balance) {
