@@ -1,6 +1,6 @@
 # demosaic
 
-A library for C programs that rebuilds full-color pictures from a camera sensor's raw mosaic. It mends dead pixels, applies the black level and the gains, estimates each pixel's two missing colors along the edges in the picture, and keeps blown highlights white. It fills your buffer with linear 16-bit RGB, or with a finished 8-bit picture at full size or shrunk, for the whole frame or a crop.
+A library for C programs that rebuilds full-color pictures from a camera sensor's raw mosaic. It mends dead pixels, applies the gains and a black level that you pass or it measures, estimates each pixel's two missing colors along the edges in the picture, and keeps blown highlights white. It fills your buffer with linear 16-bit RGB, or with a finished 8-bit picture at full size or shrunk, for the whole frame or a crop.
 
 ## Try it
 hosts/c/capture.c is a small caller with a simulated camera. This builds the library and the caller, and writes a finished test chart, a crop of it, and the chart shrunk by a factor of 4.
@@ -80,6 +80,18 @@ bool finish_preview(const demosaic_Mosaic *mosaic, uint8_t *bgra) {
 
 A bad factor, matrix or table is refused as `bad_factor`, `bad_matrix` or `bad_table`, even for an empty crop. A crop that leaves the finished picture is refused as `crop_outside_frame`.
 
+## Covered columns
+A sensor's black level drifts as it warms up. If yours has columns at its left edge that are covered from the light, say how many, and each call measures the level in that frame.
+
+```c
+mosaic.covered_columns = 16;  // With 0, `black_level` is used.
+```
+
+- The level is the mean of the raw readings in those columns, with all colors together, rounded to the nearest whole number, halves up. It takes the place of `black_level`, whether it's higher or lower, in linear and finished pictures. A crop gets the whole frame's level.
+- Pixels that you list as dead are left out of the mean, so a stuck one can't shift the picture.
+- The columns stay in the frame, and are developed like any others. Sizes, places and the pattern are unchanged, so crop them off yourself.
+- The number may be odd, and as large as the frame's width. A larger one is refused as `too_many_covered_columns`. If every covered pixel is dead, the call is refused as `covered_columns_dead`, and if the level isn't below the white level, as `white_not_above_black`. All three go for an empty crop too.
+
 ## Dead pixels
 A dead pixel is given the mean of the two neighbors of its color that lie along the line or edge there, unless it's taken as saturated. NOTES.md has the rules.
 
@@ -101,6 +113,8 @@ Finishing needs about 550 KB for each core, and no full-size picture. These time
 
 A crop only develops the blocks that it covers. With no dead pixels, a finished one of 64 by 64 takes 0.1 ms at a factor of 1, and 2 ms at 16. test/hosts.sh prints such times for your machine.
 
+Measuring 16 covered columns of a 24-megapixel frame adds about 0.2 ms to a call, even when the frame isn't in the cache. All 6,000 columns add about 6 ms.
+
 Every call mends the whole list of dead pixels, on one core, even for a crop. That takes up to about 40 bytes for each, and more time for each in a very large cluster. All of these times are from one machine, and slow/dead_costs.sh prints them for yours.
 
 | Dead pixels in a 24-megapixel frame | Microseconds for each | In all |
@@ -111,16 +125,16 @@ Every call mends the whole list of dead pixels, on one core, even for a crop. Th
 | All but four | 2.1 | 51 s |
 
 ## What's proved
-These hold for `develop` and `develop_crop`, with any sizes, strides, pattern, levels, gains and dead pixels.
+These hold for `develop` and `develop_crop`, with any sizes, strides, pattern, levels, gains, dead pixels and covered columns.
 
 - A crop is exactly that area of the whole picture, wherever it starts.
 - What dead pixels read makes no difference to the picture. Nor does the samples' padding, or the order of the list of dead pixels and its repeats.
-- Every pixel of a two-by-two square that's all saturated comes out pure white. That counts a live pixel that reads the white level or more, one that its gain brings to 65535, and a dead one that's taken as saturated. If every live pixel reads the white level or more, the whole picture is white, however many are dead.
+- Every pixel of a two-by-two square that's all saturated comes out pure white. That counts a live pixel that reads the white level or more, one that its gain brings to 65535, and a dead one that's taken as saturated. If every live pixel reads the white level or more, the whole picture is white, however many are dead, unless columns are covered, when the call is refused.
 - Each dead pixel is mended from live and already mended pixels alone, by the rules in NOTES.md: which neighbors, which mean, and which are taken as saturated. A mean of neighbors is never brighter or darker than all of them.
 - A dead pixel gets the level that its color has in its own column, if the rest of its five-by-five square is live and each color's level there is the same down each column. The same goes for rows. That leaves out one that's taken as saturated.
 - Each color is scaled by its own gain. A reading below the white level comes to within 1.01 of the level that the black level and the gains call for. An estimate is rounded to within 0.51 of a level, and is clipped if it overshoots.
 - A call that succeeds fills every pixel that you asked for, and writes nothing between the output's rows or after them. A refused call writes nothing.
-- A call is accepted exactly when its sizes, levels, gains, crop and dead pixels are good, and each color has a live pixel. A refusal names something that really is wrong.
+- A call is accepted exactly when its sizes, levels, gains, crop, dead pixels and covered columns are good, and each color has a live pixel. A refusal names something that really is wrong.
 - Every call ends, and none panics or reaches outside its buffers.
 
 model/ says what color each pixel should be by its place in the frame, with no tiles, threads or lists of dead pixels. The library is proved to give exactly that (demosaic.stet), and the first three rules follow, as does the one about a dead pixel's column or row (proved.stet).
@@ -134,6 +148,12 @@ These hold for `finish` and `finish_crop`, with any mosaic, factor, matrix, curv
 - A call that succeeds fills every pixel that you asked for, and writes no other byte. A refused call writes nothing.
 - A call is accepted exactly when its mosaic, factor, matrix, table, crop and buffer are good. A refusal names something that really is wrong.
 - Every call ends, and none panics or reaches outside its buffers.
+
+These hold for covered columns, in all four calls.
+
+- The black level is the rounded mean of the live covered pixels' readings (model/black.stet), so it's never above or below all of them. The level that you pass then makes no difference to the picture.
+- The picture is exactly the one that you'd get by passing that level, with no covered columns.
+- With no covered columns, the black level is the one that you pass, and neither of their two refusals is given.
 
 ### Where the proofs stop
 - The claim about a level takes the conversion of a reading to a float, and the subtraction of the black level, as they come. It allows a whole level for rounding, so the very reading at which a gain starts to clip is only tested.
@@ -150,14 +170,14 @@ A `pattern` or a `layout` that isn't a known one, and an output that overlaps th
 ## What's only tested
 - That a level is within 0.51 of the exact one, and is 65535 from where its gain clips it.
 - That colors follow edges. A flat color comes back exactly, even with dead pixels. So do gray edges and stripes along rows or columns, even in the narrowest frames, if their levels are exactly gray and no pixel is dead. With rounded or noisy readings and gains of 1 to 4, their false color stays in proportion to the noise. Slanted gray edges have under a third of the error of plain averaging. All of the test scenes are synthetic.
-- That the whole picture is unchanged by a lone dead pixel on a line along a row or a column, even with other dead pixels just outside its square. The proof is for that pixel's level.
+- That the whole picture is unchanged by a lone dead pixel on a line along a row or a column, even with other dead pixels just outside its square. The proof is for that pixel's level. This leaves out a dead pixel in the covered columns, since listing it may move the black level.
 - That 3 counts of noise don't turn a repair across a line along a row, a column or a diagonal, with gains of 1 to 4, if the line differs from its ground by 200 counts or more.
 - That a frame that the gains blew out is white however many pixels are dead. The proof is for one that the sensor clipped.
 - That a few dead pixels off the rim of a highlight of at least 4 by 4 change nothing in the picture.
 - That each of the 65,536 levels gets the nearest sRGB byte.
 - That finishing 24 megapixels on four threads fits in 4 MB.
 
-Tests also compare the library bit for bit with a plain version that runs (plain.tests), on padded frames, crops and dead pixels together. A finished picture has to match it exactly with the identity matrix, and to within a level with any other. test/hosts.sh runs the sample caller and hosts/c/check.c, which tests the optimized library on 24-megapixel frames, from several threads at once.
+Tests also compare the library bit for bit with a plain version that runs (plain.tests), on padded frames, crops and dead pixels together, and with covered columns. A finished picture has to match it exactly with the identity matrix, and to within a level with any other. test/hosts.sh runs the sample caller and hosts/c/check.c, which tests the optimized library on 24-megapixel frames, from several threads at once.
 
 ## Where things are
 | File | What it has |
@@ -166,10 +186,11 @@ Tests also compare the library bit for bit with a plain version that runs (plain
 | frame.stet | The sensor's grid and pattern |
 | dead_list.stet, mending.stet, direction.stet | Finding dead pixels, and mending them along lines and edges |
 | balance.stet, tone.stet | The black level and the gains, and the scale that colors are interpolated on |
+| covered.stet | Measuring the black level in the covered columns |
 | interpolation.stet, highlights.stet | The missing colors, and blown highlights |
 | picture.stet, tile.stet, plane.stet | Cutting the work into tiles, and their layout in memory |
 | finished_picture.stet, finisher.stet | Finishing each tile as it's developed, and the layouts |
 | shrink.stet, matrix.stet, curve.stet | The means of blocks, the color matrix and the curve |
-| proved.stet | The spec's three rules, as claims about whole calls, and the rules for a dead pixel on a line and for finished pictures |
+| proved.stet | The spec's three rules, as claims about whole calls, and the rules for a dead pixel on a line, for finished pictures and for covered columns |
 | model/ | What the claims compare the library with. It's never built |
 | proofs/ | Lemmas, and the searches that the prover saved |
