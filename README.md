@@ -129,15 +129,16 @@ These hold for `develop` and `develop_crop`, with any sizes, strides, pattern, l
 
 - A crop is exactly that area of the whole picture, wherever it starts.
 - What dead pixels read makes no difference to the picture. Nor does the samples' padding, or the order of the list of dead pixels and its repeats.
-- Every pixel of a two-by-two square that's all saturated comes out pure white. That counts a live pixel that reads the white level or more, one that its gain brings to 65535, and a dead one that's taken as saturated. If every live pixel reads the white level or more, the whole picture is white, however many are dead, unless columns are covered, when the call is refused.
+- A two-by-two square of saturated pixels comes out pure white. A live pixel is saturated if it reads the white level or more, or if its gain brings it to 65535. NOTES.md says when a dead one is taken as saturated.
+- If every live pixel reads the white level or more, the whole picture is white, however many are dead. With covered columns, such a frame is refused.
 - Each dead pixel is mended from live and already mended pixels alone, by the rules in NOTES.md: which neighbors, which mean, and which are taken as saturated. A mean of neighbors is never brighter or darker than all of them.
-- A dead pixel gets the level that its color has in its own column, if the rest of its five-by-five square is live and each color's level there is the same down each column. The same goes for rows. That leaves out one that's taken as saturated.
+- A lone dead pixel on or beside an upright line gets the level that its color has in its column, unless it's taken as saturated. The rest of its five-by-five square has to be live, with no change in any color down any column. The same goes for rows.
 - Each color is scaled by its own gain. A reading below the white level comes to within 1.01 of the level that the black level and the gains call for. An estimate is rounded to within 0.51 of a level, and is clipped if it overshoots.
 - A call that succeeds fills every pixel that you asked for, and writes nothing between the output's rows or after them. A refused call writes nothing.
 - A call is accepted exactly when its sizes, levels, gains, crop, dead pixels and covered columns are good, and each color has a live pixel. A refusal names something that really is wrong.
 - Every call ends, and none panics or reaches outside its buffers.
 
-model/ says what color each pixel should be by its place in the frame, with no tiles, threads or lists of dead pixels. The library is proved to give exactly that (demosaic.stet), and the first three rules follow, as does the one about a dead pixel's column or row (proved.stet).
+The proofs go by way of a model, in model/, which works out each pixel's color with no tiles or threads. demosaic.stet claims that the library gives exactly the model's picture, and proved.stet has the rules that follow from that.
 
 These hold for `finish` and `finish_crop`, with any mosaic, factor, matrix, curve and layout.
 
@@ -156,11 +157,10 @@ These hold for covered columns, in all four calls.
 - With no covered columns, the black level is the one that you pass, and neither of their two refusals is given.
 
 ### Where the proofs stop
-- The claim about a level takes the conversion of a reading to a float, and the subtraction of the black level, as they come. It allows a whole level for rounding, so the very reading at which a gain starts to clip is only tested.
-- The model has the same formulas for the missing colors as the library. So the proof shows that they're applied to the right pixels, and not that they make a good picture.
-- The model also has the library's formula for a dead pixel's direction. That it finds the right one is only proved for noiseless rows and columns, and that claim compares levels as whole numbers.
-- A matrix's numbers are floats. The claims add and divide them as doubles, both for the exact result and for the limit of 16. The one about being within a level takes it as given that a row's positive sum is at least 1e-50, as any of floats is.
-- Of the sRGB table, it's only proved that it ends at 255.
+- **It isn't proved that colors follow edges.** The model has the library's own formulas for the missing colors and for a dead pixel's direction. So the proofs show that those are applied to the right pixels, and not that they make a good picture. The one exception is the lone dead pixel above, on a line with no noise.
+- A reading's level is proved only to about one part in 65,535, and by the same float subtraction of the black level that the library uses. So the exact reading at which a gain starts to clip is only tested.
+- A matrix's "exact" result and its limit of 16 are worked out in doubles. The proof assumes that a row's positive sum is at least 1e-50, which is true of any 32-bit floats.
+- The built-in curve is proved to end at 255. That it's sRGB is only tested.
 - Nothing is proved about time or memory.
 - The proofs are about the Stet code. They trust the compiler and its threads, and that C's pointers and sizes describe real buffers.
 
@@ -169,13 +169,17 @@ A `pattern` or a `layout` that isn't a known one, and an output that overlaps th
 
 ## What's only tested
 - That a level is within 0.51 of the exact one, and is 65535 from where its gain clips it.
-- That colors follow edges. A flat color comes back exactly, even with dead pixels. So do gray edges and stripes along rows or columns, even in the narrowest frames, if their levels are exactly gray and no pixel is dead. With rounded or noisy readings and gains of 1 to 4, their false color stays in proportion to the noise. Slanted gray edges have under a third of the error of plain averaging. All of the test scenes are synthetic.
+- That a pixel keeps its level in the color that it recorded, and that a flat color comes back exactly, even with dead pixels.
+- That gray edges and stripes along rows or columns come back exactly, even in the narrowest frames, if their levels are exactly gray and no pixel is dead. With rounded or noisy readings and gains of 1 to 4, their false color stays in proportion to the noise.
+- That slanted gray edges have under a third of the error of plain averaging.
 - That the whole picture is unchanged by a lone dead pixel on a line along a row or a column, even with other dead pixels just outside its square. The proof is for that pixel's level. This leaves out a dead pixel in the covered columns, since listing it may move the black level.
 - That 3 counts of noise don't turn a repair across a line along a row, a column or a diagonal, with gains of 1 to 4, if the line differs from its ground by 200 counts or more.
 - That a frame that the gains blew out is white however many pixels are dead. The proof is for one that the sensor clipped.
-- That a few dead pixels off the rim of a highlight of at least 4 by 4 change nothing in the picture.
+- That up to three dead pixels inside a highlight of at least 4 by 4, and not on its rim, change nothing in the picture. Four can leave a spot near its corner.
 - That each of the 65,536 levels gets the nearest sRGB byte.
 - That finishing 24 megapixels on four threads fits in 4 MB.
+
+All of the test scenes are synthetic, and none checks that a colored edge or line comes back in its true color. In some colors, a line that's three pixels wide comes out dotted, and so do fine stripes. REVIEWS.md has examples.
 
 Tests also compare the library bit for bit with a plain version that runs (plain.tests), on padded frames, crops and dead pixels together, and with covered columns. A finished picture has to match it exactly with the identity matrix, and to within a level with any other. test/hosts.sh runs the sample caller and hosts/c/check.c, which tests the optimized library on 24-megapixel frames, from several threads at once.
 
