@@ -31,3 +31,45 @@ README.md or NOTES.md allows each of these, but they could hurt a picture. The f
 - **As a daemon would call it:** after a fork and during one, under signals, in other floating-point modes, on a small stack, from four threads into one buffer, and 3,000 times with no growth in memory.
 - **Buffers:** the largest strides, padding that can't be touched, overlapping arguments, null and empty buffers, unknown patterns and layouts, and running out of memory inside `demosaic_TRY`.
 - **Time:** 24 megapixels with up to a million dead pixels, scattered, in columns or repeated. The times were near README.md's. Measuring 16 covered columns took under 0.2 ms on a warm cache with up to 4,000 dead, but about 7 ms with a list of a million entries.
+
+## 2027-01-07, at 89e126a
+A second review of the same code, which looked where the first didn't. It found two bugs, both in fine detail, by calling the release build from C. The settings are as above, and the frame is 24 by 24 unless it says otherwise. Ink reads 456, 656 and 506, which is (91, 91, 91). Paper reads 1456, 2656 and 1756, which is (207, 207, 207).
+
+### Bug: a pale color between two gray bars comes out dotted
+**Input.** Columns 7 and 11 are ink. The rest reads 1244, 2651 and 2155, which is a pale blue sky, (190, 207, 230). No pixel is dead or clipped.
+
+**Right answer.** Column 9 is one color all the way down, close to the sky's. Its own pixels record the sky's green and blue, and nothing in the scene changes down a column. Rule 4 says that colors are estimated along edges. NOTES.md only excuses fine stripes that are "strongly colored", and these are two gray bars on a pale ground.
+
+**What it did.** Column 9 is (190, 207, 198) in even rows and (223, 240, 230) in odd ones. No green reading in the frame comes to more than 207.
+
+- With a bar in every fourth column, as in a railing, every gap is dotted. It also happens along rows, with 10 counts of noise, and with a little blur.
+- With those bars moved one column to the right, or five apart, there are no dots, and the middle of each gap is exactly the sky's color.
+- It's far more common than the first review's bug. Of 10,000 random stripes with a period of four, in two colors that each have their three bytes within 20 of one another, 23% gave dots of more than 10 in a byte. With bytes within 40, it was 56%, and the worst was 59.
+
+### Bug: fine gray stripes along a diagonal turn the whole area green or magenta
+**Input.** A 64 by 64 frame. As (column + row) % 4 runs from 0 to 3, a pixel is ink, mid gray, paper and mid gray. Mid gray reads 956, 1656 and 1131, halfway between the two. So these are smooth gray stripes at 45 degrees.
+
+**Right answer.** Gray, and (163, 163, 163) once shrunk by 4 or 16. NOTES.md says of stripes that repeat every two to four pixels that "gray ones stay gray", and doesn't limit that to rows and columns. In every four-by-four block, the three colors' readings have the same mean level. The same stripes upright come out exactly.
+
+**What it did.** Every pixel away from the frame's edge is green: (91, 103, 91), (151, 163, 151) or (207, 218, 207). Shrunk by 4 or 16, the area is (157, 168, 157). With the stripes moved by one pixel, it's (168, 157, 168). Ten counts of noise leave that tint as it is.
+
+Hard stripes, with one diagonal of ink to three of paper, shrink to (157, 209, 157) or (209, 157, 209). Those readings fit a colored scene too, so NOTES.md may promise more than can be done for them.
+
+### The first review's bug also hits a plain edge
+Take its 20 by 20 frame, with the ochre in just columns 18 and 19. Column 19 is (190, 140, 135) and (105, 48, 40) in alternate rows. Edges two pixels from the frame's side did this for 46 of 20,000 pairs of colors. Sharp edges 1, 3, 4, 5, 11 or 12 pixels from it never did.
+
+### More known gaps, for the owner to decide
+1. **A dead column near an upright edge leaves a colored line.** Columns 0 to 11 are ink, and the rest paper. With column 10 dead, it's (163, 91, 91) from top to bottom. The covered columns make such an edge in every frame. With 4 of them reading 256, the rest paper and column 5 dead, that column is (207, 207, 152).
+2. **Two dead columns that are two apart can stripe a highlight.** Columns 0 to 5 are ink, and the rest read 4095. With columns 7 and 9 dead, column 7 is (255, 255, 91), and the live column 6 is (255, 255, 177).
+3. **A lone dead pixel on a straight, slanted line leaves a speck.** README.md's list of best guesses doesn't have this case. Ink is where the column is 6 + row / 2, rounded down, on paper. Listing (11, 10) as dead turns it from (98, 91, 90) to (201, 207, 205). Near a soft line at 15 to 30 degrees from upright, about a third of places changed by more than 30.
+4. **A dead pixel that's wrongly taken as saturated leaves a white bump.** Columns 0 to 11 read 900, 4095 and 4095, a bright sky of (157, 255, 255), and the rest read 4095. With (10, 10) dead, the nine pixels from (9, 9) to (11, 11) are white.
+5. **A sharp edge between strong colors gets a fringe.** Columns 0 to 11 read 1630, 256 and 256, which is (220, 0, 0), and the rest read 1630, 3004 and 256, which is (220, 220, 0). Column 11 is (117, 0, 0) and column 12 is (220, 220, 117), though red and blue are the same everywhere.
+6. **A pure color is much grainier than its readings.** In a 128 by 128 frame of that red with 3 counts of noise, the red byte runs from about 213 to 231. At the pixels that record red, it's 219 to 221.
+7. **README.md's "under a third of the error of plain averaging" needs a blurred edge.** Near 45 degrees, it's up to 0.53 if each pixel only averages its own area, and 0.77 with no blur at all.
+
+### What else was tried, with nothing found
+- **Known answers:** flipping or transposing 40,000 random frames, in all patterns and down to 2 by 2, changed no level by more than 1. Nothing changed with 76,000 sets of up to three dead pixels off a highlight's rim. One dead column, or two side by side, didn't show where a line or edge along a row crossed it.
+- **A daemon's life:** a new thread for each of 2,000 frames, 64 threads at once, canceling a thread or exiting during a call, `sigwait`, changing the affinity, a tight limit on address space, and 3,000 calls on one capped heap. Valgrind found no error, and gave the same pictures as a native run.
+- **Sizes:** the far corner of frames of 100,000 by 100,000 and 4,294,967,295 by 14, and 24 megapixels in shapes from 16 to 400,000 wide, which took 0.7 s at worst.
+- **Dead lists:** a million pixels in ten orders and shapes took 0.6 to 1.6 s. Lists of 10,000 to a million fitted in README.md's 40 bytes each.
+- README.md's two C functions compile with no warnings, and the first one runs.
