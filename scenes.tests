@@ -1,11 +1,12 @@
 // Compares finished pictures with the scenes that they were shot from. Unlike the plain version and
 // the model, a scene shares none of the library's rules.
 
+import arrays
 import random
 import ./balance { Gains }
 import ./demosaic { Mosaic, finish }
 import ./finisher { Finish }
-import ./frame { Pattern }
+import ./frame { Pattern, reflect }
 import ./matrix { Matrix, Weights }
 
 // What a red, a green and a blue pixel read, and the bytes that those are finished as.
@@ -133,4 +134,105 @@ test "three counts of noise don't dot the sky between bars, or the ochre line" (
   camera = Camera { jitter: 3, seed }
   expect_color(camera.shoot_lines(true, two_bars)[9], sky, tolerance: 5)
   expect_color(camera.shoot_lines(true, ochre_line)[9], ochre, tolerance: 5)
+}
+
+// A color of any brightness, which may be black or clipped in some of its readings.
+fn any_readings(edit rng: random.Rng, least: Int) -> [Int; 3] {
+  arrays.map([2300, 4200, 2800], most => (least - 200 + rng.below(most)).clamp(least, 4095))
+}
+
+// Two colors that are unrelated, or alike, or the same in some of their readings.
+fn any_two_surfaces(edit rng: random.Rng, camera: Camera, least: Int) -> [Surface; 2] {
+  first = any_readings(edit rng, least)
+  var second = any_readings(edit rng, least)
+  for color in 0..3 {
+    match rng.below(4) {
+      0 => second[color] = first[color]
+      1 => second[color] += (first[color] - second[color]) * 9 / 10
+      else => {}
+    }
+  }
+
+  arrays.map([first, second], readings => camera.surface(readings))
+}
+
+// A flat area shows what color some readings are.
+fn Camera.surface(self, readings: [Int; 3]) -> Surface {
+  small = Camera { ..self, width: 2, height: 2, jitter: 0 }
+  samples = small.shoot((_, _) => readings)
+  bytes = finished(small.mosaic(samples)).bytes
+  Surface { readings, bytes: [bytes[0], bytes[1], bytes[2]] }
+}
+
+fn any_camera(edit rng: random.Rng, width: Int, height: Int) -> Camera {
+  gains = arrays.map([15, 3, 15], spread => 1.0 + F32(rng.below(spread)) / 10.0)
+  Camera {
+    width,
+    height,
+    pattern: Pattern.all[rng.below(4)],
+    gains: Gains { red: gains[0], green: gains[1], blue: gains[2] },
+    seed: rng.below(1 << 32),
+  }
+}
+
+// Gives each line one of two colors, at random or in a short run that repeats.
+fn any_lines(edit rng: random.Rng, count: Int) -> List<Int> {
+  var run = List<Int>()
+  for _ in 0..3 + rng.below(if rng.below(2) == 0 { 5 } else { count }) { run.push(rng.below(2)) }
+  List.filled_by(count, at => run[at % run.size])
+}
+
+// Says whether a line is among nine that take turns, whose readings fit either direction.
+fn is_in_finest_stripes(colors: [Int], at: Int) -> Bool {
+  for first in at - 8..=at {
+    run = List.filled_by(9, i => colors[reflect(first + i, colors.size)])
+    if [0, 1, 2, 3, 4, 5, 6, 7].all(i => run[i] != run[i + 1]) { return true }
+  }
+
+  false
+}
+
+fn matches_its_neighbors(colors: [Int], at: Int) -> Bool {
+  [at - 1, at + 1].all(beside => colors[reflect(beside, colors.size)] == colors[at])
+}
+
+test "lines in any two colors are even, and true where their neighbors match them" (seed: u16) {
+  var rng = random.new(seed)
+  for is_upright in [true, false, true, false] {
+    camera = any_camera(edit rng, 8 + rng.below(17), 8 + rng.below(17))
+    surfaces = any_two_surfaces(edit rng, camera, 256)
+    colors = any_lines(edit rng, if is_upright { camera.width } else { camera.height })
+    for at, line in camera.shoot_lines(is_upright, at => surfaces[colors[at]]) {
+      if is_in_finest_stripes(colors, at) { continue }
+      for a in line { expect line.all(b => distance(a, b) <= 2) }
+      if matches_its_neighbors(colors, at) { expect_color(line, surfaces[colors[at]]) }
+    }
+  }
+}
+
+// The mean of a line's even pixels, or of its odd ones.
+fn mean_of_alternate(line: [List<u8>], first: Int) -> [u8; 3] {
+  pairs = line.size / 2
+  arrays.map([0, 1, 2], color => {
+    u8((line.chunks(2).map(pair => Int(pair[first][color])).sum() + pairs / 2) / pairs)
+  })
+}
+
+// Noise averages out along a line, and dots don't. The readings are at least 50 counts above black,
+// since any nearer, the noise alone moves the mean.
+test "three counts of noise put no dots in lines of any two colors" (seed: u16) {
+  var rng = random.new(seed)
+  for (is_upright, width, height) in [(true, 14, 48), (false, 48, 14)] {
+    camera = Camera { ..any_camera(edit rng, width, height), jitter: 3 }
+    surfaces = any_two_surfaces(edit rng, camera, 306)
+    colors = any_lines(edit rng, 14)
+    for at, line in camera.shoot_lines(is_upright, at => surfaces[colors[at]]) {
+      if is_in_finest_stripes(colors, at) { continue }
+      (even, odd) = (mean_of_alternate(line, 0), mean_of_alternate(line, 1))
+      expect distance(even, odd) <= 2
+      if matches_its_neighbors(colors, at) {
+        expect distance(even, surfaces[colors[at]].bytes) <= 2
+      }
+    }
+  }
 }
