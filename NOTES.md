@@ -15,6 +15,7 @@
 8. With any matrix, curve and factor that are accepted, a gray stays gray, and a finished pixel whose whole block is saturated is (255, 255, 255).
 9. With covered columns, the picture is exactly the one that I'd get by passing the measured level as the black level, with none covered.
 10. With no covered columns, nothing is measured, and the black level is the one that I pass.
+11. Straight lines, edges and bars along a row or a column don't come out dotted. If a scene in any two colors doesn't change down any column, nor does the picture, and a column whose two neighbors share its color comes out in that color. Both are to within 2 in each finished byte, for any pattern and any frame of at least 8 by 8, and the same goes for rows. A few counts of noise don't bring dots. The one exception is colored stripes that repeat every two pixels.
 
 ## Other rules
 - The daemon passes a white level as well as a black level. A reading at or above it is at full brightness.
@@ -25,7 +26,8 @@
 - If the smallest gain is below 1, all three are divided by it, so gains can't darken a picture. A gain of 0 or less is refused.
 - A developed picture is linear 16-bit RGB, with no color matrix and no gamma. A finished one is made from exactly that, by shrinking, the matrix, the curve and the layout, in that order.
 - A pixel is at full brightness if its own color comes to 65535 after the black level and the gains. An area counts as saturated where a two-by-two square of pixels, live or mended, is all at full brightness. All four come out white.
-- Stripes that repeat every two to four pixels can look just as smooth across as along. They're taken to run whichever way gives much less color, so gray ones stay gray, with any gains and with noise. Strongly colored ones that fine may come out in the wrong color.
+- Where nine or more columns or rows take turns in two colors, the readings fit either direction. The frame's mirror image counts toward the nine. Such stripes are taken to run whichever way gives much less color, so gray ones stay gray, with any gains and with noise. Colored ones may come out dotted, or in the wrong color.
+- A column beside one of another color may have a fringe, which is the same all the way down. So may a row.
 - A color that clips on its own is cut off at 65535, and isn't rebuilt from the other two.
 - A sample below the black level counts as black.
 - A dead pixel is given the mean of two opposite neighbors of its color, or of the neighbors that it has if none are opposite. The mean is of their raw readings, even below the black level or above the white level. The estimate then stands in for it, for its neighbors too.

@@ -3,15 +3,17 @@
 // Brightness changes much faster than hue does. So what's interpolated isn't a color, but how far
 // it is below green, which is called its gap here. A gap stays smooth along an edge, and jumps
 // about when it's estimated across one, and that's also how an edge's direction is found.
+// Across fine colored lines a gap can be smooth by chance, so the tones themselves have a say too.
 
 part proofs/interpolation
 
+import cpu/simd512
 import ./model/colors {
   line_gap_at, other_gap_at, own_gap_at, rgb_at, roughness_at, smooth_gap_at, tones_at, is_white_at,
-  upright_at,
+  unevenness_at, upright_at,
 }
 import ./model/window { Window }
-import ./tone { to_level }
+import ./tone { larger, to_level }
 import ./highlights { is_blown, is_in_full_square }
 import ./plane {
   Bit, CellRows, Plane, Site, Spot, blank, blue_site, cells_across, green_beside_blue,
@@ -46,6 +48,8 @@ pub simd fn Planes.interpolate(edit self, rows: CellRows) {
   claim every window: Window {
     if (old self).shows(window, rows) { @is_interpolated(window) }
   }
+
+  simd512.enable()
 
   @find_line_gaps(red_site, rows)
   @find_line_gaps(green_beside_red, rows)
@@ -90,7 +94,7 @@ inline fn line_gap(tones: Plane, spot: Spot, dx: Int, dy: Int) -> F32 {
 
 inline fn Planes.find_own_gaps(edit self, site: Site, rows: CellRows) {
   claim every window: Window {
-    if window.rows == rows
+    if @shows(window, rows)
         and @has_line_gaps(window, run_end(blue_site))
         and (old self).has_own_gaps(window, run_index(site, 0)) {
       @has_own_gaps(window, run_end(site))
@@ -100,7 +104,7 @@ inline fn Planes.find_own_gaps(edit self, site: Site, rows: CellRows) {
   spec before = self
   for cell in 2 * cells_across..(rows - 2) * cells_across {
     invariant every window: Window {
-      if window.rows == rows
+      if @shows(window, rows)
           and @has_line_gaps(window, run_end(blue_site))
           and before.has_own_gaps(window, run_index(site, 0)) {
         @has_own_gaps(window, run_index(site, cell))
@@ -108,24 +112,9 @@ inline fn Planes.find_own_gaps(edit self, site: Site, rows: CellRows) {
     }
 
     spot = Spot { site, cell }
-    by_row = (mean_of_pair(@row_gap, spot, 1, 0) + @row_gap[spot.here()]) * 0.5
-    by_column = (mean_of_pair(@column_gap, spot, 0, 1) + @column_gap[spot.here()]) * 0.5
-    (across, down) = (roughness(@row_gap, spot, 1, 0), roughness(@column_gap, spot, 0, 1))
-    upright = trust_in_second(
-      doubt(across + false_color(by_row, by_column, down)),
-      doubt(down + false_color(by_column, by_row, across)),
-    )
-    own_gap = blend(by_row, by_column, upright)
+    (upright, own_gap) = @weigh_lines(spot)
 
-    // These two steps keep the proof quick.
-    prove every window: Window {
-      if @has_line_gaps(window, run_end(blue_site)) and window.has(spot.column(), spot.row(), 4) {
-        has_own_gap(window, spot, upright, own_gap)
-      }
-    } by {
-      measures_lines(self, window, spot)
-    }
-
+    // This step keeps the proof quick.
     prove every y in 0..2 * max_cells_down {
       every x in 0..2 * cells_across {
         (index_of(x, y) == spot.here()) == (x == spot.column() and y == spot.row())
@@ -135,6 +124,89 @@ inline fn Planes.find_own_gaps(edit self, site: Site, rows: CellRows) {
     @upright[spot.here()] = upright
     @own_gap[spot.here()] = own_gap
   }
+}
+
+// Returns how upright the edges at a red or a blue pixel are, and the gap that goes with that.
+inline fn Planes.weigh_lines(self, spot: Spot) -> (F32, F32) {
+  require 2 * cells_across <= spot.cell < (max_cells_down - 2) * cells_across
+  claim every window: Window {
+    if @weighs(window, spot) { has_own_gap(window, spot, result.0, result.1) }
+  }
+
+  (across, down) = (survey(@tones, @row_gap, spot, 1, 0), survey(@tones, @column_gap, spot, 0, 1))
+  upright = trust_in_second(across.doubt_beside(down), down.doubt_beside(across))
+  own_gap = blend(across.gap, down.gap, upright)
+  prove every window: Window {
+    if @weighs(window, spot) { has_own_gap(window, spot, upright, own_gap) }
+  } by {
+    measures_lines(self, window, spot)
+    measures_tones(@tones, window, spot)
+    weighs_surveys(window, spot, across, down)
+  }
+
+  (upright, own_gap)
+}
+
+// What the pixels about a spot say for its row, or for its column.
+data Survey { gap: F32, roughness: F32, unevenness: F32 }
+
+inline fn survey(tones: Plane, gaps: Plane, spot: Spot, dx: Int, dy: Int) -> Survey {
+  Survey {
+    gap: (mean_of_pair(gaps, spot, dx, dy) + gaps[spot.here()]) * 0.5,
+    roughness: roughness(gaps, spot, dx, dy),
+    unevenness: unevenness(tones, spot, dx, dy),
+  }
+}
+
+inline fn Survey.doubt_beside(self, rival: Survey) -> F32 {
+  doubt(@roughness + @crossing(rival) + @false_color(rival))
+}
+
+// A direction crosses the lines if it's much less even than the other. Noise and diagonal edges
+// make both about as uneven, so they add nothing here.
+inline fn Survey.crossing(self, rival: Survey) -> F32 {
+  8.0 * larger(@unevenness - 1.25 * rival.unevenness, 0.0)
+}
+
+// This is enough that clean gray stripes are left with under half a level of color, however faint,
+// and that it outweighs a crossing that's only noise.
+const false_color_weight: F32 = 32.0
+
+// Gray stripes that repeat every two pixels look as smooth and as even across as along, but only
+// across them is there any color. So a direction's gap counts as roughness too, as far as it's more
+// than twice the other direction's. The other may look gray by chance, though never by more than it
+// is rough or uneven, so that much is allowed on top.
+inline fn Survey.false_color(self, rival: Survey) -> F32 {
+  allowed = larger(rival.roughness, rival.unevenness)
+  false_color_weight * larger(@gap.abs() - 2.0 * rival.gap.abs() - allowed, 0.0)
+}
+
+// How much the tones change in one direction, over the three lines about a spot and four pixels
+// each way. It's 0 along straight lines of any color. The changes are squared, so that a single
+// edge stands out from the noise in all the rest.
+inline fn unevenness(tones: Plane, spot: Spot, dx: Int, dy: Int) -> F32 {
+  (
+    line_unevenness(tones, spot, -dy, -dx, dx, dy)
+      + line_unevenness(tones, spot, 0, 0, dx, dy)
+      + line_unevenness(tones, spot, dy, dx, dx, dy)
+  ).sqrt()
+}
+
+// The sum of the squares over nine pixels in a line, whose middle is `x` and `y` from the spot.
+inline fn line_unevenness(tones: Plane, spot: Spot, x: Int, y: Int, dx: Int, dy: Int) -> F32 {
+  squared_change(tones, spot, x - 3 * dx, y - 3 * dy, dx, dy)
+    + squared_change(tones, spot, x - 2 * dx, y - 2 * dy, dx, dy)
+    + squared_change(tones, spot, x - dx, y - dy, dx, dy)
+    + squared_change(tones, spot, x, y, dx, dy)
+    + squared_change(tones, spot, x + dx, y + dy, dx, dy)
+    + squared_change(tones, spot, x + 2 * dx, y + 2 * dy, dx, dy)
+    + squared_change(tones, spot, x + 3 * dx, y + 3 * dy, dx, dy)
+}
+
+// Compares the two pixels on either side of a place, which have the same color.
+inline fn squared_change(tones: Plane, spot: Spot, x: Int, y: Int, dx: Int, dy: Int) -> F32 {
+  change = tones[spot.near(x - dx, y - dy)] - tones[spot.near(x + dx, y + dy)]
+  change * change
 }
 
 // Adds up how much the gaps change in one direction, over the three-by-three pixels about a spot.
@@ -295,17 +367,6 @@ const least_squared_roughness: F32 = 1.0 / 65_536.0
 
 // How much a direction's roughness counts against it. It's never 0, so that two can be compared.
 inline fn doubt(rough: F32) -> F32 { rough * rough + least_squared_roughness }
-
-// This is enough that clean gray stripes are left with under half a level of color, however faint.
-const false_color_weight: F32 = 8.0
-
-// Fine gray stripes can look as smooth across as along, but only across them is there any color. So
-// a direction's gap counts as roughness too, as far as it's more than twice the other direction's.
-// The other's roughness is allowed on top, since a rough line may look gray by chance.
-inline fn false_color(gap: F32, rival_gap: F32, rival_roughness: F32) -> F32 {
-  excess = gap.abs() - 2.0 * rival_gap.abs() - rival_roughness
-  if excess > 0.0 { false_color_weight * excess } else { 0.0 }
-}
 
 // Weighs two directions by the doubt about each. It's near 1 if the second is much the smoother,
 // and a half if they're alike, even if both are perfectly smooth.

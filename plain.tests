@@ -182,12 +182,31 @@ fn smoothed(gaps: Grid, x: Int, y: Int, dx: Int, dy: Int) -> F32 {
   (gaps.pair(x, y, dx, dy) + gaps.at(x, y)) / 2.0
 }
 
+fn unevenness(tones: Grid, x: Int, y: Int, dx: Int, dy: Int) -> F32 {
+  var total: F32 = 0.0
+  for across in -1..=1 {
+    var line: F32 = 0.0
+    for along in -3..=3 {
+      (i, j) = (x + along * dx + across * dy, y + along * dy + across * dx)
+      step = tones.at(i - dx, j - dy) - tones.at(i + dx, j + dy)
+      line += step * step
+    }
+
+    total += line
+  }
+
+  total.sqrt()
+}
+
 // `crossing` has the gaps in the other direction.
-fn doubt(gaps: Grid, crossing: Grid, x: Int, y: Int, dx: Int, dy: Int) -> F32 {
+fn doubt(tones: Grid, gaps: Grid, crossing: Grid, x: Int, y: Int, dx: Int, dy: Int) -> F32 {
+  (along, across) = (unevenness(tones, x, y, dx, dy), unevenness(tones, x, y, dy, dx))
   excess = smoothed(gaps, x, y, dx, dy).abs()
     - 2.0 * smoothed(crossing, x, y, dy, dx).abs()
-    - roughness(crossing, x, y, dy, dx)
-  squared(roughness(gaps, x, y, dx, dy) + 8.0 * max(excess, 0.0))
+    - max(roughness(crossing, x, y, dy, dx), across)
+  squared(
+    roughness(gaps, x, y, dx, dy) + 8.0 * max(along - 1.25 * across, 0.0) + 32.0 * max(excess, 0.0)
+  )
 }
 
 fn mix(a: F32, b: F32, part: F32) -> F32 { a + (b - a) * part }
@@ -229,7 +248,7 @@ pub fn develop(given: Mosaic) -> List<u16> {
   across = line_gaps(mosaic, tones, 1, 0)
   down = line_gaps(mosaic, tones, 0, 1)
   upright = grid(mosaic, 2, (x, y) => {
-    share(doubt(across, down, x, y, 1, 0), doubt(down, across, x, y, 0, 1))
+    share(doubt(tones, across, down, x, y, 1, 0), doubt(tones, down, across, x, y, 0, 1))
   })
 
   own = grid(mosaic, 2, (x, y) => {

@@ -16,3 +16,12 @@ pub inline fn to_level(tone: F32) -> u16 {
 
   u16((tone * tone.abs() + 0.5).to_int_clamped(0, 65_535))
 }
+
+// These take one instruction each, where `min` and `max` take several to pass on a NaN.
+pub inline fn smaller(a: F32, b: F32) -> F32 {
+  if a < b { a } else { b }
+}
+
+pub inline fn larger(a: F32, b: F32) -> F32 {
+  if a > b { a } else { b }
+}

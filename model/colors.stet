@@ -73,11 +73,43 @@ pub spec fn smooth_gap_at(grid: Grid, x: Int, y: Int, dx: Int, dy: Int) -> F32 {
   mean(beside, line_gap_at(grid, x, y, dx, dy))
 }
 
+spec fn step_at(grid: Grid, x: Int, y: Int, dx: Int, dy: Int) -> F32 {
+  step = tone_at(grid, x - dx, y - dy) - tone_at(grid, x + dx, y + dy)
+  step * step
+}
+
+spec fn steps_at(grid: Grid, x: Int, y: Int, dx: Int, dy: Int) -> F32 {
+  step_at(grid, x - 3 * dx, y - 3 * dy, dx, dy)
+    + step_at(grid, x - 2 * dx, y - 2 * dy, dx, dy)
+    + step_at(grid, x - dx, y - dy, dx, dy)
+    + step_at(grid, x, y, dx, dy)
+    + step_at(grid, x + dx, y + dy, dx, dy)
+    + step_at(grid, x + 2 * dx, y + 2 * dy, dx, dy)
+    + step_at(grid, x + 3 * dx, y + 3 * dy, dx, dy)
+}
+
+pub spec fn unevenness_at(grid: Grid, x: Int, y: Int, dx: Int, dy: Int) -> F32 {
+  opaque
+
+  (
+    steps_at(grid, x - dy, y - dx, dx, dy)
+      + steps_at(grid, x, y, dx, dy)
+      + steps_at(grid, x + dy, y + dx, dx, dy)
+  ).sqrt()
+}
+
+spec fn larger(a: F32, b: F32) -> F32 {
+  if a > b { a } else { b }
+}
+
 spec fn doubt_at(grid: Grid, x: Int, y: Int, dx: Int, dy: Int) -> F32 {
+  crossing = unevenness_at(grid, x, y, dx, dy) - 1.25 * unevenness_at(grid, x, y, dy, dx)
   excess = smooth_gap_at(grid, x, y, dx, dy).abs()
     - 2.0 * smooth_gap_at(grid, x, y, dy, dx).abs()
-    - roughness_at(grid, x, y, dy, dx)
-  squared(roughness_at(grid, x, y, dx, dy) + if excess > 0.0 { 8.0 * excess } else { 0.0 })
+    - larger(roughness_at(grid, x, y, dy, dx), unevenness_at(grid, x, y, dy, dx))
+  squared(
+    roughness_at(grid, x, y, dx, dy) + 8.0 * larger(crossing, 0.0) + 32.0 * larger(excess, 0.0)
+  )
 }
 
 pub spec fn upright_at(grid: Grid, x: Int, y: Int) -> F32 {

@@ -48,6 +48,12 @@ spec fn Planes.paints(self, window: Window, spot: Spot) -> Bool {
   @is_interpolated(window) and window.has(spot.column(), spot.row(), 6)
 }
 
+spec fn Planes.weighs(self, window: Window, spot: Spot) -> Bool {
+  @shows(window, window.rows)
+    and @has_line_gaps(window, run_end(blue_site))
+    and window.has(spot.column(), spot.row(), 4)
+}
+
 spec fn has_own_gap(window: Window, spot: Spot, upright: F32, own_gap: F32) -> Bool {
   (x, y) = (window.left + spot.column(), window.top + spot.row())
   identical(upright, upright_at(window.grid, x, y))
@@ -70,4 +76,28 @@ proof fn measures_lines(planes: Planes, window: Window, spot: Spot) {
     (mean_of_pair(planes.column_gap, spot, 0, 1) + planes.column_gap[spot.here()]) * 0.5,
     smooth_gap_at(window.grid, x, y, 0, 1),
   )
+}
+
+proof fn measures_tones(tones: Plane, window: Window, spot: Spot) {
+  spec x = window.left + spot.column()
+  spec y = window.top + spot.row()
+
+  require window.has_tones(tones, 2 * window.rows), window.has(spot.column(), spot.row(), 4)
+
+  claim identical(unevenness(tones, spot, 1, 0), unevenness_at(window.grid, x, y, 1, 0))
+  claim identical(unevenness(tones, spot, 0, 1), unevenness_at(window.grid, x, y, 0, 1))
+}
+
+spec fn Survey.is_at(self, window: Window, spot: Spot, dx: Int, dy: Int) -> Bool {
+  (x, y) = (window.left + spot.column(), window.top + spot.row())
+  identical(@gap, smooth_gap_at(window.grid, x, y, dx, dy))
+    and identical(@roughness, roughness_at(window.grid, x, y, dx, dy))
+    and identical(@unevenness, unevenness_at(window.grid, x, y, dx, dy))
+}
+
+proof fn weighs_surveys(window: Window, spot: Spot, across: Survey, down: Survey) {
+  require across.is_at(window, spot, 1, 0), down.is_at(window, spot, 0, 1)
+
+  spec upright = trust_in_second(across.doubt_beside(down), down.doubt_beside(across))
+  claim has_own_gap(window, spot, upright, blend(across.gap, down.gap, upright))
 }
