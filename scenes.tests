@@ -4,15 +4,18 @@
 import arrays
 import random
 import ./balance { Gains }
-import ./demosaic { Mosaic, finish }
+import ./demosaic { Mosaic, finish, finish_crop }
 import ./finisher { Finish }
 import ./frame { Pattern, reflect }
 import ./matrix { Matrix, Weights }
+import ./picture { Crop }
 
 // What a red, a green and a blue pixel read, and the bytes that those are finished as.
 data Surface { readings: [Int; 3], bytes: [u8; 3] }
 
 const ink = Surface { readings: [456, 656, 506], bytes: [91, 91, 91] }
+const mid_gray = Surface { readings: [956, 1656, 1131], bytes: [163, 163, 163] }
+const paper = Surface { readings: [1456, 2656, 1756], bytes: [207, 207, 207] }
 const light_gray = Surface { readings: [1929, 3601, 2347], bytes: [240, 240, 240] }
 const sky = Surface { readings: [1244, 2651, 2155], bytes: [190, 207, 230] }
 const ochre = Surface { readings: [1244, 1263, 307], bytes: [190, 140, 40] }
@@ -60,14 +63,15 @@ const identity = Matrix {
   blue: Weights { red: 0.0, green: 0.0, blue: 1.0 },
 }
 
+fn shrunk_by(factor: u32) -> Finish { Finish { factor, matrix: identity, curve: [], layout: :rgb } }
+
 data Picture { bytes: List<u8>, width: Int }
 
 fn Picture.at(self, x: Int, y: Int) -> [u8] { @bytes.chunk(y * @width + x, 3) }
 
 fn finished(mosaic: Mosaic) -> Picture {
   var bytes = List.filled(3 * Int(mosaic.width) * mosaic.height, u8(0))
-  how = Finish { factor: 1, matrix: identity, curve: [], layout: :rgb }
-  finish(mosaic, how, edit bytes, 3 * mosaic.width)
+  finish(mosaic, shrunk_by(1), edit bytes, 3 * mosaic.width)
   Picture { bytes, width: mosaic.width }
 }
 
@@ -235,4 +239,23 @@ test "three counts of noise put no dots in lines of any two colors" (seed: u16) 
       }
     }
   }
+}
+
+const twill = [ink, mid_gray, paper, mid_gray]
+
+test "smooth gray stripes along a diagonal stay gray, at full size and shrunk" {
+  (slope, start) = each((1, 0), (1, 1), (-1, 24))
+  samples = Camera {}.shoot((x, y) => twill[(x + slope * y + start) % 4].readings)
+  mosaic = Camera {}.mosaic(samples)
+
+  picture = finished(mosaic)
+  for y in 8..16 {
+    for x in 8..16 {
+      expect distance(picture.at(x, y), twill[(x + slope * y + start) % 4].bytes) <= 2
+    }
+  }
+
+  var shrunk = List.filled(12, u8(0))
+  finish_crop(mosaic, shrunk_by(4), Crop { x: 2, y: 2, width: 2, height: 2 }, edit shrunk, 6)
+  for pixel in shrunk.chunks(3) { expect distance(pixel, mid_gray.bytes) <= 2 }
 }
