@@ -2,6 +2,7 @@
 // the model, a scene shares none of the library's rules.
 
 import arrays
+import math { pi }
 import random
 import ./balance { Gains }
 import ./demosaic { Mosaic, finish, finish_crop }
@@ -258,4 +259,39 @@ test "smooth gray stripes along a diagonal stay gray, at full size and shrunk" {
   var shrunk = List.filled(12, u8(0))
   finish_crop(mosaic, shrunk_by(4), Crop { x: 2, y: 2, width: 2, height: 2 }, edit shrunk, 6)
   for pixel in shrunk.chunks(3) { expect distance(pixel, mid_gray.bytes) <= 2 }
+}
+
+// A gray whose level is this share of full brightness, with its byte by sRGB's formula.
+fn Camera.gray(self, share: F64) -> Surface {
+  readings = arrays.map([@gains.red, @gains.green, @gains.blue], gain => {
+    256 + ((share * 3839.0 / F64(gain)).round().to_int() else panic("it's finite"))
+  })
+
+  curved = if share <= 0.0031308 { 12.92 * share } else { 1.055 * share.pow(1.0 / 2.4) - 0.055 }
+  Surface { readings, bytes: [u8((255.0 * curved).round()); 3] }
+}
+
+test "any gray wave that repeats every four pixels along a diagonal stays gray" (seed: u16) {
+  var rng = random.new(seed)
+  for slope in [1, -1] {
+    camera = any_camera(edit rng, 20 + rng.below(4), 20 + rng.below(4))
+
+    // Many of the waves reach black or full brightness, or start on a pixel.
+    high = [1.0, rng.float(), rng.float().powi(4)][rng.below(3)]
+    low = [0.0, high * rng.float()][rng.below(2)]
+    start = [F64(rng.below(4)), 4.0 * rng.float()][rng.below(2)]
+    wave = List.filled_by(4, step => {
+      camera.gray(low + (high - low) * (1.0 + ((F64(step) + start) * pi / 2.0).sin()) / 2.0)
+    })
+
+    samples = camera.shoot((x, y) => wave[(x + slope * y).floor_mod(4)].readings)
+    picture = finished(camera.mosaic(samples))
+    for y in 8..camera.height - 8 {
+      for x in 8..camera.width - 8 {
+        pixel = picture.at(x, y)
+        expect distance(pixel, wave[(x + slope * y).floor_mod(4)].bytes) <= 2
+        expect distance(pixel, [pixel[1], pixel[2], pixel[0]]) <= 2
+      }
+    }
+  }
 }
