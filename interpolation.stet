@@ -10,9 +10,10 @@ part proofs/interpolation
 import cpu/simd512
 import ./model/colors {
   line_gap_at, other_gap_at, own_gap_at, rgb_at, roughness_at, smooth_gap_at, tones_at, is_white_at,
-  unevenness_at, upright_at,
+  ripple_at, unevenness_at, upright_at,
 }
 import ./model/window { Window }
+import ./ripple { ripple_correction }
 import ./tone { larger, to_level }
 import ./highlights { is_blown, is_in_full_square }
 import ./plane {
@@ -135,13 +136,14 @@ inline fn Planes.weigh_lines(self, spot: Spot) -> (F32, F32) {
 
   (across, down) = (survey(@tones, @row_gap, spot, 1, 0), survey(@tones, @column_gap, spot, 0, 1))
   upright = trust_in_second(across.doubt_beside(down), down.doubt_beside(across))
-  own_gap = blend(across.gap, down.gap, upright)
+  own_gap = blend(across.gap, down.gap, upright) + ripple_correction(@tones, spot)
   prove every window: Window {
     if @weighs(window, spot) { has_own_gap(window, spot, upright, own_gap) }
   } by {
     measures_lines(self, window, spot)
     measures_tones(@tones, window, spot)
-    weighs_surveys(window, spot, across, down)
+    measures_ripple(@tones, window, spot)
+    weighs_surveys(window, spot, across, down, ripple_correction(@tones, spot))
   }
 
   (upright, own_gap)

@@ -211,6 +211,33 @@ fn doubt(tones: Grid, gaps: Grid, crossing: Grid, x: Int, y: Int, dx: Int, dy: I
 
 fn mix(a: F32, b: F32, part: F32) -> F32 { a + (b - a) * part }
 
+// How far a color's pixels zigzag in both the row and the column, from `reach` pixels before a
+// place to `reach` after it.
+fn swing(tones: Grid, x: Int, y: Int, reach: Int) -> F32 {
+  var least = F32.max_value()
+  for (dx, dy) in [(1, 0), (0, 1)] {
+    var above = F32.max_value(), below = F32.max_value()
+    for first in -reach..=reach by 4 {
+      for second in 2 - reach..=reach by 4 {
+        rise = tones.at(x + first * dx, y + first * dy) - tones.at(x + second * dx, y + second * dy)
+        (above, below) = (min(above, rise), min(below, -rise))
+      }
+    }
+
+    least = min(least, max(max(above, below), 0.0))
+  }
+
+  least
+}
+
+fn ripple(tones: Grid, x: Int, y: Int) -> F32 {
+  green = (tones.pair(x, y, 1, 0) + tones.pair(x, y, 0, 1)) / 2.0
+  own = ((tones.pair(x, y, 2, 0) + tones.pair(x, y, 0, 2)) / 2.0 + tones.at(x, y)) / 2.0
+  lifted(green, swing(tones, x, y, 3) / 2.0) - lifted(own, swing(tones, x, y, 4) / 2.0)
+}
+
+fn lifted(mean: F32, deviation: F32) -> F32 { (mean * mean + deviation * deviation).sqrt() - mean }
+
 fn is_in_full_square(tones: Grid, x: Int, y: Int) -> Bool {
   [(x - 1, y - 1), (x, y - 1), (x - 1, y), (x, y)].any(
     ((left, top)) => [0, 1, 2, 3].all(
@@ -253,7 +280,11 @@ pub fn develop(given: Mosaic) -> List<u16> {
 
   own = grid(mosaic, 2, (x, y) => {
     (by_row, by_column) = (smoothed(across, x, y, 1, 0), smoothed(down, x, y, 0, 1))
-    if letter(mosaic, x, y) == 'g' { 0.0 } else { mix(by_row, by_column, upright.at(x, y)) }
+    if letter(mosaic, x, y) == 'g' {
+      0.0
+    } else {
+      mix(by_row, by_column, upright.at(x, y)) + ripple(tones, x, y)
+    }
   })
 
   green = grid(mosaic, 2, (x, y) => tones.at(x, y) + own.at(x, y))

@@ -27,8 +27,8 @@ pub spec fn tone_at(grid: Grid, x: Int, y: Int) -> F32 {
   grid.balance.ramp_for(color_of(grid.pattern, x, y)).level(sample_at(grid, x, y)).sqrt()
 }
 
-// The rest follows interpolation.stet, which explains the method. Floats have to match bit for bit,
-// so the arithmetic is in the same order.
+// The rest follows interpolation.stet and ripple.stet, which explain the method. Floats have to
+// match bit for bit, so the arithmetic is in the same order.
 
 spec fn is_green(grid: Grid, x: Int, y: Int) -> Bool { color_of(grid.pattern, x, y) is :green }
 
@@ -118,10 +118,49 @@ pub spec fn upright_at(grid: Grid, x: Int, y: Int) -> F32 {
   share(doubt_at(grid, x, y, 1, 0), doubt_at(grid, x, y, 0, 1))
 }
 
+spec fn smaller(a: F32, b: F32) -> F32 {
+  if a < b { a } else { b }
+}
+
+spec fn room_between(low: F32, high: F32, a: F32, b: F32) -> F32 {
+  larger(larger(low - larger(a, b), smaller(a, b) - high), 0.0)
+}
+
+spec fn green_swing_at(grid: Grid, x: Int, y: Int, dx: Int, dy: Int) -> F32 {
+  (a, b) = (tone_at(grid, x - 3 * dx, y - 3 * dy), tone_at(grid, x + dx, y + dy))
+  (c, d) = (tone_at(grid, x - dx, y - dy), tone_at(grid, x + 3 * dx, y + 3 * dy))
+  room_between(smaller(a, b), larger(a, b), c, d)
+}
+
+spec fn own_swing_at(grid: Grid, x: Int, y: Int, dx: Int, dy: Int) -> F32 {
+  (a, b) = (tone_at(grid, x - 4 * dx, y - 4 * dy), tone_at(grid, x + 4 * dx, y + 4 * dy))
+  (c, d) = (tone_at(grid, x - 2 * dx, y - 2 * dy), tone_at(grid, x + 2 * dx, y + 2 * dy))
+  own = tone_at(grid, x, y)
+  room_between(smaller(smaller(a, b), own), larger(larger(a, b), own), c, d)
+}
+
+spec fn cross_at(grid: Grid, x: Int, y: Int, reach: Int) -> F32 {
+  in_row = tone_at(grid, x - reach, y) + tone_at(grid, x + reach, y)
+  in_column = tone_at(grid, x, y - reach) + tone_at(grid, x, y + reach)
+  (in_row + in_column) * 0.25
+}
+
+spec fn lift(tone: F32, swing: F32) -> F32 { (tone * tone + swing * swing * 0.25).sqrt() - tone }
+
+pub spec fn ripple_at(grid: Grid, x: Int, y: Int) -> F32 {
+  opaque
+
+  green_swing = smaller(green_swing_at(grid, x, y, 1, 0), green_swing_at(grid, x, y, 0, 1))
+  own_swing = smaller(own_swing_at(grid, x, y, 1, 0), own_swing_at(grid, x, y, 0, 1))
+  lift(cross_at(grid, x, y, 1), green_swing)
+    - lift(mean(cross_at(grid, x, y, 2), tone_at(grid, x, y)), own_swing)
+}
+
 pub spec fn own_gap_at(grid: Grid, x: Int, y: Int) -> F32 {
   opaque
 
   mix(smooth_gap_at(grid, x, y, 1, 0), smooth_gap_at(grid, x, y, 0, 1), upright_at(grid, x, y))
+    + ripple_at(grid, x, y)
 }
 
 spec fn green_at(grid: Grid, x: Int, y: Int) -> F32 { tone_at(grid, x, y) + own_gap_at(grid, x, y) }

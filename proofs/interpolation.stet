@@ -88,6 +88,15 @@ proof fn measures_tones(tones: Plane, window: Window, spot: Spot) {
   claim identical(unevenness(tones, spot, 0, 1), unevenness_at(window.grid, x, y, 0, 1))
 }
 
+proof fn measures_ripple(tones: Plane, window: Window, spot: Spot) {
+  spec x = window.left + spot.column()
+  spec y = window.top + spot.row()
+
+  require window.has_tones(tones, 2 * window.rows), window.has(spot.column(), spot.row(), 4)
+
+  claim identical(ripple_correction(tones, spot), ripple_at(window.grid, x, y))
+}
+
 spec fn Survey.is_at(self, window: Window, spot: Spot, dx: Int, dy: Int) -> Bool {
   (x, y) = (window.left + spot.column(), window.top + spot.row())
   identical(@gap, smooth_gap_at(window.grid, x, y, dx, dy))
@@ -95,9 +104,13 @@ spec fn Survey.is_at(self, window: Window, spot: Spot, dx: Int, dy: Int) -> Bool
     and identical(@unevenness, unevenness_at(window.grid, x, y, dx, dy))
 }
 
-proof fn weighs_surveys(window: Window, spot: Spot, across: Survey, down: Survey) {
+proof fn weighs_surveys(window: Window, spot: Spot, across: Survey, down: Survey, ripple: F32) {
   require across.is_at(window, spot, 1, 0), down.is_at(window, spot, 0, 1)
+  require identical(
+    ripple,
+    ripple_at(window.grid, window.left + spot.column(), window.top + spot.row()),
+  )
 
   spec upright = trust_in_second(across.doubt_beside(down), down.doubt_beside(across))
-  claim has_own_gap(window, spot, upright, blend(across.gap, down.gap, upright))
+  claim has_own_gap(window, spot, upright, blend(across.gap, down.gap, upright) + ripple)
 }
