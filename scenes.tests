@@ -5,6 +5,7 @@ import arrays
 import math { pi }
 import random
 import ./balance { Gains }
+import ./dead_list { Pixel }
 import ./demosaic { Mosaic, finish, finish_crop }
 import ./finisher { Finish }
 import ./frame { Pattern, reflect }
@@ -294,4 +295,34 @@ test "any gray wave that repeats every four pixels along a diagonal stays gray" 
       }
     }
   }
+}
+
+// The pixels where some rows cross the columns with the same numbers.
+fn crossings(lines: [u32]) -> List<Pixel> { lines.flat_map(y => lines.map(x => Pixel { x, y })) }
+
+test "a dead cluster leaves no spot inside a highlight" {
+  lit = each([4095, 4095, 4095], [3000, 4095, 3000])
+  lines: List<u32> = each([7, 8, 9], [7, 9], [7, 8, 9, 10, 11, 12, 13, 14, 15, 16])
+  stuck_at: u16 = each(0, 65_535)
+
+  samples = Camera {}.shoot((x, y) => if 6 <= x <= 17 and 6 <= y <= 17 { lit } else { [400; 3] })
+  dead_pixels = crossings(lines)
+  var stuck = copy samples
+  for pixel in dead_pixels { stuck[pixel.y * 24 + pixel.x] = stuck_at }
+
+  picture = finished(Mosaic { ..Camera {}.mosaic(stuck), dead_pixels })
+  for y in 6..=17 {
+    for x in 6..=17 { expect picture.at(x, y) == [255; 3] }
+  }
+
+  expect picture == finished(Camera {}.mosaic(samples))
+}
+
+const bright_yellow = Surface { readings: [3000, 4095, 500], bytes: [255, 255, 90] }
+
+test "a dead cluster in a bright yellow stays yellow" {
+  samples = Camera {}.shoot((_, _) => bright_yellow.readings)
+  dead_pixels = crossings([7, 8, 9])
+  picture = finished(Mosaic { ..Camera {}.mosaic(samples), dead_pixels })
+  expect picture.bytes.chunks(3).all(pixel => pixel == bright_yellow.bytes)
 }
