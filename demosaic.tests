@@ -608,6 +608,84 @@ fn off_the_rim(start: Int, size: Int) -> u32 {
   u32(first + Sim.below(end - first))
 }
 
+fn is_in(area: Crop, x: Int, y: Int) -> Bool {
+  0 <= x - area.x < area.width and 0 <= y - area.y < area.height
+}
+
+// At least 3 by 3, and anywhere in a 12 by 12 frame.
+fn any_area() -> Crop {
+  (width, height) = (3 + Sim.below(10), 3 + Sim.below(10))
+  (x, y) = (Sim.below(13 - width), Sim.below(13 - height))
+  Crop { x: u32(x), y: u32(y), width: u32(width), height: u32(height) }
+}
+
+// A few, many or all of the pixels off an area's rim, apart from one of each color. Those three may
+// be anywhere in the area.
+fn cluster_inside(area: Crop, sensor: Mosaic) -> List<Pixel> {
+  count = sim.one_of([4, 30, 1000])
+  var rng = random.new(Sim.below(1000)), inside = List<Pixel>(), dead = List<Pixel>()
+  for y in area.y..area.y + area.height {
+    for x in area.x..area.x + area.width { inside.push(Pixel { x, y }) }
+  }
+
+  rng.shuffle(edit inside)
+  var spared = Set<u8>()
+  for pixel in inside {
+    letter = plain.letter(sensor, pixel.x, pixel.y)
+    is_on_rim = [(-1, 0), (1, 0), (0, -1), (0, 1)].any(((dx, dy)) => {
+      (x, y) = (pixel.x + dx, pixel.y + dy)
+      0 <= x < 12 and 0 <= y < 12 and not is_in(area, x, y)
+    })
+
+    if spared.has(letter) and not is_on_rim and dead.size < count { dead.push(pixel) }
+    spared.add(letter)
+  }
+
+  dead
+}
+
+// Around the highlight, none, some or most of the pixels are at full brightness too.
+test "nor do any number of them, if the highlight has a live pixel of each color" (
+  seed: u16,
+  pattern: Pattern,
+  red: Gain,
+  green: Gain,
+  blue: Gain,
+) {
+  specks = scatter(seed, 12, 12, sim.one_of([0, 30, 200]))
+  for gains in gains_to_try(Gains { red, green, blue }) {
+    (sensor, area) = (any_sensor(pattern, gains), any_area())
+    samples = expose(
+      seed,
+      sensor,
+      (x, y) => is_in(area, x, y) or specks.has(Pixel { x: u32(x), y: u32(y) }),
+    )
+    dead_pixels = cluster_inside(area, sensor)
+    var stuck = copy samples
+    for pixel in dead_pixels { stuck[pixel.y * 12 + pixel.x] = 0 }
+
+    rgb = developed(Mosaic { ..sensor, samples: stuck, dead_pixels })
+    expect cut_out(rgb, 12, area).all(value => value == 65_535)
+    expect rgb == developed(Mosaic { ..sensor, samples })
+  }
+}
+
+test "nor do they change the repairs outside a highlight that reads the white level" (
+  seed: u16,
+  pattern: Pattern,
+) {
+  area = any_area()
+  var samples = noise(seed, 12 * 12).map(sample => sample % 1500)
+  for i in 0..12 * 12 {
+    if is_in(area, i % 12, i / 12) { samples[i] = 4000 }
+  }
+
+  outside = scatter(seed, 12, 12, 20).filter(pixel => not is_in(area, pixel.x, pixel.y))
+  mosaic = Mosaic { ..mosaic_of(samples, 12, pattern), dead_pixels: outside }
+  dead_pixels = outside + cluster_inside(area, mosaic)
+  expect developed(Mosaic { ..mosaic, dead_pixels }) == developed(mosaic)
+}
+
 test "dead pixels among ragged highlights match the plain version, in any crop and whatever they read" (
   seed: u16,
   pattern: Pattern,

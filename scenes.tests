@@ -326,3 +326,31 @@ test "a dead cluster in a bright yellow stays yellow" {
   picture = finished(Mosaic { ..Camera {}.mosaic(samples), dead_pixels })
   expect picture.bytes.chunks(3).all(pixel => pixel == bright_yellow.bytes)
 }
+
+// The highlight is the frame's first eight lines, and the dead pixels run out of it. In the yellow,
+// every live pixel that touches a dead line may be at full brightness.
+test "dead pixels that lead out of a highlight don't carry its white along" {
+  (ground, pattern, is_upright) = (each(bright_yellow, ink), each(Pattern.all), each(true, false))
+  (first, count, length) = each((8, 1, 24), (9, 1, 24), (8, 2, 24), (6, 12, 20), (7, 11, 20))
+  var dead_pixels = List<Pixel>()
+  for along in 24 - length..length {
+    for across in first..first + count {
+      (x, y) = if is_upright { (across, along) } else { (along, across) }
+      dead_pixels.push(Pixel { x: u32(x), y: u32(y) })
+    }
+  }
+
+  camera = Camera { pattern }
+  samples = camera.shoot((x, y) => {
+    along = if is_upright { y } else { x }
+    if along < 8 { [4095; 3] } else { ground.readings }
+  })
+
+  picture = finished(Mosaic { ..camera.mosaic(samples), dead_pixels })
+  for along in 18..24 {
+    for across in 0..24 {
+      pixel = if is_upright { picture.at(across, along) } else { picture.at(along, across) }
+      expect distance(pixel, ground.bytes) <= 2
+    }
+  }
+}
