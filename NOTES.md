@@ -16,6 +16,7 @@
 9. With covered columns, the picture is exactly the one that I'd get by passing the measured level as the black level, with none covered.
 10. With no covered columns, nothing is measured, and the black level is the one that I pass.
 11. Straight lines, edges and bars along a row or a column don't come out dotted. If a scene in any two colors doesn't change down any column, nor does the picture, and a column whose two neighbors share its color comes out in that color. Both are to within 2 in each finished byte, for any pattern and any frame of at least 8 by 8, and the same goes for rows. A few counts of noise don't bring dots. The one exception is colored stripes that repeat every two pixels.
+12. Dead pixels inside a highlight, and not on its rim, leave it pure white and change nothing in the picture, however many there are. That's a rectangle that's saturated in every color, by the sensor or the gains, and has a live pixel of each color. A bright yellow still stays yellow.
 
 ## Other rules
 - The daemon passes a white level as well as a black level. A reading at or above it is at full brightness.
@@ -34,9 +35,11 @@
 - A dead pixel is given the mean of two opposite neighbors of its color, or of the neighbors that it has if none are opposite. The mean is of their raw readings, even below the black level or above the white level. The estimate then stands in for it, for its neighbors too.
 - The pair is the one along the line or edge there: the direction in which the known pixels of all three colors change least, in the dead pixel's five-by-five square. The pixels four away in its row and column help to choose between the diagonals. A tie goes to the row, and then to the column. A few counts of noise don't turn the choice across a clear line.
 - That choice goes by levels, after the black level and the gains. So two readings of a color agree exactly if both are at full brightness, or both are black.
-- A dead pixel is taken as saturated if some pixels that touch it are known (live, or already mended), all of those are at full brightness, and so is a known neighbor of its own color. It then stands in as a reading at the white level.
-- Any other dead pixel in a highlight is mended by the mean. Where rule 7 doesn't apply, as at a corner or in a three-by-three glint, it may come out as a notch or a spot.
-- A cluster of dead pixels, of any size, is filled from its rim inward. A call is refused if every pixel of a color is dead.
+- Highlights are filled in before any mean is taken. Looking past other dead pixels, a dead one is taken as saturated if it sees nothing below full brightness in any of eight directions, and sees a live pixel of its own color at full brightness along its row or its column, or a diagonal if it's green. So is one that sees nothing below full brightness, and then sees its color along both its row and its column, counting those just filled in.
+- The frame's edge isn't a highlight's rim. Dead pixels that lead out of a highlight and hide all of a yellow's blue pixels have the same readings as more of the highlight, and may come out white.
+- Any other dead pixel is taken as saturated if some pixels that touch it are known (live, or already mended), all of those are at full brightness, and so is a known neighbor of its own color. Either kind stands in as a reading at the white level, even where the gains clip a lower one. So beside such a highlight, rule 12 can't keep another dead pixel's mean from changing.
+- A dead pixel in a highlight that isn't taken as saturated is mended by the mean. Where rule 7 doesn't apply, as at a corner or in a three-by-three glint with no live pixel of its color, it may come out as a notch or a spot.
+- Any other cluster of dead pixels, of any size, is filled from its rim inward. A call is refused if every pixel of a color is dead.
 - Dead pixels may be listed in any order, and more than once. One that's outside the frame is refused, even if the crop is nowhere near it.
 - A frame is at least 2 pixels each way, and its sides may be odd. At its edges it's treated as if it were mirrored.
 - A crop that leaves the frame is refused, not trimmed. An empty one inside the frame succeeds, and writes nothing.

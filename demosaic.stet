@@ -17,7 +17,7 @@ import ./model/black { live_mean }
 import ./model/finishing { bytes_in, has_finished_area }
 import ./model/grid { Grid, color_of, same_samples }
 import ./model/reach { has_color }
-import ./model/sweeps { fully_swept }
+import ./model/sights { fully_mended }
 import ./picture { Crop, changes_only, has_area }
 import ./problem { Problem }
 import ./shrink { shrunk_side }
@@ -165,7 +165,7 @@ pub spec fn shows(out: [u16], stride: Int, mosaic: Mosaic, crop: Crop) -> Bool {
     and has_area(
       out,
       stride,
-      fully_swept(live_samples(mosaic)),
+      fully_mended(live_samples(mosaic)),
       crop.x,
       crop.y,
       crop.width,
@@ -186,7 +186,7 @@ pub spec fn shows_finished(
     and has_finished_area(
       out,
       stride,
-      fully_swept(live_samples(mosaic)),
+      fully_mended(live_samples(mosaic)),
       finisher_of(how),
       crop.x,
       crop.y,

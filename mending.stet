@@ -1,19 +1,24 @@
 // Replaces the samples of dead pixels with estimates from the live pixels of their own color.
 //
-// A cluster is mended in rounds, from its rim inward. The whole list is mended on every call, even
-// for a crop, so a dead pixel gets the same sample whichever area is asked for.
+// Those inside highlights are filled in first, so that no mean brings in the dark around one. Any
+// other cluster is mended in rounds, from its rim inward. The whole list is mended on every call,
+// even for a crop, so a dead pixel gets the same sample whichever area is asked for.
 
-part proofs/mending
+part sight, proofs/mending, proofs/sight
 
 import ./balance { Balance }
 import ./dead_list { DeadList, Pixel, is_listed, key_of }
 import ./direction { Surroundings }
 import ./frame { Frame }
 import ./model/directions { beyond_at, roughness_around, square_at }
-import ./model/grid { Grid, same_samples }
-import ./model/reach { has_every_color, is_mendable }
+import ./model/grid { Grid, color_of, same_samples }
+import ./model/reach { fills_no_new_color, has_every_color, is_mendable }
 import ./model/repairs {
   are_neighbors, is_among_full, needs_a_neighbor, mean_of, neighbor_samples, repair,
+}
+import ./model/sights {
+  distance_to_edge, filled, filled_once, fully_mended, is_lit_once, is_lit_twice, is_ringed, sees,
+  sees_either_way, white_at,
 }
 import ./model/sweeps { fully_swept, holes, sweep, sweep_fills_holes }
 import ./problem { Problem }
@@ -72,7 +77,7 @@ pub fn Mended.new(frame: Frame, pixels: [Pixel], balance: Balance) -> Mended {
 
   // Every sample is known, and comes from the live ones alone.
   claim if succeeds {
-    identical(result.grid(balance), fully_swept(live_grid(frame, pixels, balance)))
+    identical(result.grid(balance), fully_mended(live_grid(frame, pixels, balance)))
   }
 
   claim if succeeds { result.is_done() }
@@ -85,12 +90,14 @@ pub fn Mended.new(frame: Frame, pixels: [Pixel], balance: Balance) -> Mended {
   dead = DeadList(pixels, frame.height)
   var mended = Mended { frame, repairs: List.filled(dead.keys.size, Repair {}), dead }
   proof starts_live(mended, pixels, balance)
+  mended.fill_highlights(balance)
   mended.mend_all(balance)
   proof is_whole_once_mended(mended, balance)
 
   // Any two pixels of a color are joined by a chain of neighbors, so one live pixel reaches them
   // all.
-  proof is_mendable(live_grid(frame, pixels, balance))
+  proof is_mendable(filled(live_grid(frame, pixels, balance)))
+  proof fills_no_new_color(live_grid(frame, pixels, balance))
   if mended.repairs.any(repair => repair.progress is not :mended) { fail Problem.whole_color_dead }
   mended
 }
@@ -144,13 +151,14 @@ fn Mended.known(self, x: Int, y: Int) -> u16? {
 
 // A round does what a sweep of the whole grid would, but only visits the pixels that may be due.
 fn Mended.mend_all(edit self, balance: Balance) {
-  proved require every index in 0..@repairs.size { @repairs[index].progress is :waiting }
+  proved require every index in 0..@repairs.size { @repairs[index].progress is not :queued }
   claim identical(@grid(balance), fully_swept((old self).grid(balance)))
   claim is_same_list(old self, self)
   claim terminates
 
   spec start = @grid(balance)
   var round = List<Size>.filled_by(@repairs.size, index => index)
+  round.retain(index => @repairs[index].progress is :waiting)
   while not round.is_empty() {
     invariant identical(fully_swept(@grid(balance)), fully_swept(start))
 

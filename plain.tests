@@ -36,6 +36,45 @@ fn bounce(at: Int, side: Int) -> Int {
   if at < 0 { bounce(-at, side) } else if at >= side { bounce(2 * side - 2 - at, side) } else { at }
 }
 
+// Walks from a pixel to the first known one, and says whether that's at full brightness.
+fn first_is_full(
+  mosaic: Mosaic,
+  known: Map<(Int, Int), Int>,
+  x: Int,
+  y: Int,
+  dx: Int,
+  dy: Int,
+) -> Bool? {
+  var i = x + dx, j = y + dy
+  while 0 <= i < mosaic.width and 0 <= j < mosaic.height {
+    if known_level(mosaic, known, i, j) is some(found) { return found == 65_535 }
+    (i, j) = (i + dx, j + dy)
+  }
+
+  none
+}
+
+fn fill_highlights(mosaic: Mosaic, dead: Set<(Int, Int)>, edit known: Map<(Int, Int), Int>) {
+  ringed = dead.keys().filter(((x, y)) => {
+    [0, 1, 2, 3, 5, 6, 7, 8].all(
+      k => first_is_full(mosaic, known, x, y, k % 3 - 1, k / 3 - 1) != false
+    )
+  })
+
+  for is_first in [true, false] {
+    saturated = ringed.filter(((x, y)) => {
+      lit = [(2, 0), (0, 2), (1, 1), (1, -1)].map(((dx, dy)) => {
+        letter(mosaic, x + dx, y + dy) == letter(mosaic, x, y)
+          and [-1, 1].any(n => first_is_full(mosaic, known, x, y, n * dx, n * dy) == true)
+      })
+
+      if is_first { lit.has(true) } else { lit[0] and lit[1] }
+    })
+
+    for place in saturated { known[place] = mosaic.white_level }
+  }
+}
+
 // Sweeps the frame until no dead pixel is left, or none of those left can be mended.
 fn mend(mosaic: Mosaic) -> Map<(Int, Int), Int> {
   dead = Set.of(mosaic.dead_pixels.map(pixel => (Int(pixel.x), Int(pixel.y))))
@@ -46,6 +85,7 @@ fn mend(mosaic: Mosaic) -> Map<(Int, Int), Int> {
     }
   }
 
+  fill_highlights(mosaic, dead, edit known)
   loop {
     var found = List<(Int, Int, Int)>()
     for (x, y) in dead {

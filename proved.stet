@@ -18,9 +18,12 @@ import ./model/black { are_between, mean_is_between }
 import ./model/directions { roughness_around, square_at }
 import ./model/finishing { bytes_in, finished_at }
 import ./model/grid { Grid, same_samples }
-import ./model/lines { follows_stripes, has_even_columns, has_even_rows, is_lone }
-import ./model/reach { has_every_color, is_mendable }
+import ./model/lines {
+  follows_stripes, has_even_columns, has_even_rows, is_lone, leaves_lone_pixel,
+}
+import ./model/reach { fills_no_new_color, has_every_color, is_mendable }
 import ./model/repairs { is_taken_as_saturated, mean_of, neighbor_samples, repair }
+import ./model/sights { filled, fully_mended }
 import ./model/sweeps { fully_swept, holes, is_mended_as_saturated, sweep, sweep_fills_holes }
 import ./picture { Crop, has_area }
 import ./tone { full_tone }
@@ -101,7 +104,7 @@ spec fn is_saturated(mosaic: Mosaic, x: Int, y: Int) -> Bool {
   live = live_samples(mosaic)
   live.contains(x, y) and match live_sample(mosaic, x, y) {
     some(sample) => sample >= mosaic.white_level or live.is_full(x, y)
-    none => is_mended_as_saturated(live, x, y)
+    none => filled(live).at(x, y) is not none or is_mended_as_saturated(filled(live), x, y)
   }
 }
 
@@ -161,7 +164,7 @@ pub proof fn is_mended_along_stripes(mosaic: Mosaic, x: Int, y: Int) {
   require is_readable(mosaic)
 
   spec live = live_samples(mosaic)
-  spec mended = fully_swept(live)
+  spec mended = fully_mended(live)
   spec square = square_at(live, x, y)
   spec is_exact = is_lone(square) and not is_taken_as_saturated(live, x, y)
   claim if is_exact and has_even_rows(square) { mended.level_at(x, y) == live.level_at(x + 2, y) }
@@ -169,7 +172,10 @@ pub proof fn is_mended_along_stripes(mosaic: Mosaic, x: Int, y: Int) {
     mended.level_at(x, y) == live.level_at(x, y + 2)
   }
 
-  if is_exact { follows_stripes(live, x, y) }
+  if is_exact {
+    leaves_lone_pixel(live, x, y)
+    follows_stripes(filled(live), x, y)
+  }
 }
 
 // A pixel's bytes in a finished output, in its layout's order. RGB is given a fourth, of 255.
@@ -259,7 +265,7 @@ pub fn finish_highlights(mosaic: Mosaic, how: Finish, crop: Crop, edit out: [u8]
   prove every y in 0..crop.height {
     every x in 0..crop.width {
       if is_saturated_block(mosaic, how, crop.x + x, crop.y + y) {
-        finished_at(fully_swept(live_samples(mosaic)), finisher_of(how), crop.x + x, crop.y + y)
+        finished_at(fully_mended(live_samples(mosaic)), finisher_of(how), crop.x + x, crop.y + y)
           == (255, 255, 255)
       }
     }
@@ -310,7 +316,7 @@ pub fn finish_grays(
     every x in 0..crop.width {
       if is_gray_in(linear, linear_stride, mosaic, how, crop.x + x, crop.y + y) {
         is_gray(
-          finished_at(fully_swept(live_samples(mosaic)), finisher_of(how), crop.x + x, crop.y + y)
+          finished_at(fully_mended(live_samples(mosaic)), finisher_of(how), crop.x + x, crop.y + y)
         )
       }
     }

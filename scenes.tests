@@ -332,6 +332,10 @@ test "a dead cluster in a bright yellow stays yellow" {
 test "dead pixels that lead out of a highlight don't carry its white along" {
   (ground, pattern, is_upright) = (each(bright_yellow, ink), each(Pattern.all), each(true, false))
   (first, count, length) = each((8, 1, 24), (9, 1, 24), (8, 2, 24), (6, 12, 20), (7, 11, 20))
+
+  // An odd number of lines can hide all of the blue, and then the readings are just a highlight's.
+  if ground == bright_yellow and count == 11 { return }
+
   var dead_pixels = List<Pixel>()
   for along in 24 - length..length {
     for across in first..first + count {

@@ -3,7 +3,8 @@
 import /balance { levels_rise }
 import ./directions { change_from, changes, mean_change, roughness_around, square_at }
 import ./grid { Grid, color_of }
-import ./repairs { is_taken_as_saturated, mean_of, neighbor_samples, repair }
+import ./repairs { is_among_full, is_taken_as_saturated, mean_of, neighbor_samples, repair }
+import ./sights { filled, filled_once, is_lit_once, is_lit_twice, is_ringed }
 import ./sweeps { fully_swept, sweep }
 
 // All of a five-by-five square is known but its middle, so it's inside the frame too.
@@ -31,6 +32,36 @@ pub spec fn has_even_columns(square: [u16?]) -> Bool {
       }
     }
   }
+}
+
+// Filling highlights changes nothing in the square of a lone dead pixel that isn't taken as
+// saturated.
+pub proof fn leaves_lone_pixel(live: Grid, x: Int, y: Int) {
+  require is_lone(square_at(live, x, y)), not is_taken_as_saturated(live, x, y)
+  claim square_at(filled(live), x, y) == square_at(live, x, y)
+  claim not is_taken_as_saturated(filled(live), x, y)
+  claim filled(live).level_at(x + 2, y) == live.level_at(x + 2, y)
+  claim filled(live).level_at(x, y + 2) == live.level_at(x, y + 2)
+
+  prove every j in y - 2..y + 3 {
+    every i in x - 2..x + 3 { (live.at(i, j) is none) == (i == x and j == y) }
+  } by {
+    prove square_at(live, x, y)[5 * (j - y + 2) + i - x + 2] == live.level_at(i, j)
+  }
+
+  prove live.at(x - 1, y - 1) is not none, live.at(x + 1, y + 1) is not none
+  prove if is_ringed(live, x, y) { is_among_full(live, x, y) }
+  prove not (is_ringed(live, x, y) and is_lit_once(live, x, y))
+  prove not (is_ringed(live, x, y) and is_lit_twice(filled_once(live), x, y))
+  prove every j in y - 2..y + 3 {
+    every i in x - 2..x + 3 { filled(live).at(i, j) == live.at(i, j) }
+  }
+
+  prove every j in y - 2..y + 3 {
+    every i in x - 2..x + 3 { filled(live).level_at(i, j) == live.level_at(i, j) }
+  }
+
+  prove is_among_full(filled(live), x, y) == is_among_full(live, x, y)
 }
 
 pub proof fn follows_stripes(grid: Grid, x: Int, y: Int) {

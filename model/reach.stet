@@ -3,6 +3,7 @@
 import /frame { Color }
 import ./grid { Grid, color_of }
 import ./repairs { are_neighbors, needs_a_neighbor }
+import ./sights { distance_to_edge, filled, filled_once, sees }
 import ./sweeps { fully_swept, holes, sweep, sweep_fills_holes }
 
 pub spec fn has_color(grid: Grid, color: Color) -> Bool {
@@ -33,6 +34,61 @@ pub proof fn is_mendable(grid: Grid) {
     adds_no_color(grid, :red)
     adds_no_color(grid, :green)
     adds_no_color(grid, :blue)
+  }
+}
+
+// A pixel is only filled in if it sees one of its own color.
+pub proof fn fills_no_new_color(live: Grid) {
+  claim has_every_color(filled(live)) == has_every_color(live)
+
+  keeps_color(live, :red)
+  keeps_color(live, :green)
+  keeps_color(live, :blue)
+}
+
+proof fn keeps_color(live: Grid, color: Color) {
+  claim has_color(filled(live), color) == has_color(live, color)
+
+  once = filled_once(live)
+  if not has_color(live, color) {
+    prove every y in 0..live.height {
+      every x in 0..live.width {
+        color_of(live.pattern, x, y) != color or once.at(x, y) is none
+      }
+    } by {
+      sees_no_color(live, x, y, 2, 0)
+      sees_no_color(live, x, y, -2, 0)
+      sees_no_color(live, x, y, 0, 2)
+      sees_no_color(live, x, y, 0, -2)
+      sees_no_color(live, x, y, 1, 1)
+      sees_no_color(live, x, y, -1, -1)
+      sees_no_color(live, x, y, 1, -1)
+      sees_no_color(live, x, y, -1, 1)
+    }
+
+    prove not has_color(once, color)
+    prove every y in 0..live.height {
+      every x in 0..live.width {
+        color_of(live.pattern, x, y) != color or filled(live).at(x, y) is none
+      }
+    } by {
+      sees_no_color(once, x, y, 2, 0)
+      sees_no_color(once, x, y, -2, 0)
+    }
+  }
+}
+
+proof fn sees_no_color(grid: Grid, x: Int, y: Int, dx: Int, dy: Int) {
+  require -2 <= dx <= 2, -2 <= dy <= 2
+  decreases distance_to_edge(grid, x, y, dx, dy)
+
+  spec color = color_of(grid.pattern, x, y)
+  spec is_own_line = (dx % 2 == 0 and dy % 2 == 0) or (color is :green and (dx + dy) % 2 == 0)
+  claim if is_own_line and not has_color(grid, color) { not sees(grid, x, y, dx, dy, :full) }
+
+  if (dx != 0 or dy != 0) and grid.contains(x + dx, y + dy) {
+    prove if is_own_line { color_of(grid.pattern, x + dx, y + dy) == color }
+    sees_no_color(grid, x + dx, y + dy, dx, dy)
   }
 }
 

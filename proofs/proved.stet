@@ -8,11 +8,11 @@ proof fn saturated_is_full(mosaic: Mosaic) {
   claim every y in 0..mosaic.height {
     every x in 0..mosaic.width {
       if is_saturated(mosaic, x, y) {
-        tone_at(fully_swept(live_samples(mosaic)), x, y) >= full_tone
+        tone_at(fully_mended(live_samples(mosaic)), x, y) >= full_tone
       }
     }
   } by {
-    full_has_full_tone(fully_swept(live_samples(mosaic)), x, y)
+    full_has_full_tone(fully_mended(live_samples(mosaic)), x, y)
   }
 }
 
@@ -36,16 +36,17 @@ proof fn blown_out_is_white(mosaic: Mosaic) {
   require is_sound(mosaic), is_blown_out(mosaic)
   claim every y in 0..mosaic.height {
     every x in 0..mosaic.width {
-      rgb_at(fully_swept(live_samples(mosaic)), x, y) == (65_535, 65_535, 65_535)
+      rgb_at(fully_mended(live_samples(mosaic)), x, y) == (65_535, 65_535, 65_535)
     }
   }
 
   live = live_samples(mosaic)
-  stays_clipped(live, mosaic.white_level)
+  stays_clipped(filled(live), mosaic.white_level)
   prove has_every_color(live)
-  is_mendable(live)
+  fills_no_new_color(live)
+  is_mendable(filled(live))
   prove every y in 0..mosaic.height + 1 {
-    every x in 0..mosaic.width + 1 { tone_at(fully_swept(live), x, y) >= full_tone }
+    every x in 0..mosaic.width + 1 { tone_at(fully_mended(live), x, y) >= full_tone }
   }
 }
 
@@ -79,7 +80,7 @@ proof fn mean_is_bright(around: [u16?; 8], roughness: [Int; 4], least: u16) {
 proof fn saturated_block_is_white(mosaic: Mosaic, how: Finish, x: Int, y: Int) {
   require is_readable(mosaic), how.is_good()
 
-  spec grid = fully_swept(live_samples(mosaic))
+  spec grid = fully_mended(live_samples(mosaic))
 
   require has_block(grid, how.factor, x, y)
 
@@ -105,7 +106,7 @@ proof fn gray_block_is_gray(
 ) {
   require is_readable(mosaic), how.is_good()
 
-  spec grid = fully_swept(live_samples(mosaic))
+  spec grid = fully_mended(live_samples(mosaic))
 
   require has_block(grid, how.factor, x, y),
     has_area(linear, stride, grid, 0, 0, mosaic.width, mosaic.height)
