@@ -12,18 +12,21 @@ import ./demosaic {
   is_readable, is_sound, live_sample, live_samples,
 }
 import ./finisher { Finish, Layout }
+import ./frame { Side }
 import ./model/blocks { has_block, is_gray_block, is_white_block, stays_gray, stays_white }
-import ./model/colors { rgb_at, is_full_square_at, tone_at }
+import ./model/colors { is_full_square_at, is_white_at, mirror, rgb_at, tone_at }
 import ./model/black { are_between, mean_is_between }
 import ./model/directions { roughness_around, square_at }
 import ./model/finishing { bytes_in, finished_at }
-import ./model/grid { Grid, same_samples }
+import ./model/grid { Grid, color_of, same_samples }
+import ./model/highlights { fills_highlight, is_highlight, is_in }
 import ./model/lines {
   follows_stripes, has_even_columns, has_even_rows, is_lone, leaves_lone_pixel,
 }
 import ./model/reach { fills_no_new_color, has_every_color, is_mendable }
 import ./model/repairs { is_taken_as_saturated, mean_of, neighbor_samples, repair }
 import ./model/sights { filled, fully_mended }
+import ./model/tones { have_same_tones, same_color }
 import ./model/sweeps { fully_swept, holes, is_mended_as_saturated, sweep, sweep_fills_holes }
 import ./picture { Crop, has_area }
 import ./tone { full_tone }
@@ -156,6 +159,69 @@ pub fn develop_highlights(mosaic: Mosaic, crop: Crop, edit out: [u16], stride: u
 
   develop_crop(mosaic, crop, edit out, stride)
   proof saturated_is_full(mosaic)
+}
+
+// A rectangle whose rim is live, whose live pixels are all at full brightness, and which has a live
+// pixel of each color. It has to be two or more pixels each way, to have all three.
+spec fn has_highlight(mosaic: Mosaic, area: Crop) -> Bool {
+  is_readable(mosaic) and is_highlight(live_samples(mosaic), area)
+}
+
+// Such a highlight is pure white, however many of the pixels inside it are dead.
+pub fn develop_dead_in_highlight(mosaic: Mosaic, area: Crop, edit out: [u16], stride: u32) {
+  claim if succeeds and has_highlight(mosaic, area) {
+    every y in 0..area.height {
+      every x in 0..area.width { pixel(out, stride, x, y) == (65_535, 65_535, 65_535) }
+    }
+  }
+
+  develop_crop(mosaic, area, edit out, stride)
+  proof if has_highlight(mosaic, area) { highlight_is_white(live_samples(mosaic), area) }
+}
+
+// Listing pixels inside it as dead changes nothing anywhere in the picture, if they're the only
+// dead ones.
+pub fn develop_highlight_with_and_without_dead(
+  listed: Mosaic,
+  unlisted: Mosaic,
+  area: Crop,
+  crop: Crop,
+  edit out_a: [u16],
+  edit out_b: [u16],
+  stride: u32,
+) {
+  claim if succeeds
+      and has_highlight(listed, area)
+      and has_highlight(unlisted, area)
+      and differ_only_in(listed, unlisted, area) {
+    every y in 0..crop.height {
+      every x in 0..crop.width {
+        pixel(out_a, stride, x, y) is some(rgb) and pixel(out_b, stride, x, y) == rgb
+      }
+    }
+  }
+
+  develop_crop(listed, crop, edit out_a, stride)
+  develop_crop(unlisted, crop, edit out_b, stride)
+  proof if has_highlight(listed, area)
+      and has_highlight(unlisted, area)
+      and differ_only_in(listed, unlisted, area) {
+    highlight_hides_dead(live_samples(listed), live_samples(unlisted), area)
+  }
+}
+
+// Two mosaics have the same size, pattern, levels and gains. Outside an area, they have the same
+// readings, and no dead pixels.
+spec fn differ_only_in(a: Mosaic, b: Mosaic, area: Crop) -> Bool {
+  is_readable(a) and is_readable(b) and agree_outside(live_samples(a), live_samples(b), area)
+}
+
+spec fn agree_outside(a: Grid, b: Grid, area: Crop) -> Bool {
+  a.is_like(b) and every y in 0..a.height {
+    every x in 0..a.width {
+      is_in(area, x, y) or (a.at(x, y) is not none and a.at(x, y) == b.at(x, y))
+    }
+  }
 }
 
 // A lone dead pixel on or beside a straight line or edge gets the level that its color has in its

@@ -21,6 +21,72 @@ proof fn full_has_full_tone(grid: Grid, x: Int, y: Int) {
   claim tone_at(grid, x, y) >= full_tone
 }
 
+proof fn highlight_is_white(live: Grid, area: Crop) {
+  require is_highlight(live, area)
+  claim every y in area.y..area.y + area.height {
+    every x in area.x..area.x + area.width {
+      rgb_at(fully_mended(live), x, y) == (65_535, 65_535, 65_535)
+    }
+  }
+
+  mended = fully_mended(live)
+  fills_highlight(live, area)
+  prove area.width >= 2 and area.height >= 2
+  prove every y in area.y..area.y + area.height {
+    every x in area.x..area.x + area.width { tone_at(mended, x, y) >= full_tone }
+  } by {
+    prove filled(live).is_full(x, y)
+    full_has_full_tone(mended, x, y)
+  }
+
+  prove every y in area.y..area.y + area.height {
+    every x in area.x..area.x + area.width { is_white_at(mended, x, y) }
+  }
+}
+
+proof fn highlight_hides_dead(a: Grid, b: Grid, area: Crop) {
+  require is_highlight(a, area), is_highlight(b, area), agree_outside(a, b, area)
+  claim every y in 0..a.height {
+    every x in 0..a.width {
+      rgb_at(fully_mended(a), x, y) == rgb_at(fully_mended(b), x, y)
+    }
+  } by {
+    same_color(fully_mended(a), fully_mended(b), x, y)
+  }
+
+  fills_highlight(a, area)
+  fills_highlight(b, area)
+  (first, second) = (fully_mended(a), fully_mended(b))
+  prove every y in 0..a.height {
+    every x in 0..a.width {
+      first.at(x, y) == second.at(x, y) or (first.is_full(x, y) and second.is_full(x, y))
+    }
+  } by {
+    prove if is_in(area, x, y) { filled(a).is_full(x, y) and filled(b).is_full(x, y) }
+  }
+
+  prove every y in -6..a.height + 6 {
+    every x in -6..a.width + 6 { identical(tone_at(first, x, y), tone_at(second, x, y)) }
+  } by {
+    (i, j) = (mirror(x, a.width), mirror(y, a.height))
+    mirror_keeps_parity(x, a.width)
+    mirror_keeps_parity(y, a.height)
+    prove color_of(a.pattern, i, j) == color_of(a.pattern, x, y)
+    prove first.at(i, j) == second.at(i, j) or (first.is_full(i, j) and second.is_full(i, j))
+  }
+}
+
+proof fn mirror_keeps_parity(at: Int, side: Side) {
+  decreases if at < 0 { 1 - 2 * at } else { 2 * at }
+  claim mirror(at, side).floor_mod(2) == at.floor_mod(2)
+
+  if at < 0 {
+    mirror_keeps_parity(-at, side)
+  } else if at >= side {
+    mirror_keeps_parity(2 * side - 2 - at, side)
+  }
+}
+
 spec fn is_clipped(grid: Grid, white: u16) -> Bool {
   grid.balance.red.white == white
     and grid.balance.green.white == white
