@@ -9,8 +9,8 @@ part proofs/interpolation
 
 import cpu/simd512
 import ./model/colors {
-  line_gap_at, other_gap_at, own_gap_at, rgb_at, roughness_at, smooth_gap_at, tones_at, is_white_at,
-  ripple_at, unevenness_at, upright_at,
+  line_gap_at, other_gap_at, own_gap_at, rgb_at, roughness_at, smooth_gap_at, tone_at, tones_at,
+  is_white_at, ripple_at, bends_at, line_bends_at, upright_at,
 }
 import ./model/window { Window }
 import ./ripple { ripple_correction }
@@ -134,14 +134,15 @@ inline fn Planes.weigh_lines(self, spot: Spot) -> (F32, F32) {
     if @weighs(window, spot) { has_own_gap(window, spot, result.0, result.1) }
   }
 
-  (across, down) = (survey(@tones, @row_gap, spot, 1, 0), survey(@tones, @column_gap, spot, 0, 1))
+  across = survey(@tones, @row_gap, spot, 1, 0)
+  down = survey(@tones, @column_gap, spot, 0, 1)
   upright = trust_in_second(across.doubt_beside(down), down.doubt_beside(across))
   own_gap = blend(across.gap, down.gap, upright) + ripple_correction(@tones, spot)
   prove every window: Window {
     if @weighs(window, spot) { has_own_gap(window, spot, upright, own_gap) }
   } by {
     measures_lines(self, window, spot)
-    measures_tones(@tones, window, spot)
+    measures_bends(@tones, window, spot)
     measures_ripple(@tones, window, spot)
     weighs_surveys(window, spot, across, down, ripple_correction(@tones, spot))
   }
@@ -150,13 +151,13 @@ inline fn Planes.weigh_lines(self, spot: Spot) -> (F32, F32) {
 }
 
 // What the pixels about a spot say for its row, or for its column.
-data Survey { gap: F32, roughness: F32, unevenness: F32 }
+data Survey { gap: F32, roughness: F32, bends: Bends }
 
 inline fn survey(tones: Plane, gaps: Plane, spot: Spot, dx: Int, dy: Int) -> Survey {
   Survey {
     gap: (mean_of_pair(gaps, spot, dx, dy) + gaps[spot.here()]) * 0.5,
     roughness: roughness(gaps, spot, dx, dy),
-    unevenness: unevenness(tones, spot, dx, dy),
+    bends: bends(tones, spot, dx, dy),
   }
 }
 
@@ -164,51 +165,57 @@ inline fn Survey.doubt_beside(self, rival: Survey) -> F32 {
   doubt(@roughness + @crossing(rival) + @false_color(rival))
 }
 
-// A direction crosses the lines if it's much less even than the other. Noise and diagonal edges
-// make both about as uneven, so they add nothing here.
+// A direction crosses the lines if the tones bend much more along it than along the other. Noise
+// and diagonal edges bend them about as much in both, so they add nothing here.
 inline fn Survey.crossing(self, rival: Survey) -> F32 {
-  8.0 * larger(@unevenness - 1.25 * rival.unevenness, 0.0)
+  3.0 * larger(@bends.total - 1.5 * rival.bends.total, 0.0)
 }
 
 // This is enough that clean gray stripes are left with under half a level of color, however faint,
-// and that it outweighs a crossing that's only noise.
-const false_color_weight: F32 = 32.0
+// and that it outweighs a crossing that's only noise, or a slight lean.
+const false_color_weight: F32 = 128.0
 
-// Gray stripes that repeat every two pixels look as smooth and as even across as along, but only
-// across them is there any color. So a direction's gap counts as roughness too, as far as it's more
-// than twice the other direction's. The other may look gray by chance, though never by more than it
-// is rough or uneven, so that much is allowed on top.
+// Gray stripes that repeat every two pixels look as smooth across as along, but only across them is
+// there any color. So a direction's gap counts as roughness too, as far as it's more than twice the
+// other direction's. The other may look gray by chance, so some is allowed on top. Across other
+// lines in two colors, its gap is never off by more than its roughness or 11/8 of its sharpest
+// bend.
 inline fn Survey.false_color(self, rival: Survey) -> F32 {
-  allowed = larger(rival.roughness, rival.unevenness)
+  allowed = larger(rival.roughness, 1.4 * rival.bends.sharpest)
   false_color_weight * larger(@gap.abs() - 2.0 * rival.gap.abs() - allowed, 0.0)
 }
 
-// How much the tones change in one direction, over the three lines about a spot and four pixels
-// each way. It's 0 along straight lines of any color. The changes are squared, so that a single
-// edge stands out from the noise in all the rest.
-inline fn unevenness(tones: Plane, spot: Spot, dx: Int, dy: Int) -> F32 {
-  (
-    line_unevenness(tones, spot, -dy, -dx, dx, dy)
-      + line_unevenness(tones, spot, 0, 0, dx, dy)
-      + line_unevenness(tones, spot, dy, dx, dx, dy)
-  ).sqrt()
+// How far each color's tones are from an even slope. That's 0 along straight lines of any color,
+// even as they fade.
+data Bends { total: F32, sharpest: F32 }
+
+// The bends in one direction, over the three lines about a spot and four pixels each way.
+inline fn bends(tones: Plane, spot: Spot, dx: Int, dy: Int) -> Bends {
+  a = line_bends(tones, spot, -dy, -dx, dx, dy)
+  b = line_bends(tones, spot, 0, 0, dx, dy)
+  c = line_bends(tones, spot, dy, dx, dx, dy)
+  Bends {
+    total: a.total + b.total + c.total,
+    sharpest: larger(larger(a.sharpest, b.sharpest), c.sharpest),
+  }
 }
 
-// The sum of the squares over nine pixels in a line, whose middle is `x` and `y` from the spot.
-inline fn line_unevenness(tones: Plane, spot: Spot, x: Int, y: Int, dx: Int, dy: Int) -> F32 {
-  squared_change(tones, spot, x - 3 * dx, y - 3 * dy, dx, dy)
-    + squared_change(tones, spot, x - 2 * dx, y - 2 * dy, dx, dy)
-    + squared_change(tones, spot, x - dx, y - dy, dx, dy)
-    + squared_change(tones, spot, x, y, dx, dy)
-    + squared_change(tones, spot, x + dx, y + dy, dx, dy)
-    + squared_change(tones, spot, x + 2 * dx, y + 2 * dy, dx, dy)
-    + squared_change(tones, spot, x + 3 * dx, y + 3 * dy, dx, dy)
+// The same over nine pixels in a line, whose middle is `x` and `y` from the spot. Any edge among
+// them shows in one of these four.
+inline fn line_bends(tones: Plane, spot: Spot, x: Int, y: Int, dx: Int, dy: Int) -> Bends {
+  a = bend(tones, spot, x - 2 * dx, y - 2 * dy, dx, dy)
+  b = bend(tones, spot, x - dx, y - dy, dx, dy)
+  c = bend(tones, spot, x + dx, y + dy, dx, dy)
+  d = bend(tones, spot, x + 2 * dx, y + 2 * dy, dx, dy)
+  Bends { total: (a + b) + (c + d), sharpest: larger(larger(a, b), larger(c, d)) }
 }
 
-// Compares the two pixels on either side of a place, which have the same color.
-inline fn squared_change(tones: Plane, spot: Spot, x: Int, y: Int, dx: Int, dy: Int) -> F32 {
-  change = tones[spot.near(x - dx, y - dy)] - tones[spot.near(x + dx, y + dy)]
-  change * change
+// Compares the steps to a pixel and from it, between the nearest ones of its color.
+inline fn bend(tones: Plane, spot: Spot, x: Int, y: Int, dx: Int, dy: Int) -> F32 {
+  middle = tones[spot.near(x, y)]
+  step_in = middle - tones[spot.near(x - 2 * dx, y - 2 * dy)]
+  step_out = tones[spot.near(x + 2 * dx, y + 2 * dy)] - middle
+  (step_out - step_in).abs()
 }
 
 // Adds up how much the gaps change in one direction, over the three-by-three pixels about a spot.
@@ -258,8 +265,8 @@ inline fn Planes.find_other_gaps(edit self, site: Site, rows: CellRows) {
 // Adds how much the gap changes along a diagonal to how much green bends along it.
 inline fn Planes.diagonal_roughness(self, spot: Spot, dy: Int) -> F32 {
   (before, after) = (spot.near(-1, -dy), spot.near(1, dy))
-  bend = @green_at(before) + @green_at(after) - 2.0 * @green_at(spot.here())
-  (@own_gap[before] - @own_gap[after]).abs() + bend.abs()
+  green_bend = @green_at(before) + @green_at(after) - 2.0 * @green_at(spot.here())
+  (@own_gap[before] - @own_gap[after]).abs() + green_bend.abs()
 }
 
 inline fn Planes.green_at(self, index: Int) -> F32 { @tones[index] + @own_gap[index] }

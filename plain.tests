@@ -222,30 +222,32 @@ fn smoothed(gaps: Grid, x: Int, y: Int, dx: Int, dy: Int) -> F32 {
   (gaps.pair(x, y, dx, dy) + gaps.at(x, y)) / 2.0
 }
 
-fn unevenness(tones: Grid, x: Int, y: Int, dx: Int, dy: Int) -> F32 {
-  var total: F32 = 0.0
+// The total of the bends in each color's tones, and the sharpest of them.
+fn bends(tones: Grid, x: Int, y: Int, dx: Int, dy: Int) -> (F32, F32) {
+  var total: F32 = 0.0, sharpest: F32 = 0.0
   for across in -1..=1 {
-    var line: F32 = 0.0
-    for along in -3..=3 {
+    line = [-2, -1, 1, 2].map(along => {
       (i, j) = (x + along * dx + across * dy, y + along * dy + across * dx)
-      step = tones.at(i - dx, j - dy) - tones.at(i + dx, j + dy)
-      line += step * step
-    }
+      (before, after) = (tones.at(i - 2 * dx, j - 2 * dy), tones.at(i + 2 * dx, j + 2 * dy))
+      ((after - tones.at(i, j)) + (before - tones.at(i, j))).abs()
+    })
 
-    total += line
+    total += (line[0] + line[1]) + (line[2] + line[3])
+    for bend in line { sharpest = max(sharpest, bend) }
   }
 
-  total.sqrt()
+  (total, sharpest)
 }
 
 // `crossing` has the gaps in the other direction.
 fn doubt(tones: Grid, gaps: Grid, crossing: Grid, x: Int, y: Int, dx: Int, dy: Int) -> F32 {
-  (along, across) = (unevenness(tones, x, y, dx, dy), unevenness(tones, x, y, dy, dx))
+  (along, _) = bends(tones, x, y, dx, dy)
+  (across, sharpest) = bends(tones, x, y, dy, dx)
   excess = smoothed(gaps, x, y, dx, dy).abs()
     - 2.0 * smoothed(crossing, x, y, dy, dx).abs()
-    - max(roughness(crossing, x, y, dy, dx), across)
+    - max(roughness(crossing, x, y, dy, dx), 1.4 * sharpest)
   squared(
-    roughness(gaps, x, y, dx, dy) + 8.0 * max(along - 1.25 * across, 0.0) + 32.0 * max(excess, 0.0)
+    roughness(gaps, x, y, dx, dy) + 3.0 * max(along - 1.5 * across, 0.0) + 128.0 * max(excess, 0.0)
   )
 }
 

@@ -297,6 +297,24 @@ test "any gray wave that repeats every four pixels along a diagonal stays gray" 
   }
 }
 
+// Their readings look like lines of many colors that run the other way.
+test "the finest gray stripes stay gray as they fade, or lean by a few degrees" {
+  (lean, fade) = each((0.0, 0.03), (0.02, 0.0), (0.05, 0.0))
+  camera = Camera { pattern: each(Pattern.all) }
+  grays = List.filled_by(24 * 24, i => {
+    (x, y) = (F64(i % 24), F64(i / 24))
+    camera.gray((0.4 + 0.3 * ((x + lean * y) * pi).cos()) * (1.0 - fade * y))
+  })
+
+  samples = camera.shoot((x, y) => grays[y * 24 + x].readings)
+  picture = finished(camera.mosaic(samples))
+  for y in 6..18 {
+    for x in 0..24 {
+      expect distance(picture.at(x, y), grays[y * 24 + x].bytes) <= 2
+    }
+  }
+}
+
 // The pixels where some rows cross the columns with the same numbers.
 fn crossings(lines: [u32]) -> List<Pixel> { lines.flat_map(y => lines.map(x => Pixel { x, y })) }
 

@@ -73,42 +73,43 @@ pub spec fn smooth_gap_at(grid: Grid, x: Int, y: Int, dx: Int, dy: Int) -> F32 {
   mean(beside, line_gap_at(grid, x, y, dx, dy))
 }
 
-spec fn step_at(grid: Grid, x: Int, y: Int, dx: Int, dy: Int) -> F32 {
-  step = tone_at(grid, x - dx, y - dy) - tone_at(grid, x + dx, y + dy)
-  step * step
-}
-
-spec fn steps_at(grid: Grid, x: Int, y: Int, dx: Int, dy: Int) -> F32 {
-  step_at(grid, x - 3 * dx, y - 3 * dy, dx, dy)
-    + step_at(grid, x - 2 * dx, y - 2 * dy, dx, dy)
-    + step_at(grid, x - dx, y - dy, dx, dy)
-    + step_at(grid, x, y, dx, dy)
-    + step_at(grid, x + dx, y + dy, dx, dy)
-    + step_at(grid, x + 2 * dx, y + 2 * dy, dx, dy)
-    + step_at(grid, x + 3 * dx, y + 3 * dy, dx, dy)
-}
-
-pub spec fn unevenness_at(grid: Grid, x: Int, y: Int, dx: Int, dy: Int) -> F32 {
-  opaque
-
-  (
-    steps_at(grid, x - dy, y - dx, dx, dy)
-      + steps_at(grid, x, y, dx, dy)
-      + steps_at(grid, x + dy, y + dx, dx, dy)
-  ).sqrt()
-}
-
 spec fn larger(a: F32, b: F32) -> F32 {
   if a > b { a } else { b }
 }
 
+spec fn bend_at(grid: Grid, x: Int, y: Int, dx: Int, dy: Int) -> F32 {
+  (before, after) = (tone_at(grid, x - 2 * dx, y - 2 * dy), tone_at(grid, x + 2 * dx, y + 2 * dy))
+  ((after - tone_at(grid, x, y)) - (tone_at(grid, x, y) - before)).abs()
+}
+
+pub spec fn line_bends_at(grid: Grid, x: Int, y: Int, dx: Int, dy: Int) -> (F32, F32) {
+  opaque
+
+  a = bend_at(grid, x - 2 * dx, y - 2 * dy, dx, dy)
+  b = bend_at(grid, x - dx, y - dy, dx, dy)
+  c = bend_at(grid, x + dx, y + dy, dx, dy)
+  d = bend_at(grid, x + 2 * dx, y + 2 * dy, dx, dy)
+  ((a + b) + (c + d), larger(larger(a, b), larger(c, d)))
+}
+
+// The total of the bends about a pixel, and the sharpest of them.
+pub spec fn bends_at(grid: Grid, x: Int, y: Int, dx: Int, dy: Int) -> (F32, F32) {
+  opaque
+
+  a = line_bends_at(grid, x - dy, y - dx, dx, dy)
+  b = line_bends_at(grid, x, y, dx, dy)
+  c = line_bends_at(grid, x + dy, y + dx, dx, dy)
+  (a.0 + b.0 + c.0, larger(larger(a.1, b.1), c.1))
+}
+
 spec fn doubt_at(grid: Grid, x: Int, y: Int, dx: Int, dy: Int) -> F32 {
-  crossing = unevenness_at(grid, x, y, dx, dy) - 1.25 * unevenness_at(grid, x, y, dy, dx)
+  (along, across) = (bends_at(grid, x, y, dx, dy), bends_at(grid, x, y, dy, dx))
+  crossing = along.0 - 1.5 * across.0
   excess = smooth_gap_at(grid, x, y, dx, dy).abs()
     - 2.0 * smooth_gap_at(grid, x, y, dy, dx).abs()
-    - larger(roughness_at(grid, x, y, dy, dx), unevenness_at(grid, x, y, dy, dx))
+    - larger(roughness_at(grid, x, y, dy, dx), 1.4 * across.1)
   squared(
-    roughness_at(grid, x, y, dx, dy) + 8.0 * larger(crossing, 0.0) + 32.0 * larger(excess, 0.0)
+    roughness_at(grid, x, y, dx, dy) + 3.0 * larger(crossing, 0.0) + 128.0 * larger(excess, 0.0)
   )
 }
 

@@ -1,8 +1,8 @@
 // Why a pixel's color depends on nothing but the pattern and the tones around it.
 
 import ./colors {
-  line_gap_at, other_gap_at, own_gap_at, rgb_at, ripple_at, roughness_at, smooth_gap_at, tone_at,
-  tones_at, unevenness_at, upright_at,
+  line_bends_at, line_gap_at, other_gap_at, own_gap_at, rgb_at, ripple_at, roughness_at,
+  smooth_gap_at, tone_at, tones_at, bends_at, upright_at,
 }
 import ./grid { Grid }
 
@@ -65,7 +65,7 @@ proof fn same_survey(a: Grid, b: Grid, x: Int, y: Int, dx: Int, dy: Int) {
   require have_same_tones(a, b, x, y, 4), (dx, dy) is (1, 0) | (0, 1)
   claim identical(smooth_gap_at(a, x, y, dx, dy), smooth_gap_at(b, x, y, dx, dy))
   claim identical(roughness_at(a, x, y, dx, dy), roughness_at(b, x, y, dx, dy))
-  claim identical(unevenness_at(a, x, y, dx, dy), unevenness_at(b, x, y, dx, dy))
+  claim identical(bends_at(a, x, y, dx, dy), bends_at(b, x, y, dx, dy))
 
   prove every j in y - 2..y + 3 {
     every i in x - 2..x + 3 {
@@ -81,8 +81,16 @@ proof fn same_survey(a: Grid, b: Grid, x: Int, y: Int, dx: Int, dy: Int) {
     unfold roughness_at(b, x, y, dx, dy)
   }
 
-  prove identical(unevenness_at(a, x, y, dx, dy), unevenness_at(b, x, y, dx, dy)) by {
-    unfold unevenness_at(a, x, y, dx, dy)
-    unfold unevenness_at(b, x, y, dx, dy)
+  prove every aside in -1..2 {
+    (i, j) = (x + aside * dy, y + aside * dx)
+    identical(line_bends_at(a, i, j, dx, dy), line_bends_at(b, i, j, dx, dy))
+  } by {
+    unfold line_bends_at(a, x + aside * dy, y + aside * dx, dx, dy)
+    unfold line_bends_at(b, x + aside * dy, y + aside * dx, dx, dy)
+  }
+
+  prove identical(bends_at(a, x, y, dx, dy), bends_at(b, x, y, dx, dy)) by {
+    unfold bends_at(a, x, y, dx, dy)
+    unfold bends_at(b, x, y, dx, dy)
   }
 }

@@ -78,14 +78,45 @@ proof fn measures_lines(planes: Planes, window: Window, spot: Spot) {
   )
 }
 
-proof fn measures_tones(tones: Plane, window: Window, spot: Spot) {
+spec fn Bends.pair(self) -> (F32, F32) { (@total, @sharpest) }
+
+proof fn measures_bends(tones: Plane, window: Window, spot: Spot) {
   spec x = window.left + spot.column()
   spec y = window.top + spot.row()
 
   require window.has_tones(tones, 2 * window.rows), window.has(spot.column(), spot.row(), 4)
 
-  claim identical(unevenness(tones, spot, 1, 0), unevenness_at(window.grid, x, y, 1, 0))
-  claim identical(unevenness(tones, spot, 0, 1), unevenness_at(window.grid, x, y, 0, 1))
+  claim identical(bends(tones, spot, 1, 0).pair(), bends_at(window.grid, x, y, 1, 0))
+  claim identical(bends(tones, spot, 0, 1).pair(), bends_at(window.grid, x, y, 0, 1))
+
+  measures_line(tones, window, spot, 0, -1, 1, 0)
+  measures_line(tones, window, spot, 0, 0, 1, 0)
+  measures_line(tones, window, spot, 0, 1, 1, 0)
+  measures_line(tones, window, spot, -1, 0, 0, 1)
+  measures_line(tones, window, spot, 0, 0, 0, 1)
+  measures_line(tones, window, spot, 1, 0, 0, 1)
+}
+
+proof fn measures_line(tones: Plane, window: Window, spot: Spot, x: Int, y: Int, dx: Int, dy: Int) {
+  require window.has_tones(tones, 2 * window.rows), window.has(spot.column(), spot.row(), 4)
+  require (dx == 1 and dy == 0 and x == 0 and -1 <= y <= 1)
+    or (dx == 0 and dy == 1 and y == 0 and -1 <= x <= 1)
+
+  spec i = window.left + spot.column()
+  spec j = window.top + spot.row()
+  claim identical(
+    line_bends(tones, spot, x, y, dx, dy).pair(),
+    line_bends_at(window.grid, i + x, j + y, dx, dy),
+  )
+
+  prove every down in -4..5 {
+    every right in -4..5 {
+      identical(
+        tones[spot.near(right, down)],
+        tone_at(window.grid, window.left + spot.column() + right, window.top + spot.row() + down),
+      )
+    }
+  }
 }
 
 proof fn measures_ripple(tones: Plane, window: Window, spot: Spot) {
@@ -101,7 +132,7 @@ spec fn Survey.is_at(self, window: Window, spot: Spot, dx: Int, dy: Int) -> Bool
   (x, y) = (window.left + spot.column(), window.top + spot.row())
   identical(@gap, smooth_gap_at(window.grid, x, y, dx, dy))
     and identical(@roughness, roughness_at(window.grid, x, y, dx, dy))
-    and identical(@unevenness, unevenness_at(window.grid, x, y, dx, dy))
+    and identical(@bends.pair(), bends_at(window.grid, x, y, dx, dy))
 }
 
 proof fn weighs_surveys(window: Window, spot: Spot, across: Survey, down: Survey, ripple: F32) {
