@@ -1,8 +1,7 @@
 # Notes
 
 ## Open questions
-- Should dead pixels in the covered columns count toward the black level? The request was for the mean of the raw readings there, but then a stuck pixel would shift the whole picture, against rule 2. So they're left out.
-- What should happen if every covered pixel is dead? There's nothing to measure, so the call is refused. Falling back on the black level that was passed would bring the tint back with no warning.
+None.
 
 ## Rules that must always hold
 1. A crop is exactly that area of the full picture, wherever it starts, linear or finished.
@@ -21,6 +20,8 @@
 ## Other rules
 - The daemon passes a white level as well as a black level. A reading at or above it is at full brightness.
 - The daemon may say how many columns at the frame's left edge are covered. The black level is then the mean of their live pixels' raw readings, in all colors and all of the frame's rows, even for a crop. It's rounded to the nearest whole number, halves up, and the black level that was passed is ignored.
+- Dead pixels in the covered columns don't count toward the black level, or a stuck one would shift the whole picture.
+- A call whose covered pixels are all dead is refused, and doesn't fall back on the black level that was passed.
 - Covered columns stay in the frame, and are developed like any others. Their number may be odd, and as large as the frame's width.
 - A call is refused, even for an empty crop, if it has more covered columns than the frame is wide, or if every covered pixel is dead. Each has its own problem. A measured level that isn't below the white level is refused as a passed one is.
 - Listing a covered pixel as dead takes it out of the mean, which may move the black level. Rule 7 is about its repair, at the level that's measured.
