@@ -36,10 +36,6 @@ fn Mended.fill_highlights(edit self, balance: Balance) {
   greens = List.filled_by(count, index => ringed[index] and not in_line[index] and @is_green(index))
   on_diagonal = @look(greens, [falling, rising], :full, balance)
   lit = List.filled_by(count, index => in_line[index] or on_diagonal[index])
-  prove every index in 0..count { ringed[index] == start.is_ringed(index, balance) }
-  prove every index in 0..count {
-    lit[index] == (ringed[index] and start.is_lit_once(index, balance))
-  }
 
   @saturate(lit, balance)
   proof fills_once(start, self, lit, balance)
@@ -51,9 +47,6 @@ fn Mended.fill_highlights(edit self, balance: Balance) {
   rest = List.filled_by(count, index => ringed[index] and not lit[index])
   in_row = @look(rest, [own_row], :full, balance)
   in_both = @look(in_row, [own_column], :full, balance)
-  prove every index in 0..count {
-    in_both[index] == (rest[index] and once.is_lit_twice(index, balance))
-  }
 
   @saturate(in_both, balance)
   proof fills_twice(start, once, self, in_both, balance)
@@ -70,10 +63,7 @@ fn Mended.saturate(edit self, picked: [Bool], balance: Balance) {
   require picked.size == @repairs.size
   claim has_saturated(old self, self, picked, picked.size, balance)
 
-  spec before = self
   for index, is_picked in picked {
-    invariant has_saturated(before, self, picked, index, balance)
-
     if not is_picked { continue }
     pixel = @dead.pixel(index)
     sample = balance.ramp_for(@frame.color_at(pixel.x, pixel.y)).white
@@ -96,12 +86,7 @@ fn Mended.look(
   }
 
   var seen = List.filled(asked.size, false)
-  for at, step in lines {
-    invariant seen.size == asked.size
-    invariant every index in 0..asked.size {
-      seen[index] == (asked[index] and @sees_along(index, lines[..at], wanted, balance))
-    }
-
+  for step in lines {
     @look_one_way(asked, Step { dx: -step.dx, dy: -step.dy }, wanted, balance, edit seen)
     @look_one_way(asked, step, wanted, balance, edit seen)
   }
@@ -127,7 +112,6 @@ fn Mended.look_one_way(
   var answers = List<Bool?>.filled(asked.size, none)
   is_backward = step.dy < 0 or (step.dy == 0 and step.dx < 0)
   for visited in 0..asked.size {
-    invariant @are_answers(answers, step, wanted, balance)
     invariant every i in 0..asked.size {
       is_visited = if is_backward { i < visited } else { i >= asked.size - visited }
       seen[i] == (before[i] or (is_visited and asked[i] and @sees(i, step, wanted, balance)))
@@ -158,7 +142,6 @@ fn Mended.walk(
   pixel = @dead.pixel(from)
   var x = pixel.x + step.dx, y = pixel.y + step.dy
   while @frame.contains(x, y) {
-    invariant -2 <= x <= 1 << 33 and -2 <= y <= 1 << 33
     invariant @sees(from, step, wanted, balance)
       == sees(@grid(balance), x - step.dx, y - step.dy, step.dx, step.dy, wanted)
     decreases 2 + distance_to_edge(@grid(balance), x, y, step.dx, step.dy)

@@ -59,7 +59,6 @@ proof fn fills_pixel(live: Grid, area: Crop, x: Int, y: Int) {
   color = color_of(live.pattern, x, y)
   if color is :green { return }
 
-  prove has_known(live, area, color)
   prove every j in area.y..area.y + area.height {
     every i in area.x..area.x + area.width {
       if color_of(live.pattern, i, j) == color and live.at(i, j) is not none {
@@ -82,7 +81,6 @@ proof fn reaches(live: Grid, area: Crop, i: Int, j: Int, x: Int, y: Int) {
   lights_line(live, area, i, j, x, j)
   if once.at(x, y) is none {
     sees_rim(live, area, x, y)
-    prove is_blown(once, area)
     sees_known(once, area, x, y, i, y)
     sees_known(once, area, x, y, x, j)
     prove is_lit_twice(once, x, y)
@@ -97,7 +95,6 @@ proof fn lights_line(live: Grid, area: Crop, i: Int, j: Int, x: Int, y: Int) {
   if live.at(x, y) is none {
     sees_rim(live, area, x, y)
     sees_known(live, area, x, y, i, j)
-    prove is_lit_once(live, x, y)
   }
 }
 
@@ -109,7 +106,6 @@ proof fn sees_known(grid: Grid, area: Crop, x: Int, y: Int, i: Int, j: Int) {
   claim sees(grid, x, y, toward(x, i), toward(y, j), :full)
 
   (next_x, next_y) = (x + toward(x, i), y + toward(y, j))
-  prove is_in(area, next_x, next_y)
   if grid.at(next_x, next_y) is none { sees_known(grid, area, next_x, next_y, i, j) }
 }
 
@@ -137,8 +133,6 @@ proof fn stops_at_rim(grid: Grid, area: Crop, x: Int, y: Int, dx: Int, dy: Int) 
   require -1 <= dx <= 1, -1 <= dy <= 1, dx != 0 or dy != 0
   decreases distance_to_edge(grid, x, y, dx, dy)
   claim sees(grid, x, y, dx, dy, :full) and not sees(grid, x, y, dx, dy, :dim)
-
-  prove is_in(area, x + dx, y + dy)
 
   if grid.at(x + dx, y + dy) is none { stops_at_rim(grid, area, x + dx, y + dy, dx, dy) }
 }

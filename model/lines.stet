@@ -45,8 +45,6 @@ pub proof fn leaves_lone_pixel(live: Grid, x: Int, y: Int) {
 
   prove every j in y - 2..y + 3 {
     every i in x - 2..x + 3 { (live.at(i, j) is none) == (i == x and j == y) }
-  } by {
-    prove square_at(live, x, y)[5 * (j - y + 2) + i - x + 2] == live.level_at(i, j)
   }
 
   prove live.at(x - 1, y - 1) is not none, live.at(x + 1, y + 1) is not none
@@ -55,10 +53,6 @@ pub proof fn leaves_lone_pixel(live: Grid, x: Int, y: Int) {
   prove not (is_ringed(live, x, y) and is_lit_twice(filled_once(live), x, y))
   prove every j in y - 2..y + 3 {
     every i in x - 2..x + 3 { filled(live).at(i, j) == live.at(i, j) }
-  }
-
-  prove every j in y - 2..y + 3 {
-    every i in x - 2..x + 3 { filled(live).level_at(i, j) == live.level_at(i, j) }
   }
 
   prove is_among_full(filled(live), x, y) == is_among_full(live, x, y)

@@ -41,6 +41,7 @@ pub proof fn is_mendable(grid: Grid) {
 pub proof fn fills_no_new_color(live: Grid) {
   claim has_every_color(filled(live)) == has_every_color(live)
 
+  // The argument is the same for each color.
   keeps_color(live, :red)
   keeps_color(live, :green)
   keeps_color(live, :blue)
@@ -55,25 +56,14 @@ proof fn keeps_color(live: Grid, color: Color) {
       every x in 0..live.width {
         color_of(live.pattern, x, y) != color or once.at(x, y) is none
       }
-    } by {
-      sees_no_color(live, x, y, 2, 0)
-      sees_no_color(live, x, y, -2, 0)
-      sees_no_color(live, x, y, 0, 2)
-      sees_no_color(live, x, y, 0, -2)
-      sees_no_color(live, x, y, 1, 1)
-      sees_no_color(live, x, y, -1, -1)
-      sees_no_color(live, x, y, 1, -1)
-      sees_no_color(live, x, y, -1, 1)
     }
 
-    prove not has_color(once, color)
     prove every y in 0..live.height {
       every x in 0..live.width {
         color_of(live.pattern, x, y) != color or filled(live).at(x, y) is none
       }
     } by {
       sees_no_color(once, x, y, 2, 0)
-      sees_no_color(once, x, y, -2, 0)
     }
   }
 }
@@ -87,7 +77,6 @@ proof fn sees_no_color(grid: Grid, x: Int, y: Int, dx: Int, dy: Int) {
   claim if is_own_line and not has_color(grid, color) { not sees(grid, x, y, dx, dy, :full) }
 
   if (dx != 0 or dy != 0) and grid.contains(x + dx, y + dy) {
-    prove if is_own_line { color_of(grid.pattern, x + dx, y + dy) == color }
     sees_no_color(grid, x + dx, y + dy, dx, dy)
   }
 }

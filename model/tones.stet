@@ -28,18 +28,11 @@ pub proof fn same_color(a: Grid, b: Grid, x: Int, y: Int) {
   }
 
   prove identical(tones_at(a, x, y), tones_at(b, x, y))
-  prove rgb_at(a, x, y) == rgb_at(b, x, y) by {
-    unfold rgb_at(a, x, y)
-    unfold rgb_at(b, x, y)
-  }
 }
 
 proof fn same_other_gap(a: Grid, b: Grid, x: Int, y: Int) {
   require have_same_tones(a, b, x, y, 5)
-  claim identical(other_gap_at(a, x, y), other_gap_at(b, x, y)) by {
-    unfold other_gap_at(a, x, y)
-    unfold other_gap_at(b, x, y)
-  }
+  claim identical(other_gap_at(a, x, y), other_gap_at(b, x, y))
 
   prove every j in y - 1..y + 2 {
     every i in x - 1..x + 2 { identical(own_gap_at(a, i, j), own_gap_at(b, i, j)) }
@@ -55,10 +48,7 @@ proof fn same_own_gap(a: Grid, b: Grid, x: Int, y: Int) {
 
   same_survey(a, b, x, y, 1, 0)
   same_survey(a, b, x, y, 0, 1)
-  prove identical(ripple_at(a, x, y), ripple_at(b, x, y)) by {
-    unfold ripple_at(a, x, y)
-    unfold ripple_at(b, x, y)
-  }
+  prove identical(ripple_at(a, x, y), ripple_at(b, x, y)) by { unfold ripple_at(a, x, y) }
 }
 
 proof fn same_survey(a: Grid, b: Grid, x: Int, y: Int, dx: Int, dy: Int) {
@@ -71,26 +61,10 @@ proof fn same_survey(a: Grid, b: Grid, x: Int, y: Int, dx: Int, dy: Int) {
     every i in x - 2..x + 3 {
       identical(line_gap_at(a, i, j, dx, dy), line_gap_at(b, i, j, dx, dy))
     }
-  } by {
-    unfold line_gap_at(a, i, j, dx, dy)
-    unfold line_gap_at(b, i, j, dx, dy)
-  }
-
-  prove identical(roughness_at(a, x, y, dx, dy), roughness_at(b, x, y, dx, dy)) by {
-    unfold roughness_at(a, x, y, dx, dy)
-    unfold roughness_at(b, x, y, dx, dy)
   }
 
   prove every aside in -1..2 {
     (i, j) = (x + aside * dy, y + aside * dx)
     identical(line_bends_at(a, i, j, dx, dy), line_bends_at(b, i, j, dx, dy))
-  } by {
-    unfold line_bends_at(a, x + aside * dy, y + aside * dx, dx, dy)
-    unfold line_bends_at(b, x + aside * dy, y + aside * dx, dx, dy)
-  }
-
-  prove identical(bends_at(a, x, y, dx, dy), bends_at(b, x, y, dx, dy)) by {
-    unfold bends_at(a, x, y, dx, dy)
-    unfold bends_at(b, x, y, dx, dy)
   }
 }

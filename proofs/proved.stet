@@ -31,16 +31,10 @@ proof fn highlight_is_white(live: Grid, area: Crop) {
 
   mended = fully_mended(live)
   fills_highlight(live, area)
-  prove area.width >= 2 and area.height >= 2
   prove every y in area.y..area.y + area.height {
     every x in area.x..area.x + area.width { tone_at(mended, x, y) >= full_tone }
   } by {
-    prove filled(live).is_full(x, y)
     full_has_full_tone(mended, x, y)
-  }
-
-  prove every y in area.y..area.y + area.height {
-    every x in area.x..area.x + area.width { is_white_at(mended, x, y) }
   }
 }
 

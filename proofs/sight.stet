@@ -77,13 +77,8 @@ proof fn fills_once(start: Mended, once: Mended, lit: [Bool], balance: Balance) 
       once.grid(balance).at(x, y) == filled_once(start.grid(balance)).at(x, y)
     }
   } by {
-    if start.find_dead(x, y) is some(index) {
-      dead_sample(start, index, balance)
-      dead_sample(once, index, balance)
-    }
+    if start.find_dead(x, y) is some(index) { dead_sample(once, index, balance) }
   }
-
-  same_samples(once.grid(balance), filled_once(start.grid(balance)))
 }
 
 proof fn fills_twice(start: Mended, once: Mended, after: Mended, picked: [Bool], balance: Balance) {
