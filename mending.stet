@@ -134,7 +134,7 @@ fn Mended.find_dead(self, x: Int, y: Int) -> Size? {
   if @frame.contains(x, y) { @dead.find(u32(x), u32(y)) } else { none }
 }
 
-// Returns a pixel's sample, unless it's outside the frame, or dead and not mended yet. Estimates
+// Returns a pixel's sample, unless it's outside the frame, or dead and not mended yet. Means
 // get all of their samples from here.
 fn Mended.known(self, x: Int, y: Int) -> u16? {
   // A dead pixel never gives its own sample.

@@ -147,13 +147,27 @@ fn Mended.walk(
     decreases 2 + distance_to_edge(@grid(balance), x, y, step.dx, step.dy)
 
     prove @known(x, y) == @grid(balance).at(x, y)
-    if @known(x, y) is some(sample) {
-      return balance.ramp_for(@frame.color_at(u32(x), u32(y))).is_full(sample) == (wanted is :full)
-    }
 
-    if @find_dead(x, y) is some(index) and answers[index] is some(answer) { return answer }
+    // Calling `known` as well would search the list twice.
+    index = @find_dead(x, y) else return @has_brightness(x, y, @frame.row(y)[x], wanted, balance)
+    found = @repairs[index]
+    if found.progress is :mended { return @has_brightness(x, y, found.sample, wanted, balance) }
+    if answers[index] is some(answer) { return answer }
     (x, y) = (x + step.dx, y + step.dy)
   }
 
   false
+}
+
+fn Mended.has_brightness(
+  self,
+  x: Int,
+  y: Int,
+  sample: u16,
+  wanted: Brightness,
+  balance: Balance,
+) -> Bool {
+  require @frame.contains(x, y)
+
+  balance.ramp_for(@frame.color_at(u32(x), u32(y))).is_full(sample) == (wanted is :full)
 }
