@@ -92,26 +92,32 @@ mosaic.covered_columns = 16;  // With 0, `black_level` is used.
 - The columns stay in the frame, and are developed like any others. Sizes, places and the pattern are unchanged, so crop them off yourself.
 - The number may be odd, and as large as the frame's width. A larger one is refused as `too_many_covered_columns`. If every covered pixel is dead, the call is refused as `covered_columns_dead`, and if the level isn't below the white level, as `white_not_above_black`. All three go for an empty crop too.
 
+## Lines and stripes
+- Straight lines, edges and bars along a row or a column come out even, in any two colors, and a few counts of noise don't dot them. A column or a row whose two neighbors share its color comes out in that color. Others may have a fringe, which is the same all the way along.
+- Colored stripes that repeat every two pixels are the exception, since their readings fit either direction. They may be dotted, or in the wrong color. Gray ones stay gray, except near their ends or if they lean by more than about 3 degrees.
+- Smooth gray stripes along a diagonal stay gray, if their level is a sine wave that repeats every four pixels along both rows and columns. That's from 8 pixels inside the frame's edge. Sharper ones, such as one diagonal of ink to three of paper, fit a colored scene too, and may be tinted.
+
 ## Dead pixels
 A dead pixel is given the mean of the two neighbors of its color that lie along the line or edge there, unless it's taken as saturated. NOTES.md has the rules.
 
 - A lone one on or beside a straight line or edge along a row or a column doesn't show, whatever the line's width and color, unless it's taken as saturated. Its five-by-five square has to be inside the frame, with no other dead pixel.
-- Near the frame's edge, among other dead pixels, and at corners and curves, a repair is a best guess.
-- A two-by-two square only counts as saturated if all four of its pixels are at full brightness, live or mended. So a dead pixel beside a highlight's corner, or in a three-by-three glint, may tint live pixels there.
+- Any number of them inside a rectangular highlight, and not on its rim, leave it pure white. It has to be saturated in every color, and have a live pixel of each.
+- Otherwise, near the frame's edge, among other dead pixels, and at corners and curves, a repair is a best guess.
+- A two-by-two square only counts as saturated if all four of its pixels are at full brightness, live or mended. So a dead pixel beside a highlight's corner, or one that's a three-by-three glint's only red or blue pixel, may tint live pixels there.
 
 ## Time and memory
-A 24-megapixel frame with 10,000 dead pixels takes about 45 ms to develop on four cores, and 135 ms on one. A call needs about 450 KB for each core.
+A 24-megapixel frame with 10,000 dead pixels takes about 57 ms to develop on four cores, and 175 ms on one. A call needs about 450 KB for each core.
 
 Finishing needs about 550 KB for each core, and no full-size picture. These times are for the same frame as RGB, and are the best of several runs. RGBA and BGRA take about as long. "By hand" is developing and then a plain C loop on one core, which is in hosts/c/check.c.
 
 | Factor | Four cores | By hand | One core | By hand |
 |-:|-:|-:|-:|-:|
-| 1 | 60 ms | 162 ms | 178 ms | 250 ms |
-| 2 | 65 ms | 130 ms | 182 ms | 218 ms |
-| 4 | 49 ms | 86 ms | 137 ms | 174 ms |
-| 16 | 40 ms | 67 ms | 124 ms | 155 ms |
+| 1 | 64 ms | 176 ms | 191 ms | 291 ms |
+| 2 | 69 ms | 143 ms | 229 ms | 258 ms |
+| 4 | 57 ms | 97 ms | 161 ms | 212 ms |
+| 16 | 54 ms | 78 ms | 145 ms | 194 ms |
 
-A crop only develops the blocks that it covers. With no dead pixels, a finished one of 64 by 64 takes 0.1 ms at a factor of 1, and 2 ms at 16. test/hosts.sh prints such times for your machine.
+A crop only develops the blocks that it covers. With no dead pixels, a finished one of 64 by 64 takes 0.1 ms at a factor of 1, and about 2.5 ms at 16. This machine has AVX-512, and with only AVX2 a call takes about a third longer. test/hosts.sh prints such times for your machine.
 
 Measuring 16 covered columns of a 24-megapixel frame adds about 0.2 ms to a call, even when the frame isn't in the cache. All 6,000 columns add about 6 ms.
 
@@ -119,10 +125,10 @@ Every call mends the whole list of dead pixels, on one core, even for a crop. Th
 
 | Dead pixels in a 24-megapixel frame | Microseconds for each | In all |
 |-|-:|-:|
-| 10,000, scattered | 1.2 | 12 ms |
-| A million, scattered | 1.1 | 1.1 s |
-| A million, in one block | 0.65 | 0.65 s |
-| All but four | 2.1 | 51 s |
+| 10,000, scattered | 1.1 | 11 ms |
+| A million, scattered | 0.95 | 0.95 s |
+| A million, in one block | 0.6 | 0.6 s |
+| All but four | 1.8 | 43 s |
 
 ## What's proved
 These hold for `develop` and `develop_crop`, with any sizes, strides, pattern, levels, gains, dead pixels and covered columns.
@@ -130,6 +136,7 @@ These hold for `develop` and `develop_crop`, with any sizes, strides, pattern, l
 - A crop is exactly that area of the whole picture, wherever it starts.
 - What dead pixels read makes no difference to the picture. Nor does the samples' padding, or the order of the list of dead pixels and its repeats.
 - A two-by-two square of saturated pixels comes out pure white. A live pixel is saturated if it reads the white level or more, or if its gain brings it to 65535. NOTES.md says when a dead one is taken as saturated.
+- A rectangular highlight is pure white however many pixels inside it are dead, if its rim is live, its live pixels are all saturated, and it has a live one of each color. If no pixel outside it is dead, the whole picture is exactly the one that you'd get if those pixels were live and saturated. With covered columns, that's at the same black level.
 - If every live pixel reads the white level or more, the whole picture is white, however many are dead. With covered columns, such a frame is refused.
 - Each dead pixel is mended from live and already mended pixels alone, by the rules in NOTES.md: which neighbors, which mean, and which are taken as saturated. A mean of neighbors is never brighter or darker than all of them.
 - A lone dead pixel on or beside an upright line gets the level that its color has in its column, unless it's taken as saturated. The rest of its five-by-five square has to be live, with no change in any color down any column. The same goes for rows.
@@ -157,7 +164,7 @@ These hold for covered columns, in all four calls.
 - With no covered columns, the black level is the one that you pass, and neither of their two refusals is given.
 
 ### Where the proofs stop
-- **It isn't proved that colors follow edges.** The model has the library's own formulas for the missing colors and for a dead pixel's direction. So the proofs show that those are applied to the right pixels, and not that they make a good picture. The one exception is the lone dead pixel above, on a line with no noise.
+- **It isn't proved that colors follow edges,** that lines aren't dotted, or that stripes stay gray. The model has the library's own formulas for the missing colors and for a dead pixel's direction. So the proofs show that those are applied to the right pixels, and not that they make a good picture. The exceptions are the lone dead pixel above, on a line with no noise, and the dead pixels inside a highlight.
 - A reading's level is proved only to about one part in 65,535, and by the same float subtraction of the black level that the library uses. So the exact reading at which a gain starts to clip is only tested.
 - A matrix's "exact" result and its limit of 16 are worked out in doubles. The proof assumes that a row's positive sum is at least 1e-50, which is true of any 32-bit floats.
 - The built-in curve is proved to end at 255. That it's sRGB is only tested.
@@ -171,15 +178,18 @@ A `pattern` or a `layout` that isn't a known one, and an output that overlaps th
 - That a level is within 0.51 of the exact one, and is 65535 from where its gain clips it.
 - That a pixel keeps its level in the color that it recorded, and that a flat color comes back exactly, even with dead pixels.
 - That gray edges and stripes along rows or columns come back exactly, even in the narrowest frames, if their levels are exactly gray and no pixel is dead. With rounded or noisy readings and gains of 1 to 4, their false color stays in proportion to the noise.
+- That lines in any two colors along rows or columns are even, and have their true color where their neighbors share it, to within 2 in each finished byte. With 3 counts of noise, that's tested of the means of a line's even and odd pixels, for readings 50 counts or more above black.
+- That gray sine waves along a diagonal, with a period of four, stay gray to within 2 in each byte, with gains up to 2.4. So do the finest gray stripes as they fade, or lean by 3 degrees.
 - That slanted gray edges have under a third of the error of plain averaging.
 - That the whole picture is unchanged by a lone dead pixel on a line along a row or a column, even with other dead pixels just outside its square. The proof is for that pixel's level. This leaves out a dead pixel in the covered columns, since listing it may move the black level.
 - That 3 counts of noise don't turn a repair across a line along a row, a column or a diagonal, with gains of 1 to 4, if the line differs from its ground by 200 counts or more.
 - That a frame that the gains blew out is white however many pixels are dead. The proof is for one that the sensor clipped.
-- That up to three dead pixels inside a highlight of at least 4 by 4, and not on its rim, change nothing in the picture. Four can leave a spot near its corner.
+- That dead pixels inside a highlight change nothing if they're on the frame's edge, or if others are dead outside a highlight that reads the white level.
+- That a bright yellow with a dead cluster stays yellow, and that white doesn't spread along dead columns or rows that cross a highlight.
 - That each of the 65,536 levels gets the nearest sRGB byte.
 - That finishing 24 megapixels on four threads fits in 4 MB.
 
-All of the test scenes are synthetic, and none checks that a colored edge or line comes back in its true color. In some colors, a line that's three pixels wide comes out dotted, and so do fine stripes. REVIEWS.md has examples.
+All of the test scenes are synthetic, and none checks the color of a slanted colored edge, or of a line's fringe. REVIEWS.md lists some known gaps. The bugs that it reports, and its spot inside a highlight, no longer occur.
 
 Tests also compare the library bit for bit with a plain version that runs (plain.tests), on padded frames, crops and dead pixels together, and with covered columns. A finished picture has to match it exactly with the identity matrix, and to within a level with any other. test/hosts.sh runs the sample caller and hosts/c/check.c, which tests the optimized library on 24-megapixel frames, from several threads at once.
 
@@ -189,12 +199,14 @@ Tests also compare the library bit for bit with a plain version that runs (plain
 | demosaic.stet, problem.stet | What C calls, and why a call may be refused |
 | frame.stet | The sensor's grid and pattern |
 | dead_list.stet, mending.stet, direction.stet | Finding dead pixels, and mending them along lines and edges |
+| sight.stet | Filling in the dead pixels that are inside highlights |
 | balance.stet, tone.stet | The black level and the gains, and the scale that colors are interpolated on |
 | covered.stet | Measuring the black level in the covered columns |
-| interpolation.stet, highlights.stet | The missing colors, and blown highlights |
+| interpolation.stet, ripple.stet, highlights.stet | The missing colors, fine diagonal stripes, and blown highlights |
 | picture.stet, tile.stet, plane.stet | Cutting the work into tiles, and their layout in memory |
 | finished_picture.stet, finisher.stet | Finishing each tile as it's developed, and the layouts |
 | shrink.stet, matrix.stet, curve.stet | The means of blocks, the color matrix and the curve |
-| proved.stet | The spec's three rules, as claims about whole calls, and the rules for a dead pixel on a line, for finished pictures and for covered columns |
+| proved.stet | The spec's three rules, as claims about whole calls, and the rules for dead pixels on a line or in a highlight, for finished pictures and for covered columns |
+| scenes.tests | Tests that compare finished pictures with the scenes that they were shot from |
 | model/ | What the claims compare the library with. It's never built |
 | proofs/ | Lemmas, and the searches that the prover saved |

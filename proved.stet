@@ -1,6 +1,6 @@
-// The three rules in SPEC.md, as claims about the calls that C makes, the rule for a dead pixel on
-// a line, and the rules for finished pictures and covered columns. Nothing calls these functions,
-// and they aren't in the built library.
+// The three rules in SPEC.md, as claims about the calls that C makes, the rules for dead pixels on
+// a line or in a highlight, and the rules for finished pictures and covered columns. Nothing calls
+// these functions, and they aren't in the built library.
 //
 // Each says what a call gives if it succeeds. demosaic.stet claims just when that is.
 
