@@ -243,6 +243,20 @@ test "three counts of noise put no dots in lines of any two colors" (seed: u16) 
   }
 }
 
+// Noise takes its green in and out of full brightness, and the gains clip its red and blue.
+const barely_white = Surface { readings: [2300, 4095, 2800], bytes: [255, 255, 255] }
+
+test "noise doesn't speckle the edge of a white that's only just saturated" (seed: u16) {
+  (is_upright, edge) = (each(true, false), each(11, 12))
+  lines = Camera { jitter: 3, seed }.shoot_lines(is_upright, at => if at < edge {
+    ochre
+  } else {
+    barely_white
+  })
+
+  for a in lines[edge] { expect lines[edge].all(b => distance(a, b) <= 5) }
+}
+
 const twill = [ink, mid_gray, paper, mid_gray]
 
 test "smooth gray stripes along a diagonal stay gray, at full size and shrunk" {
