@@ -27,7 +27,7 @@ None.
 - Listing a covered pixel as dead takes it out of the mean, which may move the black level. Rule 7 is about its repair, at the level that's measured.
 - If the smallest gain is below 1, all three are divided by it, so gains can't darken a picture. A gain of 0 or less is refused.
 - A developed picture is linear 16-bit RGB, with no color matrix and no gamma. A finished one is made from exactly that, by shrinking, the matrix, the curve and the layout, in that order.
-- A pixel is at full brightness if its own color comes to 65535 after the black level and the gains. An area counts as saturated where a two-by-two square of pixels, live or mended, is all at full brightness. All four come out white.
+- A pixel is at full brightness if its own color comes to 65535 after the black level and the gains. An area counts as saturated where a two-by-two square of pixels, live or mended, is all at full brightness. All four come out white. A square that's nearly that bright loses its fringe gradually, so noise doesn't speckle a highlight's rim.
 - Where nine or more columns or rows take turns in two colors, the readings fit either direction. The frame's mirror image counts toward the nine. Such stripes are taken to run whichever way gives much less color, so gray ones stay gray, with any gains and with noise. Colored ones may come out dotted, or in the wrong color.
 - Gray stripes that fine stay gray as they fade, or lean by up to about 3 degrees. They may be colored within six pixels of their ends, or if they lean further, since those readings look like colored lines that run the other way.
 - Gray stripes along either diagonal stay gray, to within 2 in each finished byte, if their level is a sine wave that repeats every four pixels along both rows and columns. That's for any pattern, wherever the wave starts, 8 pixels or more from the frame's edge, unless it's so dark and the gains so high that rounding the readings tints it. Sharper ones, such as one diagonal of ink to three of paper, fit a colored scene too, and may be tinted. So may fine slanted stripes of another spacing.

@@ -178,7 +178,7 @@ A `pattern` or a `layout` that isn't a known one, and an output that overlaps th
 - That a level is within 0.51 of the exact one, and is 65535 from where its gain clips it.
 - That a pixel keeps its level in the color that it recorded, and that a flat color comes back exactly, even with dead pixels.
 - That gray edges and stripes along rows or columns come back exactly, even in the narrowest frames, if their levels are exactly gray and no pixel is dead. With rounded or noisy readings and gains of 1 to 4, their false color stays in proportion to the noise.
-- That lines in any two colors along rows or columns are even, and have their true color where their neighbors share it, to within 2 in each finished byte. With 3 counts of noise, that's tested of the means of a line's even and odd pixels, for readings 50 counts or more above black.
+- That lines in any two colors along rows or columns are even, and have their true color where their neighbors share it, to within 2 in each finished byte. With 3 counts of noise, that's tested of the means of a line's even and odd pixels, for readings 50 counts or more above black. Nor does that noise speckle the edge of a white that's only just saturated.
 - That gray sine waves along a diagonal, with a period of four, stay gray to within 2 in each byte, with gains up to 2.4. So do the finest gray stripes as they fade, or lean by 3 degrees.
 - That slanted gray edges have under a third of the error of plain averaging.
 - That the whole picture is unchanged by a lone dead pixel on a line along a row or a column, even with other dead pixels just outside its square. The proof is for that pixel's level. This leaves out a dead pixel in the covered columns, since listing it may move the black level.

@@ -1,5 +1,5 @@
-// Finds the pixels of blown highlights, which are painted pure white. Estimates alone would let the
-// colors around a highlight tint its rim.
+// Keeps blown highlights pure white. Estimates alone would let the colors around a highlight tint
+// its rim.
 
 import ./plane { Plane, Spot }
 import ./tone { full_tone, larger, smaller }
@@ -20,9 +20,18 @@ spec fn is_full_square(tones: Plane, spot: Spot, dx: Int, dy: Int) -> Bool {
     and tones[spot.near(dx, dy)] == full_tone
 }
 
-// The same test, in a form that's quick as vector code.
-pub inline fn is_blown(tones: Plane, spot: Spot) -> Bool {
-  larger(best_square(tones, spot, -1), best_square(tones, spot, 1)) >= full_tone
+// This is steep enough to leave all but the brightest squares alone, and gentle enough that a few
+// counts of noise move a color by about one byte.
+const fall_off: F32 = 4.0
+
+// The least tone that a pixel may have in any color. It's full in a full square, and falls away as
+// the brightest square dims, so noise can't switch the rim of a highlight between white and a
+// fringe. It's never above that square's own tones, so it leaves flat colors and grays as they are.
+pub inline fn least_tone(tones: Plane, spot: Spot) -> F32 {
+  claim if is_in_full_square(tones, spot) { result >= full_tone }
+
+  dimmest = larger(best_square(tones, spot, -1), best_square(tones, spot, 1))
+  full_tone - fall_off * (full_tone - dimmest)
 }
 
 // Returns the dimmest tone of the brighter square on a spot's left (-1) or on its right (1).

@@ -10,12 +10,12 @@ part proofs/interpolation
 import cpu/simd512
 import ./model/colors {
   line_gap_at, other_gap_at, own_gap_at, rgb_at, roughness_at, smooth_gap_at, tone_at, tones_at,
-  is_white_at, ripple_at, bends_at, line_bends_at, upright_at,
+  least_tone_at, ripple_at, bends_at, line_bends_at, upright_at,
 }
 import ./model/window { Window }
 import ./ripple { ripple_correction }
 import ./tone { larger, to_level }
-import ./highlights { is_blown, is_in_full_square }
+import ./highlights { is_in_full_square, least_tone }
 import ./plane {
   Bit, CellRows, Plane, Site, Spot, blank, blue_site, cells_across, green_beside_blue,
   green_beside_red, max_cells_down, red_site, index_of, value_at, run_index, run_end,
@@ -332,7 +332,7 @@ inline fn Planes.color(self, spot: Spot) -> (u16, u16, u16) {
   }
 
   (red, blue) = if spot.site.y == 0 { (in_row, out_of_row) } else { (out_of_row, in_row) }
-  is_white = is_blown(@tones, spot)
+  least = least_tone(@tones, spot)
   prove every window: Window {
     (x, y) = (window.left + spot.column(), window.top + spot.row())
     if @paints(window, spot) { identical((red, green, blue), tones_at(window.grid, x, y)) }
@@ -342,14 +342,10 @@ inline fn Planes.color(self, spot: Spot) -> (u16, u16, u16) {
 
   prove every window: Window {
     (x, y) = (window.left + spot.column(), window.top + spot.row())
-    if @paints(window, spot) { is_white == is_white_at(window.grid, x, y) }
+    if @paints(window, spot) { identical(least, least_tone_at(window.grid, x, y)) }
   }
 
-  (output(red, is_white), output(green, is_white), output(blue, is_white))
-}
-
-inline fn output(tone: F32, is_white: Bool) -> u16 {
-  if is_white { 65_535 } else { to_level(tone) }
+  (to_level(larger(red, least)), to_level(larger(green, least)), to_level(larger(blue, least)))
 }
 
 // These two return the color that the spot's row records besides green, then green, then the third.

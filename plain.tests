@@ -280,12 +280,16 @@ fn ripple(tones: Grid, x: Int, y: Int) -> F32 {
 
 fn lifted(mean: F32, deviation: F32) -> F32 { (mean * mean + deviation * deviation).sqrt() - mean }
 
-fn is_in_full_square(tones: Grid, x: Int, y: Int) -> Bool {
-  [(x - 1, y - 1), (x, y - 1), (x - 1, y), (x, y)].any(
-    ((left, top)) => [0, 1, 2, 3].all(
-      k => tones.at(left + k % 2, top + k / 2) == F32(65_535).sqrt()
-    )
-  )
+// The dimmest tone of the brightest two-by-two square that a pixel is in.
+fn brightest_square(tones: Grid, x: Int, y: Int) -> F32 {
+  var brightest: F32 = 0.0
+  for (left, top) in [(x - 1, y - 1), (x, y - 1), (x - 1, y), (x, y)] {
+    var dimmest = F32.max_value()
+    for k in 0..4 { dimmest = min(dimmest, tones.at(left + k % 2, top + k / 2)) }
+    brightest = max(brightest, dimmest)
+  }
+
+  brightest
 }
 
 // The mean of the live readings in the covered columns, or the level that was passed if no column
@@ -341,10 +345,10 @@ pub fn develop(given: Mosaic) -> List<u16> {
   var out = List<u16>()
   for y in 0..Int(mosaic.height) {
     for x in 0..Int(mosaic.width) {
+      full = F32(65_535).sqrt()
+      least = full - 4.0 * (full - brightest_square(tones, x, y))
       for wanted in "rgb".bytes {
-        value = if is_in_full_square(tones, x, y) {
-          256.0
-        } else if wanted == letter(mosaic, x, y) {
+        estimate = if wanted == letter(mosaic, x, y) {
           tones.at(x, y)
         } else if wanted == 'g' {
           green.at(x, y)
@@ -367,6 +371,7 @@ pub fn develop(given: Mosaic) -> List<u16> {
             - mix(beside, above, (upright.pair(x, y, 1, 0) + upright.pair(x, y, 0, 1)) / 2.0)
         }
 
+        value = max(estimate, least)
         out.push(if value < 0.0 { 0 } else { u16((value * value + 0.5).to_int_clamped(0, 65_535)) })
       }
     }

@@ -189,7 +189,7 @@ spec fn other_gap_between(grid: Grid, x: Int, y: Int, dx: Int, dy: Int) -> F32 {
   mean(other_gap_at(grid, x - dx, y - dy), other_gap_at(grid, x + dx, y + dy))
 }
 
-// The red, green and blue tones of a pixel that isn't in a highlight.
+// The red, green and blue tones of a pixel, before any highlight brightens them.
 pub spec fn tones_at(grid: Grid, x: Int, y: Int) -> (F32, F32, F32) {
   (own, green) = (tone_at(grid, x, y), green_at(grid, x, y))
   if color_of(grid.pattern, x, y) is :red { return (own, green, green - other_gap_at(grid, x, y)) }
@@ -220,10 +220,27 @@ pub spec fn is_white_at(grid: Grid, x: Int, y: Int) -> Bool {
     or is_full_square_at(grid, x, y)
 }
 
+spec fn dimmest_at(grid: Grid, x: Int, y: Int, dx: Int, dy: Int) -> F32 {
+  in_row = smaller(tone_at(grid, x + dx, y), tone_at(grid, x, y))
+  smaller(tone_at(grid, x + dx, y + dy), smaller(tone_at(grid, x, y + dy), in_row))
+}
+
+pub spec fn least_tone_at(grid: Grid, x: Int, y: Int) -> F32 {
+  opaque
+
+  claim if is_white_at(grid, x, y) { result >= full_tone }
+
+  left = larger(dimmest_at(grid, x, y, -1, -1), dimmest_at(grid, x, y, -1, 1))
+  right = larger(dimmest_at(grid, x, y, 1, -1), dimmest_at(grid, x, y, 1, 1))
+  full_tone - 4.0 * (full_tone - larger(left, right))
+}
+
 pub spec fn rgb_at(grid: Grid, x: Int, y: Int) -> (u16, u16, u16) {
   opaque
 
-  if is_white_at(grid, x, y) { return (65_535, 65_535, 65_535) }
+  claim if is_white_at(grid, x, y) { result == (65_535, 65_535, 65_535) }
+
   (red, green, blue) = tones_at(grid, x, y)
-  (to_level(red), to_level(green), to_level(blue))
+  least = least_tone_at(grid, x, y)
+  (to_level(larger(red, least)), to_level(larger(green, least)), to_level(larger(blue, least)))
 }

@@ -1,8 +1,8 @@
 // Why a pixel's color depends on nothing but the pattern and the tones around it.
 
 import ./colors {
-  line_bends_at, line_gap_at, other_gap_at, own_gap_at, rgb_at, ripple_at, roughness_at,
-  smooth_gap_at, tone_at, tones_at, bends_at, upright_at,
+  least_tone_at, line_bends_at, line_gap_at, other_gap_at, own_gap_at, rgb_at, ripple_at,
+  roughness_at, smooth_gap_at, tone_at, tones_at, bends_at, upright_at,
 }
 import ./grid { Grid }
 
@@ -28,6 +28,9 @@ pub proof fn same_color(a: Grid, b: Grid, x: Int, y: Int) {
   }
 
   prove identical(tones_at(a, x, y), tones_at(b, x, y))
+  prove identical(least_tone_at(a, x, y), least_tone_at(b, x, y)) by {
+    unfold least_tone_at(a, x, y)
+  }
 }
 
 proof fn same_other_gap(a: Grid, b: Grid, x: Int, y: Int) {
