@@ -1,7 +1,6 @@
 // Compares finished pictures with the scenes that they were shot from. Unlike the plain version and
 // the model, a scene shares none of the library's rules.
 
-import arrays
 import math { pi }
 import random
 import ./balance { Gains }
@@ -22,6 +21,8 @@ const light_gray = Surface { readings: [1929, 3601, 2347], bytes: [240, 240, 240
 const sky = Surface { readings: [1244, 2651, 2155], bytes: [190, 207, 230] }
 const ochre = Surface { readings: [1244, 1263, 307], bytes: [190, 140, 40] }
 const yellow = Surface { readings: [1929, 3601, 307], bytes: [240, 240, 40] }
+
+fn for_each_color<T>(value: fn(Int) -> T) -> [T; 3] { [value(0), value(1), value(2)] }
 
 data Camera {
   width: Int = 24,
@@ -144,7 +145,7 @@ test "three counts of noise don't dot the sky between bars, or the ochre line" (
 
 // A color of any brightness, which may be black or clipped in some of its readings.
 fn any_readings(edit rng: random.Rng, least: Int) -> [Int; 3] {
-  arrays.map([2300, 4200, 2800], most => (least - 200 + rng.below(most)).clamp(least, 4095))
+  for_each_color(color => (least - 200 + rng.below([2300, 4200, 2800][color])).clamp(least, 4095))
 }
 
 // Two colors that are unrelated, or alike, or the same in some of their readings.
@@ -159,7 +160,7 @@ fn any_two_surfaces(edit rng: random.Rng, camera: Camera, least: Int) -> [Surfac
     }
   }
 
-  arrays.map([first, second], readings => camera.surface(readings))
+  [camera.surface(first), camera.surface(second)]
 }
 
 // A flat area shows what color some readings are.
@@ -171,7 +172,7 @@ fn Camera.surface(self, readings: [Int; 3]) -> Surface {
 }
 
 fn any_camera(edit rng: random.Rng, width: Int, height: Int) -> Camera {
-  gains = arrays.map([15, 3, 15], spread => 1.0 + F32(rng.below(spread)) / 10.0)
+  gains = [15, 3, 15].map(spread => 1.0 + F32(rng.below(spread)) / 10.0)
   Camera {
     width,
     height,
@@ -219,7 +220,7 @@ test "lines in any two colors are even, and true where their neighbors match the
 // The mean of a line's even pixels, or of its odd ones.
 fn mean_of_alternate(line: [List<u8>], first: Int) -> [u8; 3] {
   pairs = line.size / 2
-  arrays.map([0, 1, 2], color => {
+  for_each_color(color => {
     u8((line.chunks(2).map(pair => Int(pair[first][color])).sum() + pairs / 2) / pairs)
   })
 }
@@ -278,7 +279,8 @@ test "smooth gray stripes along a diagonal stay gray, at full size and shrunk" {
 
 // A gray whose level is this share of full brightness, with its byte by sRGB's formula.
 fn Camera.gray(self, share: F64) -> Surface {
-  readings = arrays.map([@gains.red, @gains.green, @gains.blue], gain => {
+  readings = for_each_color(color => {
+    gain = [@gains.red, @gains.green, @gains.blue][color]
     256 + ((share * 3839.0 / F64(gain)).round().to_int() else panic("it's finite"))
   })
 
