@@ -28,9 +28,7 @@ pub proof fn same_color(a: Grid, b: Grid, x: Int, y: Int) {
   }
 
   prove identical(tones_at(a, x, y), tones_at(b, x, y))
-  prove identical(least_tone_at(a, x, y), least_tone_at(b, x, y)) by {
-    unfold least_tone_at(a, x, y)
-  }
+  prove identical(least_tone_at(a, x, y), least_tone_at(b, x, y))
 }
 
 proof fn same_other_gap(a: Grid, b: Grid, x: Int, y: Int) {
