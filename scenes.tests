@@ -1,7 +1,7 @@
 // Compares finished pictures with the scenes that they were shot from. Unlike the plain version and
 // the model, a scene shares none of the library's rules.
 
-import math { pi }
+import math { pi, tau }
 import random
 import ./balance { Gains }
 import ./dead_list { Pixel }
@@ -307,7 +307,7 @@ test "any gray wave that repeats every four pixels along a diagonal stays gray" 
       for x in 8..camera.width - 8 {
         pixel = picture.at(x, y)
         expect distance(pixel, wave[(x + slope * y).floor_mod(4)].bytes) <= 2
-        expect distance(pixel, [pixel[1], pixel[2], pixel[0]]) <= 2
+        expect tint(pixel) <= 2
       }
     }
   }
@@ -329,6 +329,75 @@ test "the finest gray stripes stay gray as they fade, or lean by a few degrees" 
       expect distance(picture.at(x, y), grays[y * 24 + x].bytes) <= 2
     }
   }
+}
+
+// Gray stripes whose share of full brightness is a cosine. It goes through `across` cycles for each
+// column and `down` for each row, from `start` cycles at the frame's top left pixel.
+data Wave { across: F64, down: F64, mean: F64 = 0.35, swing: F64 = 0.15, start: F64 = 0.0 }
+
+fn Camera.shoot_wave(self, wave: Wave) -> List<u16> {
+  @shoot((x, y) => {
+    cycles = wave.start + wave.across * F64(x) + wave.down * F64(y)
+    @gray(wave.mean + wave.swing * (tau * cycles).cos()).readings
+  })
+}
+
+// How far apart a pixel's highest and lowest bytes are.
+fn tint(pixel: [u8]) -> Int { distance(pixel, [pixel[1], pixel[2], pixel[0]]) }
+
+// The strongest tint that's 8 pixels or more from the frame's edge.
+fn Camera.worst_tint(self, wave: Wave) -> Int {
+  samples = @shoot_wave(wave)
+  picture = finished(@mosaic(samples))
+  var worst = 0
+  for y in 8..@height - 8 {
+    for x in 8..@width - 8 { worst = max(worst, tint(picture.at(x, y))) }
+  }
+
+  worst
+}
+
+const wide_camera = Camera { width: 32, height: 32 }
+
+// It repeats every 2.3 pixels, and leans by 16 degrees.
+const weave = Wave { across: 0.42, down: 0.12 }
+
+test "a fine gray weave that leans keeps its levels" {
+  samples = wide_camera.shoot_wave(weave)
+  expect samples[..4] == [1216, 1095, 1082, 1563]
+
+  picture = finished(wide_camera.mosaic(samples))
+  expect distance(picture.at(16, 16), [138; 3]) <= 10
+  expect distance(picture.at(16, 18), [181; 3]) <= 10
+}
+
+test "it stays gray whichever way it leans, in any pattern" {
+  (across, down) = each((0.42, 0.12), (0.42, -0.12), (0.12, 0.42), (-0.12, 0.42))
+  camera = Camera { ..wide_camera, pattern: each(Pattern.all) }
+  expect camera.worst_tint(Wave { across, down }) <= 10
+}
+
+test "it stays gray if it leans by 28 degrees, or is faint" {
+  wave = each(Wave { across: 0.38, down: 0.2 }, Wave { ..weave, swing: 0.05 })
+  expect wide_camera.worst_tint(wave) <= 10
+}
+
+test "three counts of noise put no bands in it" (seed: u16) {
+  expect Camera { ..wide_camera, jitter: 3, seed }.worst_tint(weave) <= 10
+}
+
+test "it has no bands once it's shrunk" {
+  samples = wide_camera.shoot_wave(weave)
+  var shrunk = List.filled(48, u8(0))
+  crop = Crop { x: 2, y: 2, width: 4, height: 4 }
+  finish_crop(wide_camera.mosaic(samples), shrunk_by(4), crop, edit shrunk, 12)
+  for pixel in shrunk.chunks(3) { expect tint(pixel) <= 5 }
+}
+
+test "the sky between two bars keeps its color in a frame of that size" (seed: u16) {
+  expect_color(wide_camera.shoot_lines(true, two_bars)[9], sky)
+  noisy = Camera { ..wide_camera, jitter: 3, seed }
+  expect_color(noisy.shoot_lines(true, two_bars)[9], sky, tolerance: 5)
 }
 
 // The pixels where some rows cross the columns with the same numbers.
