@@ -394,6 +394,45 @@ test "it has no bands once it's shrunk" {
   for pixel in shrunk.chunks(3) { expect tint(pixel) <= 5 }
 }
 
+// A wave between two shares of full brightness, which repeats every 2.25 to 8 pixels and runs
+// within 30 degrees of a row or a column. Many are as fine as that, or lean as far.
+fn any_leaning_wave(edit rng: random.Rng, low: F64, high: F64) -> Wave {
+  period = 2.25 + [0.0, 0.35, 1.75, 5.75][rng.below(4)] * rng.float()
+  degrees = min(30.0, 36.0 * rng.float()) * [1.0, -1.0][rng.below(2)]
+  angle = (degrees + [0.0, 90.0][rng.below(2)]).to_radians()
+  Wave {
+    across: angle.cos() / period,
+    down: angle.sin() / period,
+    mean: (low + high) / 2.0,
+    swing: (high - low) / 2.0,
+    start: rng.float(),
+  }
+}
+
+fn any_wide_camera(edit rng: random.Rng, jitter: Int) -> Camera {
+  Camera { ..wide_camera, pattern: Pattern.all[rng.below(4)], jitter, seed: rng.below(1 << 32) }
+}
+
+test "any fine gray wave stays gray as it leans, with or without noise" (seed: u16) {
+  var rng = random.new(seed)
+  for jitter in [0, 3] {
+    camera = any_wide_camera(edit rng, jitter)
+    (a, b) = (0.2 + 0.3 * rng.float(), 0.2 + 0.3 * rng.float())
+    expect camera.worst_tint(any_leaning_wave(edit rng, min(a, b), max(a, b))) <= 10
+    expect camera.worst_tint(any_leaning_wave(edit rng, 0.2, 0.5)) <= 10
+  }
+}
+
+// A strong wave's tones have harmonics that are too fine for the sensor, so some tint is left. Each
+// limit is the worst that the library gave when it judged directions by their gaps alone.
+test "a stronger one has no more tint than its strength accounts for" (seed: u16) {
+  var rng = random.new(seed)
+  for (low, high, limit) in [(0.1, 0.7, 26), (0.05, 0.95, 50), (0.0, 1.0, 87)] {
+    camera = any_wide_camera(edit rng, 3 * rng.below(2))
+    expect camera.worst_tint(any_leaning_wave(edit rng, low, high)) <= limit
+  }
+}
+
 test "the sky between two bars keeps its color in a frame of that size" (seed: u16) {
   expect_color(wide_camera.shoot_lines(true, two_bars)[9], sky)
   noisy = Camera { ..wide_camera, jitter: 3, seed }
