@@ -439,6 +439,35 @@ test "the sky between two bars keeps its color in a frame of that size" (seed: u
   expect_color(noisy.shoot_lines(true, two_bars)[9], sky, tolerance: 5)
 }
 
+// Only the tones' bends tell which way it runs, so a cure for fine gray stripes may harm it. Its
+// bars' fringes make a pixel's mean error up to about 10, and dots would make it over 30.
+test "a railing that leans isn't dotted" {
+  (slope, is_upright) = (each(0.04, -0.1, 0.2, -0.3, 0.4), each(true, false))
+  camera = Camera { ..wide_camera, pattern: each(Pattern.all) }
+
+  // A pixel may have any number of eighths of a bar in it.
+  shades = List.filled_by(9, eighths => {
+    camera.surface(for_each_color(color => {
+      (eighths * ink.readings[color] + (8 - eighths) * sky.readings[color]) / 8
+    }))
+  })
+
+  scene = List.filled_by(32 * 32, i => {
+    (across, along) = if is_upright { (i % 32, i / 32) } else { (i / 32, i % 32) }
+    start = 8 * across + Int((8.0 * slope * F64(along)).round())
+    shades[List.filled_by(8, k => (start + k).floor_mod(32)).count(at => at < 8)]
+  })
+
+  samples = camera.shoot((x, y) => scene[y * 32 + x].readings)
+  picture = finished(camera.mosaic(samples))
+  var total = 0
+  for y in 8..24 {
+    for x in 8..24 { total += distance(picture.at(x, y), scene[y * 32 + x].bytes) }
+  }
+
+  expect total <= 11 * 256
+}
+
 // The pixels where some rows cross the columns with the same numbers.
 fn crossings(lines: [u32]) -> List<Pixel> { lines.flat_map(y => lines.map(x => Pixel { x, y })) }
 
