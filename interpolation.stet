@@ -10,7 +10,7 @@ part proofs/interpolation
 import cpu/simd512
 import ./model/colors {
   line_gap_at, other_gap_at, own_gap_at, rgb_at, roughness_at, smooth_gap_at, tone_at, tones_at,
-  least_tone_at, ripple_at, bends_at, line_bends_at, upright_at,
+  least_tone_at, ripple_at, bends_at, line_bends_at, upright_at, color_near_at,
 }
 import ./model/window { Window }
 import ./ripple { ripple_correction }
@@ -151,12 +151,13 @@ inline fn Planes.weigh_lines(self, spot: Spot) -> (F32, F32) {
 }
 
 // What the pixels about a spot say for its row, or for its column.
-data Survey { gap: F32, roughness: F32, bends: Bends }
+data Survey { gap: F32, roughness: F32, color: F32, bends: Bends }
 
 inline fn survey(tones: Plane, gaps: Plane, spot: Spot, dx: Int, dy: Int) -> Survey {
   Survey {
     gap: (mean_of_pair(gaps, spot, dx, dy) + gaps[spot.here()]) * 0.5,
     roughness: roughness(gaps, spot, dx, dy),
+    color: color_near(gaps, spot),
     bends: bends(tones, spot, dx, dy),
   }
 }
@@ -168,7 +169,15 @@ inline fn Survey.doubt_beside(self, rival: Survey) -> F32 {
 // A direction crosses the lines if the tones bend much more along it than along the other. Noise
 // and diagonal edges bend them about as much in both, so they add nothing here.
 inline fn Survey.crossing(self, rival: Survey) -> F32 {
-  3.0 * larger(@bends.total - 1.5 * rival.bends.total, 0.0)
+  3.0 * larger(@bends.total - 1.5 * rival.bends.total - @excused_bends(rival), 0.0)
+}
+
+// Bends compare pixels that are two apart, so they miss most of a wave that nearly repeats every
+// two. If such stripes lean, the tones bend more along them than across. But gray ones leave the
+// gaps along them smooth and near 0, and those across them rough, and that excuses the bends.
+// Nothing is excused across straight lines of any color, since the gaps along those aren't rough.
+inline fn Survey.excused_bends(self, rival: Survey) -> F32 {
+  5.0 * larger(rival.roughness - @roughness - 1.5 * @color, 0.0)
 }
 
 // This is enough that clean gray stripes are left with under half a level of color, however faint,
@@ -231,6 +240,15 @@ inline fn line_roughness(gaps: Plane, spot: Spot, x: Int, y: Int, dx: Int, dy: I
   (gaps[spot.near(x - 2 * dx, y - 2 * dy)] - middle).abs()
     + (gaps[spot.near(x - dx, y - dy)] - gaps[spot.near(x + dx, y + dy)]).abs()
     + (gaps[spot.near(x + 2 * dx, y + 2 * dy)] - middle).abs()
+}
+
+// Adds up how far the gaps are from gray, over the three-by-three pixels about a spot.
+inline fn color_near(gaps: Plane, spot: Spot) -> F32 {
+  row_color(gaps, spot, -1) + row_color(gaps, spot, 0) + row_color(gaps, spot, 1)
+}
+
+inline fn row_color(gaps: Plane, spot: Spot, y: Int) -> F32 {
+  gaps[spot.near(-1, y)].abs() + gaps[spot.near(0, y)].abs() + gaps[spot.near(1, y)].abs()
 }
 
 // A red pixel's nearest blue ones are on its diagonals, and so are a blue pixel's nearest red ones.

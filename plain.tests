@@ -214,6 +214,17 @@ fn roughness(gaps: Grid, x: Int, y: Int, dx: Int, dy: Int) -> F32 {
   total
 }
 
+fn color_near(gaps: Grid, x: Int, y: Int) -> F32 {
+  var total: F32 = 0.0
+  for j in y - 1..=y + 1 {
+    var row: F32 = 0.0
+    for i in x - 1..=x + 1 { row += gaps.at(i, j).abs() }
+    total += row
+  }
+
+  total
+}
+
 fn share(a: F32, b: F32) -> F32 { a / (a + b) }
 
 fn squared(rough: F32) -> F32 { rough * rough + 1.0 / 65_536.0 }
@@ -243,12 +254,12 @@ fn bends(tones: Grid, x: Int, y: Int, dx: Int, dy: Int) -> (F32, F32) {
 fn doubt(tones: Grid, gaps: Grid, crossing: Grid, x: Int, y: Int, dx: Int, dy: Int) -> F32 {
   (along, _) = bends(tones, x, y, dx, dy)
   (across, sharpest) = bends(tones, x, y, dy, dx)
+  (rough, rough_across) = (roughness(gaps, x, y, dx, dy), roughness(crossing, x, y, dy, dx))
+  excused = 5.0 * max(rough_across - rough - 1.5 * color_near(gaps, x, y), 0.0)
   excess = smoothed(gaps, x, y, dx, dy).abs()
     - 2.0 * smoothed(crossing, x, y, dy, dx).abs()
-    - max(roughness(crossing, x, y, dy, dx), 1.4 * sharpest)
-  squared(
-    roughness(gaps, x, y, dx, dy) + 3.0 * max(along - 1.5 * across, 0.0) + 128.0 * max(excess, 0.0)
-  )
+    - max(rough_across, 1.4 * sharpest)
+  squared(rough + 3.0 * max(along - 1.5 * across - excused, 0.0) + 128.0 * max(excess, 0.0))
 }
 
 fn mix(a: F32, b: F32, part: F32) -> F32 { a + (b - a) * part }

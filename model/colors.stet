@@ -73,6 +73,20 @@ pub spec fn smooth_gap_at(grid: Grid, x: Int, y: Int, dx: Int, dy: Int) -> F32 {
   mean(beside, line_gap_at(grid, x, y, dx, dy))
 }
 
+spec fn row_color_at(grid: Grid, x: Int, y: Int, dx: Int, dy: Int) -> F32 {
+  line_gap_at(grid, x - 1, y, dx, dy).abs()
+    + line_gap_at(grid, x, y, dx, dy).abs()
+    + line_gap_at(grid, x + 1, y, dx, dy).abs()
+}
+
+pub spec fn color_near_at(grid: Grid, x: Int, y: Int, dx: Int, dy: Int) -> F32 {
+  opaque
+
+  row_color_at(grid, x, y - 1, dx, dy)
+    + row_color_at(grid, x, y, dx, dy)
+    + row_color_at(grid, x, y + 1, dx, dy)
+}
+
 spec fn larger(a: F32, b: F32) -> F32 {
   if a > b { a } else { b }
 }
@@ -104,7 +118,10 @@ pub spec fn bends_at(grid: Grid, x: Int, y: Int, dx: Int, dy: Int) -> (F32, F32)
 
 spec fn doubt_at(grid: Grid, x: Int, y: Int, dx: Int, dy: Int) -> F32 {
   (along, across) = (bends_at(grid, x, y, dx, dy), bends_at(grid, x, y, dy, dx))
-  crossing = along.0 - 1.5 * across.0
+  excuse = roughness_at(grid, x, y, dy, dx)
+    - roughness_at(grid, x, y, dx, dy)
+    - 1.5 * color_near_at(grid, x, y, dx, dy)
+  crossing = along.0 - 1.5 * across.0 - 5.0 * larger(excuse, 0.0)
   excess = smooth_gap_at(grid, x, y, dx, dy).abs()
     - 2.0 * smooth_gap_at(grid, x, y, dy, dx).abs()
     - larger(roughness_at(grid, x, y, dy, dx), 1.4 * across.1)

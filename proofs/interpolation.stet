@@ -68,6 +68,8 @@ proof fn measures_lines(planes: Planes, window: Window, spot: Spot) {
 
   claim identical(roughness(planes.row_gap, spot, 1, 0), roughness_at(window.grid, x, y, 1, 0))
   claim identical(roughness(planes.column_gap, spot, 0, 1), roughness_at(window.grid, x, y, 0, 1))
+  claim identical(color_near(planes.row_gap, spot), color_near_at(window.grid, x, y, 1, 0))
+  claim identical(color_near(planes.column_gap, spot), color_near_at(window.grid, x, y, 0, 1))
   claim identical(
     (mean_of_pair(planes.row_gap, spot, 1, 0) + planes.row_gap[spot.here()]) * 0.5,
     smooth_gap_at(window.grid, x, y, 1, 0),
@@ -132,6 +134,7 @@ spec fn Survey.is_at(self, window: Window, spot: Spot, dx: Int, dy: Int) -> Bool
   (x, y) = (window.left + spot.column(), window.top + spot.row())
   identical(@gap, smooth_gap_at(window.grid, x, y, dx, dy))
     and identical(@roughness, roughness_at(window.grid, x, y, dx, dy))
+    and identical(@color, color_near_at(window.grid, x, y, dx, dy))
     and identical(@bends.pair(), bends_at(window.grid, x, y, dx, dy))
 }
 
