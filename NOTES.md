@@ -16,6 +16,7 @@ None.
 10. With no covered columns, nothing is measured, and the black level is the one that I pass.
 11. Straight lines, edges and bars along a row or a column don't come out dotted. If a scene in any two colors doesn't change down any column, nor does the picture, and a column whose two neighbors share its color comes out in that color. Both are to within 2 in each finished byte, for any pattern and any frame of at least 8 by 8, and the same goes for rows. A few counts of noise don't bring dots. The one exception is colored stripes that repeat every two pixels.
 12. Dead pixels inside a highlight, and not on its rim, leave it pure white and change nothing in the picture, however many there are. That's a rectangle that's saturated in every color, by the sensor or the gains, and has a live pixel of each color. A bright yellow still stays yellow.
+13. Fine gray stripes that lean stay gray: a finished pixel's highest and lowest bytes differ by at most 10. That's a sine wave anywhere between 20% and 50% of full brightness, which repeats every 2.25 to 8 pixels, measured straight across, and runs within 30 degrees of a row or a column. It holds with levels of 256 and 4095 and gains of 2, 1 and 1.6, for any pattern, wherever the wave starts, 8 pixels or more from the frame's edge. Three counts of noise don't bring bands.
 
 ## Other rules
 - The daemon passes a white level as well as a black level. A reading at or above it is at full brightness.
@@ -29,8 +30,10 @@ None.
 - A developed picture is linear 16-bit RGB, with no color matrix and no gamma. A finished one is made from exactly that, by shrinking, the matrix, the curve and the layout, in that order.
 - A pixel is at full brightness if its own color comes to 65535 after the black level and the gains. An area counts as saturated where a two-by-two square of pixels, live or mended, is all at full brightness. All four come out white. A square that's nearly that bright loses its fringe gradually, so noise doesn't speckle a highlight's rim.
 - Where nine or more columns or rows take turns in two colors, the readings fit either direction. The frame's mirror image counts toward the nine. Such stripes are taken to run whichever way gives much less color, so gray ones stay gray, with any gains and with noise. Colored ones may come out dotted, or in the wrong color.
-- Gray stripes that fine stay gray as they fade, or lean by up to about 3 degrees. They may be colored within six pixels of their ends, or if they lean further, since those readings look like colored lines that run the other way.
-- Gray stripes along either diagonal stay gray, to within 2 in each finished byte, if their level is a sine wave that repeats every four pixels along both rows and columns. That's for any pattern, wherever the wave starts, 8 pixels or more from the frame's edge, unless it's so dark and the gains so high that rounding the readings tints it. Sharper ones, such as one diagonal of ink to three of paper, fit a colored scene too, and may be tinted. So may fine slanted stripes of another spacing.
+- Gray stripes that fine stay gray as they fade, or lean by up to about 3 degrees. They may be colored within six pixels of their ends, or if they lean further, since those readings look like colored lines that run the other way. So may any leaning stripes that repeat in less than 2.25 pixels.
+- Stronger stripes of rule 13's spacing and lean keep some tint, which grows with their strength and their lean. The bytes differ by up to 26 for a wave between 10% and 70%, 50 between 5% and 95%, and 87 from black to full brightness.
+- Rule 13 is only for gray. Leaning stripes with a color of their own may have bands if they repeat in less than about 2.5 pixels. Strongly colored ones that repeat about every four, and lean by about 20 degrees or more, can read like finer gray ones that run the other way, and may be dotted or in the wrong color.
+- Gray stripes along either diagonal stay gray, to within 2 in each finished byte, if their level is a sine wave that repeats every four pixels along both rows and columns. That's for any pattern, wherever the wave starts, 8 pixels or more from the frame's edge, unless it's so dark and the gains so high that rounding the readings tints it. Sharper ones, such as one diagonal of ink to three of paper, fit a colored scene too, and may be tinted. So may fine stripes of another spacing that are more than 30 degrees from any row or column.
 - A column beside one of another color may have a fringe, which is the same all the way down. So may a row.
 - A color that clips on its own is cut off at 65535, and isn't rebuilt from the other two.
 - A sample below the black level counts as black.

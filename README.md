@@ -95,6 +95,8 @@ mosaic.covered_columns = 16;  // With 0, `black_level` is used.
 ## Lines and stripes
 - Straight lines, edges and bars along a row or a column come out even, in any two colors, and a few counts of noise don't dot them. A column or a row whose two neighbors share its color comes out in that color. Others may have a fringe, which is the same all the way along.
 - Colored stripes that repeat every two pixels are the exception, since their readings fit either direction. They may be dotted, or in the wrong color. Gray ones stay gray, except near their ends or if they lean by more than about 3 degrees.
+- Fine gray stripes that lean stay gray, to within 10 between a pixel's bytes, if they repeat every 2.25 to 8 pixels and run within 30 degrees of a row or a column. That's for a sine wave between 20% and 50% of full brightness, from 8 pixels inside the frame's edge. Stronger ones keep more of a tint.
+- Finer stripes that lean fit a colored scene too, and so do the ends of the finest ones, so both may be colored. Fine leaning stripes that aren't gray may have bands or dots. NOTES.md has the limits.
 - Smooth gray stripes along a diagonal stay gray, if their level is a sine wave that repeats every four pixels along both rows and columns. That's from 8 pixels inside the frame's edge. Sharper ones, such as one diagonal of ink to three of paper, fit a colored scene too, and may be tinted.
 
 ## Dead pixels
@@ -106,18 +108,18 @@ A dead pixel is given the mean of the two neighbors of its color that lie along 
 - A two-by-two square only counts as saturated if all four of its pixels are at full brightness, live or mended. So a dead pixel beside a highlight's corner, or one that's a three-by-three glint's only red or blue pixel, may tint live pixels there.
 
 ## Time and memory
-A 24-megapixel frame with 10,000 dead pixels takes about 57 ms to develop on four cores, and 175 ms on one. A call needs about 450 KB for each core.
+A 24-megapixel frame with 10,000 dead pixels takes about 63 ms to develop on four cores, and 188 ms on one. A call needs about 450 KB for each core.
 
 Finishing needs about 550 KB for each core, and no full-size picture. These times are for the same frame as RGB, and are the best of several runs. RGBA and BGRA take about as long. "By hand" is developing and then a plain C loop on one core, which is in hosts/c/check.c.
 
 | Factor | Four cores | By hand | One core | By hand |
 |-:|-:|-:|-:|-:|
-| 1 | 64 ms | 176 ms | 191 ms | 291 ms |
-| 2 | 69 ms | 143 ms | 229 ms | 258 ms |
-| 4 | 57 ms | 97 ms | 161 ms | 212 ms |
-| 16 | 54 ms | 78 ms | 145 ms | 194 ms |
+| 1 | 68 ms | 192 ms | 205 ms | 317 ms |
+| 2 | 77 ms | 162 ms | 229 ms | 287 ms |
+| 4 | 59 ms | 106 ms | 178 ms | 231 ms |
+| 16 | 60 ms | 85 ms | 164 ms | 210 ms |
 
-A crop only develops the blocks that it covers. With no dead pixels, a finished one of 64 by 64 takes 0.1 ms at a factor of 1, and about 2.5 ms at 16. This machine has AVX-512, and with only AVX2 a call takes about a third longer. test/hosts.sh prints such times for your machine.
+A crop only develops the blocks that it covers. With no dead pixels, a finished one of 64 by 64 takes 0.1 ms at a factor of 1, and about 3 ms at 16. This machine has AVX-512, and with only AVX2 a call takes about a third longer. test/hosts.sh prints such times for your machine.
 
 Measuring 16 covered columns of a 24-megapixel frame adds about 0.2 ms to a call, even when the frame isn't in the cache. All 6,000 columns add about 6 ms.
 
@@ -180,6 +182,8 @@ A `pattern` or a `layout` that isn't a known one, and an output that overlaps th
 - That gray edges and stripes along rows or columns come back exactly, even in the narrowest frames, if their levels are exactly gray and no pixel is dead. With rounded or noisy readings and gains of 1 to 4, their false color stays in proportion to the noise.
 - That lines in any two colors along rows or columns are even, and have their true color where their neighbors share it, to within 2 in each finished byte. With 3 counts of noise, that's tested of the means of a line's even and odd pixels, for readings 50 counts or more above black. Nor does that noise speckle the edge of a white that's only just saturated.
 - That gray sine waves along a diagonal, with a period of four, stay gray to within 2 in each byte, with gains up to 2.4. So do the finest gray stripes as they fade, or lean by 3 degrees.
+- That the leaning gray waves in "Lines and stripes" stay gray to within 10, with gains of 2, 1 and 1.6 and 3 counts of noise, and that stronger ones keep to the limits in NOTES.md.
+- That a gray railing against the sky isn't dotted as it leans by up to 22 degrees, going by its mean error.
 - That slanted gray edges have under a third of the error of plain averaging.
 - That the whole picture is unchanged by a lone dead pixel on a line along a row or a column, even with other dead pixels just outside its square. The proof is for that pixel's level. This leaves out a dead pixel in the covered columns, since listing it may move the black level.
 - That 3 counts of noise don't turn a repair across a line along a row, a column or a diagonal, with gains of 1 to 4, if the line differs from its ground by 200 counts or more.
@@ -189,7 +193,7 @@ A `pattern` or a `layout` that isn't a known one, and an output that overlaps th
 - That each of the 65,536 levels gets the nearest sRGB byte.
 - That finishing 24 megapixels on four threads fits in 4 MB.
 
-All of the test scenes are synthetic, and none checks the color of a slanted colored edge, or of a line's fringe. REVIEWS.md lists some known gaps. The bugs that it reports, and its spot inside a highlight, no longer occur.
+All of the test scenes are synthetic, and only that railing has a slanted colored edge. None checks the color of a line's fringe. REVIEWS.md lists some known gaps. The bugs that it reports, and its spot inside a highlight, no longer occur.
 
 Tests also compare the library bit for bit with a plain version that runs (plain.tests), on padded frames, crops and dead pixels together, and with covered columns. A finished picture has to match it exactly with the identity matrix, and to within a level with any other. test/hosts.sh runs the sample caller and hosts/c/check.c, which tests the optimized library on 24-megapixel frames, from several threads at once.
 
