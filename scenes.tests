@@ -5,83 +5,15 @@ import math { pi, tau }
 import random
 import ./balance { Gains }
 import ./dead_list { Pixel }
-import ./demosaic { Mosaic, finish, finish_crop }
-import ./finisher { Finish }
 import ./frame { Pattern, reflect }
-import ./matrix { Matrix, Weights }
 import ./picture { Crop }
-
-// What a red, a green and a blue pixel read, and the bytes that those are finished as.
-data Surface { readings: [Int; 3], bytes: [u8; 3] }
-
-const ink = Surface { readings: [456, 656, 506], bytes: [91, 91, 91] }
-const mid_gray = Surface { readings: [956, 1656, 1131], bytes: [163, 163, 163] }
-const paper = Surface { readings: [1456, 2656, 1756], bytes: [207, 207, 207] }
-const light_gray = Surface { readings: [1929, 3601, 2347], bytes: [240, 240, 240] }
-const sky = Surface { readings: [1244, 2651, 2155], bytes: [190, 207, 230] }
-const ochre = Surface { readings: [1244, 1263, 307], bytes: [190, 140, 40] }
-const yellow = Surface { readings: [1929, 3601, 307], bytes: [240, 240, 40] }
+import ./tests/helpers/camera {
+  Camera, Readings, Surface, bright_yellow, glare, ink, lamp, large_camera, light_gray,
+  medium_camera, mid_gray, ochre, paper, sky, yellow,
+}
+import ./tests/helpers/pictures { distance, finished, finished_crop, shrunk_by }
 
 fn for_each_color<T>(value: fn(Int) -> T) -> [T; 3] { [value(0), value(1), value(2)] }
-
-data Camera {
-  width: Int = 24,
-  height: Int = 24,
-  pattern: Pattern = :rggb,
-  gains: Gains = Gains { red: 2.0, green: 1.0, blue: 1.6 },
-  // Each reading is moved up or down at random, by up to this many counts.
-  jitter: Int = 0,
-  seed: Int = 0,
-}
-
-fn Camera.shoot(self, readings_at: fn(Int, Int) -> [Int; 3]) -> List<u16> {
-  var rng = random.new(@seed), samples = List<u16>()
-  for y in 0..@height {
-    for x in 0..@width {
-      color = "rgb".find(@pattern.name[y % 2 * 2 + x % 2]) else panic("it's a color")
-      samples.push(u16(readings_at(x, y)[color] + rng.below(2 * @jitter + 1) - @jitter))
-    }
-  }
-
-  samples
-}
-
-fn Camera.mosaic(self, samples: [u16]) -> Mosaic {
-  Mosaic {
-    samples,
-    width: u32(@width),
-    height: u32(@height),
-    stride: u32(@width),
-    pattern: @pattern,
-    black_level: 256,
-    white_level: 4095,
-    gains: @gains,
-    dead_pixels: [],
-  }
-}
-
-const identity = Matrix {
-  red: Weights { red: 1.0, green: 0.0, blue: 0.0 },
-  green: Weights { red: 0.0, green: 1.0, blue: 0.0 },
-  blue: Weights { red: 0.0, green: 0.0, blue: 1.0 },
-}
-
-fn shrunk_by(factor: u32) -> Finish { Finish { factor, matrix: identity, curve: [], layout: :rgb } }
-
-data Picture { bytes: List<u8>, width: Int }
-
-fn Picture.at(self, x: Int, y: Int) -> [u8] { @bytes.chunk(y * @width + x, 3) }
-
-fn finished(mosaic: Mosaic) -> Picture {
-  var bytes = List.filled(3 * Int(mosaic.width) * mosaic.height, u8(0))
-  finish(mosaic, shrunk_by(1), edit bytes, 3 * mosaic.width)
-  Picture { bytes, width: mosaic.width }
-}
-
-// The largest difference in any byte.
-fn distance(a: [u8], b: [u8]) -> Int {
-  max((Int(a[0]) - b[0]).abs(), max((Int(a[1]) - b[1]).abs(), (Int(a[2]) - b[2]).abs()))
-}
 
 // Shoots lines along the columns, or else along the rows, and returns each line's pixels.
 fn Camera.shoot_lines(
@@ -111,40 +43,40 @@ fn ochre_line(at: Int) -> Surface {
 }
 
 test "the sky between two gray bars isn't dotted" {
-  expect_color(Camera {}.shoot_lines(each(true, false), two_bars)[9], sky)
+  expect_color(medium_camera.shoot_lines(each(true, false), two_bars)[9], sky)
 }
 
 test "nor is any gap in a railing" {
-  lines = Camera {}.shoot_lines(each(true, false), at => if at % 4 == 3 { ink } else { sky })
+  lines = medium_camera.shoot_lines(each(true, false), at => if at % 4 == 3 { ink } else { sky })
   for at in [5, 9, 13, 17, 21] { expect_color(lines[at], sky) }
 }
 
 test "the middle of an ochre line is ochre" {
-  expect_color(Camera {}.shoot_lines(true, ochre_line)[9], ochre)
+  expect_color(medium_camera.shoot_lines(true, ochre_line)[9], ochre)
 }
 
 test "so is the last column, when an edge is two pixels from the frame's side" {
   expect_color(
-    Camera {}.shoot_lines(true, x => if x >= 22 { ochre } else { light_gray })[23],
+    medium_camera.shoot_lines(true, x => if x >= 22 { ochre } else { light_gray })[23],
     ochre,
   )
 }
 
 test "the middle of a yellow bar is yellow" {
   expect_color(
-    Camera {}.shoot_lines(true, x => if x % 5 >= 3 { light_gray } else { yellow })[11],
+    medium_camera.shoot_lines(true, x => if x % 5 >= 3 { light_gray } else { yellow })[11],
     yellow,
   )
 }
 
 test "three counts of noise don't dot the sky between bars, or the ochre line" (seed: u16) {
-  camera = Camera { jitter: 3, seed }
+  camera = Camera { ..medium_camera, jitter: 3, seed }
   expect_color(camera.shoot_lines(true, two_bars)[9], sky, tolerance: 5)
   expect_color(camera.shoot_lines(true, ochre_line)[9], ochre, tolerance: 5)
 }
 
 // A color of any brightness, which may be black or clipped in some of its readings.
-fn any_readings(edit rng: random.Rng, least: Int) -> [Int; 3] {
+fn any_readings(edit rng: random.Rng, least: Int) -> Readings {
   for_each_color(color => (least - 200 + rng.below([2300, 4200, 2800][color])).clamp(least, 4095))
 }
 
@@ -164,10 +96,10 @@ fn any_two_surfaces(edit rng: random.Rng, camera: Camera, least: Int) -> [Surfac
 }
 
 // A flat area shows what color some readings are.
-fn Camera.surface(self, readings: [Int; 3]) -> Surface {
+fn Camera.surface(self, readings: Readings) -> Surface {
   small = Camera { ..self, width: 2, height: 2, jitter: 0 }
   samples = small.shoot((_, _) => readings)
-  bytes = finished(small.mosaic(samples)).bytes
+  bytes = finished(small.mosaic(samples)).values
   Surface { readings, bytes: [bytes[0], bytes[1], bytes[2]] }
 }
 
@@ -249,7 +181,7 @@ const barely_white = Surface { readings: [2300, 4095, 2800], bytes: [255, 255, 2
 
 test "noise doesn't speckle the edge of a white that's only just saturated" (seed: u16) {
   (is_upright, edge) = (each(true, false), each(11, 12))
-  lines = Camera { jitter: 3, seed }.shoot_lines(is_upright, at => if at < edge {
+  lines = Camera { ..medium_camera, jitter: 3, seed }.shoot_lines(is_upright, at => if at < edge {
     ochre
   } else {
     barely_white
@@ -262,8 +194,8 @@ const twill = [ink, mid_gray, paper, mid_gray]
 
 test "smooth gray stripes along a diagonal stay gray, at full size and shrunk" {
   (slope, start) = each((1, 0), (1, 1), (-1, 24))
-  samples = Camera {}.shoot((x, y) => twill[(x + slope * y + start) % 4].readings)
-  mosaic = Camera {}.mosaic(samples)
+  samples = medium_camera.shoot((x, y) => twill[(x + slope * y + start) % 4].readings)
+  mosaic = medium_camera.mosaic(samples)
 
   picture = finished(mosaic)
   for y in 8..16 {
@@ -272,9 +204,8 @@ test "smooth gray stripes along a diagonal stay gray, at full size and shrunk" {
     }
   }
 
-  var shrunk = List.filled(12, u8(0))
-  finish_crop(mosaic, shrunk_by(4), Crop { x: 2, y: 2, width: 2, height: 2 }, edit shrunk, 6)
-  for pixel in shrunk.chunks(3) { expect distance(pixel, mid_gray.bytes) <= 2 }
+  shrunk = finished_crop(mosaic, shrunk_by(4), Crop { x: 2, y: 2, width: 2, height: 2 })
+  for pixel in shrunk.values.chunks(3) { expect distance(pixel, mid_gray.bytes) <= 2 }
 }
 
 // A gray whose level is this share of full brightness, with its byte by sRGB's formula.
@@ -316,7 +247,7 @@ test "any gray wave that repeats every four pixels along a diagonal stays gray" 
 // Their readings look like lines of many colors that run the other way.
 test "the finest gray stripes stay gray as they fade, or lean by a few degrees" {
   (lean, fade) = each((0.0, 0.03), (0.02, 0.0), (0.05, 0.0))
-  camera = Camera { pattern: each(Pattern.all) }
+  camera = Camera { ..medium_camera, pattern: each(Pattern.all) }
   grays = List.filled_by(24 * 24, i => {
     (x, y) = (F64(i % 24), F64(i / 24))
     camera.gray((0.4 + 0.3 * ((x + lean * y) * pi).cos()) * (1.0 - fade * y))
@@ -357,41 +288,38 @@ fn Camera.worst_tint(self, wave: Wave) -> Int {
   worst
 }
 
-const wide_camera = Camera { width: 32, height: 32 }
-
 // It repeats every 2.3 pixels, and leans by 16 degrees.
 const weave = Wave { across: 0.42, down: 0.12 }
 
 test "a fine gray weave that leans keeps its levels" {
-  samples = wide_camera.shoot_wave(weave)
+  samples = large_camera.shoot_wave(weave)
   expect samples[..4] == [1216, 1095, 1082, 1563]
 
-  picture = finished(wide_camera.mosaic(samples))
+  picture = finished(large_camera.mosaic(samples))
   expect distance(picture.at(16, 16), [138; 3]) <= 10
   expect distance(picture.at(16, 18), [181; 3]) <= 10
 }
 
 test "it stays gray whichever way it leans, in any pattern" {
   (across, down) = each((0.42, 0.12), (0.42, -0.12), (0.12, 0.42), (-0.12, 0.42))
-  camera = Camera { ..wide_camera, pattern: each(Pattern.all) }
+  camera = Camera { ..large_camera, pattern: each(Pattern.all) }
   expect camera.worst_tint(Wave { across, down }) <= 10
 }
 
 test "it stays gray if it leans by 28 degrees, or is faint" {
   wave = each(Wave { across: 0.38, down: 0.2 }, Wave { ..weave, swing: 0.05 })
-  expect wide_camera.worst_tint(wave) <= 10
+  expect large_camera.worst_tint(wave) <= 10
 }
 
 test "three counts of noise put no bands in it" (seed: u16) {
-  expect Camera { ..wide_camera, jitter: 3, seed }.worst_tint(weave) <= 10
+  expect Camera { ..large_camera, jitter: 3, seed }.worst_tint(weave) <= 10
 }
 
 test "it has no bands once it's shrunk" {
-  samples = wide_camera.shoot_wave(weave)
-  var shrunk = List.filled(48, u8(0))
+  samples = large_camera.shoot_wave(weave)
   crop = Crop { x: 2, y: 2, width: 4, height: 4 }
-  finish_crop(wide_camera.mosaic(samples), shrunk_by(4), crop, edit shrunk, 12)
-  for pixel in shrunk.chunks(3) { expect tint(pixel) <= 5 }
+  shrunk = finished_crop(large_camera.mosaic(samples), shrunk_by(4), crop)
+  for pixel in shrunk.values.chunks(3) { expect tint(pixel) <= 5 }
 }
 
 // A wave between two shares of full brightness, which repeats every 2.25 to 8 pixels and runs
@@ -409,14 +337,14 @@ fn any_leaning_wave(edit rng: random.Rng, low: F64, high: F64) -> Wave {
   }
 }
 
-fn any_wide_camera(edit rng: random.Rng, jitter: Int) -> Camera {
-  Camera { ..wide_camera, pattern: Pattern.all[rng.below(4)], jitter, seed: rng.below(1 << 32) }
+fn any_large_camera(edit rng: random.Rng, jitter: Int) -> Camera {
+  Camera { ..large_camera, pattern: Pattern.all[rng.below(4)], jitter, seed: rng.below(1 << 32) }
 }
 
 test "any fine gray wave stays gray as it leans, with or without noise" (seed: u16) {
   var rng = random.new(seed)
   for jitter in [0, 3] {
-    camera = any_wide_camera(edit rng, jitter)
+    camera = any_large_camera(edit rng, jitter)
     (a, b) = (0.2 + 0.3 * rng.float(), 0.2 + 0.3 * rng.float())
     expect camera.worst_tint(any_leaning_wave(edit rng, min(a, b), max(a, b))) <= 10
     expect camera.worst_tint(any_leaning_wave(edit rng, 0.2, 0.5)) <= 10
@@ -428,14 +356,14 @@ test "any fine gray wave stays gray as it leans, with or without noise" (seed: u
 test "a stronger one has no more tint than its strength accounts for" (seed: u16) {
   var rng = random.new(seed)
   for (low, high, limit) in [(0.1, 0.7, 26), (0.05, 0.95, 50), (0.0, 1.0, 87)] {
-    camera = any_wide_camera(edit rng, 3 * rng.below(2))
+    camera = any_large_camera(edit rng, 3 * rng.below(2))
     expect camera.worst_tint(any_leaning_wave(edit rng, low, high)) <= limit
   }
 }
 
 test "the sky between two bars keeps its color in a frame of that size" (seed: u16) {
-  expect_color(wide_camera.shoot_lines(true, two_bars)[9], sky)
-  noisy = Camera { ..wide_camera, jitter: 3, seed }
+  expect_color(large_camera.shoot_lines(true, two_bars)[9], sky)
+  noisy = Camera { ..large_camera, jitter: 3, seed }
   expect_color(noisy.shoot_lines(true, two_bars)[9], sky, tolerance: 5)
 }
 
@@ -443,7 +371,7 @@ test "the sky between two bars keeps its color in a frame of that size" (seed: u
 // bars' fringes make a pixel's mean error up to about 10, and dots would make it over 30.
 test "a railing that leans isn't dotted" {
   (slope, is_upright) = (each(0.04, -0.1, 0.2, -0.3, 0.4), each(true, false))
-  camera = Camera { ..wide_camera, pattern: each(Pattern.all) }
+  camera = Camera { ..large_camera, pattern: each(Pattern.all) }
 
   // A pixel may have any number of eighths of a bar in it.
   shades = List.filled_by(9, eighths => {
@@ -472,30 +400,29 @@ test "a railing that leans isn't dotted" {
 fn crossings(lines: [u32]) -> List<Pixel> { lines.flat_map(y => lines.map(x => Pixel { x, y })) }
 
 test "a dead cluster leaves no spot inside a highlight" {
-  lit = each([4095, 4095, 4095], [3000, 4095, 3000])
+  lit = each(lamp, glare).readings
   lines: List<u32> = each([7, 8, 9], [7, 9], [7, 8, 9, 10, 11, 12, 13, 14, 15, 16])
   stuck_at: u16 = each(0, 65_535)
 
-  samples = Camera {}.shoot((x, y) => if 6 <= x <= 17 and 6 <= y <= 17 { lit } else { [400; 3] })
+  samples =
+    medium_camera.shoot((x, y) => if 6 <= x <= 17 and 6 <= y <= 17 { lit } else { [400; 3] })
   dead_pixels = crossings(lines)
   var stuck = copy samples
   for pixel in dead_pixels { stuck[pixel.y * 24 + pixel.x] = stuck_at }
 
-  picture = finished(Mosaic { ..Camera {}.mosaic(stuck), dead_pixels })
+  picture = finished(medium_camera.mosaic(stuck, dead_pixels))
   for y in 6..=17 {
     for x in 6..=17 { expect picture.at(x, y) == [255; 3] }
   }
 
-  expect picture == finished(Camera {}.mosaic(samples))
+  expect picture == finished(medium_camera.mosaic(samples))
 }
 
-const bright_yellow = Surface { readings: [3000, 4095, 500], bytes: [255, 255, 90] }
-
 test "a dead cluster in a bright yellow stays yellow" {
-  samples = Camera {}.shoot((_, _) => bright_yellow.readings)
+  samples = medium_camera.shoot((_, _) => bright_yellow.readings)
   dead_pixels = crossings([7, 8, 9])
-  picture = finished(Mosaic { ..Camera {}.mosaic(samples), dead_pixels })
-  expect picture.bytes.chunks(3).all(pixel => pixel == bright_yellow.bytes)
+  picture = finished(medium_camera.mosaic(samples, dead_pixels))
+  expect picture.is_all(bright_yellow.bytes)
 }
 
 // The highlight is the frame's first eight lines, and the dead pixels run out of it. In the yellow,
@@ -515,13 +442,13 @@ test "dead pixels that lead out of a highlight don't carry its white along" {
     }
   }
 
-  camera = Camera { pattern }
+  camera = Camera { ..medium_camera, pattern }
   samples = camera.shoot((x, y) => {
     along = if is_upright { y } else { x }
-    if along < 8 { [4095; 3] } else { ground.readings }
+    if along < 8 { lamp.readings } else { ground.readings }
   })
 
-  picture = finished(Mosaic { ..camera.mosaic(samples), dead_pixels })
+  picture = finished(camera.mosaic(samples, dead_pixels))
   for along in 18..24 {
     for across in 0..24 {
       pixel = if is_upright { picture.at(across, along) } else { picture.at(along, across) }
