@@ -1,3 +1,5 @@
+import ./tests/helpers/pictures { high_bytes }
+
 // sRGB's curve the other way around, from a byte or a point between two to a level.
 fn level_of(byte: F64) -> F64 {
   encoded = byte / 255.0
@@ -11,8 +13,6 @@ test "with no table, every level gets the nearest sRGB byte" {
     expect level_of(byte - 0.5) < F64(level) < level_of(byte + 0.5)
   }
 }
-
-fn high_bytes() -> List<u8> { List.filled_by(level_count, level => u8(level / 256)) }
 
 test "a table gives each level its own byte, and needn't start at 0" {
   (rising, white) = (high_bytes(), List.filled(level_count, u8(255)))

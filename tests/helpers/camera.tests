@@ -20,6 +20,8 @@ pub const light_gray = Surface { readings: [1929, 3601, 2347], bytes: [240, 240,
 pub const sky = Surface { readings: [1244, 2651, 2155], bytes: [190, 207, 230] }
 pub const ochre = Surface { readings: [1244, 1263, 307], bytes: [190, 140, 40] }
 pub const yellow = Surface { readings: [1929, 3601, 307], bytes: [240, 240, 40] }
+pub const skin = Surface { readings: [1156, 1456, 756], bytes: [182, 152, 126] }
+pub const brick = Surface { readings: [1456, 656, 506], bytes: [207, 91, 91] }
 
 // The sensor clips a lamp in every color. It clips only the green of a glare, and the gains clip
 // the rest.
@@ -83,4 +85,11 @@ pub fn Camera.mosaic(self, samples: [u16], dead_pixels: [Pixel] = []) -> Mosaic 
     dead_pixels,
     covered_columns: @covered_columns,
   }
+}
+
+// The same samples, with every dead pixel reading `reading`.
+pub fn stuck(mosaic: Mosaic, reading: u16) -> List<u16> {
+  var samples = copy mosaic.samples
+  for pixel in mosaic.dead_pixels { samples[pixel.y * mosaic.stride + pixel.x] = reading }
+  samples
 }

@@ -1,0 +1,54 @@
+// Inputs that are drawn at random. `Sim` and a test's seed choose anew on each run.
+
+import random
+import sim
+import /dead_list { Pixel }
+import /matrix { Matrix }
+import /picture { Crop }
+import ./pictures { matrix_of }
+
+// A small frame's width or height.
+pub type SmallSide = u32 where 2 <= it <= 20
+
+// This is enough for two of the largest blocks, and part of a third.
+pub type MediumSide = u32 where 2 <= it <= 36
+
+pub type Gain = F32 where it > 0.0 and it.is_finite()
+
+// Random readings, from `least` up to just under `least + spread`.
+pub fn noise(edit rng: random.Rng, count: Int, least: Int, spread: Int) -> List<u16> {
+  var readings = List<u16>()
+  for _ in 0..count { readings.push(u16(least + rng.below(spread))) }
+  readings
+}
+
+// Random pixels, with repeats. The first two-by-two are spared, so that every color has a live one,
+// and so does the first column.
+pub fn scatter(seed: Int, width: Int, height: Int, count: Int) -> List<Pixel> {
+  var rng = random.new(seed), pixels = List<Pixel>()
+  for _ in 0..count {
+    pixel = Pixel { x: u32(rng.below(width)), y: u32(rng.below(height)) }
+    if pixel.x >= 2 or pixel.y >= 2 { pixels.push(pixel) }
+  }
+
+  pixels
+}
+
+// A crop with at least one pixel, in a picture of this size.
+pub fn any_crop(width: Int, height: Int) -> Crop {
+  (x, y) = (u32(Sim.below(width)), u32(Sim.below(height)))
+  Crop { x, y, width: u32(1 + Sim.below(width - x)), height: u32(1 + Sim.below(height - y)) }
+}
+
+// Rows of any scale, from mild ones to nearly the strongest that are allowed.
+pub fn any_matrix(edit rng: random.Rng) -> Matrix {
+  var rows = [[F32(0); 3]; 3]
+  for edit row in rows {
+    strength = [100, 750][rng.below(2)]
+    (first, second) = (rng.below(2 * strength) - strength, rng.below(2 * strength) - strength)
+    scale = F32(1 + rng.below(1000)) / 777.0
+    for i, weight in [first, second, 100 - first - second] { row[i] = F32(weight) * scale }
+  }
+
+  matrix_of(rows)
+}
