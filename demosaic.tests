@@ -1,6 +1,6 @@
 import random
 import sim
-import ./plain
+import ./tests/plain
 import ./tile
 
 type Side = u32 where 2 <= it <= 20
@@ -49,35 +49,6 @@ fn developed(mosaic: Mosaic) -> List<u16> {
   var out = List.filled(3 * Int(mosaic.width) * mosaic.height, u16(0))
   develop(mosaic, edit out, 3 * mosaic.width)
   out
-}
-
-test "a small frame matches the plain version" (
-  seed: u16,
-  width: Side,
-  height: Side,
-  pattern: Pattern,
-  red: Gain,
-  green: Gain,
-  blue: Gain,
-) {
-  samples = noise(seed, width * height)
-  for gains in [daylight, Gains { red, green, blue }] {
-    mosaic = mosaic_of(samples, width, pattern, gains)
-    expect developed(mosaic) == plain.develop(mosaic)
-  }
-}
-
-test "a frame of several tiles matches the plain version" {
-  set_time_limit(120s)
-  (width, height) = each(
-    (2 * tile.max_width + 1, 5),
-    (5, 2 * tile.max_height + 1),
-    (tile.max_width + 3, tile.max_height + 3),
-  )
-  samples = noise(1, width * height)
-  dead_pixels = scatter(1, width, height, width * height / 20)
-  mosaic = Mosaic { ..mosaic_of(samples, u32(width), each(Pattern.all)), dead_pixels }
-  expect developed(mosaic) == plain.develop(mosaic)
 }
 
 test "a flat color stays flat up to the frame's corners" (
@@ -301,51 +272,6 @@ fn scatter_anywhere(seed: Int, width: Int, height: Int, count: Int) -> List<Pixe
     .map(pixel => Pixel { x: u32((pixel.x + right) % width), y: u32((pixel.y + down) % height) })
 }
 
-// Expects a crop to have the plain version's colors, and the noise around its rows to be kept.
-fn expect_plain_crop(mosaic: Mosaic, crop: Crop, padding: Int, spare: Int) {
-  row_size = 3 * Int(crop.width)
-  stride = row_size + padding
-  var out = noise(6, (crop.height - 1) * stride + row_size + spare), expected = copy out
-  colors = cut_out(plain.develop(mosaic), mosaic.width, crop)
-  for y in 0..Int(crop.height) {
-    expected[y * stride..y * stride + row_size].copy_from(colors.chunk(y, row_size))
-  }
-
-  develop_crop(mosaic, crop, edit out, u32(stride))
-  expect out == expected
-}
-
-test "a crop of a padded frame with dead pixels matches the plain version" (
-  seed: u16,
-  width: Side,
-  height: Side,
-  pattern: Pattern,
-) {
-  // The padding is noise too, and the last row may have none.
-  stride = u32(width + 1 + Sim.below(5))
-  samples = noise(seed, (height - 1) * stride + width + Sim.below(3))
-  dead_pixels = scatter_anywhere(seed, width, height, width * height * sim.one_of([1, 6, 30]) / 10)
-  mosaic = Mosaic { ..mosaic_of(samples, width, pattern), height, stride, dead_pixels }
-  (x, y) = (u32(Sim.below(width)), u32(Sim.below(height)))
-  crop = Crop { x, y, width: u32(1 + Sim.below(width - x)), height: u32(1 + Sim.below(height - y)) }
-  expect_plain_crop(mosaic, crop, Sim.below(4), Sim.below(3))
-}
-
-test "so does a crop of several tiles, up to a padded frame's last row and column" {
-  set_time_limit(120s)
-  (width, height) = (u32(tile.max_width + 5), u32(tile.max_height + 5))
-  samples = noise(7, (height - 1) * (width + 3) + width)
-  corners = [Pixel { x: 0, y: 0 }, Pixel { x: width - 1, y: height - 1 }]
-  mosaic = Mosaic {
-    ..mosaic_of(samples, width, each(Pattern.all)),
-    height,
-    stride: width + 3,
-    dead_pixels: scatter(7, width, height, 1000) + corners,
-  }
-
-  expect_plain_crop(mosaic, Crop { x: 1, y: 3, width: width - 1, height: height - 3 }, 2, 0)
-}
-
 test "a crop that leaves the frame is refused, and an empty one writes nothing" {
   samples = noise(5, 4 * 4)
   mosaic = mosaic_of(samples, 4, :bggr)
@@ -393,20 +319,6 @@ test "an area that's saturated in only some colors keeps its hue" {
   expect developed(mosaic_of(samples, 8, :rggb))
     .chunks(3)
     .all(pixel => pixel == [65_535, 65_535, 0])
-}
-
-test "a frame with any share of dead pixels matches the plain version" (
-  seed: u16,
-  width: Side,
-  height: Side,
-  pattern: Pattern,
-) {
-  samples = noise(seed, width * height)
-  for tenths in [1, 6, 30] {
-    dead_pixels = scatter(seed, width, height, width * height * tenths / 10)
-    mosaic = Mosaic { ..mosaic_of(samples, width, pattern), dead_pixels }
-    expect developed(mosaic) == plain.develop(mosaic)
-  }
 }
 
 test "what dead pixels read makes no difference" (

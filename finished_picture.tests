@@ -1,13 +1,11 @@
 // Tests `finish` and `finish_crop`, as a caller sees them.
 
 import random
-import sim
 import ./balance { Gains }
 import ./dead_list { Pixel }
 import ./demosaic { Mosaic, finish_crop }
 import ./finisher { Finish, Layout }
 import ./frame { Pattern }
-import ./plain
 import ./tests/helpers/camera {
   Camera, Surface, brick, glare, ink, linear_camera, paper, skin, stuck,
 }
@@ -17,7 +15,6 @@ import ./tests/helpers/pictures {
   with_first_row,
 }
 import ./tests/helpers/refusals { expect_refusal, expect_refusal_to_finish }
-import ./tile
 
 fn expect_flat(surface: Surface, how: Finish, pixel: [u8]) {
   samples = Camera {}.shoot((_, _) => surface.readings)
@@ -147,73 +144,6 @@ test "so is a mosaic that couldn't be developed" {
   expect_refusal(Mosaic { ..good, dead_pixels: outside }, :dead_pixel_outside_frame)
   tiny = Mosaic { ..good, width: 2, height: 2, dead_pixels: top_left }
   expect_refusal(tiny, :whole_color_dead)
-}
-
-// Expects a crop to have the plain version's bytes, to within `error` levels before the curve, and
-// the bytes between and after its rows to be kept.
-fn expect_plain_finished_crop(
-  linear: [u16],
-  mosaic: Mosaic,
-  how: Finish,
-  crop: Crop,
-  padding: Int,
-  error: F64,
-) {
-  size = how.layout.name.size
-  stride = size * crop.width + padding
-  var out = List.filled(stride * crop.height, u8(unwritten))
-  finish_crop(mosaic, how, crop, edit out, u32(stride))
-
-  for y in 0..Int(crop.height) {
-    row = out.chunk(y, stride)
-    expect row[size * crop.width..].all(byte => byte == unwritten)
-    for x in 0..Int(crop.width) {
-      low = plain.finish_pixel(linear, mosaic, how, crop.x + x, crop.y + y, -error)
-      high = plain.finish_pixel(linear, mosaic, how, crop.x + x, crop.y + y, error)
-      for i, byte in row.chunk(x, size) { expect low[i] <= byte <= high[i] }
-    }
-  }
-}
-
-test "any crop is within a level of the plain version, with any matrix" (
-  seed: u16,
-  width: MediumSide,
-  height: MediumSide,
-  pattern: Pattern,
-  factor: Factor,
-  layout: Layout,
-) {
-  var rng = random.new(seed)
-  is_magnified = rng.below(2) == 0
-  samples = if is_magnified {
-    noise(edit rng, width * height, 50_000, 60)
-  } else {
-    noise(edit rng, width * height, 0, 65_536)
-  }
-
-  curve = if is_magnified { magnifier(49_900) } else { List<u8>() }
-  mosaic = linear_camera(width, height, pattern).mosaic(samples)
-  how = Finish { factor: u32(factor), matrix: any_matrix(edit rng), curve, layout }
-  crop = any_crop(Int(width).ceil_div(factor), Int(height).ceil_div(factor))
-  expect_plain_finished_crop(plain.develop(mosaic), mosaic, how, crop, Sim.below(4), 1.0)
-}
-
-test "with the identity matrix, a crop of several tiles has exactly the plain version's means" {
-  set_time_limit(120s)
-  (width, height) = (u32(tile.max_width + 27), u32(tile.max_height + 21))
-  var rng = random.new(1)
-  samples = noise(edit rng, width * height, 60_050, 150)
-  dead_pixels = [Pixel { x: 240, y: 48 }, Pixel { x: width - 1, y: height - 1 }]
-  mosaic = linear_camera(width, height, :gbrg).mosaic(samples, dead_pixels)
-  linear = plain.develop(mosaic)
-  curve = magnifier(60_000)
-
-  for factor in 1..=16 {
-    how = Finish { factor: u32(factor), matrix: identity, curve, layout: Layout.all[factor % 3] }
-    (across, down) = (u32(Int(width).ceil_div(factor)), u32(Int(height).ceil_div(factor)))
-    crop = Crop { x: 1, y: 1, width: across - 1, height: down - 1 }
-    expect_plain_finished_crop(linear, mosaic, how, crop, factor % 4, 0.0)
-  }
 }
 
 test "a crop is that area of the whole finished picture, whatever the dead pixels read" (

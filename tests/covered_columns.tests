@@ -6,11 +6,11 @@ import /dead_list { Pixel }
 import /demosaic { Mosaic }
 import /frame { Pattern }
 import /picture { Crop }
-import /plain
 import ./helpers/camera { Camera, stuck }
 import ./helpers/drawn { SmallSide, noise, scatter }
 import ./helpers/pictures { developed, developed_crop, finished, finished_crop, shrunk_by }
 import ./helpers/refusals { expect_refusal }
+import ./plain
 
 fn covering(covered_columns: u32) -> Camera { Camera { covered_columns } }
 

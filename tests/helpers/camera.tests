@@ -50,6 +50,18 @@ pub data Camera {
 pub const medium_camera = Camera { width: 24, height: 24 }
 pub const large_camera = Camera { width: 32, height: 32 }
 
+pub const daylight_gains = Gains { red: 2.1, green: 1.0, blue: 1.6 }
+
+// A 12-bit sensor that can read above its white level, and whose red gain isn't a whole number.
+pub fn daylight_camera(
+  width: Int,
+  height: Int,
+  pattern: Pattern,
+  gains: Gains = daylight_gains,
+) -> Camera {
+  Camera { width, height, pattern, black_level: 64, white_level: 4000, gains }
+}
+
 // A 16-bit sensor with no gains, whose readings are its levels.
 pub fn linear_camera(width: Int, height: Int, pattern: Pattern) -> Camera {
   gains = Gains { red: 1.0, green: 1.0, blue: 1.0 }

@@ -22,6 +22,17 @@ pub fn noise(edit rng: random.Rng, count: Int, least: Int, spread: Int) -> List<
   readings
 }
 
+// Random readings for a daylight camera. Most are dim, some are below its black level, and some are
+// above its white level.
+pub fn daylight_readings(seed: Int, count: Int) -> List<u16> {
+  var rng = random.new(seed), readings = List<u16>()
+  for _ in 0..count {
+    readings.push(u16(rng.below(if rng.below(4) == 0 { 5000 } else { 1500 })))
+  }
+
+  readings
+}
+
 // Random pixels, with repeats. The first two-by-two are spared, so that every color has a live one,
 // and so does the first column.
 pub fn scatter(seed: Int, width: Int, height: Int, count: Int) -> List<Pixel> {
@@ -32,6 +43,13 @@ pub fn scatter(seed: Int, width: Int, height: Int, count: Int) -> List<Pixel> {
   }
 
   pixels
+}
+
+// The same, but the two-by-two that's spared may be anywhere.
+pub fn scatter_anywhere(seed: Int, width: Int, height: Int, count: Int) -> List<Pixel> {
+  (right, down) = (Sim.below(width - 1), Sim.below(height - 1))
+  scatter(seed, width, height, count)
+    .map(pixel => Pixel { x: u32((pixel.x + right) % width), y: u32((pixel.y + down) % height) })
 }
 
 // A crop with at least one pixel, in a picture of this size.

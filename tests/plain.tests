@@ -2,8 +2,8 @@
 // frame at once, by coordinates, with no tiles, cells or vectors, and calls none of the library's
 // code.
 
-import ./demosaic { Mosaic }
-import ./finisher { Finish }
+import /demosaic { Mosaic }
+import /finisher { Finish }
 
 // A number for each pixel of the frame, and of a border around it.
 type Grid { values: List<F32>, width: Int, border: Int }
