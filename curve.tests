@@ -30,7 +30,7 @@ test "a table of another size, or one that doesn't end at 255, is refused" {
   expect Curve(bytes) fails :bad_table
 }
 
-test "so is one that falls anywhere" {
+test "a table that falls anywhere is refused" {
   var bytes = high_bytes()
   (level, byte): (Int, u8) = each((0, 1), (30_000, 0), (30_000, 255), (65_534, 254))
   bytes[level] = byte

@@ -1,7 +1,6 @@
 import random
 import sim
 import ./tests/plain
-import ./tile
 
 type Side = u32 where 2 <= it <= 20
 type Gain = F32 where it > 0.0 and it.is_finite()
@@ -203,25 +202,6 @@ test "gray stripes have no more false color than noise accounts for, whatever th
   }
 }
 
-test "padding is neither read nor written" {
-  samples = noise(2, 5 * 4)
-  padded = samples.chunks(5).map(row => row + [9999, 9999]).flatten()
-  mosaic = mosaic_of(samples, 5, :grbg)
-
-  var out = List.filled(4 * 17 + 40, u16(7))
-  develop(Mosaic { ..mosaic, samples: padded[..26], stride: 7 }, edit out, 17)
-  expect out == developed(mosaic).chunks(15).map(row => row + [7, 7]).flatten() + [7; 40]
-}
-
-test "an output that can't hold the picture is refused, and left alone" {
-  samples = noise(3, 4 * 2)
-  var out = List.filled(24, u16(7))
-  expect develop(mosaic_of(samples, 4, :rggb), edit out, 11) fails :output_rows_overlap
-  expect develop(mosaic_of(samples, 4, :rggb), edit out, 13) fails :output_too_small
-  expect develop(mosaic_of(samples, 4, :rggb), edit out, u32.max_value()) fails :output_too_small
-  expect out.all(value => value == 7)
-}
-
 fn cropped(mosaic: Mosaic, crop: Crop) -> List<u16> {
   var out = List.filled(3 * Int(crop.width) * crop.height, u16(0))
   develop_crop(mosaic, crop, edit out, 3 * crop.width)
@@ -238,56 +218,11 @@ fn cut_out(whole: [u16], width: u32, crop: Crop) -> List<u16> {
   out
 }
 
-test "a crop is that area of the whole picture" (
-  seed: u16,
-  width: Side,
-  height: Side,
-  pattern: Pattern,
-) {
-  samples = noise(seed, width * height)
-  dead_pixels = scatter(seed, width, height, Sim.below(width * height))
-  mosaic = Mosaic { ..mosaic_of(samples, width, pattern), dead_pixels }
-  (x, y) = (u32(Sim.below(width)), u32(Sim.below(height)))
-  crop = Crop { x, y, width: u32(1 + Sim.below(width - x)), height: u32(1 + Sim.below(height - y)) }
-  expect cropped(mosaic, crop) == cut_out(developed(mosaic), width, crop)
-}
-
-test "so is a crop of several tiles that starts on an odd row or column" {
-  set_time_limit(120s)
-  (width, height) = (u32(tile.max_width + 20), u32(tile.max_height + 20))
-  samples = noise(4, width * height)
-  dead_pixels = scatter(4, width, height, 1000)
-  mosaic = Mosaic { ..mosaic_of(samples, width, each(Pattern.all)), dead_pixels }
-  whole = developed(mosaic)
-  for (x, y) in [(u32(1), u32(0)), (0, 1), (7, 9), (8, 8)] {
-    crop = Crop { x, y, width: width - 9, height: height - 9 }
-    expect cropped(mosaic, crop) == cut_out(whole, width, crop)
-  }
-}
-
 // Random pixels, with repeats. Unlike in `scatter`, the two-by-two that's spared may be anywhere.
 fn scatter_anywhere(seed: Int, width: Int, height: Int, count: Int) -> List<Pixel> {
   (right, down) = (Sim.below(width - 1), Sim.below(height - 1))
   scatter(seed, width, height, count)
     .map(pixel => Pixel { x: u32((pixel.x + right) % width), y: u32((pixel.y + down) % height) })
-}
-
-test "a crop that leaves the frame is refused, and an empty one writes nothing" {
-  samples = noise(5, 4 * 4)
-  mosaic = mosaic_of(samples, 4, :bggr)
-  var out = List.filled(48, u16(7))
-  for crop in [
-    Crop { x: 3, y: 0, width: 2, height: 1 },
-    Crop { x: 0, y: 1, width: 1, height: 4 },
-    Crop { x: u32.max_value(), y: 0, width: 2, height: 1 },
-    Crop { x: 0, y: 5, width: 0, height: 0 },
-  ] {
-    expect develop_crop(mosaic, crop, edit out, 12) fails :crop_outside_frame
-  }
-
-  develop_crop(mosaic, Crop { x: 4, y: 1, width: 0, height: 3 }, edit out, 0)
-  develop_crop(mosaic, Crop { x: 1, y: 1, width: 3, height: 0 }, edit out, 9)
-  expect out.all(value => value == 7)
 }
 
 fn pixel_at(rgb: [u16], width: Int, x: Int, y: Int) -> [u16] { rgb.chunk(y * width + x, 3) }

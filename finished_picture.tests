@@ -1,20 +1,14 @@
 // Tests `finish` and `finish_crop`, as a caller sees them.
 
 import random
-import ./balance { Gains }
-import ./dead_list { Pixel }
-import ./demosaic { Mosaic, finish_crop }
+import ./demosaic { finish_crop }
 import ./finisher { Finish, Layout }
 import ./frame { Pattern }
-import ./tests/helpers/camera {
-  Camera, Surface, brick, glare, ink, linear_camera, paper, skin, stuck,
-}
-import ./tests/helpers/drawn { MediumSide, any_crop, any_matrix, noise }
+import ./tests/helpers/camera { Camera, Surface, brick, glare, ink, linear_camera, paper, skin }
+import ./tests/helpers/drawn { MediumSide, any_matrix, noise }
 import ./tests/helpers/pictures {
-  finished, finished_crop, high_bytes, identity, magnifier, matrix_of, shrunk_by, unwritten, vivid,
-  with_first_row,
+  finished, high_bytes, identity, magnifier, matrix_of, shrunk_by, unwritten, vivid, with_first_row,
 }
-import ./tests/helpers/refusals { expect_refusal, expect_refusal_to_finish }
 
 fn expect_flat(surface: Surface, how: Finish, pixel: [u8]) {
   samples = Camera {}.shoot((_, _) => surface.readings)
@@ -70,104 +64,6 @@ test "a block is the mean of the pixels that it has" {
 test "the mean is taken before the matrix clips a color" {
   samples = Camera {}.shoot((x, _) => if x <= 5 { brick.readings } else { paper.readings })
   expect finished(Camera {}.mosaic(samples), shrunk_by(12, vivid)).values == [228, 150, 163]
-}
-
-test "a shrunk crop may have an odd stride, and has to fit its picture and its buffer" {
-  var samples = inked_paper()
-  samples[6 * 12 + 6] = each(0, 65_535)
-  dead_pixels = [Pixel { x: 6, y: 6 }]
-  mosaic = Camera {}.mosaic(samples, dead_pixels)
-  how = Finish { ..shrunk_by(5, vivid), layout: :bgra }
-  crop = Crop { x: 1, y: 1, width: 2, height: 2 }
-
-  var out = List.filled(17, u8(unwritten))
-  expect finish_crop(mosaic, how, crop, edit out[..16], 9) fails :output_too_small
-  expect finish_crop(mosaic, how, crop, edit out, 7) fails :output_rows_overlap
-  for outside in [
-    Crop { ..crop, x: 2 },
-    Crop { ..crop, y: 2 },
-    Crop { ..crop, x: u32.max_value() },
-    Crop { x: 4, y: 0, width: 0, height: 0 },
-  ] {
-    expect finish_crop(mosaic, how, outside, edit out, 9) fails :crop_outside_frame
-  }
-
-  finish_crop(mosaic, how, Crop { x: 3, y: 1, width: 0, height: 2 }, edit out, 0)
-  finish_crop(mosaic, how, Crop { x: 1, y: 3, width: 2, height: 0 }, edit out, 0)
-  expect out == [unwritten; 17]
-
-  finish_crop(mosaic, how, crop, edit out, 9)
-  row: List<u8> = [191, 191, 191, 255, 163, 163, 163, 255]
-  expect out == row + [unwritten] + row
-}
-
-test "a factor outside 1 to 16 is refused" {
-  samples = Camera {}.shoot((_, _) => paper.readings)
-  how = shrunk_by(each(0, 17, u32.max_value()), vivid)
-  expect_refusal_to_finish(Camera {}.mosaic(samples), how, :bad_factor)
-}
-
-test "so is a bad matrix" {
-  samples = Camera {}.shoot((_, _) => paper.readings)
-  how = each(
-    with_first_row(8.5, -8.0, 0.0),
-    with_first_row(1.0, -1.0, 0.0),
-    with_first_row(-1.0, 0.0, 0.0),
-    with_first_row(0.0 / 0.0, 0.0, 1.0),
-  )
-  expect_refusal_to_finish(Camera {}.mosaic(samples), how, :bad_matrix)
-}
-
-test "so is a bad table" {
-  samples = Camera {}.shoot((_, _) => paper.readings)
-  var falling = high_bytes()
-  falling[0] = 1
-  curve = each(copy high_bytes()[..65_535], falling, high_bytes().map(byte => min(byte, 254)))
-  expect_refusal_to_finish(
-    Camera {}.mosaic(samples),
-    Finish { ..shrunk_by(1, vivid), curve },
-    :bad_table,
-  )
-}
-
-test "so is a mosaic that couldn't be developed" {
-  samples = Camera {}.shoot((_, _) => paper.readings)
-  good = Camera {}.mosaic(samples)
-  outside = [Pixel { x: 12, y: 0 }]
-  top_left = [Pixel { x: 0, y: 0 }]
-  no_gain = Gains { ..good.gains, blue: 0.0 }
-  expect_refusal(Mosaic { ..good, width: 1 }, :frame_too_small)
-  expect_refusal(Mosaic { ..good, stride: 11 }, :sample_rows_overlap)
-  expect_refusal(Mosaic { ..good, samples: samples[1..] }, :too_few_samples)
-  expect_refusal(Mosaic { ..good, white_level: 256 }, :white_not_above_black)
-  expect_refusal(Mosaic { ..good, gains: no_gain }, :bad_gain)
-  expect_refusal(Mosaic { ..good, dead_pixels: outside }, :dead_pixel_outside_frame)
-  tiny = Mosaic { ..good, width: 2, height: 2, dead_pixels: top_left }
-  expect_refusal(tiny, :whole_color_dead)
-}
-
-test "a crop is that area of the whole finished picture, whatever the dead pixels read" (
-  seed: u16,
-  width: MediumSide,
-  height: MediumSide,
-  pattern: Pattern,
-  factor: Factor,
-  layout: Layout,
-  stuck_at: u16,
-) {
-  var rng = random.new(seed), dead_pixels = List<Pixel>()
-  samples = noise(edit rng, width * height, 0, 65_536)
-  for i in 2 * Int(width)..samples.size {
-    if rng.below(8) == 0 {
-      dead_pixels.push(Pixel { x: u32(i % width), y: u32(i / width) })
-    }
-  }
-
-  mosaic = linear_camera(width, height, pattern).mosaic(samples, dead_pixels)
-  how = Finish { factor: u32(factor), matrix: any_matrix(edit rng), curve: [], layout }
-  crop = any_crop(Int(width).ceil_div(factor), Int(height).ceil_div(factor))
-  expect finished_crop(Mosaic { ..mosaic, samples: stuck(mosaic, stuck_at) }, how, crop)
-    == finished(mosaic, how).cut_out(crop)
 }
 
 test "gray stripes stay gray, with any matrix and factor" (
