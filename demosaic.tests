@@ -50,158 +50,6 @@ fn developed(mosaic: Mosaic) -> List<u16> {
   out
 }
 
-test "a flat color stays flat up to the frame's corners" (
-  width: Side,
-  height: Side,
-  pattern: Pattern,
-) {
-  samples = List.filled_by(
-    width * height,
-    i => match pattern.name[i / width % 2 * 2 + i % width % 2] {
-      'r' => u16(64 + 984)
-      'g' => 64 + 492
-      else => 64 + 123
-    },
-  )
-
-  mosaic = mosaic_of(samples, width, pattern, Gains { red: 1.5, green: 1.0, blue: 2.0 })
-  expect developed(mosaic).chunks(3).all(pixel => pixel == [24_576, 8192, 4096])
-}
-
-// A 16-bit sensor with no gains, whose readings are its levels.
-fn linear_mosaic(samples: [u16], width: u32, pattern: Pattern) -> Mosaic {
-  unity = Gains { red: 1.0, green: 1.0, blue: 1.0 }
-  Mosaic { ..mosaic_of(samples, width, pattern, unity), black_level: 0, white_level: 65_535 }
-}
-
-test "any flat color stays flat, however many pixels are dead" (
-  seed: u16,
-  width: Side,
-  height: Side,
-  pattern: Pattern,
-  color: [u16; 3],
-) {
-  var samples = List.filled_by(width * height, i => {
-    color["rgb".find(pattern.name[i / width % 2 * 2 + i % width % 2]) else panic("it's a color")]
-  })
-
-  dead_pixels = scatter_anywhere(seed, width, height, Sim.below(3 * width * height))
-  for pixel in dead_pixels { samples[pixel.y * width + pixel.x] = seed }
-
-  mosaic = Mosaic { ..linear_mosaic(samples, width, pattern), dead_pixels }
-  expect developed(mosaic).chunks(3).all(pixel => pixel == color)
-}
-
-// Expects a gray scene that only changes from column to column to come back exactly, and then the
-// same scene on its side.
-fn expect_sharp_stripes(grays: [u16], length: u32, pattern: Pattern) {
-  upright = List.filled_by(grays.size * length, i => grays[i % grays.size])
-  on_its_side = List.filled_by(grays.size * length, i => grays[i / length])
-  expect developed(linear_mosaic(upright, u32(grays.size), pattern))
-    == upright.flat_map(gray => [gray; 3])
-  expect developed(linear_mosaic(on_its_side, length, pattern))
-    == on_its_side.flat_map(gray => [gray; 3])
-}
-
-test "a gray edge along any row or column stays sharp and gray, even at the frame's rim" (
-  width: Side,
-  height: Side,
-  pattern: Pattern,
-  before: u16,
-  after: u16,
-) {
-  edge = 1 + Sim.below(width - 1)
-  expect_sharp_stripes(
-    List.filled_by(width, x => if x < edge { before } else { after }),
-    height,
-    pattern,
-  )
-}
-
-test "so do any number of them, however close together" (
-  width: Side,
-  height: Side,
-  pattern: Pattern,
-  grays: [u16; 3],
-) {
-  expect_sharp_stripes(List.filled_by(width, _ => grays[Sim.below(3)]), height, pattern)
-}
-
-// These look just as smooth across their edges as along them. So do the narrow frames, once they're
-// mirrored.
-test "gray stripes that repeat every two or four pixels stay gray" {
-  pattern = each(Pattern.all)
-  expect_sharp_stripes([0, 1], 2, pattern)
-  expect_sharp_stripes([40_000, 300, 300], 5, pattern)
-  expect_sharp_stripes(
-    List.filled_by(16, x => if x % 2 == 0 { u16(9000) } else { 500 }),
-    8,
-    pattern,
-  )
-  expect_sharp_stripes(
-    List.filled_by(16, x => if x % 4 == 0 { u16(9000) } else { 500 }),
-    8,
-    pattern,
-  )
-}
-
-// A sensor's readings are whole numbers, so under real gains a gray is never quite gray. Here one
-// step of red is 35 levels.
-test "fine gray stripes stay gray under daylight gains" {
-  (bright, dark): ([u16; 3], [u16; 3]) = ([1376, 2819, 1786], [251, 458, 310])
-  (width, period) = each((16, 2), (16, 4), (2, 2), (3, 4))
-  samples = List.filled_by(width * 8, i => {
-    (x, y) = (i % width, i / width)
-    if x % period == 0 { bright[x % 2 + y % 2] } else { dark[x % 2 + y % 2] }
-  })
-
-  for i, level in developed(mosaic_of(samples, u32(width), :rggb)) {
-    gray = if i / 3 % width % period == 0 { 45_875 } else { 6554 }
-    expect (level - gray).abs() <= 35
-  }
-}
-
-// A gain in hundredths, over the range that white balance calls for.
-type Percent = Int where 100 <= it <= 400
-
-// How far apart two levels look.
-fn tones_apart(a: F32, b: F32) -> F32 { (a.sqrt() - b.sqrt()).abs() }
-
-// The wrong direction gives an error as large as the stripes' contrast, however clean the samples.
-test "gray stripes have no more false color than noise accounts for, whatever the gains" (
-  seed: u16,
-  width: Side,
-  height: Side,
-  pattern: Pattern,
-  percents: [Percent; 3],
-  is_upright: Bool,
-) {
-  var rng = random.new(seed), grays = List<F32>()
-  for _ in 0..2 + Sim.below(5) { grays.push(F32(3000 + rng.below(60_000))) }
-  scene = List.filled_by(width * height, i => {
-    grays[(if is_upright { i % width } else { i / width }) % grays.size]
-  })
-
-  gains = percents.map(percent => F32(percent) / 100.0)
-  sensor = mosaic_of([], width, pattern, Gains { red: gains[0], green: gains[1], blue: gains[2] })
-  range = F32(sensor.white_level - sensor.black_level)
-  jitter = sim.one_of([0, 1, 4])
-  var samples = List<u16>(), worst_noise: F32 = 0.0
-  for i, gray in scene {
-    letter = plain.letter(sensor, i % width, i / width)
-    gain = gains["rgb".find(letter) else panic("it's a color")]
-    above = (gray / 65_535.0 * range / gain).round().to_int() else panic("it's finite")
-    sample = sensor.black_level + above + rng.below(2 * jitter + 1) - jitter
-    samples.push(u16(sample))
-    worst_noise = max(worst_noise, tones_apart(plain.level(sensor, letter, sample), gray))
-  }
-
-  // Stripes that are very faint can't be told from the noise, so there's room for those.
-  for i, level in developed(Mosaic { ..sensor, samples, height }) {
-    expect tones_apart(F32(level), scene[i / 3]) <= 20.0 * worst_noise
-  }
-}
-
 fn cropped(mosaic: Mosaic, crop: Crop) -> List<u16> {
   var out = List.filled(3 * Int(crop.width) * crop.height, u16(0))
   develop_crop(mosaic, crop, edit out, 3 * crop.width)

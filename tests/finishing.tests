@@ -1,52 +1,51 @@
-// Tests `finish` and `finish_crop`, as a caller sees them.
+// Tests the steps from the linear picture to the finished one: shrinking, the matrix, the curve and
+// the layout.
 
 import random
-import ./demosaic { finish_crop }
-import ./finisher { Finish, Layout }
-import ./frame { Pattern }
-import ./tests/helpers/camera { Camera, Surface, brick, glare, ink, linear_camera, paper, skin }
-import ./tests/helpers/drawn { MediumSide, any_matrix, noise }
-import ./tests/helpers/pictures {
+import /demosaic { finish_crop }
+import /finisher { Finish, Layout }
+import /frame { Pattern }
+import /picture { Crop }
+import /shrink { Factor }
+import ./helpers/camera { Camera, Surface, brick, glare, ink, linear_camera, paper, skin }
+import ./helpers/drawn { MediumSide, any_matrix, noise }
+import ./helpers/pictures {
   finished, high_bytes, identity, magnifier, matrix_of, shrunk_by, unwritten, vivid, with_first_row,
 }
 
-fn expect_flat(surface: Surface, how: Finish, pixel: [u8]) {
+fn expect_finished_as(surface: Surface, how: Finish, pixel: [u8]) {
   samples = Camera {}.shoot((_, _) => surface.readings)
   expect finished(Camera {}.mosaic(samples), how).is_all(pixel)
 }
 
 test "skin is finished in each layout" {
-  expect_flat(skin, shrunk_by(1, vivid), [205, 149, 110])
-  expect_flat(skin, Finish { ..shrunk_by(1, vivid), layout: :rgba }, [205, 149, 110, 255])
-  expect_flat(skin, Finish { ..shrunk_by(1, vivid), layout: :bgra }, [110, 149, 205, 255])
-  expect_flat(skin, shrunk_by(1), skin.bytes)
+  expect_finished_as(skin, shrunk_by(1, vivid), [205, 149, 110])
+  expect_finished_as(skin, Finish { ..shrunk_by(1, vivid), layout: :rgba }, [205, 149, 110, 255])
+  expect_finished_as(skin, Finish { ..shrunk_by(1, vivid), layout: :bgra }, [110, 149, 205, 255])
+  expect_finished_as(skin, shrunk_by(1), skin.bytes)
 }
 
 test "a matrix's rows may be scaled differently" {
   matrix = matrix_of([[3.5, -1.0, -0.5], [-1.0, 6.0, -1.0], [0.0, -0.25, 0.75]])
   how = shrunk_by(1, matrix)
-  expect_flat(skin, how, [205, 149, 110])
-  expect_flat(paper, how, [207; 3])
-  expect_flat(ink, how, [91; 3])
-  expect_flat(glare, how, [255; 3])
-  expect_flat(brick, how, [255, 0, 91])
+  expect_finished_as(skin, how, [205, 149, 110])
+  expect_finished_as(paper, how, [207; 3])
+  expect_finished_as(ink, how, [91; 3])
+  expect_finished_as(glare, how, [255; 3])
+  expect_finished_as(brick, how, [255, 0, 91])
 }
 
 test "the strongest rows leave paper gray" {
-  expect_flat(paper, with_first_row(16.0, -15.0, 0.0), [207; 3])
-  expect_flat(paper, with_first_row(32.0, -30.0, 0.0), [207; 3])
+  expect_finished_as(paper, with_first_row(16.0, -15.0, 0.0), [207; 3])
+  expect_finished_as(paper, with_first_row(32.0, -30.0, 0.0), [207; 3])
 }
 
 test "a table takes the place of sRGB" {
   curve = high_bytes()
   how = Finish { ..shrunk_by(1, vivid), curve }
-  expect_flat(skin, how, [156, 76, 40])
-  expect_flat(paper, how, [160; 3])
-  expect_flat(glare, how, [255; 3])
-}
-
-fn inked_paper() -> List<u16> {
-  Camera {}.shoot((x, _) => if x == 6 or x == 11 { ink.readings } else { paper.readings })
+  expect_finished_as(skin, how, [156, 76, 40])
+  expect_finished_as(paper, how, [160; 3])
+  expect_finished_as(glare, how, [255; 3])
 }
 
 fn rows_of_grays(grays: [u8], rows: Int) -> List<u8> {
@@ -54,7 +53,7 @@ fn rows_of_grays(grays: [u8], rows: Int) -> List<u8> {
 }
 
 test "a block is the mean of the pixels that it has" {
-  samples = inked_paper()
+  samples = Camera {}.shoot((x, _) => if x == 6 or x == 11 { ink.readings } else { paper.readings })
   mosaic = Camera {}.mosaic(samples)
   expect finished(mosaic, shrunk_by(4, vivid)).values == rows_of_grays([207, 187, 187], 3)
   expect finished(mosaic, shrunk_by(5, vivid)).values == rows_of_grays([207, 191, 163], 3)
