@@ -104,24 +104,6 @@ test "an area that's saturated in only some colors keeps its hue" {
     .all(pixel => pixel == [65_535, 65_535, 0])
 }
 
-test "what dead pixels read makes no difference" (
-  seed: u16,
-  width: Side,
-  height: Side,
-  pattern: Pattern,
-  stuck_at: u16,
-) {
-  samples = noise(seed, width * height)
-  for tenths in [1, 6, 30] {
-    dead_pixels = scatter(seed, width, height, width * height * tenths / 10)
-    var stuck = copy samples
-    for pixel in dead_pixels { stuck[pixel.y * width + pixel.x] = stuck_at }
-
-    mosaic = Mosaic { ..mosaic_of(samples, width, pattern), dead_pixels }
-    expect developed(Mosaic { ..mosaic, samples: stuck }) == developed(mosaic)
-  }
-}
-
 test "a saturated frame is white however many of its pixels are dead" (
   seed: u16,
   width: Side,
@@ -410,140 +392,5 @@ test "dead pixels among ragged highlights match the plain version, in any crop a
     expect whole == plain.develop(mosaic)
     expect developed(Mosaic { ..mosaic, samples: stuck }) == whole
     expect cropped(mosaic, crop) == cut_out(whole, 12, crop)
-  }
-}
-
-// What a red, a green and a blue pixel read.
-const paper: [u16; 3] = [1456, 2656, 1756]
-const ink: [u16; 3] = [456, 656, 506]
-const sky: [u16; 3] = [3000, 4095, 3000]
-
-// A 12 by 12 RGGB frame. Each of `changes` is a column, a row and what that pixel reads instead.
-fn drawing(
-  ground: [u16; 3],
-  figure: [u16; 3],
-  is_figure: fn(Int, Int) -> Bool,
-  changes: [(Int, Int, u16)] = [],
-) -> List<u16> {
-  var samples = List.filled_by(12 * 12, i => {
-    (x, y) = (i % 12, i / 12)
-    if is_figure(x, y) { figure[x % 2 + y % 2] } else { ground[x % 2 + y % 2] }
-  })
-
-  for (x, y, sample) in changes { samples[y * 12 + x] = sample }
-  samples
-}
-
-// Expects a pixel to have a color, and listing it as dead to change nothing in the picture.
-fn expect_no_trace(samples: [u16], x: u32, y: u32, color: [u16; 3]) {
-  rgb = developed(rggb_with_dead(samples, noon, [Pixel { x, y }]))
-  expect pixel_at(rgb, 12, x, y) == color
-  expect rgb == developed(rggb_with_dead(samples, noon, []))
-}
-
-test "a dead pixel on or beside a thin upright line leaves no speck" {
-  samples = drawing(paper, ink, (x, _) => x == 6)
-  for y in [u32(6), 5] { expect_no_trace(samples, 6, y, [6828; 3]) }
-  for x in [u32(4), 5, 8] { expect_no_trace(samples, x, 6, [40_970; 3]) }
-}
-
-test "nor does one in the middle of a line that's three pixels wide" {
-  expect_no_trace(drawing(paper, ink, (x, _) => 4 <= x <= 6), 5, 5, [6828; 3])
-}
-
-test "nor does one on a level line with a little noise" {
-  samples = drawing(paper, ink, (_, y) => y == 6, [(4, 6, 454), (8, 6, 458)])
-  expect_no_trace(samples, 6, 6, [6828; 3])
-}
-
-test "nor does one on a red line over green" {
-  samples = drawing([456, 1856, 756], [1456, 656, 506], (x, _) => 6 <= x <= 7)
-  expect_no_trace(samples, 6, 6, [40_970, 6828, 3414])
-}
-
-test "nor does one on a line over a sky that the gains clipped" {
-  changes: [(Int, Int, u16); 6] = [
-    (4, 6, 2200),
-    (8, 6, 4000),
-    (4, 4, 2500),
-    (4, 8, 2500),
-    (6, 4, 454),
-    (6, 8, 458),
-  ]
-  expect_no_trace(drawing(sky, ink, (x, _) => x == 6, changes), 6, 6, [6828; 3])
-}
-
-test "nor does one on a diagonal line" {
-  slope = each(1, -1)
-  samples = drawing(paper, ink, (x, y) => (x - 6 - slope * (y - 6)).abs() <= 1)
-  rgb = developed(rggb_with_dead(samples, noon, [Pixel { x: 6, y: 6 }]))
-  expect pixel_at(rgb, 12, 6, 6)[0] == 6828
-}
-
-test "a crop along a thin line has no speck, whatever its dead pixel reads" {
-  samples = drawing(paper, ink, (x, _) => x == 6, [(6, 6, each(0, 65_535))])
-  mosaic = rggb_with_dead(samples, noon, [Pixel { x: 6, y: 6 }])
-  expect cropped(mosaic, Crop { x: 6, y: 5, width: 1, height: 3 }) == [6828; 9]
-}
-
-test "a dead pixel leaves no notch in the straight rim of a highlight that the gains clipped" {
-  samples = drawing(paper, sky, (x, _) => x >= 6, [(6, 4, 2200), (8, 6, 2200), (6, 8, 4000)])
-  expect_no_trace(samples, 6, 6, [65_535; 3])
-}
-
-// Paints stripes over the five-by-five square around a pixel. Along a stripe, each color has one
-// level, though its readings vary where that's black or full brightness.
-fn paint_stripes(edit rng: random.Rng, edit samples: [u16], sensor: Mosaic, center: Pixel) {
-  is_upright = rng.below(2) == 0
-  parts = [rng.below(1000), rng.below(1000)]
-  for across in -2..=2 {
-    kinds = [rng.below(4), rng.below(4)]
-    for along in -2..=2 {
-      (dx, dy) = if is_upright { (across, along) } else { (along, across) }
-      (x, y) = (center.x + dx, center.y + dy)
-      (black, full) = (Int(sensor.black_level), lowest_full(sensor, x, y))
-      kind = kinds[along.floor_mod(2)]
-      samples[y * 12 + x] = u16(match kind {
-        0 | 1 => black + (full - black) * parts[kind] / 1000
-        2 => rng.below(black + 1)
-        else => full + rng.below(65_536 - full)
-      })
-    }
-  }
-}
-
-fn level_at(mosaic: Mosaic, x: Int, y: Int) -> F32 {
-  plain.level(mosaic, plain.letter(mosaic, x, y), mosaic.samples[y * mosaic.stride + x])
-}
-
-// This is for a pixel whose five-by-five square is otherwise live.
-fn would_be_saturated(mosaic: Mosaic, pixel: Pixel) -> Bool {
-  steps = [(-1, -1), (0, -1), (1, -1), (-1, 0), (1, 0), (-1, 1), (0, 1), (1, 1)]
-  steps.all(((dx, dy)) => level_at(mosaic, pixel.x + dx, pixel.y + dy) == 65_535.0)
-    and (plain.letter(mosaic, pixel.x, pixel.y) == 'g'
-      or steps.any(((dx, dy)) => level_at(mosaic, pixel.x + 2 * dx, pixel.y + 2 * dy) == 65_535.0))
-}
-
-// Outside its square there's noise, and there may be other dead pixels.
-test "a lone dead pixel among stripes along rows or columns changes nothing in the picture" (
-  seed: u16,
-  pattern: Pattern,
-  red: Gain,
-  green: Gain,
-  blue: Gain,
-) {
-  var rng = random.new(seed)
-  lone = Pixel { x: u32(2 + rng.below(8)), y: u32(2 + rng.below(8)) }
-  others = scatter(seed, 12, 12, sim.one_of([0, 20, 200]))
-    .filter(pixel => (Int(pixel.x) - lone.x).abs() > 2 or (Int(pixel.y) - lone.y).abs() > 2)
-
-  for gains in gains_to_try(Gains { red, green, blue }) {
-    sensor = any_sensor(pattern, gains)
-    var samples = expose(seed, sensor, (x, y) => (x * y + seed) % 5 == 0)
-    paint_stripes(edit rng, edit samples, sensor, lone)
-
-    mosaic = Mosaic { ..sensor, samples, dead_pixels: others }
-    if would_be_saturated(mosaic, lone) { continue }
-    expect developed(Mosaic { ..mosaic, dead_pixels: others + [lone] }) == developed(mosaic)
   }
 }

@@ -144,7 +144,7 @@ test "noise doesn't turn a repair across a line of any width, color or direction
   }
 }
 
-test "nor across any number of lines, however close together" (seed: u16) {
+test "noise doesn't turn a repair across any number of lines, however close together" (seed: u16) {
   var rng = random.new(seed)
   for across in across_stripes {
     for period in 2..=9 {
