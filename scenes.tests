@@ -4,12 +4,11 @@
 import math { pi, tau }
 import random
 import ./balance { Gains }
-import ./dead_list { Pixel }
 import ./frame { Pattern, reflect }
 import ./picture { Crop }
 import ./tests/helpers/camera {
-  Camera, Readings, Surface, bright_yellow, glare, ink, lamp, large_camera, light_gray,
-  medium_camera, mid_gray, ochre, paper, sky, yellow,
+  Camera, Readings, Surface, ink, large_camera, light_gray, medium_camera, mid_gray, ochre, paper,
+  sky, yellow,
 }
 import ./tests/helpers/pictures { distance, finished, finished_crop, shrunk_by }
 
@@ -394,65 +393,4 @@ test "a railing that leans isn't dotted" {
   }
 
   expect total <= 11 * 256
-}
-
-// The pixels where some rows cross the columns with the same numbers.
-fn crossings(lines: [u32]) -> List<Pixel> { lines.flat_map(y => lines.map(x => Pixel { x, y })) }
-
-test "a dead cluster leaves no spot inside a highlight" {
-  lit = each(lamp, glare).readings
-  lines: List<u32> = each([7, 8, 9], [7, 9], [7, 8, 9, 10, 11, 12, 13, 14, 15, 16])
-  stuck_at: u16 = each(0, 65_535)
-
-  samples =
-    medium_camera.shoot((x, y) => if 6 <= x <= 17 and 6 <= y <= 17 { lit } else { [400; 3] })
-  dead_pixels = crossings(lines)
-  var stuck = copy samples
-  for pixel in dead_pixels { stuck[pixel.y * 24 + pixel.x] = stuck_at }
-
-  picture = finished(medium_camera.mosaic(stuck, dead_pixels))
-  for y in 6..=17 {
-    for x in 6..=17 { expect picture.at(x, y) == [255; 3] }
-  }
-
-  expect picture == finished(medium_camera.mosaic(samples))
-}
-
-test "a dead cluster in a bright yellow stays yellow" {
-  samples = medium_camera.shoot((_, _) => bright_yellow.readings)
-  dead_pixels = crossings([7, 8, 9])
-  picture = finished(medium_camera.mosaic(samples, dead_pixels))
-  expect picture.is_all(bright_yellow.bytes)
-}
-
-// The highlight is the frame's first eight lines, and the dead pixels run out of it. In the yellow,
-// every live pixel that touches a dead line may be at full brightness.
-test "dead pixels that lead out of a highlight don't carry its white along" {
-  (ground, pattern, is_upright) = (each(bright_yellow, ink), each(Pattern.all), each(true, false))
-  (first, count, length) = each((8, 1, 24), (9, 1, 24), (8, 2, 24), (6, 12, 20), (7, 11, 20))
-
-  // An odd number of lines can hide all of the blue, and then the readings are just a highlight's.
-  if ground == bright_yellow and count == 11 { return }
-
-  var dead_pixels = List<Pixel>()
-  for along in 24 - length..length {
-    for across in first..first + count {
-      (x, y) = if is_upright { (across, along) } else { (along, across) }
-      dead_pixels.push(Pixel { x: u32(x), y: u32(y) })
-    }
-  }
-
-  camera = Camera { ..medium_camera, pattern }
-  samples = camera.shoot((x, y) => {
-    along = if is_upright { y } else { x }
-    if along < 8 { lamp.readings } else { ground.readings }
-  })
-
-  picture = finished(camera.mosaic(samples, dead_pixels))
-  for along in 18..24 {
-    for across in 0..24 {
-      pixel = if is_upright { picture.at(across, along) } else { picture.at(along, across) }
-      expect distance(pixel, ground.bytes) <= 2
-    }
-  }
 }

@@ -83,3 +83,7 @@ pub fn magnifier(least: Int) -> List<u8> {
 pub fn distance(a: [u8], b: [u8]) -> Int {
   max((Int(a[0]) - b[0]).abs(), max((Int(a[1]) - b[1]).abs(), (Int(a[2]) - b[2]).abs()))
 }
+
+pub fn is_in(area: Crop, x: Int, y: Int) -> Bool {
+  0 <= x - area.x < area.width and 0 <= y - area.y < area.height
+}
