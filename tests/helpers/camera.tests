@@ -105,3 +105,5 @@ pub fn stuck(mosaic: Mosaic, reading: u16) -> List<u16> {
   for pixel in mosaic.dead_pixels { samples[pixel.y * mosaic.stride + pixel.x] = reading }
   samples
 }
+
+pub fn for_each_color<T>(value: fn(Int) -> T) -> [T; 3] { [value(0), value(1), value(2)] }

@@ -2,9 +2,12 @@
 
 import random
 import sim
+import /balance { Gains }
 import /dead_list { Pixel }
+import /frame { Pattern }
 import /matrix { Matrix }
 import /picture { Crop }
+import ./camera { Camera }
 import ./pictures { matrix_of }
 
 // A small frame's width or height.
@@ -50,6 +53,18 @@ pub fn scatter_anywhere(seed: Int, width: Int, height: Int, count: Int) -> List<
   (right, down) = (Sim.below(width - 1), Sim.below(height - 1))
   scatter(seed, width, height, count)
     .map(pixel => Pixel { x: u32((pixel.x + right) % width), y: u32((pixel.y + down) % height) })
+}
+
+// A camera with any pattern, and the gains that white balance usually calls for.
+pub fn any_camera(edit rng: random.Rng, width: Int, height: Int) -> Camera {
+  gains = [15, 3, 15].map(spread => 1.0 + F32(rng.below(spread)) / 10.0)
+  Camera {
+    width,
+    height,
+    pattern: Pattern.all[rng.below(4)],
+    gains: Gains { red: gains[0], green: gains[1], blue: gains[2] },
+    seed: rng.below(1 << 32),
+  }
 }
 
 // A crop with at least one pixel, in a picture of this size.

@@ -4,6 +4,7 @@ import /demosaic { Mosaic, develop, develop_crop, finish, finish_crop }
 import /finisher { Finish }
 import /matrix { Matrix, Weights }
 import /picture { Crop }
+import ./camera { Camera, Readings, Surface }
 
 // The levels of a linear picture or the bytes of a finished one, with no padding between its rows.
 pub data Picture<T: Plain> { values: List<T>, width: Int, pixel_size: Int }
@@ -77,6 +78,14 @@ pub fn high_bytes() -> List<u8> { List.filled_by(65_536, level => u8(level / 256
 // A table with a byte for each of the 256 levels from `least` on, so that one level's error shows.
 pub fn magnifier(least: Int) -> List<u8> {
   List.filled(least, u8(0)) + List.filled_by(256, i => u8(i)) + List.filled(65_280 - least, u8(255))
+}
+
+// The surface that some readings stand for, going by how a flat area of them is finished.
+pub fn surface_of(camera: Camera, readings: Readings) -> Surface {
+  small = Camera { ..camera, width: 2, height: 2, jitter: 0 }
+  samples = small.shoot((_, _) => readings)
+  bytes = finished(small.mosaic(samples)).values
+  Surface { readings, bytes: [bytes[0], bytes[1], bytes[2]] }
 }
 
 // The largest difference in any byte of two finished pixels.
