@@ -9,12 +9,12 @@ import /demosaic { Mosaic }
 import /frame { Pattern }
 import /picture { Crop }
 import ./helpers/camera {
-  Camera, Readings, bright_yellow, daylight_camera, glare, ink, lamp, medium_camera, stuck,
+  Camera, Readings, Surface, bright_yellow, daylight_camera, glare, ink, lamp, medium_camera, stuck,
   usual_gains,
 }
 import ./helpers/drawn { Gain, SmallSide, any_crop, daylight_readings, scatter, scatter_anywhere }
 import ./helpers/exposure { camera_with_any_levels, expose, gains_to_try }
-import ./helpers/pictures { developed, developed_crop, distance, finished, is_in }
+import ./helpers/pictures { Picture, developed, developed_crop, distance, finished, is_in }
 import ./plain
 
 test "a frame that the sensor blew out is white however many of its pixels are dead" (
@@ -239,18 +239,16 @@ test "a dead cluster in a bright yellow stays yellow" {
   expect picture.is_all(bright_yellow.bytes)
 }
 
-// The highlight is the frame's first eight lines, and the dead pixels run out of it. In the yellow,
-// every live pixel that touches a dead line may be at full brightness.
-test "dead pixels that lead out of a highlight don't carry its white along" {
-  (ground, pattern, is_upright) = (each(bright_yellow, ink), each(Pattern.all), each(true, false))
-  (first, count, length) = each((8, 1, 24), (9, 1, 24), (8, 2, 24), (6, 12, 20), (7, 11, 20))
+// A band of dead lines, which are `count` columns or rows from `first` on. It starts `inset` pixels
+// along them, and ends as many before the frame does.
+data Band { first: Int, count: Int, inset: Int }
 
-  // An odd number of lines can hide all of the blue, and then the readings are just a highlight's.
-  if ground == bright_yellow and count == 11 { return }
-
+// Finishes a 24 by 24 frame whose first eight lines are a lamp, with a band that runs out of those
+// and into the ground.
+fn finish_band(band: Band, ground: Surface, pattern: Pattern, is_upright: Bool) -> Picture<u8> {
   var dead_pixels = List<Pixel>()
-  for along in 24 - length..length {
-    for across in first..first + count {
+  for along in band.inset..24 - band.inset {
+    for across in band.first..band.first + band.count {
       (x, y) = if is_upright { (across, along) } else { (along, across) }
       dead_pixels.push(Pixel { x: u32(x), y: u32(y) })
     }
@@ -262,11 +260,34 @@ test "dead pixels that lead out of a highlight don't carry its white along" {
     if along < 8 { lamp.readings } else { ground.readings }
   })
 
-  picture = finished(camera.mosaic(samples, dead_pixels))
+  finished(camera.mosaic(samples, dead_pixels))
+}
+
+// Expects the last six lines, which are far from the lamp, to have the ground's color.
+fn expect_no_white_along(band: Band, ground: Surface, pattern: Pattern, is_upright: Bool) {
+  picture = finish_band(band, ground, pattern, is_upright)
   for along in 18..24 {
     for across in 0..24 {
       pixel = if is_upright { picture.at(across, along) } else { picture.at(along, across) }
       expect distance(pixel, ground.bytes) <= 2
     }
   }
+}
+
+// In the yellow, every live pixel that touches a dead line may be at full brightness.
+test "dead pixels that lead out of a highlight don't carry its white along" {
+  band = each(
+    Band { first: 8, count: 1, inset: 0 },
+    Band { first: 9, count: 1, inset: 0 },
+    Band { first: 8, count: 2, inset: 0 },
+    Band { first: 6, count: 12, inset: 4 },
+  )
+  expect_no_white_along(band, each(bright_yellow, ink), each(Pattern.all), each(true, false))
+}
+
+// Both of the lines beside this band have the same two colors, so it can hide the third.
+const odd_band = Band { first: 7, count: 11, inset: 4 }
+
+test "a wide band with an odd number of dead lines doesn't carry a highlight's white into the dark" {
+  expect_no_white_along(odd_band, ink, each(Pattern.all), each(true, false))
 }

@@ -38,7 +38,8 @@ fn ochre_line(at: Int) -> Surface {
 }
 
 test "the sky between two gray bars isn't dotted" {
-  expect_color(medium_camera.shoot_lines(each(true, false), two_bars)[9], sky)
+  camera = each(medium_camera, large_camera)
+  expect_color(camera.shoot_lines(each(true, false), two_bars)[9], sky)
 }
 
 test "no gap in a railing is dotted" {
@@ -65,15 +66,11 @@ test "the middle of a yellow bar is yellow" {
 }
 
 test "three counts of noise don't dot the sky between bars, or the ochre line" (seed: u16) {
-  camera = Camera { ..medium_camera, jitter: 3, seed }
-  expect_color(camera.shoot_lines(true, two_bars)[9], sky, tolerance: 5)
-  expect_color(camera.shoot_lines(true, ochre_line)[9], ochre, tolerance: 5)
-}
-
-test "the sky between two bars keeps its color in a frame of that size" (seed: u16) {
-  expect_color(large_camera.shoot_lines(true, two_bars)[9], sky)
-  noisy = Camera { ..large_camera, jitter: 3, seed }
-  expect_color(noisy.shoot_lines(true, two_bars)[9], sky, tolerance: 5)
+  for clean in [medium_camera, large_camera] {
+    camera = Camera { ..clean, jitter: 3, seed }
+    expect_color(camera.shoot_lines(true, two_bars)[9], sky, tolerance: 5)
+    expect_color(camera.shoot_lines(true, ochre_line)[9], ochre, tolerance: 5)
+  }
 }
 
 // A color of any brightness, which may be black or clipped in some of its readings.
