@@ -1,6 +1,5 @@
 import sim
-
-type Gain = F32 where it > 0.0 and it.is_finite()
+import ./tests/helpers/drawn { Gain }
 
 fn levels(balance: Balance, sample: u16) -> [F32; 3] {
   [balance.red.level(sample), balance.green.level(sample), balance.blue.level(sample)]

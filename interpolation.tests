@@ -1,3 +1,6 @@
+import random
+import ./tests/helpers/drawn { noise }
+
 type Rgb = [u16; 3]
 
 const side = 24
@@ -49,19 +52,19 @@ test "a gray edge along a row or a column stays sharp and gray" (before: u16, af
   expect worst_error((_, y) => [if y < at { before } else { after }; 3]) == 0
 }
 
-test "a gray line that's one pixel thick stays sharp and gray" (paper: u16, ink: u16) {
+test "a gray line that's one pixel thick stays sharp and gray" (ground: u16, line: u16) {
   at = each(11, 12)
-  expect worst_error((x, _) => [if x == at { ink } else { paper }; 3]) == 0
-  expect worst_error((_, y) => [if y == at { ink } else { paper }; 3]) == 0
+  expect worst_error((x, _) => [if x == at { line } else { ground }; 3]) == 0
+  expect worst_error((_, y) => [if y == at { line } else { ground }; 3]) == 0
 }
 
 test "a pixel keeps the color that it recorded" (seed: u16) {
-  for (x, y, color) in rebuild((x, y) => noise(seed, x, y)) {
-    expect color[x % 2 + y % 2] == noise(seed, x, y)[0]
+  var rng = random.new(seed)
+  levels = noise(edit rng, side * side, 0, 65_536)
+  for (x, y, color) in rebuild((x, y) => [levels[y * side + x]; 3]) {
+    expect color[x % 2 + y % 2] == levels[y * side + x]
   }
 }
-
-fn noise(seed: u16, x: Int, y: Int) -> Rgb { [u16.wrap((seed + 31 * x + 977 * y).pow(3)); 3] }
 
 // A gray edge at an angle to the rows, with the little blur that a lens gives it.
 fn slanted_edge(degrees: Int, x: Int, y: Int) -> Rgb {

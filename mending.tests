@@ -2,6 +2,7 @@ import random
 import sim
 import ./balance { Gains }
 import ./frame { Pattern }
+import ./tests/helpers/camera { Camera, Readings }
 
 const side = 12
 
@@ -103,30 +104,24 @@ const across_stripes: [(Int, Int); 4] = [(0, 1), (1, 0), (1, -1), (1, 1)]
 const jitter = 3
 
 // Any two of these are either the same in a color, or clearly apart. No gain up to 4 clips them.
-fn any_ink(edit rng: random.Rng) -> [Int; 3] {
+fn any_stripe(edit rng: random.Rng) -> Readings {
   [100 + 200 * rng.below(5), 100 + 200 * rng.below(5), 100 + 200 * rng.below(5)]
 }
 
 // Expects a dead pixel to be mended to within the noise, anywhere that's two or more pixels from
-// the frame's edge. `ink_at` gives the stripes' colors by how far they are from that pixel.
-fn expect_mended_along(edit rng: random.Rng, across: (Int, Int), ink_at: fn(Int) -> [Int; 3]) {
+// the frame's edge. `stripe_at` gives the stripes' colors by how far they are from that pixel.
+fn expect_mended_along(edit rng: random.Rng, across: (Int, Int), stripe_at: fn(Int) -> Readings) {
   (dead_x, dead_y) = (2 + rng.below(side - 4), 2 + rng.below(side - 4))
-  noise = List.filled_by(side * side, _ => rng.below(2 * jitter + 1) - jitter)
   gains = List.filled_by(3, _ => 1.0 + F32(rng.below(31)) / 10.0)
-  pattern = Pattern.all[rng.below(4)]
-  scene = record((x, y) => {
-    color = "rgb".find(pattern.name[y % 2 * 2 + x % 2]) else panic("it's a color")
-    u16(ink_at((x - dead_x) * across.0 + (y - dead_y) * across.1)[color])
-  })
-
-  samples = List.filled_by(side * side, i => u16(scene[i] + noise[i]))
+  camera = Camera { pattern: Pattern.all[rng.below(4)], jitter, seed: rng.below(1 << 32) }
+  samples = camera.shoot((x, y) => stripe_at((x - dead_x) * across.0 + (y - dead_y) * across.1))
   mended = Mended(
-    Frame(samples, side, side, side, pattern),
+    Frame(samples, side, side, side, camera.pattern),
     [Pixel { x: u32(dead_x), y: u32(dead_y) }],
     Balance(0, 4000, Gains { red: gains[0], green: gains[1], blue: gains[2] }),
   )
   repaired = mended.known(dead_x, dead_y) else panic("it's mended")
-  expect (Int(repaired) - scene[dead_y * side + dead_x]).abs() <= jitter
+  expect (Int(repaired) - stripe_at(0)[camera.color_at(dead_x, dead_y)]).abs() <= jitter
 }
 
 test "noise doesn't turn a repair across a line of any width, color or direction" (seed: u16) {
@@ -134,7 +129,7 @@ test "noise doesn't turn a repair across a line of any width, color or direction
   across = sim.one_of(across_stripes)
   for width in 1..=8 {
     for start in -width - 1..=2 {
-      (line, ground) = (any_ink(edit rng), any_ink(edit rng))
+      (line, ground) = (any_stripe(edit rng), any_stripe(edit rng))
       expect_mended_along(edit rng, across, at => if 0 <= at - start < width {
         line
       } else {
@@ -148,8 +143,8 @@ test "noise doesn't turn a repair across any number of lines, however close toge
   var rng = random.new(seed)
   for across in across_stripes {
     for period in 2..=9 {
-      inks = [any_ink(edit rng), any_ink(edit rng), any_ink(edit rng)]
-      stripes = List.filled_by(period, _ => inks[rng.below(3)])
+      colors = [any_stripe(edit rng), any_stripe(edit rng), any_stripe(edit rng)]
+      stripes = List.filled_by(period, _ => colors[rng.below(3)])
       expect_mended_along(edit rng, across, at => stripes[at.floor_mod(period)])
     }
   }
