@@ -291,3 +291,12 @@ const odd_band = Band { first: 7, count: 11, inset: 4 }
 test "a wide band with an odd number of dead lines doesn't carry a highlight's white into the dark" {
   expect_no_white_along(odd_band, ink, each(Pattern.all), each(true, false))
 }
+
+// As RGGB, the live pixels beside the band are red and green, so they read as the lamp's do. As
+// BGGR, they're green and blue.
+test "dead pixels that hide a yellow's blue may come out white" {
+  (pattern, in_band) = each((Pattern.rggb, lamp), (Pattern.bggr, bright_yellow))
+  picture = finish_band(odd_band, bright_yellow, pattern, true)
+  expect picture.at(12, 18) == in_band.bytes
+  expect picture.at(12, 23) == bright_yellow.bytes and picture.at(3, 12) == bright_yellow.bytes
+}

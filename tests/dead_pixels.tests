@@ -159,3 +159,24 @@ test "a lone dead pixel among stripes along rows or columns changes nothing in t
       == developed(camera.mosaic(samples, others))
   }
 }
+
+// The row and the column change just as much here.
+test "a tie between a dead pixel's row and its column goes to the row" {
+  (in_row, in_column, red): (u16, u16, u16) = each((1356, 1556, 37_556), (1556, 1356, 44_384))
+  var samples = Camera {}.shoot((_, _) => paper.readings)
+  for at in [4, 8] {
+    (samples[6 * 12 + at], samples[at * 12 + 6]) = (in_row, in_column)
+  }
+
+  expect developed(Camera {}.mosaic(samples, [Pixel { x: 6, y: 6 }])).at(6, 6)[0] == red
+}
+
+// The mean of 100, 700 and 702 rounds to 501. With the first raised to black, it would be 553.
+test "with no opposite neighbors, a repair is the mean of the raw readings, even one below black" {
+  var samples = Camera {}.shoot((_, _) => paper.readings)
+  for (x, y, reading) in [(2, 0, 100), (0, 2, 700), (2, 2, 702)] {
+    samples[y * 12 + x] = u16(reading)
+  }
+
+  expect developed(Camera {}.mosaic(samples, [Pixel { x: 0, y: 0 }])).at(0, 0)[0] == 8365
+}

@@ -12,6 +12,7 @@ import ./helpers/drawn { MediumSide, any_matrix, noise }
 import ./helpers/pictures {
   finished, high_bytes, identity, magnifier, matrix_of, shrunk_by, unwritten, vivid, with_first_row,
 }
+import ./helpers/refusals { expect_refusal_to_finish }
 
 fn expect_finished_as(surface: Surface, how: Finish, pixel: [u8]) {
   samples = Camera {}.shoot((_, _) => surface.readings)
@@ -38,6 +39,14 @@ test "a matrix's rows may be scaled differently" {
 test "the strongest rows leave paper gray" {
   expect_finished_as(paper, with_first_row(16.0, -15.0, 0.0), [207; 3])
   expect_finished_as(paper, with_first_row(32.0, -30.0, 0.0), [207; 3])
+}
+
+// In exact arithmetic, both rows come to 16 and -15 once divided.
+test "a row in decimals may round to just within 16, or just past it" {
+  expect_finished_as(paper, with_first_row(1.6, -1.5, 0.0), [207; 3])
+
+  samples = Camera {}.shoot((_, _) => paper.readings)
+  expect_refusal_to_finish(Camera {}.mosaic(samples), with_first_row(0.16, -0.15, 0.0), :bad_matrix)
 }
 
 test "a table takes the place of sRGB" {

@@ -73,6 +73,15 @@ test "three counts of noise don't dot the sky between bars, or the ochre line" (
   }
 }
 
+test "the fringe between a red and a yellow is the same all the way down" {
+  samples = Camera {}.shoot((x, _) => if x <= 5 { [1630, 256, 256] } else { [1630, 3004, 256] })
+  picture = finished(Camera {}.mosaic(samples))
+  for y in 0..12 {
+    expect picture.at(4, y) == [220, 0, 0] and picture.at(5, y) == [117, 0, 0]
+    expect picture.at(6, y) == [220, 220, 117] and picture.at(7, y) == [220, 220, 0]
+  }
+}
+
 // A color of any brightness, which may be black or clipped in some of its readings.
 fn any_readings(edit rng: random.Rng, least: Int) -> Readings {
   for_each_color(color => (least - 200 + rng.below([2300, 4200, 2800][color])).clamp(least, 4095))

@@ -2,9 +2,11 @@
 
 import /balance { Gains }
 import /dead_list { Pixel }
-import /demosaic { Mosaic, develop }
+import /demosaic { Mosaic, develop, develop_crop, finish, finish_crop }
 import /finisher { Finish }
-import ./helpers/camera { Camera, daylight_camera, paper }
+import /picture { Crop }
+import /problem { Problem }
+import ./helpers/camera { Camera, daylight_camera, paper, usual_gains }
 import ./helpers/drawn { daylight_readings }
 import ./helpers/pictures { high_bytes, shrunk_by, unwritten, vivid, with_first_row }
 import ./helpers/refusals { expect_refusal, expect_refusal_to_finish }
@@ -62,4 +64,70 @@ test "a bad table is refused" {
     Finish { ..shrunk_by(1, vivid), curve },
     :bad_table,
   )
+}
+
+// The order in which a call looks for what's wrong.
+const order: [Problem; 15] = [
+  :frame_too_small,
+  :sample_rows_overlap,
+  :too_few_samples,
+  :too_many_covered_columns,
+  :covered_columns_dead,
+  :white_not_above_black,
+  :bad_gain,
+  :bad_factor,
+  :bad_matrix,
+  :bad_table,
+  :dead_pixel_outside_frame,
+  :whole_color_dead,
+  :crop_outside_frame,
+  :output_rows_overlap,
+  :output_too_small,
+]
+
+fn dead_pixels_for(wrong: [Problem]) -> List<Pixel> {
+  var dead = List<Pixel>()
+  if wrong.has(:covered_columns_dead) { dead += List.filled_by(12, y => Pixel { x: 0, y: u32(y) }) }
+  if wrong.has(:dead_pixel_outside_frame) { dead.push(Pixel { x: 12, y: 0 }) }
+  if wrong.has(:whole_color_dead) {
+    dead += List.filled_by(36, i => Pixel { x: u32(i % 6 * 2), y: u32(i / 6 * 2) })
+  }
+
+  dead
+}
+
+// Each call has one problem, and all that come after it too.
+test "when several things are wrong, the refusal is for the first in a fixed order" {
+  wrong = order[each(0..15)..]
+  samples = List.filled(if wrong.has(:too_few_samples) { 5 } else { 12 * 12 }, u16(300))
+  dead_pixels = dead_pixels_for(wrong)
+  mosaic = Mosaic {
+    ..Camera {}.mosaic(samples, dead_pixels),
+    height: if wrong.has(:frame_too_small) { 1 } else { 12 },
+    stride: if wrong.has(:sample_rows_overlap) { 11 } else { 12 },
+    covered_columns: if wrong.has(:too_many_covered_columns) { 13 } else { 1 },
+    white_level: if wrong.has(:white_not_above_black) { 0 } else { 4095 },
+    gains: Gains { ..usual_gains, blue: if wrong.has(:bad_gain) { 0.0 } else { 1.6 } },
+  }
+
+  curve = if wrong.has(:bad_table) { List.filled(1, u8(255)) } else { List<u8>() }
+  how = Finish {
+    ..with_first_row(if wrong.has(:bad_matrix) { -1.0 } else { 1.0 }, 0.0, 0.0),
+    factor: if wrong.has(:bad_factor) { 0 } else { 1 },
+    curve,
+  }
+
+  crop = Crop { x: if wrong.has(:crop_outside_frame) { 1 } else { 0 }, y: 0, width: 12, height: 12 }
+  stride: u32 = if wrong.has(:output_rows_overlap) { 35 } else { 36 }
+  var bytes = List.filled(35, u8(unwritten)), levels = List.filled(35, u16(unwritten))
+  expect finish_crop(mosaic, how, crop, edit bytes, stride) fails first and first == wrong[0]
+
+  // A linear picture has no factor, matrix or table.
+  linear = wrong.filter(problem => problem is not :bad_factor | :bad_matrix | :bad_table)
+  expect develop_crop(mosaic, crop, edit levels, stride) fails other and other == linear[0]
+
+  // `finish` needs the factor for the picture's size, so it looks at that before anything else.
+  if wrong.has(:bad_factor) {
+    expect finish(mosaic, how, edit bytes, stride) fails :bad_factor
+  }
 }
