@@ -8,9 +8,9 @@ part sight, proofs/mending, proofs/sight
 
 import ./balance { Balance }
 import ./dead_list { DeadList, Pixel, is_listed, key_of }
-import ./direction { Surroundings }
+import ./repair_direction { Surroundings }
 import ./frame { Frame }
-import ./model/directions { beyond_at, roughness_around, square_at }
+import ./model/repair_directions { beyond_at, roughness_around, square_at }
 import ./model/grid { Grid, color_of, same_samples }
 import ./model/reach { fills_no_new_color, has_every_color, is_mendable }
 import ./model/repairs {

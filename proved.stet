@@ -16,7 +16,7 @@ import ./frame { Side }
 import ./model/blocks { has_block, is_gray_block, is_white_block, stays_gray, stays_white }
 import ./model/colors { is_full_square_at, is_white_at, mirror, rgb_at, tone_at }
 import ./model/black { are_between, mean_is_between }
-import ./model/directions { roughness_around, square_at }
+import ./model/repair_directions { roughness_around, square_at }
 import ./model/finishing { bytes_in, finished_at }
 import ./model/grid { Grid, color_of, same_samples }
 import ./model/highlights { fills_highlight, is_highlight, is_in }

@@ -1,7 +1,7 @@
 // Why a lone dead pixel among stripes along rows or columns gets the level of its own stripe.
 
 import /balance { levels_rise }
-import ./directions { change_from, changes, mean_change, roughness_around, square_at }
+import ./repair_directions { change_from, changes, mean_change, roughness_around, square_at }
 import ./grid { Grid, color_of }
 import ./repairs { is_among_full, is_taken_as_saturated, mean_of, neighbor_samples, repair }
 import ./sights { filled, filled_once, is_lit_once, is_lit_twice, is_ringed }

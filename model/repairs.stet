@@ -1,7 +1,7 @@
 // What a dead pixel is given in place of its reading, going by a grid's known samples alone.
 
 import /frame { Pattern }
-import ./directions { roughness_around }
+import ./repair_directions { roughness_around }
 import ./grid { Grid, color_of }
 
 // How far it is along a diagonal to the next pixel of the same color.

@@ -1,4 +1,4 @@
-// How rough each direction through a dead pixel is. direction.stet explains the method.
+// How rough each direction through a dead pixel is. repair_direction.stet explains the method.
 
 import ./grid { Grid, color_of }
 

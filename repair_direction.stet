@@ -4,7 +4,7 @@
 // It compares levels, and not readings, so two that are both at full brightness or both black agree
 // exactly.
 
-import ./model/directions { changes, mean_change, roughness_of, slant_of, squared_gap }
+import ./model/repair_directions { changes, mean_change, roughness_of, slant_of, squared_gap }
 
 // The levels around a dead pixel, where they're known.
 pub data Surroundings {
