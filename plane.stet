@@ -46,6 +46,11 @@ pub inline fn Spot.near(self, dx: Int, dy: Int) -> Int {
 
 pub inline fn Spot.here(self) -> Int { @near(0, 0) }
 
+// The mean of the two pixels that are a step of `dx` and `dy` either side of a spot.
+pub inline fn mean_of_pair(plane: Plane, spot: Spot, dx: Int, dy: Int) -> F32 {
+  (plane[spot.near(-dx, -dy)] + plane[spot.near(dx, dy)]) * 0.5
+}
+
 // Returns the number at a column and a row, counted from a plane's top left pixel.
 pub spec fn value_at(plane: Plane, x: Int, y: Int) -> F32 {
   require 0 <= x < 2 * cells_across, 0 <= y < 2 * max_cells_down

@@ -27,8 +27,9 @@ pub spec fn tone_at(grid: Grid, x: Int, y: Int) -> F32 {
   grid.balance.ramp_for(color_of(grid.pattern, x, y)).level(sample_at(grid, x, y)).sqrt()
 }
 
-// The rest follows interpolation.stet and ripple.stet, which explain the method. Floats have to
-// match bit for bit, so the arithmetic is in the same order.
+// The rest follows interpolation.stet, edge_direction.stet, ripple.stet, painting.stet and
+// highlights.stet, which explain the method. Floats have to match bit for bit, so the arithmetic is
+// in the same order.
 
 spec fn is_green(grid: Grid, x: Int, y: Int) -> Bool { color_of(grid.pattern, x, y) is :green }
 
@@ -73,18 +74,18 @@ pub spec fn smooth_gap_at(grid: Grid, x: Int, y: Int, dx: Int, dy: Int) -> F32 {
   mean(beside, line_gap_at(grid, x, y, dx, dy))
 }
 
-spec fn row_color_at(grid: Grid, x: Int, y: Int, dx: Int, dy: Int) -> F32 {
+spec fn row_tint_at(grid: Grid, x: Int, y: Int, dx: Int, dy: Int) -> F32 {
   line_gap_at(grid, x - 1, y, dx, dy).abs()
     + line_gap_at(grid, x, y, dx, dy).abs()
     + line_gap_at(grid, x + 1, y, dx, dy).abs()
 }
 
-pub spec fn color_near_at(grid: Grid, x: Int, y: Int, dx: Int, dy: Int) -> F32 {
+pub spec fn tint_near_at(grid: Grid, x: Int, y: Int, dx: Int, dy: Int) -> F32 {
   opaque
 
-  row_color_at(grid, x, y - 1, dx, dy)
-    + row_color_at(grid, x, y, dx, dy)
-    + row_color_at(grid, x, y + 1, dx, dy)
+  row_tint_at(grid, x, y - 1, dx, dy)
+    + row_tint_at(grid, x, y, dx, dy)
+    + row_tint_at(grid, x, y + 1, dx, dy)
 }
 
 spec fn larger(a: F32, b: F32) -> F32 {
@@ -120,7 +121,7 @@ spec fn doubt_at(grid: Grid, x: Int, y: Int, dx: Int, dy: Int) -> F32 {
   (along, across) = (bends_at(grid, x, y, dx, dy), bends_at(grid, x, y, dy, dx))
   excuse = roughness_at(grid, x, y, dy, dx)
     - roughness_at(grid, x, y, dx, dy)
-    - 1.5 * color_near_at(grid, x, y, dx, dy)
+    - 1.5 * tint_near_at(grid, x, y, dx, dy)
   crossing = along.0 - 1.5 * across.0 - 5.0 * larger(excuse, 0.0)
   excess = smooth_gap_at(grid, x, y, dx, dy).abs()
     - 2.0 * smooth_gap_at(grid, x, y, dy, dx).abs()

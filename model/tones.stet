@@ -2,7 +2,7 @@
 
 import ./colors {
   least_tone_at, line_bends_at, line_gap_at, other_gap_at, own_gap_at, rgb_at, ripple_at,
-  roughness_at, smooth_gap_at, tone_at, tones_at, bends_at, upright_at, color_near_at,
+  roughness_at, smooth_gap_at, tone_at, tones_at, bends_at, upright_at, tint_near_at,
 }
 import ./grid { Grid }
 
@@ -56,7 +56,7 @@ proof fn same_survey(a: Grid, b: Grid, x: Int, y: Int, dx: Int, dy: Int) {
   require have_same_tones(a, b, x, y, 4), (dx, dy) is (1, 0) | (0, 1)
   claim identical(smooth_gap_at(a, x, y, dx, dy), smooth_gap_at(b, x, y, dx, dy))
   claim identical(roughness_at(a, x, y, dx, dy), roughness_at(b, x, y, dx, dy))
-  claim identical(color_near_at(a, x, y, dx, dy), color_near_at(b, x, y, dx, dy))
+  claim identical(tint_near_at(a, x, y, dx, dy), tint_near_at(b, x, y, dx, dy))
   claim identical(bends_at(a, x, y, dx, dy), bends_at(b, x, y, dx, dy))
 
   prove every j in y - 2..y + 3 {

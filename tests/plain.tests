@@ -214,7 +214,7 @@ fn roughness(gaps: Grid, x: Int, y: Int, dx: Int, dy: Int) -> F32 {
   total
 }
 
-fn color_near(gaps: Grid, x: Int, y: Int) -> F32 {
+fn tint_near(gaps: Grid, x: Int, y: Int) -> F32 {
   var total: F32 = 0.0
   for j in y - 1..=y + 1 {
     var row: F32 = 0.0
@@ -255,7 +255,7 @@ fn doubt(tones: Grid, gaps: Grid, crossing: Grid, x: Int, y: Int, dx: Int, dy: I
   (along, _) = bends(tones, x, y, dx, dy)
   (across, sharpest) = bends(tones, x, y, dy, dx)
   (rough, rough_across) = (roughness(gaps, x, y, dx, dy), roughness(crossing, x, y, dy, dx))
-  excused = 5.0 * max(rough_across - rough - 1.5 * color_near(gaps, x, y), 0.0)
+  excused = 5.0 * max(rough_across - rough - 1.5 * tint_near(gaps, x, y), 0.0)
   excess = smoothed(gaps, x, y, dx, dy).abs()
     - 2.0 * smoothed(crossing, x, y, dy, dx).abs()
     - max(rough_across, 1.4 * sharpest)
