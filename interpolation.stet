@@ -25,6 +25,7 @@ import ./highlights { is_in_full_square, least_tone }
 import ./plane {
   Bit, CellRows, Plane, Site, Spot, blank, blue_site, cells_across, green_beside_blue,
   green_beside_red, max_cells_down, red_site, index_of, value_at, run_index, run_end, mean_of_pair,
+  lanes,
 }
 
 // A tile's tones, and what each stage works out from them.
@@ -109,27 +110,37 @@ inline fn Planes.find_own_gaps(edit self, site: Site, rows: CellRows) {
   }
 
   spec before = self
-  for cell in 2 * cells_across..(rows - 2) * cells_across {
+  for first in 2 * cells_across..(rows - 2) * cells_across by lanes {
     invariant every window: Window {
       if @shows(window, rows)
           and @has_line_gaps(window, run_end(blue_site))
           and before.has_own_gaps(window, run_index(site, 0)) {
-        @has_own_gaps(window, run_index(site, cell))
+        @has_own_gaps(window, run_index(site, first))
       }
     }
 
-    spot = Spot { site, cell }
-    (upright, own_gap) = @weigh_lines(spot)
-
-    // This step keeps the proof quick.
-    prove every y in 0..2 * max_cells_down {
-      every x in 0..2 * cells_across {
-        (index_of(x, y) == spot.here()) == (x == spot.column() and y == spot.row())
+    for lane in 0..lanes {
+      invariant every window: Window {
+        if @shows(window, rows)
+            and @has_line_gaps(window, run_end(blue_site))
+            and before.has_own_gaps(window, run_index(site, 0)) {
+          @has_own_gaps(window, run_index(site, first + lane))
+        }
       }
-    }
 
-    @upright[spot.here()] = upright
-    @own_gap[spot.here()] = own_gap
+      spot = Spot { site, cell: first + lane }
+      (upright, own_gap) = @weigh_lines(spot)
+
+      // This step keeps the proof quick.
+      prove every y in 0..2 * max_cells_down {
+        every x in 0..2 * cells_across {
+          (index_of(x, y) == spot.here()) == (x == spot.column() and y == spot.row())
+        }
+      }
+
+      @upright[spot.here()] = upright
+      @own_gap[spot.here()] = own_gap
+    }
   }
 }
 

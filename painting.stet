@@ -35,16 +35,25 @@ inline fn Planes.paint_sites(self, row: Int, even: Site, odd: Site, edit rgb: Rg
     if @is_interpolated(window) { has_colors(rgb, window, 2 * row + even.y, 2 * cells_across) }
   }
 
-  for column in 0..cells_across {
+  for first in 0..cells_across by lanes {
     invariant every window: Window {
-      if @is_interpolated(window) { has_colors(rgb, window, 2 * row + even.y, 2 * column) }
+      if @is_interpolated(window) { has_colors(rgb, window, 2 * row + even.y, 2 * first) }
     }
 
-    cell = row * cells_across + column
-    (rgb[6 * column], rgb[6 * column + 1], rgb[6 * column + 2]) =
-      @levels_at(Spot { site: even, cell })
-    (rgb[6 * column + 3], rgb[6 * column + 4], rgb[6 * column + 5]) =
-      @levels_at(Spot { site: odd, cell })
+    for lane in 0..lanes {
+      invariant every window: Window {
+        if @is_interpolated(window) {
+          has_colors(rgb, window, 2 * row + even.y, 2 * (first + lane))
+        }
+      }
+
+      column = first + lane
+      cell = row * cells_across + column
+      (rgb[6 * column], rgb[6 * column + 1], rgb[6 * column + 2]) =
+        @levels_at(Spot { site: even, cell })
+      (rgb[6 * column + 3], rgb[6 * column + 4], rgb[6 * column + 5]) =
+        @levels_at(Spot { site: odd, cell })
+    }
   }
 }
 

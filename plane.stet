@@ -8,6 +8,11 @@
 pub const cells_across = 128
 pub const max_cells_down = 36
 
+// How many numbers the widest vector holds. A loop with a long body takes its cells this many at a
+// time, counting from 0 in each group. In one flat loop, the compiler saves what it can from each
+// cell for the next, and shuffling that between a vector's lanes costs more than working it out.
+pub const lanes = 16
+
 // A loop runs on from the end of one row into the next, and works out nonsense at the tile's sides,
 // where nothing uses it. The padding gives the first and last cells something to read there too.
 const padding = 16
