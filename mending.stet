@@ -3,10 +3,13 @@
 // Those inside highlights are filled in first, so that no mean brings in the dark around one. Any
 // other cluster is mended in rounds, from its rim inward. The whole list is mended on every call,
 // even for a crop, so a dead pixel gets the same sample whichever area is asked for.
+//
+// saturation.stet decides which ones are taken as saturated, and repair_direction.stet which two
+// neighbors the others are mended from.
 
-part sight, proofs/mending, proofs/sight
+part saturation, proofs/mending, proofs/saturation
 
-import ./balance { Balance }
+import ./balance { Balance, Ramp }
 import ./dead_list { DeadList, Pixel, is_listed, key_of }
 import ./repair_direction { Surroundings }
 import ./frame { Frame }
@@ -14,11 +17,12 @@ import ./model/repair_directions { beyond_at, roughness_around, square_at }
 import ./model/grid { Grid, color_of, same_samples }
 import ./model/reach { fills_no_new_color, has_every_color, is_mendable }
 import ./model/repairs {
-  are_neighbors, is_among_full, needs_a_neighbor, mean_of, neighbor_samples, repair,
+  are_neighbors, is_among_full, is_saturated_by_touch, needs_a_neighbor, mean_of, neighbor_samples,
+  repair,
 }
 import ./model/sights {
-  distance_to_edge, filled, filled_once, fully_mended, is_lit_once, is_lit_twice, is_ringed, sees,
-  sees_either_way, white_at,
+  distance_to_edge, filled, filled_once, fully_mended, sees_own_color,
+  sees_own_color_in_row_and_column, sees_nothing_dim, sees, sees_either_way, white_at,
 }
 import ./model/sweeps { fully_swept, holes, sweep, sweep_fills_holes }
 import ./problem { Problem }
@@ -288,9 +292,7 @@ fn Mended.estimate(self, pixel: Pixel, balance: Balance) -> u16? {
   prove around == neighbor_samples(@grid(balance), pixel.x, pixel.y)
 
   // Near a highlight's corner, the smoothest pair may be two dark pixels outside it.
-  ramp = balance.ramp_for(@frame.color_at(pixel.x, pixel.y))
-  is_color_full = around.any(neighbor => neighbor is some(sample) and ramp.is_full(sample))
-  if is_color_full and @touches_only_full(pixel, balance) { return ramp.white }
+  if @is_taken_by_touch(pixel, around, balance) { return @ramp_at(pixel.x, pixel.y, balance).white }
 
   // Most of a large cluster's pixels have no pairs to choose between.
   roughness = if has_choice(around) { @surroundings(pixel, balance).roughness() } else { [0; 4] }
@@ -301,11 +303,16 @@ fn Mended.estimate(self, pixel: Pixel, balance: Balance) -> u16? {
   estimate_from(around, roughness)
 }
 
+// The line from samples to levels, for the color that a pixel records.
+fn Mended.ramp_at(self, x: u32, y: u32, balance: Balance) -> Ramp {
+  balance.ramp_for(@frame.color_at(x, y))
+}
+
 fn Mended.known_level(self, x: Int, y: Int, balance: Balance) -> u16? {
   claim result == @grid(balance).level_at(x, y)
 
   sample = try @known(x, y)
-  balance.ramp_for(@frame.color_at(u32(x), u32(y))).whole_level(sample)
+  @ramp_at(u32(x), u32(y), balance).whole_level(sample)
 }
 
 fn Mended.surroundings(self, pixel: Pixel, balance: Balance) -> Surroundings {
@@ -330,25 +337,6 @@ fn Mended.surroundings(self, pixel: Pixel, balance: Balance) -> Surroundings {
   }
 
   Surroundings { is_green: @frame.color_at(pixel.x, pixel.y) is :green, square, beyond }
-}
-
-// Says whether some of the pixels that touch a dead one are known, and all of those are at full
-// brightness, each in its own color.
-fn Mended.touches_only_full(self, pixel: Pixel, balance: Balance) -> Bool {
-  claim result == is_among_full(@grid(balance), pixel.x, pixel.y)
-
-  var is_any_known = false
-  for dy in -1..=1 {
-    for dx in -1..=1 {
-      (x, y) = (Int(pixel.x) + dx, Int(pixel.y) + dy)
-      prove @known(x, y) == @grid(balance).at(x, y)
-      sample = @known(x, y) else continue
-      if not balance.ramp_for(@frame.color_at(u32(x), u32(y))).is_full(sample) { return false }
-      is_any_known = true
-    }
-  }
-
-  is_any_known
 }
 
 // Says whether more than one pair of opposite neighbors is known.

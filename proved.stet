@@ -19,15 +19,15 @@ import ./model/black { are_between, mean_is_between }
 import ./model/repair_directions { roughness_around, square_at }
 import ./model/finishing { bytes_in, finished_at }
 import ./model/grid { Grid, color_of, same_samples }
-import ./model/highlights { fills_highlight, is_highlight, is_in }
+import ./model/dead_in_highlights { fills_highlight, is_highlight, is_in }
 import ./model/lines {
   follows_stripes, has_even_columns, has_even_rows, is_lone, leaves_lone_pixel,
 }
 import ./model/reach { fills_no_new_color, has_every_color, is_mendable }
-import ./model/repairs { is_taken_as_saturated, mean_of, neighbor_samples, repair }
-import ./model/sights { filled, fully_mended }
+import ./model/repairs { is_saturated_by_touch, mean_of, neighbor_samples, repair }
+import ./model/sights { filled, fully_mended, is_taken_as_saturated }
 import ./model/tones { have_same_tones, same_color }
-import ./model/sweeps { fully_swept, holes, is_mended_as_saturated, sweep, sweep_fills_holes }
+import ./model/sweeps { fully_swept, holes, sweep, sweep_fills_holes }
 import ./picture { Crop, has_area }
 import ./tone { full_tone }
 
@@ -107,7 +107,7 @@ spec fn is_saturated(mosaic: Mosaic, x: Int, y: Int) -> Bool {
   live = live_samples(mosaic)
   live.contains(x, y) and match live_sample(mosaic, x, y) {
     some(sample) => sample >= mosaic.white_level or live.is_full(x, y)
-    none => filled(live).at(x, y) is not none or is_mended_as_saturated(filled(live), x, y)
+    none => is_taken_as_saturated(live, x, y)
   }
 }
 
@@ -232,7 +232,7 @@ pub proof fn is_mended_along_stripes(mosaic: Mosaic, x: Int, y: Int) {
   spec live = live_samples(mosaic)
   spec mended = fully_mended(live)
   spec square = square_at(live, x, y)
-  spec is_exact = is_lone(square) and not is_taken_as_saturated(live, x, y)
+  spec is_exact = is_lone(square) and not is_saturated_by_touch(live, x, y)
   claim if is_exact and has_even_rows(square) { mended.level_at(x, y) == live.level_at(x + 2, y) }
   claim if is_exact and has_even_columns(square) {
     mended.level_at(x, y) == live.level_at(x, y + 2)

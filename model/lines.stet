@@ -3,8 +3,10 @@
 import /balance { levels_rise }
 import ./repair_directions { change_from, changes, mean_change, roughness_around, square_at }
 import ./grid { Grid, color_of }
-import ./repairs { is_among_full, is_taken_as_saturated, mean_of, neighbor_samples, repair }
-import ./sights { filled, filled_once, is_lit_once, is_lit_twice, is_ringed }
+import ./repairs { is_among_full, is_saturated_by_touch, mean_of, neighbor_samples, repair }
+import ./sights {
+  filled, filled_once, sees_own_color, sees_own_color_in_row_and_column, sees_nothing_dim,
+}
 import ./sweeps { fully_swept, sweep }
 
 // All of a five-by-five square is known but its middle, so it's inside the frame too.
@@ -34,12 +36,12 @@ pub spec fn has_even_columns(square: [u16?]) -> Bool {
   }
 }
 
-// Filling highlights changes nothing in the square of a lone dead pixel that isn't taken as
-// saturated.
+// Filling highlights changes nothing in the square of a lone dead pixel that isn't saturated by
+// touch, so sight doesn't take it either.
 pub proof fn leaves_lone_pixel(live: Grid, x: Int, y: Int) {
-  require is_lone(square_at(live, x, y)), not is_taken_as_saturated(live, x, y)
+  require is_lone(square_at(live, x, y)), not is_saturated_by_touch(live, x, y)
   claim square_at(filled(live), x, y) == square_at(live, x, y)
-  claim not is_taken_as_saturated(filled(live), x, y)
+  claim not is_saturated_by_touch(filled(live), x, y)
   claim filled(live).level_at(x + 2, y) == live.level_at(x + 2, y)
   claim filled(live).level_at(x, y + 2) == live.level_at(x, y + 2)
 
@@ -48,9 +50,10 @@ pub proof fn leaves_lone_pixel(live: Grid, x: Int, y: Int) {
   }
 
   prove live.at(x - 1, y - 1) is not none, live.at(x + 1, y + 1) is not none
-  prove if is_ringed(live, x, y) { is_among_full(live, x, y) }
-  prove not (is_ringed(live, x, y) and is_lit_once(live, x, y))
-  prove not (is_ringed(live, x, y) and is_lit_twice(filled_once(live), x, y))
+  prove if sees_nothing_dim(live, x, y) { is_among_full(live, x, y) }
+  prove not (sees_nothing_dim(live, x, y) and sees_own_color(live, x, y))
+  prove not (sees_nothing_dim(live, x, y)
+    and sees_own_color_in_row_and_column(filled_once(live), x, y))
   prove every j in y - 2..y + 3 {
     every i in x - 2..x + 3 { filled(live).at(i, j) == live.at(i, j) }
   }
@@ -61,7 +64,7 @@ pub proof fn leaves_lone_pixel(live: Grid, x: Int, y: Int) {
 pub proof fn follows_stripes(grid: Grid, x: Int, y: Int) {
   spec square = square_at(grid, x, y)
 
-  require is_lone(square_at(grid, x, y)), not is_taken_as_saturated(grid, x, y)
+  require is_lone(square_at(grid, x, y)), not is_saturated_by_touch(grid, x, y)
 
   claim if has_even_rows(square) { fully_swept(grid).level_at(x, y) == grid.level_at(x + 2, y) }
   claim if has_even_columns(square) { fully_swept(grid).level_at(x, y) == grid.level_at(x, y + 2) }

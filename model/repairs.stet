@@ -36,7 +36,8 @@ pub spec fn is_among_full(grid: Grid, x: Int, y: Int) -> Bool {
     }
 }
 
-pub spec fn is_taken_as_saturated(grid: Grid, x: Int, y: Int) -> Bool {
+// One of the two ways that a dead pixel is taken as saturated. sights.stet has the other.
+pub spec fn is_saturated_by_touch(grid: Grid, x: Int, y: Int) -> Bool {
   ramp = grid.balance.ramp_for(color_of(grid.pattern, x, y))
   is_among_full(grid, x, y)
     and neighbor_samples(grid, x, y)
@@ -81,7 +82,7 @@ pub spec fn repair(grid: Grid, x: Int, y: Int) -> u16? {
 
   claim (result is none) == neighbor_samples(grid, x, y).all(neighbor => neighbor is none)
 
-  if is_taken_as_saturated(grid, x, y) {
+  if is_saturated_by_touch(grid, x, y) {
     grid.balance.ramp_for(color_of(grid.pattern, x, y)).white
   } else {
     mean_of(neighbor_samples(grid, x, y), roughness_around(grid, x, y))

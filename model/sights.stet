@@ -1,8 +1,9 @@
 // Which dead pixels are inside highlights, going by what each can see past the other dead ones.
+// saturation.stet explains the method.
 
 import /mending { Brightness }
 import ./grid { Grid, color_of }
-import ./sweeps { fully_swept }
+import ./sweeps { fully_swept, is_mended_by_touch }
 
 // A step that isn't 0 makes this smaller.
 pub spec fn distance_to_edge(grid: Grid, x: Int, y: Int, dx: Int, dy: Int) -> Int {
@@ -31,7 +32,7 @@ pub spec fn sees_either_way(
 }
 
 // In each of eight directions, a pixel sees one at full brightness, or else the frame's edge.
-pub spec fn is_ringed(grid: Grid, x: Int, y: Int) -> Bool {
+pub spec fn sees_nothing_dim(grid: Grid, x: Int, y: Int) -> Bool {
   opaque
 
   not (sees_either_way(grid, x, y, 1, 0, :dim)
@@ -42,7 +43,7 @@ pub spec fn is_ringed(grid: Grid, x: Int, y: Int) -> Bool {
 
 // A pixel sees its own color at full brightness along its row or its column, or a diagonal if it's
 // green.
-pub spec fn is_lit_once(grid: Grid, x: Int, y: Int) -> Bool {
+pub spec fn sees_own_color(grid: Grid, x: Int, y: Int) -> Bool {
   opaque
 
   sees_either_way(grid, x, y, 2, 0, :full)
@@ -51,8 +52,8 @@ pub spec fn is_lit_once(grid: Grid, x: Int, y: Int) -> Bool {
       and (sees_either_way(grid, x, y, 1, 1, :full) or sees_either_way(grid, x, y, 1, -1, :full)))
 }
 
-// It does along both its row and its column.
-pub spec fn is_lit_twice(grid: Grid, x: Int, y: Int) -> Bool {
+// A pixel sees its own color at full brightness along both its row and its column.
+pub spec fn sees_own_color_in_row_and_column(grid: Grid, x: Int, y: Int) -> Bool {
   opaque
 
   sees_either_way(grid, x, y, 2, 0, :full) and sees_either_way(grid, x, y, 0, 2, :full)
@@ -63,7 +64,7 @@ pub spec fn white_at(grid: Grid, x: Int, y: Int) -> u16 {
 }
 
 pub spec fn after_once(live: Grid, x: Int, y: Int) -> u16? {
-  is_taken = live.at(x, y) is none and is_ringed(live, x, y) and is_lit_once(live, x, y)
+  is_taken = live.at(x, y) is none and sees_nothing_dim(live, x, y) and sees_own_color(live, x, y)
   if is_taken { white_at(live, x, y) } else { live.at(x, y) }
 }
 
@@ -80,7 +81,9 @@ pub spec fn filled_once(live: Grid) -> Grid {
 
 pub spec fn after_twice(live: Grid, x: Int, y: Int) -> u16? {
   once = filled_once(live)
-  is_taken = once.at(x, y) is none and is_ringed(live, x, y) and is_lit_twice(once, x, y)
+  is_taken = once.at(x, y) is none
+    and sees_nothing_dim(live, x, y)
+    and sees_own_color_in_row_and_column(once, x, y)
   if is_taken { white_at(live, x, y) } else { once.at(x, y) }
 }
 
@@ -94,6 +97,11 @@ pub spec fn filled(live: Grid) -> Grid {
   }
 
   Grid.of(live.width, live.height, live.pattern, live.balance, (x, y) => after_twice(live, x, y))
+}
+
+// Says whether a dead pixel is taken as saturated in either way, by sight or by touch.
+pub spec fn is_taken_as_saturated(live: Grid, x: Int, y: Int) -> Bool {
+  filled(live).at(x, y) is not none or is_mended_by_touch(filled(live), x, y)
 }
 
 // The samples that every picture is made from.

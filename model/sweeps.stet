@@ -1,7 +1,7 @@
 // What mending comes to: a sweep of the whole grid, which is repeated until nothing changes.
 
 import ./grid { Grid }
-import ./repairs { is_taken_as_saturated, repair }
+import ./repairs { is_saturated_by_touch, repair }
 
 // Mends each dead pixel that has a known neighbor of its color.
 pub spec fn sweep(grid: Grid) -> Grid {
@@ -31,15 +31,15 @@ pub spec fn fully_swept(grid: Grid) -> Grid {
   if identical(sweep(grid), grid) { grid } else { fully_swept(sweep(grid)) }
 }
 
-// Says whether a dead pixel is taken as saturated, in whichever sweep mends it.
-pub spec fn is_mended_as_saturated(grid: Grid, x: Int, y: Int) -> Bool {
+// Says whether a dead pixel is taken as saturated by touch, in whichever sweep mends it.
+pub spec fn is_mended_by_touch(grid: Grid, x: Int, y: Int) -> Bool {
   decreases holes(grid.rows)
   claim if result { fully_swept(grid).is_full(x, y) }
 
   sweep_fills_holes(grid)
   if not grid.contains(x, y) or grid.at(x, y) is not none { return false }
-  is_taken_as_saturated(grid, x, y)
-    or (not identical(sweep(grid), grid) and is_mended_as_saturated(sweep(grid), x, y))
+  is_saturated_by_touch(grid, x, y)
+    or (not identical(sweep(grid), grid) and is_mended_by_touch(sweep(grid), x, y))
 }
 
 // Counts the unknown samples. A sweep that changes anything leaves fewer, so the sweeps end.

@@ -31,16 +31,17 @@ spec fn Mended.are_answers(
   }
 }
 
-spec fn Mended.is_ringed(self, index: Int, balance: Balance) -> Bool {
-  0 <= index < @repairs.size and is_ringed(@grid(balance), @place(index).0, @place(index).1)
+spec fn Mended.sees_nothing_dim(self, index: Int, balance: Balance) -> Bool {
+  0 <= index < @repairs.size and sees_nothing_dim(@grid(balance), @place(index).0, @place(index).1)
 }
 
-spec fn Mended.is_lit_once(self, index: Int, balance: Balance) -> Bool {
-  0 <= index < @repairs.size and is_lit_once(@grid(balance), @place(index).0, @place(index).1)
+spec fn Mended.sees_own_color(self, index: Int, balance: Balance) -> Bool {
+  0 <= index < @repairs.size and sees_own_color(@grid(balance), @place(index).0, @place(index).1)
 }
 
-spec fn Mended.is_lit_twice(self, index: Int, balance: Balance) -> Bool {
-  0 <= index < @repairs.size and is_lit_twice(@grid(balance), @place(index).0, @place(index).1)
+spec fn Mended.sees_own_color_in_row_and_column(self, index: Int, balance: Balance) -> Bool {
+  0 <= index < @repairs.size
+    and sees_own_color_in_row_and_column(@grid(balance), @place(index).0, @place(index).1)
 }
 
 // The picked pixels before `end` have been given the white level, and nothing else changed.
@@ -63,11 +64,12 @@ spec fn has_saturated(
     }
 }
 
-proof fn fills_once(start: Mended, once: Mended, lit: [Bool], balance: Balance) {
-  require has_saturated(start, once, lit, lit.size, balance)
-  require every index in 0..lit.size {
+proof fn fills_once(start: Mended, once: Mended, picked: [Bool], balance: Balance) {
+  require has_saturated(start, once, picked, picked.size, balance)
+  require every index in 0..picked.size {
     not start.is_mended(index)
-      and lit[index] == (start.is_ringed(index, balance) and start.is_lit_once(index, balance))
+      and picked[index]
+        == (start.sees_nothing_dim(index, balance) and start.sees_own_color(index, balance))
   }
 
   claim identical(once.grid(balance), filled_once(start.grid(balance)))
@@ -88,8 +90,8 @@ proof fn fills_twice(start: Mended, once: Mended, after: Mended, picked: [Bool],
     not start.is_mended(index)
       and picked[index]
         == (not once.is_mended(index)
-          and start.is_ringed(index, balance)
-          and once.is_lit_twice(index, balance))
+          and start.sees_nothing_dim(index, balance)
+          and once.sees_own_color_in_row_and_column(index, balance))
   }
 
   claim identical(after.grid(balance), filled(start.grid(balance)))

@@ -1,8 +1,17 @@
-// Fills in the dead pixels that are inside highlights.
+// Decides which dead pixels are taken as saturated, and so stand in as the white level. There are
+// two ways, and each covers what the other can't.
 //
-// In any direction, a dead pixel sees the first known one, however many dead ones are in between.
-// It's taken as saturated if it sees nothing dim, and sees its own color at full brightness. The
-// first isn't enough, since a bright yellow's blue pixels only touch full red and green ones.
+// By sight, before any mean is taken (`fill_highlights`). In any direction, a dead pixel sees the
+// first known one, however many dead ones are in between. It's taken if it sees nothing dim, and
+// sees its own color at full brightness. Touch can't do this, since at the edge of a cluster, a
+// pixel's only known neighbors of its color may be the dark ones outside the highlight.
+//
+// By touch, in place of a mean (`is_taken_by_touch`). A dead pixel is taken if the known pixels
+// that touch it are all at full brightness, and so is a neighbor of its color. Sight can't do this,
+// since where a run of dead pixels leads out of a highlight, they all see the dark at its far end.
+//
+// Both ask about the pixel's own color, since a bright yellow's blue pixels have only full red and
+// green ones around them.
 
 part of mending
 
@@ -20,7 +29,7 @@ const all_lines = [Step { dx: 1, dy: 0 }, Step { dx: 0, dy: 1 }, falling, rising
 const own_row = Step { dx: 2, dy: 0 }
 const own_column = Step { dx: 0, dy: 2 }
 
-// Each list here has a Bool for each dead pixel.
+// Takes dead pixels as saturated by sight. Each list here has a Bool for each dead pixel.
 fn Mended.fill_highlights(edit self, balance: Balance) {
   proved require every index in 0..@repairs.size { @repairs[index].progress is :waiting }
   claim identical(@grid(balance), filled((old self).grid(balance)))
@@ -29,27 +38,29 @@ fn Mended.fill_highlights(edit self, balance: Balance) {
 
   spec start = self
   count = @repairs.size
-  exposed = @look(List.filled(count, true), all_lines, :dim, balance)
-  ringed = exposed.map(is_exposed => not is_exposed)
+  sees_dim = @which_see(List.filled(count, true), all_lines, :dim, balance)
+  candidates = sees_dim.map(is_dim_seen => not is_dim_seen)
 
-  in_line = @look(ringed, [own_row, own_column], :full, balance)
-  greens = List.filled_by(count, index => ringed[index] and not in_line[index] and @is_green(index))
-  on_diagonal = @look(greens, [falling, rising], :full, balance)
-  lit = List.filled_by(count, index => in_line[index] or on_diagonal[index])
+  // The first pass takes those that see a live pixel of their own color at full brightness.
+  in_line = @which_see(candidates, [own_row, own_column], :full, balance)
+  greens =
+    List.filled_by(count, index => candidates[index] and not in_line[index] and @is_green(index))
+  on_diagonal = @which_see(greens, [falling, rising], :full, balance)
+  taken_first = List.filled_by(count, index => in_line[index] or on_diagonal[index])
 
-  @saturate(lit, balance)
-  proof fills_once(start, self, lit, balance)
+  @saturate(taken_first, balance)
+  proof fills_once(start, self, taken_first, balance)
 
   // A highlight may have just one live red or blue pixel, whose row and column are now filled. The
-  // rest of its color see both of those. If one were enough, white would run down a dead column
-  // into a yellow.
+  // second pass takes the rest of its color, which see both of those. If one were enough, white
+  // would run down a dead column into a yellow.
   spec once = self
-  rest = List.filled_by(count, index => ringed[index] and not lit[index])
-  in_row = @look(rest, [own_row], :full, balance)
-  in_both = @look(in_row, [own_column], :full, balance)
+  rest = List.filled_by(count, index => candidates[index] and not taken_first[index])
+  in_row = @which_see(rest, [own_row], :full, balance)
+  taken_second = @which_see(in_row, [own_column], :full, balance)
 
-  @saturate(in_both, balance)
-  proof fills_twice(start, once, self, in_both, balance)
+  @saturate(taken_second, balance)
+  proof fills_twice(start, once, self, taken_second, balance)
 }
 
 fn Mended.is_green(self, index: Size) -> Bool {
@@ -66,13 +77,13 @@ fn Mended.saturate(edit self, picked: [Bool], balance: Balance) {
   for index, is_picked in picked {
     if not is_picked { continue }
     pixel = @dead.pixel(index)
-    sample = balance.ramp_for(@frame.color_at(pixel.x, pixel.y)).white
+    sample = @ramp_at(pixel.x, pixel.y, balance).white
     @repairs[index] = Repair { sample, progress: :mended }
   }
 }
 
 // Says which of the dead pixels that are `asked` see a brightness, either way along any of `lines`.
-fn Mended.look(
+fn Mended.which_see(
   self,
   asked: [Bool],
   lines: [Step],
@@ -87,15 +98,16 @@ fn Mended.look(
 
   var seen = List.filled(asked.size, false)
   for step in lines {
-    @look_one_way(asked, Step { dx: -step.dx, dy: -step.dy }, wanted, balance, edit seen)
-    @look_one_way(asked, step, wanted, balance, edit seen)
+    @mark_which_see(asked, Step { dx: -step.dx, dy: -step.dy }, wanted, balance, edit seen)
+    @mark_which_see(asked, step, wanted, balance, edit seen)
   }
 
   seen
 }
 
-// It starts with the pixels that are furthest along, so that no walk goes over another's path.
-fn Mended.look_one_way(
+// The same for one direction, whose answers are added to `seen`. It starts with the pixels that are
+// furthest along, so that no walk goes over another's path.
+fn Mended.mark_which_see(
   self,
   asked: [Bool],
   step: Step,
@@ -169,5 +181,34 @@ fn Mended.has_brightness(
 ) -> Bool {
   require @frame.contains(x, y)
 
-  balance.ramp_for(@frame.color_at(u32(x), u32(y))).is_full(sample) == (wanted is :full)
+  @ramp_at(u32(x), u32(y), balance).is_full(sample) == (wanted is :full)
+}
+
+// Says whether a dead pixel is taken as saturated by touch. `around` has its color's neighbors.
+fn Mended.is_taken_by_touch(self, pixel: Pixel, around: [u16?; 8], balance: Balance) -> Bool {
+  proved require around == neighbor_samples(@grid(balance), pixel.x, pixel.y)
+  claim result == is_saturated_by_touch(@grid(balance), pixel.x, pixel.y)
+
+  ramp = @ramp_at(pixel.x, pixel.y, balance)
+  around.any(neighbor => neighbor is some(sample) and ramp.is_full(sample))
+    and @touches_only_full(pixel, balance)
+}
+
+// Says whether some of the pixels that touch a dead one are known, and all of those are at full
+// brightness, each in its own color.
+fn Mended.touches_only_full(self, pixel: Pixel, balance: Balance) -> Bool {
+  claim result == is_among_full(@grid(balance), pixel.x, pixel.y)
+
+  var is_any_known = false
+  for dy in -1..=1 {
+    for dx in -1..=1 {
+      (x, y) = (Int(pixel.x) + dx, Int(pixel.y) + dy)
+      prove @known(x, y) == @grid(balance).at(x, y)
+      sample = @known(x, y) else continue
+      if not @ramp_at(u32(x), u32(y), balance).is_full(sample) { return false }
+      is_any_known = true
+    }
+  }
+
+  is_any_known
 }

@@ -4,8 +4,8 @@ import /frame { Color }
 import /picture { Crop }
 import ./grid { Grid, color_of }
 import ./sights {
-  distance_to_edge, filled, filled_once, is_lit_once, is_lit_twice, is_ringed, sees,
-  sees_either_way,
+  distance_to_edge, filled, filled_once, sees_own_color, sees_own_color_in_row_and_column,
+  sees_nothing_dim, sees, sees_either_way,
 }
 
 pub spec fn is_in(area: Crop, x: Int, y: Int) -> Bool {
@@ -70,24 +70,25 @@ proof fn fills_pixel(live: Grid, area: Crop, x: Int, y: Int) {
   }
 }
 
-// The live pixel at `i` and `j` lights its own row and column, which cross those of any other.
+// The live pixel at `i` and `j` gets its own row and column filled, and they cross those of any
+// other.
 proof fn reaches(live: Grid, area: Crop, i: Int, j: Int, x: Int, y: Int) {
   require is_blown(live, area), is_in(area, i, j), is_in(area, x, y), live.at(i, j) is not none
   require (x - i) % 2 == 0, (y - j) % 2 == 0
   claim filled(live).is_full(x, y)
 
   once = filled_once(live)
-  lights_line(live, area, i, j, i, y)
-  lights_line(live, area, i, j, x, j)
+  fills_line(live, area, i, j, i, y)
+  fills_line(live, area, i, j, x, j)
   if once.at(x, y) is none {
     sees_rim(live, area, x, y)
     sees_known(once, area, x, y, i, y)
     sees_known(once, area, x, y, x, j)
-    prove is_lit_twice(once, x, y)
+    prove sees_own_color_in_row_and_column(once, x, y)
   }
 }
 
-proof fn lights_line(live: Grid, area: Crop, i: Int, j: Int, x: Int, y: Int) {
+proof fn fills_line(live: Grid, area: Crop, i: Int, j: Int, x: Int, y: Int) {
   require is_blown(live, area), is_in(area, i, j), is_in(area, x, y), live.at(i, j) is not none
   require (x - i) % 2 == 0, (y - j) % 2 == 0, x == i or y == j
   claim filled_once(live).at(x, y) is not none
@@ -115,7 +116,7 @@ spec fn toward(from: Int, to: Int) -> Int {
 
 proof fn sees_rim(grid: Grid, area: Crop, x: Int, y: Int) {
   require is_blown(grid, area), is_in(area, x, y), grid.at(x, y) is none
-  claim is_ringed(grid, x, y) and sees(grid, x, y, 1, 1, :full)
+  claim sees_nothing_dim(grid, x, y) and sees(grid, x, y, 1, 1, :full)
 
   prove every dy in -1..2 {
     every dx in -1..2 {
