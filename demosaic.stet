@@ -1,11 +1,12 @@
 // Rebuilds full-color pictures from a camera sensor's raw mosaic, for a caller in C.
 //
-// These are the four calls. contract.stet defines the words in their claims.
+// These are the four calls. checks.stet has what they share, and contract.stet defines the words in
+// their claims.
 
 // A panic would abort the daemon.
 must not panic
 
-part contract, proofs/demosaic
+part checks, contract, proofs/demosaic
 
 import ./balance { Balance, Gains }
 import ./covered { live_columns, measure_black }
@@ -82,19 +83,13 @@ export fn develop_crop(mosaic: Mosaic, crop: Crop, edit out: [u16], out_stride: 
   // Every pixel of the crop is filled in, with a color that the crop has no say in.
   claim if succeeds { shows(out, out_stride, mosaic, crop) }
 
-  frame = Frame(mosaic.samples, mosaic.width, mosaic.height, mosaic.stride, mosaic.pattern)
-  balance = Balance(black_level(mosaic, frame), mosaic.white_level, mosaic.gains)
-  proof has_same_colors(mosaic, frame, balance)
-  proof has_same_samples(mosaic, frame)
+  (frame, balance) = frame_and_balance(mosaic)
   mended = Mended(frame, mosaic.dead_pixels, balance)
 
   if not crop.is_inside(frame) { fail :crop_outside_frame }
-  if crop.width == 0 or crop.height == 0 { return }
+  if crop.is_empty() { return }
 
-  row_size = 3 * Int(crop.width)
-  if out_stride < row_size { fail :output_rows_overlap }
-  if not holds_rows(out.size, row_size, crop.height, out_stride) { fail :output_too_small }
-
+  check_output(crop, 3, out.size, out_stride)
   picture.paint(mended, balance, crop, edit out, out_stride)
 }
 
@@ -134,32 +129,13 @@ export fn finish_crop(mosaic: Mosaic, how: Finish, crop: Crop, edit out: [u8], o
   claim changes_only(old out, out, out_stride, bytes_in(how.layout, crop.width), crop.height)
   claim if succeeds { shows_finished(out, out_stride, mosaic, how, crop) }
 
-  frame = Frame(mosaic.samples, mosaic.width, mosaic.height, mosaic.stride, mosaic.pattern)
-  balance = Balance(black_level(mosaic, frame), mosaic.white_level, mosaic.gains)
-  proof has_same_colors(mosaic, frame, balance)
-  proof has_same_samples(mosaic, frame)
+  (frame, balance) = frame_and_balance(mosaic)
   finisher = Finisher(how)
   mended = Mended(frame, mosaic.dead_pixels, balance)
 
   if not finished_picture.is_inside(crop, frame, finisher.factor) { fail :crop_outside_frame }
-  if crop.width == 0 or crop.height == 0 { return }
+  if crop.is_empty() { return }
 
-  row_size = how.layout.pixel_size() * crop.width
-  if out_stride < row_size { fail :output_rows_overlap }
-  if not holds_rows(out.size, row_size, crop.height, out_stride) { fail :output_too_small }
-
+  check_output(crop, how.layout.pixel_size(), out.size, out_stride)
   finished_picture.paint(mended, balance, finisher, crop, edit out, out_stride)
-}
-
-fn black_level(mosaic: Mosaic, frame: Frame) -> u16 {
-  proved require is_frame_of(mosaic, frame)
-  claim terminates
-  claim if succeeds { black_of(mosaic) == result } else { black_of(mosaic) is none }
-  claim (fails :too_many_covered_columns) == (mosaic.covered_columns > mosaic.width)
-  claim if fails problem { problem is :too_many_covered_columns | :covered_columns_dead }
-  claim if fails :covered_columns_dead { are_covered_columns_dead(mosaic) }
-
-  if mosaic.covered_columns == 0 { return mosaic.black_level }
-  proof if mosaic.covered_columns <= mosaic.width { has_same_columns(mosaic, frame) }
-  measure_black(frame, mosaic.covered_columns, mosaic.dead_pixels)
 }

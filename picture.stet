@@ -13,6 +13,8 @@ import ./tile { Tile, margin, max_height, max_width }
 // A rectangle of the picture. `x` and `y` are its top left pixel's column and row, counted from 0.
 pub data Crop { x: u32, y: u32, width: u32, height: u32 }
 
+pub fn Crop.is_empty(self) -> Bool { @width == 0 or @height == 0 }
+
 pub fn Crop.is_inside(self, frame: Frame) -> Bool {
   Int(@x) + @width <= frame.width and Int(@y) + @height <= frame.height
 }

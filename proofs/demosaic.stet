@@ -11,6 +11,14 @@ spec fn is_frame_of(mosaic: Mosaic, frame: Frame) -> Bool {
     }
 }
 
+// A frame and a balance have a mosaic's live samples, and so the same colors among them.
+spec fn stands_for(mosaic: Mosaic, frame: Frame, balance: Balance) -> Bool {
+  live = live_grid(frame, mosaic.dead_pixels, balance)
+  is_readable(mosaic)
+    and identical(live, live_samples(mosaic))
+    and every color: Color { has_color(live, color) == has_live_pixel(mosaic, color) }
+}
+
 proof fn has_same_columns(mosaic: Mosaic, frame: Frame) {
   require is_frame_of(mosaic, frame), mosaic.covered_columns <= mosaic.width
   claim live_columns(frame, mosaic.covered_columns, mosaic.dead_pixels) == covered_readings(mosaic)
