@@ -21,8 +21,7 @@
 part proofs/edge_direction
 
 import ./model/colors {
-  bends_at, line_bends_at, roughness_at, smooth_gap_at, tint_near_at, tone_at, upright_at,
-  line_gap_at,
+  bends_at, line_bends_at, line_gap_at, roughness_at, smooth_gap_at, tint_near_at, tone_at,
 }
 import ./model/window { Window }
 import ./plane { Plane, Spot, mean_of_pair, value_at }

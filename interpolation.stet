@@ -15,8 +15,7 @@ part painting, proofs/interpolation
 import cpu/simd512
 import ./edge_direction { Survey, survey, surveys_window, trust_in_second, uprightness }
 import ./model/colors {
-  line_gap_at, other_gap_at, own_gap_at, rgb_at, roughness_at, smooth_gap_at, tone_at, tones_at,
-  least_tone_at, ripple_at, bends_at, line_bends_at, upright_at, tint_near_at,
+  least_tone_at, line_gap_at, other_gap_at, own_gap_at, rgb_at, ripple_at, tones_at, upright_at,
 }
 import ./model/window { Window }
 import ./ripple { ripple_correction }
@@ -24,8 +23,8 @@ import ./tone { larger, to_level }
 import ./highlights { is_in_full_square, least_tone }
 import ./plane {
   Bit, CellRows, Plane, Site, Spot, blank, blue_site, cells_across, green_beside_blue,
-  green_beside_red, max_cells_down, red_site, index_of, value_at, run_index, run_end, mean_of_pair,
-  lanes,
+  green_beside_red, index_of, lanes, max_cells_down, mean_of_pair, red_site, run_end, run_index,
+  value_at,
 }
 
 // A tile's tones, and what each stage works out from them.

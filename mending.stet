@@ -17,12 +17,12 @@ import ./model/repair_directions { beyond_at, roughness_around, square_at }
 import ./model/grid { Grid, color_of, same_samples }
 import ./model/reach { fills_no_new_color, has_every_color, is_mendable }
 import ./model/repairs {
-  are_neighbors, is_among_full, is_saturated_by_touch, needs_a_neighbor, mean_of, neighbor_samples,
+  are_neighbors, is_among_full, is_saturated_by_touch, mean_of, needs_a_neighbor, neighbor_samples,
   repair,
 }
 import ./model/sights {
-  distance_to_edge, filled, filled_once, fully_mended, sees_own_color,
-  sees_own_color_in_row_and_column, sees_nothing_dim, sees, sees_either_way, white_at,
+  distance_to_edge, filled, filled_once, fully_mended, sees, sees_either_way, sees_nothing_dim,
+  sees_own_color, sees_own_color_in_row_and_column,
 }
 import ./model/sweeps { fully_swept, holes, sweep, sweep_fills_holes }
 import ./problem { Problem }

@@ -14,9 +14,9 @@ import ./demosaic {
 }
 import ./finisher { Finish, Layout }
 import ./frame { Side }
-import ./model/blocks { has_block, is_gray_block, is_white_block, stays_gray, stays_white }
-import ./model/colors { is_full_square_at, is_white_at, mirror, rgb_at, tone_at }
-import ./model/black { are_between, mean_is_between }
+import ./model/blocks { has_block, is_gray_block, stays_gray, stays_white }
+import ./model/colors { mirror, rgb_at, tone_at }
+import ./model/black { mean_is_between }
 import ./model/repair_directions { roughness_around, square_at }
 import ./model/finishing { bytes_in, finished_at }
 import ./model/grid { Grid, color_of, same_samples }
@@ -27,7 +27,7 @@ import ./model/lines {
 import ./model/reach { fills_no_new_color, has_every_color, is_mendable }
 import ./model/repairs { is_saturated_by_touch, mean_of, neighbor_samples, repair }
 import ./model/sights { filled, fully_mended, is_taken_as_saturated }
-import ./model/tones { have_same_tones, same_color }
+import ./model/tones { same_color }
 import ./model/sweeps { fully_swept, holes, sweep, sweep_fills_holes }
 import ./picture { Crop, has_area }
 import ./tone { full_tone }
