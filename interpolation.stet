@@ -110,14 +110,6 @@ inline fn Planes.find_own_gaps(edit self, site: Site, rows: CellRows) {
 
   spec before = self
   for first in 2 * cells_across..(rows - 2) * cells_across by lanes {
-    invariant every window: Window {
-      if @shows(window, rows)
-          and @has_line_gaps(window, run_end(blue_site))
-          and before.has_own_gaps(window, run_index(site, 0)) {
-        @has_own_gaps(window, run_index(site, first))
-      }
-    }
-
     for lane in 0..lanes {
       invariant every window: Window {
         if @shows(window, rows)

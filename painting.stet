@@ -36,10 +36,6 @@ inline fn Planes.paint_sites(self, row: Int, even: Site, odd: Site, edit rgb: Rg
   }
 
   for first in 0..cells_across by lanes {
-    invariant every window: Window {
-      if @is_interpolated(window) { has_colors(rgb, window, 2 * row + even.y, 2 * first) }
-    }
-
     for lane in 0..lanes {
       invariant every window: Window {
         if @is_interpolated(window) {
