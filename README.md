@@ -1,9 +1,11 @@
 # demosaic
 
-A library for C programs that rebuilds full-color pictures from a camera sensor's raw mosaic. It mends dead pixels, applies the gains and a black level that you pass or it measures, estimates each pixel's two missing colors along the edges in the picture, and keeps blown highlights white. It fills your buffer with linear 16-bit RGB, or with a finished 8-bit picture at full size or shrunk, for the whole frame or a crop.
+Most camera sensors record only red, green or blue at each pixel, in a repeating two-by-two pattern. This library rebuilds the full-color picture from that raw mosaic. It's written in Stet, and is called from C, usually by the daemon that runs the camera.
+
+The library mends dead pixels, applies the black level and the color gains, estimates each pixel's two missing colors along the edges in the picture, and keeps blown highlights white. It can *develop* a frame, which gives linear 16-bit RGB, or *finish* it, which gives an 8-bit picture that's ready to show. Either way it fills your buffer, with the whole frame or a crop.
 
 ## Try it
-hosts/c/capture.c is a small caller with a simulated camera. This builds the library and the caller, and writes a finished test chart, a crop of it, and the chart shrunk by a factor of 4.
+hosts/c/capture.c is a small caller with a simulated camera. Run these commands in this folder. They build the library and the caller, and write a finished test chart, a crop of it, and the chart shrunk by a factor of 4.
 
 ```sh
 stet release demosaic.stet --lib c -o dist/c
@@ -14,38 +16,56 @@ dist/capture 4 > dist/small.ppm
 ```
 
 ## Call it
+This program develops a crop of a frame that's all one gray, apart from a stuck pixel. Save it as dist/gray.c.
+
 ```c
 #include <stdio.h>
 #include "demosaic.h"
 
-// Develops a 320 by 240 crop of a 1920 by 1080 frame. `rgb` has room for 320 * 240 * 3 values.
-bool develop_preview(const uint16_t *samples, uint16_t *rgb) {
-  static const demosaic_Pixel dead[] = {{.x = 812, .y = 430}, {.x = 17, .y = 5}};
+int main(void) {
+  // A red, a green and a blue pixel read these, which the gains make equal.
+  static const uint16_t gray[3] = {1456, 2656, 1756};
+  uint16_t samples[12 * 12], rgb[4 * 4 * 3];
+  for (int y = 0; y < 12; y++) {
+    for (int x = 0; x < 12; x++) samples[y * 12 + x] = gray[x % 2 + y % 2];
+  }
+
+  static const demosaic_Pixel dead[] = {{.x = 5, .y = 3}};
+  samples[3 * 12 + 5] = 4095;
+
   demosaic_Mosaic mosaic = {
-    .samples = {samples, 1920 * 1080},
-    .width = 1920, .height = 1080, .stride = 1920,
+    .samples = {samples, 12 * 12},
+    .width = 12, .height = 12, .stride = 12,
     .pattern = demosaic_Pattern_rggb,
     .black_level = 256, .white_level = 4095,
     .gains = {.red = 2.0f, .green = 1.0f, .blue = 1.6f},
-    .dead_pixels = {dead, 2},
+    .dead_pixels = {dead, 1},
   };
-  demosaic_Crop crop = {.x = 801, .y = 421, .width = 320, .height = 240};
-  demosaic_MutableU16Slice out = {rgb, 320 * 240 * 3};
+  demosaic_Crop crop = {.x = 5, .y = 3, .width = 4, .height = 4};
+  demosaic_MutableU16Slice out = {rgb, 4 * 4 * 3};
 
-  demosaic_NothingOrProblem result = demosaic_develop_crop(&mosaic, &crop, out, 320 * 3);
-  if (result.kind == demosaic_NothingOrProblem_ok) return true;
+  demosaic_NothingOrProblem result = demosaic_develop_crop(&mosaic, &crop, out, 4 * 3);
+  if (result.kind == demosaic_NothingOrProblem_failed) {
+    demosaic_Str why = demosaic_describe(result.failed);
+    fprintf(stderr, "%.*s\n", (int)why.size, why.data);
+    return 1;
+  }
 
-  demosaic_Str why = demosaic_describe(result.failed);
-  fprintf(stderr, "%.*s\n", (int)why.size, why.data);
-  return false;
+  printf("%d %d %d\n", rgb[0], rgb[1], rgb[2]);
 }
 ```
 
-`demosaic_develop(&mosaic, out, out_stride)` does the whole frame. The generated demosaic.h describes each field and each refusal.
+```sh
+cc -O2 -iquote dist/c dist/gray.c dist/c/demosaic_rt.c dist/c/libdemosaic.a -pthread -lm -o dist/gray
+dist/gray
+```
+
+It prints `40970 40970 40970`, which is the stuck pixel, as gray as the rest. `demosaic_develop(&mosaic, out, out_stride)` does the whole frame. The generated demosaic.h describes each field and each refusal.
 
 - The sizes and strides of samples and of a linear output count 16-bit values, not bytes. Samples are unpacked, one to a `uint16_t`, in any of the four Bayer patterns. The pattern and the dead pixels refer to the whole frame, even for a crop.
-- The linear output runs from 0 to 65535, with no color matrix and no gamma.
-- If the smallest gain is below 1, all three are divided by it.
+- The linear output runs from 0 to 65535, with no color matrix and no gamma. A reading at the black level comes to 0. A pixel is at *full brightness* if its own color comes to 65535, because it reads the white level or more, or because its gain clips it.
+- Each gain has to be positive and finite. If the smallest is below 1, all three are divided by it, so gains can't darken a picture.
+- A crop that leaves the frame is refused, and not trimmed. An empty one inside the frame succeeds, and writes nothing.
 - The library keeps nothing between calls, so several threads may call it at once. A call uses every core, unless that thread has called `demosaic_limit_threads`.
 - Three things abort the process instead of being refused: a `pattern` or a `layout` that isn't a known one, an output that overlaps the input, and running out of memory. To get a status for those too, call inside `demosaic_TRY`, as capture.c does. A call that runs out of memory may have filled part of the output.
 - `demosaic_describe` also aborts on a number that isn't a `demosaic_Problem`, so only read `result.failed` if the call failed. Pointers aren't checked, and one may only be null if its size is 0.
@@ -74,8 +94,8 @@ bool finish_preview(const demosaic_Mosaic *mosaic, uint8_t *bgra) {
 `demosaic_finish_crop(&mosaic, &how, &crop, out, out_stride)` does a crop, which is given in the finished picture's pixels. Both start from exactly the linear picture, and take these steps in order.
 
 1. **Shrink.** `factor` is from 1 to 16. Each square block of that side becomes one pixel, with the mean level of each color. A block that the frame's edge cuts short counts too, so a side of the picture is `(side + factor - 1) / factor`.
-2. **Matrix.** The rows give the new red, green and blue. Each is divided by its own sum, so its scale doesn't matter, and it can't tint a gray or a highlight. The sum has to be positive, and each number has to be from -16 to 16 once divided.
-3. **Curve.** This is sRGB, or your table of 65,536 bytes, one for each level. A table must never fall, and must end at 255.
+2. **Matrix.** The rows give the new red, green and blue. Each is divided by its own sum, so its scale doesn't matter, and it can't tint a gray or a highlight. The sum has to be positive, and each number has to be finite, and from -16 to 16 once divided.
+3. **Curve.** This is sRGB, or your table of 65,536 bytes, one for each level. A table must never fall, and must end at 255, though it needn't start at 0. An empty one stands for sRGB.
 4. **Layout.** This is RGB, RGBA or BGRA, and A is 255. The buffer's size and stride count bytes. The stride may be odd, and the last row needs no padding.
 
 A bad factor, matrix or table is refused as `bad_factor`, `bad_matrix` or `bad_table`, even for an empty crop. A crop that leaves the finished picture is refused as `crop_outside_frame`.
@@ -92,20 +112,40 @@ mosaic.covered_columns = 16;  // With 0, `black_level` is used.
 - The columns stay in the frame, and are developed like any others. Sizes, places and the pattern are unchanged, so crop them off yourself.
 - The number may be odd, and as large as the frame's width. A larger one is refused as `too_many_covered_columns`. If every covered pixel is dead, the call is refused as `covered_columns_dead`, and if the level isn't below the white level, as `white_not_above_black`. All three go for an empty crop too.
 
-## Lines and stripes
-- Straight lines, edges and bars along a row or a column come out even, in any two colors, and a few counts of noise don't dot them. A column or a row whose two neighbors share its color comes out in that color. Others may have a fringe, which is the same all the way along.
-- Colored stripes that repeat every two pixels are the exception, since their readings fit either direction. They may be dotted, or in the wrong color. Gray ones stay gray, except near their ends or if they lean by more than about 3 degrees.
-- Fine gray stripes that lean stay gray, to within 10 between a pixel's bytes, if they repeat every 2.25 to 8 pixels and run within 30 degrees of a row or a column. That's for a sine wave between 20% and 50% of full brightness, from 8 pixels inside the frame's edge. Stronger ones keep more of a tint.
-- Finer stripes that lean fit a colored scene too, and so do the ends of the finest ones, so both may be colored. Fine leaning stripes that aren't gray may have bands or dots. NOTES.md has the limits.
-- Smooth gray stripes along a diagonal stay gray, if their level is a sine wave that repeats every four pixels along both rows and columns. That's from 8 pixels inside the frame's edge. Sharper ones, such as one diagonal of ink to three of paper, fit a colored scene too, and may be tinted.
+## What to expect of a picture
+- Straight lines, edges and bars along a row or a column come out even, in any two colors, and a few counts of noise don't dot them. A column or a row whose two neighbors share its color comes out in that color.
+- Gray stripes along a row or a column stay gray, with any gains and with noise. "Limits" has the exceptions, which are among the very finest.
+- Fine gray stripes that lean stay gray, to within 10 between a pixel's bytes, if they repeat every 2.25 to 8 pixels and run within 30 degrees of a row or a column. That's for a sine wave between 20% and 50% of full brightness, from 8 pixels inside the frame's edge.
+- Smooth gray stripes along either diagonal stay gray, to within 2 in each byte, if their level is a sine wave that repeats every four pixels along both rows and columns. That's for any pattern and wherever the wave starts, from 8 pixels inside the frame's edge.
+- A dead pixel is given the mean of the two neighbors of its color that lie along the line or edge there. In a highlight, it's *taken as saturated* instead, and stands in as the white level. NOTES.md has the exact rules.
+- A lone dead pixel on or beside a straight line or edge along a row or a column doesn't show, whatever the line's width and color, unless it's taken as saturated. Its five-by-five square has to be inside the frame, with no other dead pixel.
+- Any number of dead pixels inside a rectangular highlight, and not on its rim, leave it pure white. It has to be saturated in every color, and have a live pixel of each.
 
-## Dead pixels
-A dead pixel is given the mean of the two neighbors of its color that lie along the line or edge there, unless it's taken as saturated. NOTES.md has the rules.
+## Limits
+A sensor records a third of a picture, so some scenes have the same readings as others, and the library has to guess.
 
-- A lone one on or beside a straight line or edge along a row or a column doesn't show, whatever the line's width and color, unless it's taken as saturated. Its five-by-five square has to be inside the frame, with no other dead pixel.
-- Any number of them inside a rectangular highlight, and not on its rim, leave it pure white. It has to be saturated in every color, and have a live pixel of each.
-- Otherwise, near the frame's edge, among other dead pixels, and at corners and curves, a repair is a best guess.
-- A two-by-two square only counts as saturated if all four of its pixels are at full brightness, live or mended. So a dead pixel beside a highlight's corner, or one that's a three-by-three glint's only red or blue pixel, may tint live pixels there.
+### Edges and colors
+- A sharp edge between strong colors has a fringe, and one between any two colors may. Along a row or a column, the fringe is the same all the way.
+- A slanted gray edge has under a third of the error of plain averaging only if it's a little blurred, as a lens leaves it. Near 45 degrees, it has up to about half of that error if each pixel only averages its own area, and three quarters with no blur at all.
+- A pure color is grainier than its readings. With 3 counts of noise, a red whose readings come to bytes of 219 to 221 runs from about 213 to 231.
+- Noise in the dark is a little purple, even with covered columns, since each sample below the black level counts as black.
+- A color that clips on its own is cut off at 65535, and isn't rebuilt from the other two.
+
+### Fine stripes
+- Where nine or more columns or rows take turns in two colors, the readings fit either direction. The frame's mirror image counts toward the nine. Such stripes are taken to run whichever way gives much less color, so colored ones may come out dotted, or in the wrong color.
+- Gray stripes that fine stay gray as they fade, or lean by up to about 3 degrees. They may be colored within six pixels of their ends, or if they lean further. So may any leaning stripes that repeat in less than 2.25 pixels.
+- Strong gray stripes that lean keep some tint, which grows with their strength and their lean. With the spacing and the lean given above, a pixel's bytes differ by up to 26 for a wave between 10% and 70%, 50 between 5% and 95%, and 87 from black to full brightness.
+- Leaning stripes with a color of their own may have bands if they repeat in less than about 2.5 pixels. Strongly colored ones that repeat about every four, and lean by about 20 degrees or more, may be dotted or in the wrong color.
+- Sharp stripes along a diagonal, such as one diagonal of ink to three of paper, may be tinted. So may fine stripes of another spacing that are more than 30 degrees from any row or column, and a smooth wave that's so dark, under gains so high, that rounding its readings tints it.
+
+### Dead pixels
+- A repair is a best guess near the frame's edge, among other dead pixels, at corners and curves, and on a slanted line. It may leave a speck there.
+- So is the repair of a dead column near an upright edge or in a highlight, which may leave a colored line. Covered columns make such an edge in every frame.
+- A dead pixel that's wrongly taken as saturated leaves a white bump, as can happen in a bright color beside a highlight. Dead pixels that lead out of a highlight and hide all of a yellow's blue pixels read just like more of the highlight, and may come out white.
+- One in a highlight that isn't taken as saturated is given a mean, and may leave a notch or a spot, and tint the live pixels beside it. That happens at a highlight's corner, and to a three-by-three glint's only red or blue pixel.
+
+### Matrices
+- A matrix's numbers are 32-bit floats, as the gains are. So a row in decimals that comes to exactly 16 once divided may be rounded just past it, and be refused. (1.6, -1.5, 0) is accepted, and (0.16, -0.15, 0) isn't.
 
 ## Time and memory
 A 24-megapixel frame with 10,000 dead pixels takes about 63 ms to develop on four cores, and 188 ms on one. A call needs about 450 KB for each core.
@@ -119,7 +159,7 @@ Finishing needs about 550 KB for each core, and no full-size picture. These time
 | 4 | 59 ms | 106 ms | 178 ms | 231 ms |
 | 16 | 60 ms | 85 ms | 164 ms | 210 ms |
 
-A crop only develops the blocks that it covers. With no dead pixels, a finished one of 64 by 64 takes 0.1 ms at a factor of 1, and about 3 ms at 16. This machine has AVX-512, and with only AVX2 a call takes about a third longer. test/hosts.sh prints such times for your machine.
+A crop only develops the blocks that it covers. With no dead pixels, a finished one of 64 by 64 takes 0.1 ms at a factor of 1, and about 3 ms at 16. This machine has AVX-512, and with only AVX2 a call takes about a third longer. The times vary with how busy the machine is, and test/hosts.sh prints them for yours.
 
 Measuring 16 covered columns of a 24-megapixel frame adds about 0.2 ms to a call, even when the frame isn't in the cache. All 6,000 columns add about 6 ms.
 
@@ -182,35 +222,48 @@ A `pattern` or a `layout` that isn't a known one, and an output that overlaps th
 - That gray edges and stripes along rows or columns come back exactly, even in the narrowest frames, if their levels are exactly gray and no pixel is dead. With rounded or noisy readings and gains of 1 to 4, their false color stays in proportion to the noise.
 - That lines in any two colors along rows or columns are even, and have their true color where their neighbors share it, to within 2 in each finished byte. With 3 counts of noise, that's tested of the means of a line's even and odd pixels, for readings 50 counts or more above black. Nor does that noise speckle the edge of a white that's only just saturated.
 - That gray sine waves along a diagonal, with a period of four, stay gray to within 2 in each byte, with gains up to 2.4. So do the finest gray stripes as they fade, or lean by 3 degrees.
-- That the leaning gray waves in "Lines and stripes" stay gray to within 10, with gains of 2, 1 and 1.6 and 3 counts of noise, and that stronger ones keep to the limits in NOTES.md.
+- That the leaning gray waves in "What to expect of a picture" stay gray to within 10, with gains of 2, 1 and 1.6 and 3 counts of noise, and that stronger ones keep to the figures in "Limits".
 - That a gray railing against the sky isn't dotted as it leans by up to 22 degrees, going by its mean error.
-- That slanted gray edges have under a third of the error of plain averaging.
+- That slanted gray edges with a little blur have under a third of the error of plain averaging.
 - That the whole picture is unchanged by a lone dead pixel on a line along a row or a column, even with other dead pixels just outside its square. The proof is for that pixel's level. This leaves out a dead pixel in the covered columns, since listing it may move the black level.
 - That 3 counts of noise don't turn a repair across a line along a row, a column or a diagonal, with gains of 1 to 4, if the line differs from its ground by 200 counts or more.
 - That a frame that the gains blew out is white however many pixels are dead. The proof is for one that the sensor clipped.
 - That dead pixels inside a highlight change nothing if they're on the frame's edge, or if others are dead outside a highlight that reads the white level.
 - That a bright yellow with a dead cluster stays yellow, and that white doesn't spread along dead columns or rows that cross a highlight.
+- That a square that's nearly saturated loses its fringe gradually.
+- Which problem a call is refused for when several things are wrong, and that each has a description of its own.
 - That each of the 65,536 levels gets the nearest sRGB byte.
 - That finishing 24 megapixels on four threads fits in 4 MB.
 
-All of the test scenes are synthetic, and only that railing has a slanted colored edge. None checks the color of a line's fringe. REVIEWS.md lists some known gaps. The bugs that it reports, and its spot inside a highlight, no longer occur.
+All of the test scenes are synthetic, and only that railing has a slanted colored edge. The color of a fringe is only tested at two edges, against the answers that the library already gave. Most of the faults in "Limits" were measured by hand, and have no test.
 
-Tests also compare the library bit for bit with a plain version that runs (plain.tests), on padded frames, crops and dead pixels together, and with covered columns. A finished picture has to match it exactly with the identity matrix, and to within a level with any other. test/hosts.sh runs the sample caller and hosts/c/check.c, which tests the optimized library on 24-megapixel frames, from several threads at once.
+Tests also compare the library bit for bit with a plain version that runs (tests/plain.tests), on padded frames, crops and dead pixels together, and with covered columns. A finished picture has to match it exactly with the identity matrix, and to within a level with any other. test/hosts.sh runs the sample caller and hosts/c/check.c, which tests the optimized library on 24-megapixel frames, from several threads at once.
+
+To check the proofs, run `stet prove --thorough`. To run all the tests, run `stet test --thorough --scripts`.
 
 ## Where things are
 | File | What it has |
 |-|-|
-| demosaic.stet, problem.stet | What C calls, and why a call may be refused |
+| demosaic.stet, problem.stet | The four calls, and why one may be refused |
+| checks.stet | The checks of the mosaic and the output that the calls share |
+| contract.stet | The words that the calls' claims are written in |
 | frame.stet | The sensor's grid and pattern |
-| dead_list.stet, mending.stet, direction.stet | Finding dead pixels, and mending them along lines and edges |
-| sight.stet | Filling in the dead pixels that are inside highlights |
-| balance.stet, tone.stet | The black level and the gains, and the scale that colors are interpolated on |
-| covered.stet | Measuring the black level in the covered columns |
-| interpolation.stet, ripple.stet, highlights.stet | The missing colors, fine diagonal stripes, and blown highlights |
+| balance.stet, covered.stet | The black level and the gains, and measuring the black level in the covered columns |
+| dead_list.stet, mending.stet | Finding dead pixels, and mending them |
+| repair_direction.stet | Which way a line runs through a dead pixel |
+| saturation.stet | Which dead pixels are taken as saturated |
 | picture.stet, tile.stet, plane.stet | Cutting the work into tiles, and their layout in memory |
+| tone.stet, interpolation.stet | The scale that colors are interpolated on, and the stages that estimate the missing ones |
+| edge_direction.stet, ripple.stet | Weighing a pixel's row against its column, and the correction for fine diagonal stripes |
+| painting.stet, highlights.stet | Putting each pixel's colors together, and keeping blown highlights white |
 | finished_picture.stet, finisher.stet | Finishing each tile as it's developed, and the layouts |
 | shrink.stet, matrix.stet, curve.stet | The means of blocks, the color matrix and the curve |
-| proved.stet | The spec's three rules, as claims about whole calls, and the rules for dead pixels on a line or in a highlight, for finished pictures and for covered columns |
-| scenes.tests | Tests that compare finished pictures with the scenes that they were shot from |
-| model/ | What the claims compare the library with. It's never built |
+| proved.stet | The rules that callers rely on, as claims |
+| model/ | What the claims compare the library with, which is never built |
 | proofs/ | Lemmas, and the searches that the prover saved |
+| The .tests files in this folder | Tests of the module with the same name |
+| tests/ | Tests of whole calls, with a file for each subject, and the plain version |
+| tests/helpers/ | The simulated camera, the surfaces and the other helpers that tests share |
+| hosts/c/ | The sample caller, and the C programs that test and time the built library |
+| test/, slow/ | The scripts that run those programs. `stet test` leaves out the one in slow/ |
+| SPEC.md, NOTES.md | The owner's brief, and the rules that always hold or that this page leaves out |

@@ -37,7 +37,7 @@ test "a highlight fades into white with no jump" (red: Gain, green: Gain, blue: 
 // A gain in 256ths, which a float holds exactly.
 type Steps = Int where 1 <= it <= 1 << 16
 
-// This works in whole numbers, since plain.tests shares the library's float formula.
+// This works in whole numbers, since tests/plain.tests shares the library's float formula.
 test "a level is the exact one, rounded, and is full from where the gain clips it" (
   black: u16,
   red: Steps,
